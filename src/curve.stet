@@ -1,0 +1,105 @@
+// Seasonal regrowth curves: tables of daily growth by time of year and present biomass.
+import time { Date }
+import ./weight { Growth, Kg, Weight }
+
+// Times of year are placed on a leap year's calendar, which has room for every date.
+const leap_year = 2000
+const days_in_year = 366
+const days_before_month = [0, 31, 60, 91, 121, 152, 182, 213, 244, 274, 305, 335]
+
+// A month and a day, written as 03-21.
+pub data TimeOfYear { month: time.Month, day: time.Day }
+  where day <= time.days_in_month(leap_year, month)
+
+pub TimeOfYear is Shown, FromText {
+  misfit = "must be a month and a day, such as 03-21"
+
+  fn text(self) -> Text { "{@month.zero_pad(2)}-{@day.zero_pad(2)}" }
+
+  fn read(text: Str) -> TimeOfYear? {
+    date = try Date.parse("{leap_year}-{text}")
+    TimeOfYear { month: date.month, day: date.day }
+  }
+}
+
+fn place_in_year(month: time.Month, day: time.Day) -> Int { days_before_month[month - 1] + day }
+
+// A row of a table: the growth in one day at this time of year, for each level of biomass.
+pub data Season { on: TimeOfYear, growth: List<Growth> }
+
+fn Season.place(self) -> Int { place_in_year(@on.month, @on.day) }
+
+pub type Curve { levels: List<Weight>, seasons: List<Season> }
+
+pub table CurveError   | message: Str {
+  no_levels            | "it needs a biomass level above 0"
+  levels_out_of_order  | "each biomass level must be higher than the one before"
+  no_seasons           | "it needs at least one season"
+  seasons_out_of_order | "each season must be later in the year than the one before"
+  uneven_season        | "each season needs one growth figure for each biomass level"
+}
+
+pub fn Curve.new(take levels: List<Weight>, take seasons: List<Season>) -> Curve {
+  if not levels.any(level => level > 0) { fail CurveError.no_levels }
+  if any i in 1..levels.size { levels[i - 1] >= levels[i] } { fail CurveError.levels_out_of_order }
+  if seasons.is_empty() { fail CurveError.no_seasons }
+  if any i in 1..seasons.size { seasons[i - 1].place() >= seasons[i].place() } {
+    fail CurveError.seasons_out_of_order
+  }
+
+  if seasons.any(season => season.growth.size != levels.size) { fail CurveError.uneven_season }
+
+  // Where the table doesn't say otherwise, nothing grows from bare rock.
+  if levels[0] > 0 {
+    levels.insert(0, 0)
+    for edit season in seasons { season.growth.insert(0, 0) }
+  }
+
+  Curve { levels, seasons }
+}
+
+// Returns what a bed of this biomass weighs after growing for the day of `date`.
+pub fn Curve.grow(self, date: Date, biomass: Weight) -> Weight {
+  // The table says nothing about a heavier bed, so no bed is expected to grow past its top level.
+  claim result <= max(biomass, @top_level())
+
+  grown = biomass + @growth(date, min(biomass, @top_level()))
+  grown.clamp(0, max(biomass, @top_level()))
+}
+
+fn Curve.top_level(self) -> Weight { @levels[@levels.size - 1] }
+
+// Two entries of a table, and how far a point is from each of them.
+data Span { before: Size, after: Size, since: Int, until: Int }
+
+// Interpolates linearly along both sides of the table, and rounds down once, at the end.
+fn Curve.growth(self, date: Date, biomass: Weight) -> Kg {
+  rows = @seasons_around(place_in_year(date.month, date.day))
+  columns = @levels_around(biomass)
+  earlier = weighted_sum(@seasons[rows.before].growth, columns)
+  later = weighted_sum(@seasons[rows.after].growth, columns)
+  area = i128(rows.since + rows.until) * (columns.since + columns.until)
+  Kg.units(Int((earlier * rows.until + later * rows.since).floor_div(area)))
+}
+
+fn weighted_sum(row: [Growth], span: Span) -> i128 {
+  i128(row[span.before].units) * span.until + i128(row[span.after].units) * span.since
+}
+
+// The last season of a year leads to the first of the next.
+fn Curve.seasons_around(self, place: Int) -> Span {
+  next = @seasons.partition_point(season => season.place() <= place)
+  before = if next == 0 { @seasons.size - 1 } else { next - 1 }
+  after = if next == @seasons.size { 0 } else { next }
+  from = @seasons[before].place() - if next == 0 { days_in_year } else { 0 }
+  to = @seasons[after].place() + if next == @seasons.size { days_in_year } else { 0 }
+  Span { before, after, since: place - from, until: to - place }
+}
+
+fn Curve.levels_around(self, biomass: Weight) -> Span {
+  after = min(@levels.partition_point(level => level <= biomass), @levels.size - 1)
+  before = after - 1
+  since = biomass - @levels[before]
+  until = @levels[after] - biomass
+  Span { before, after, since: since.units, until: until.units }
+}

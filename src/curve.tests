@@ -1,0 +1,93 @@
+import ./samples { date, season, steady }
+import ./weight { max_weight }
+
+fn rockweed() -> Curve {
+  Curve([0, 100, 300], [season("03-01", [0, 4, 2]), season("03-11", [0, 8, -6])])
+}
+
+test "at a point of the table, a bed grows by that figure" {
+  expect rockweed().grow(date("2027-03-01"), 100) == 104
+  expect rockweed().grow(date("2027-03-11"), 300) == 294
+}
+
+test "between points, growth follows a straight line" {
+  expect rockweed().grow(date("2027-03-01"), 25) == 26
+  expect rockweed().grow(date("2027-03-06"), 100) == 106
+  expect rockweed().grow(date("2027-03-06"), 200) == 202
+}
+
+test "the last season leads to the first, across the new year" {
+  curve = Curve([100], [season("01-06", [-10]), season("12-27", [-20])])
+  expect curve.grow(date("2027-12-31"), 100) == 84
+  expect curve.grow(date("2028-01-01"), 100) == 85
+}
+
+test "a date has the same growth in leap years and in others" {
+  curve = Curve([0, 100], [season("02-28", [0, 0]), season("03-01", [2, 2])])
+  expect curve.grow(date("2028-02-29"), 0) == 1
+  expect curve.grow(date("2028-03-01"), 0) == 2
+  expect curve.grow(date("2027-03-01"), 0) == 2
+}
+
+test "growth is rounded down, and dieback up" {
+  expect Curve([3], [season("01-01", [1])]).grow(date("2027-01-01"), 2) == 2.666
+  expect Curve([3], [season("01-01", [-1])]).grow(date("2027-01-01"), 1) == 0.666
+}
+
+test "beyond the top level a bed can die back, but not grow" {
+  expect steady(5).grow(date("2027-01-01"), 998) == 1000
+  expect steady(5).grow(date("2027-01-01"), 2000) == 2000
+  expect steady(-5).grow(date("2027-01-01"), 2000) == 1995
+}
+
+test "dieback stops at bare rock" { expect steady(-5).grow(date("2027-01-01"), 3) == 0 }
+
+test "the heaviest figures don't overflow" {
+  curve = Curve([0, max_weight], [season("01-01", [max_weight, -max_weight])])
+  expect curve.grow(date("2027-07-01"), 0) == max_weight
+  expect curve.grow(date("2027-07-01"), max_weight) == 0
+}
+
+test "a table that can't be interpolated is refused" {
+  expect Curve([], [season("01-01", [])]) fails :no_levels
+  expect Curve([0], [season("01-01", [1])]) fails :no_levels
+  expect Curve([5, 5], [season("01-01", [1, 1])]) fails :levels_out_of_order
+  expect Curve([5], []) fails :no_seasons
+  expect Curve([5], [season("02-01", [1]), season("02-01", [1])]) fails :seasons_out_of_order
+  expect Curve([5], [season("01-01", [1, 2])]) fails :uneven_season
+  expect TimeOfYear.read("02-30") is none
+}
+
+type Figure = Int where -20 <= it <= 20
+type Biomass = Int where 0 <= it <= 400_000
+
+// The model counts the days to each season on a real calendar, and blends the figures as floats.
+test "growth is never more than the table says, and at most a gram less" (
+  figures: [[Figure; 3]; 3],
+  on: TimeOfYear,
+  grams: Biomass,
+) {
+  days = ["02-10", "06-01", "10-20"]
+  seasons = List.filled_by(3, i => season(days[i], figures[i][..].map(kg => Growth(kg))))
+  curve = Curve([0, 100, 400], seasons)
+
+  today = date("2028-{on}")
+  kg = F64(grams) / 1000.0
+  by_level = figures[..].map(row => if kg < 100.0 {
+    blend(F64(row[0]), F64(row[1]), kg / 100.0)
+  } else {
+    blend(F64(row[1]), F64(row[2]), (kg - 100.0) / 300.0)
+  })
+
+  marks = ["2027-10-20", "2028-02-10", "2028-06-01", "2028-10-20", "2029-02-10"]
+  next = marks.find_where(mark => date(mark) > today) else panic("2029 is later")
+  (from, to) = (date(marks[next - 1]), date(marks[next]))
+  part = F64(time.days_between(from, today)) / F64(time.days_between(from, to))
+  expected =
+    (kg + blend(by_level[(next + 1) % 3], by_level[(next + 2) % 3], part)).clamp(0.0, 400.0)
+
+  error = F64(curve.grow(today, Kg.units(grams))) - expected
+  expect -0.001_000_1 < error < 0.000_000_1
+}
+
+fn blend(from: F64, to: F64, part: F64) -> F64 { from + (to - from) * part }
