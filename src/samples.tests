@@ -1,6 +1,7 @@
 // Helpers that the tests share.
 import time { Date }
 import ./curve { Curve, Season, TimeOfYear }
+import ./shore { Bed, Shore }
 import ./weight { Growth }
 
 pub fn date(text: Str) -> Date { Date.parse(text) else panic("a test's date is valid") }
@@ -11,3 +12,13 @@ pub fn season(on: Str, take growth: List<Growth>) -> Season {
 
 // The same growth all year, at any biomass up to 1,000 kg.
 pub fn steady(growth: Growth) -> Curve { Curve([0, 1000], [season("01-01", [growth, growth])]) }
+
+// A bed with 100 kg to spare, which grows 1 kg a day and recovers for 10 days.
+pub fn bed(name: Str, take neighbors: List<Text> = []) -> Bed {
+  Bed { name, neighbors, biomass: 500, floor: 400, recovery_days: 10, curve: steady(1) }
+}
+
+// The day of the tests' survey is day 0, which is 1 March 2027.
+pub fn day(number: Int) -> Date { date("2027-03-01").plus_days(number) else panic("it's near") }
+
+pub fn shore_of(take beds: List<Bed>) -> Shore { Shore(day(0), beds) }

@@ -1,0 +1,129 @@
+// The beds of a shore as they were surveyed, and which of them are next to each other.
+import time { Date }
+import ./curve { Curve }
+import ./weight { Weight }
+
+pub data Bed {
+  name: Text,
+  neighbors: List<Text> = [],
+  biomass: Weight,  // On the day of the survey, after any cut that was already made.
+  floor: Weight,
+  recovery_days: Size,
+  last_cut: Date? = none,
+  curve: Curve,
+}
+
+pub spec fn are_neighbors(a: Bed, b: Bed) -> Bool {
+  a.neighbors.has(b.name) or b.neighbors.has(a.name)
+}
+
+pub type Shore {
+  pub readonly surveyed_on: Date,
+  pub readonly beds: List<Bed>,
+
+  // For each bed, the positions in `beds` of those that it lists and of those that list it.
+  pub readonly adjacent: List<List<Size>>,
+}
+  claim has_unique_names(@beds)
+  claim is_adjacency_of(@beds, @adjacent)
+
+pub spec fn has_unique_names(beds: [Bed]) -> Bool {
+  every a in 0..beds.size {
+    every b in 0..a { beds[a].name != beds[b].name }
+  }
+}
+
+pub spec fn is_adjacency_of(beds: [Bed], adjacent: [List<Size>]) -> Bool {
+  adjacent.size == beds.size and every a in 0..beds.size {
+    (every b in adjacent[a] { b < beds.size and b != a })
+      and every b in 0..beds.size { adjacent[a].has(b) == are_neighbors(beds[a], beds[b]) }
+  }
+}
+
+pub type ShoreError =
+  | repeated_name(bed: Text)
+  | unknown_neighbor(bed: Text, neighbor: Text)
+  | own_neighbor(bed: Text)
+  | cut_after_survey(bed: Text)
+
+pub ShoreError is Shown {
+  fn text(self) -> Text {
+    match self {
+      :repeated_name(bed) => "two beds are named {bed}"
+      :unknown_neighbor(bed, neighbor) => "{bed} lists {neighbor} as a neighbor, which isn't a bed"
+      :own_neighbor(bed) => "{bed} lists itself as a neighbor"
+      :cut_after_survey(bed) => "the last cut of {bed} is later than the survey"
+    }
+  }
+}
+
+pub fn Shore.new(surveyed_on: Date, take beds: List<Bed>) -> Shore {
+  claim if succeeds {
+    result.surveyed_on == surveyed_on and result.beds == old beds
+  }
+
+  if beds.first_where(bed => bed.last_cut is some(cut) and cut > surveyed_on) is some(bed) {
+    fail ShoreError.cut_after_survey(bed.name)
+  }
+
+  adjacent = adjacency(beds)
+  Shore { surveyed_on, beds, adjacent }
+}
+
+fn positions_by_name(beds: [Bed]) -> Map<Text, Size> {
+  claim if succeeds {
+    every at, bed in beds { result.get(bed.name) == at }
+  }
+
+  claim if succeeds {
+    every name, at in result { at < beds.size and beds[at].name == name }
+  }
+
+  var positions = Map<Text, Size>()
+  for at, bed in beds {
+    if positions.has(bed.name) { fail ShoreError.repeated_name(bed.name) }
+    positions[bed.name] = at
+  }
+
+  positions
+}
+
+fn adjacency(beds: [Bed]) -> List<List<Size>> {
+  claim if succeeds { has_unique_names(beds) and is_adjacency_of(beds, result) }
+
+  positions = positions_by_name(beds)
+  var adjacent = List.filled(beds.size, List<Size>())
+  for at, bed in beds {
+    invariant is_linked_so_far(beds, adjacent, at, 0)
+
+    for done, name in bed.neighbors {
+      invariant is_linked_so_far(beds, adjacent, at, done)
+
+      // A wrong name is refused, since the bed that was meant would go unprotected.
+      other = positions.get(name) else fail ShoreError.unknown_neighbor(bed.name, name)
+      if other == at { fail ShoreError.own_neighbor(bed.name) }
+      prove every b in 0..beds.size {
+        lists(beds, at, done + 1, at, b) == (lists(beds, at, done, at, b) or b == other)
+      }
+
+      adjacent[at].push_unique(other)
+      adjacent[other].push_unique(at)
+    }
+  }
+
+  adjacent
+}
+
+// These two go by the beds before `at`, and by the first `done` neighbors of that one.
+spec fn is_linked_so_far(beds: [Bed], adjacent: [List<Size>], at: Int, done: Int) -> Bool {
+  adjacent.size == beds.size and every a in 0..beds.size {
+    (every b in adjacent[a] { b < beds.size and b != a }) and every b in 0..beds.size {
+      adjacent[a].has(b) == (lists(beds, at, done, a, b) or lists(beds, at, done, b, a))
+    }
+  }
+}
+
+spec fn lists(beds: [Bed], at: Int, done: Int, a: Int, b: Int) -> Bool {
+  (a < at and beds[a].neighbors.has(beds[b].name))
+    or (a == at and beds[a].neighbors[..done].has(beds[b].name))
+}

@@ -1,0 +1,17 @@
+import ./samples { bed, day, shore_of }
+
+test "two beds are adjacent if either lists the other, however often" {
+  shore = shore_of([bed("a", ["b", "b"]), bed("b", ["a"]), bed("c", ["b"]), bed("d")])
+  expect shore.adjacent == [[1], [0, 2], [1], []]
+}
+
+test "a name has to mean one other bed" {
+  expect shore_of([bed("a"), bed("a")]) fails :repeated_name("a")
+  expect shore_of([bed("a", ["B"]), bed("b")]) fails :unknown_neighbor("a", "B")
+  expect shore_of([bed("a", ["a"])]) fails :own_neighbor("a")
+}
+
+test "a last cut can be on the day of the survey, but no later" {
+  expect shore_of([Bed { ..bed("a"), last_cut: day(0) }]).beds.size == 1
+  expect shore_of([Bed { ..bed("a"), last_cut: day(1) }]) fails :cut_after_survey("a")
+}
