@@ -1,6 +1,6 @@
 // Seasonal regrowth curves: tables of daily growth by time of year and present biomass.
 import time { Date }
-import ./weight { Growth, Kg, Weight }
+import ./weight { Growth, Kg, Weight, max_weight }
 
 // Times of year are placed on a leap year's calendar, which has room for every date.
 const leap_year = 2000
@@ -22,14 +22,19 @@ pub TimeOfYear is Shown, FromText {
   }
 }
 
-fn place_in_year(month: time.Month, day: time.Day) -> Int { days_before_month[month - 1] + day }
+type Place = Int where 1 <= it <= days_in_year
+
+fn place_in_year(month: time.Month, day: time.Day) -> Place { days_before_month[month - 1] + day }
 
 // A row of a table: the growth in one day at this time of year, for each level of biomass.
 pub data Season { on: TimeOfYear, growth: List<Growth> }
 
-fn Season.place(self) -> Int { place_in_year(@on.month, @on.day) }
+fn Season.place(self) -> Place { place_in_year(@on.month, @on.day) }
 
 pub type Curve { levels: List<Weight>, seasons: List<Season> }
+  claim @levels.size >= 2 and @levels[0] == 0
+  claim every i in 1..@levels.size { @levels[i - 1] < @levels[i] }
+  claim @seasons.size >= 1 and every season in @seasons { season.growth.size == @levels.size }
 
 pub table CurveError   | message: Str {
   no_levels            | "it needs a biomass level above 0"
@@ -60,6 +65,9 @@ pub fn Curve.new(take levels: List<Weight>, take seasons: List<Season>) -> Curve
 
 // Returns what a bed of this biomass weighs after growing for the day of `date`.
 pub fn Curve.grow(self, date: Date, biomass: Weight) -> Weight {
+  claim never panics
+  claim terminates
+
   // The table says nothing about a heavier bed, so no bed is expected to grow past its top level.
   claim result <= max(biomass, @top_level())
 
@@ -69,25 +77,40 @@ pub fn Curve.grow(self, date: Date, biomass: Weight) -> Weight {
 
 fn Curve.top_level(self) -> Weight { @levels[@levels.size - 1] }
 
-// Two entries of a table, and how far a point is from each of them.
-data Span { before: Size, after: Size, since: Int, until: Int }
+// Two entries of a table, and how far a point between them is from each, in days or in grams.
+data Span { before: Size, after: Size, since: Size, until: Size } where since + until > 0
 
 // Interpolates linearly along both sides of the table, and rounds down once, at the end.
-fn Curve.growth(self, date: Date, biomass: Weight) -> Kg {
+fn Curve.growth(self, date: Date, biomass: Weight) -> Growth {
+  proved require biomass <= @top_level()
+
   rows = @seasons_around(place_in_year(date.month, date.day))
   columns = @levels_around(biomass)
-  earlier = weighted_sum(@seasons[rows.before].growth, columns)
-  later = weighted_sum(@seasons[rows.after].growth, columns)
+  earlier = @seasons[rows.before].growth
+  later = @seasons[rows.after].growth
+  lighter = weighted_sum(earlier[columns.before].units, later[columns.before].units, rows)
+  heavier = weighted_sum(earlier[columns.after].units, later[columns.after].units, rows)
+  total = weighted_sum(Int(lighter), Int(heavier), columns)
   area = i128(rows.since + rows.until) * (columns.since + columns.until)
-  Kg.units(Int((earlier * rows.until + later * rows.since).floor_div(area)))
+  prove -max_weight.units * area <= total <= max_weight.units * area
+  grams = total.floor_div(area)
+  prove grams * area <= total < (grams + 1) * area
+  prove -max_weight.units <= grams <= max_weight.units
+  Kg.units(Int(grams))
 }
 
-fn weighted_sum(row: [Growth], span: Span) -> i128 {
-  i128(row[span.before].units) * span.until + i128(row[span.after].units) * span.since
+fn weighted_sum(before: Int, after: Int, span: Span) -> i128 {
+  claim result >= min(before, after) * (span.since + span.until)
+  claim result <= max(before, after) * (span.since + span.until)
+
+  i128(before) * span.until + i128(after) * span.since
 }
 
 // The last season of a year leads to the first of the next.
-fn Curve.seasons_around(self, place: Int) -> Span {
+fn Curve.seasons_around(self, place: Place) -> Span {
+  claim result.before < @seasons.size and result.after < @seasons.size
+  claim result.since + result.until <= 2 * days_in_year
+
   next = @seasons.partition_point(season => season.place() <= place)
   before = if next == 0 { @seasons.size - 1 } else { next - 1 }
   after = if next == @seasons.size { 0 } else { next }
@@ -97,6 +120,10 @@ fn Curve.seasons_around(self, place: Int) -> Span {
 }
 
 fn Curve.levels_around(self, biomass: Weight) -> Span {
+  proved require biomass <= @top_level()
+  claim result.before < @levels.size and result.after < @levels.size
+  claim result.since + result.until <= max_weight.units
+
   after = min(@levels.partition_point(level => level <= biomass), @levels.size - 1)
   before = after - 1
   since = biomass - @levels[before]

@@ -1,8 +1,9 @@
 // Helpers that the tests share.
 import time { Date }
 import ./curve { Curve, Season, TimeOfYear }
+import ./cuts { Cut }
 import ./shore { Bed, Shore }
-import ./weight { Growth }
+import ./weight { Growth, Weight }
 
 pub fn date(text: Str) -> Date { Date.parse(text) else panic("a test's date is valid") }
 
@@ -22,3 +23,5 @@ pub fn bed(name: Str, take neighbors: List<Text> = []) -> Bed {
 pub fn day(number: Int) -> Date { date("2027-03-01").plus_days(number) else panic("it's near") }
 
 pub fn shore_of(take beds: List<Bed>) -> Shore { Shore(day(0), beds) }
+
+pub fn cut(on_day: Int, name: Str, kg: Weight) -> Cut { Cut { date: day(on_day), bed: name, kg } }

@@ -23,9 +23,11 @@ pub type Shore {
 
   // For each bed, the positions in `beds` of those that it lists and of those that list it.
   pub readonly adjacent: List<List<Size>>,
+  positions: Map<Text, Size>,
 }
   claim has_unique_names(@beds)
   claim is_adjacency_of(@beds, @adjacent)
+  claim is_index_of(@beds, @positions)
 
 pub spec fn has_unique_names(beds: [Bed]) -> Bool {
   every a in 0..beds.size {
@@ -38,6 +40,11 @@ pub spec fn is_adjacency_of(beds: [Bed], adjacent: [List<Size>]) -> Bool {
     (every b in adjacent[a] { b < beds.size and b != a })
       and every b in 0..beds.size { adjacent[a].has(b) == are_neighbors(beds[a], beds[b]) }
   }
+}
+
+spec fn is_index_of(beds: [Bed], positions: Map<Text, Size>) -> Bool {
+  (every at, bed in beds { positions.get(bed.name) == at })
+    and every name, at in positions { at < beds.size and beds[at].name == name }
 }
 
 pub type ShoreError =
@@ -66,18 +73,21 @@ pub fn Shore.new(surveyed_on: Date, take beds: List<Bed>) -> Shore {
     fail ShoreError.cut_after_survey(bed.name)
   }
 
-  adjacent = adjacency(beds)
-  Shore { surveyed_on, beds, adjacent }
+  positions = positions_by_name(beds)
+  adjacent = adjacency(beds, positions)
+  Shore { surveyed_on, beds, adjacent, positions }
+}
+
+// Returns the position in `beds` of the bed with this name.
+pub fn Shore.find(self, name: Str) -> Size? {
+  claim (result is not none) == any bed in @beds { bed.name == name }
+  claim if result is some(at) { at < @beds.size and @beds[at].name == name }
+
+  @positions.get(name)
 }
 
 fn positions_by_name(beds: [Bed]) -> Map<Text, Size> {
-  claim if succeeds {
-    every at, bed in beds { result.get(bed.name) == at }
-  }
-
-  claim if succeeds {
-    every name, at in result { at < beds.size and beds[at].name == name }
-  }
+  claim if succeeds { is_index_of(beds, result) }
 
   var positions = Map<Text, Size>()
   for at, bed in beds {
@@ -88,10 +98,10 @@ fn positions_by_name(beds: [Bed]) -> Map<Text, Size> {
   positions
 }
 
-fn adjacency(beds: [Bed]) -> List<List<Size>> {
+fn adjacency(beds: [Bed], positions: Map<Text, Size>) -> List<List<Size>> {
+  proved require is_index_of(beds, positions)
   claim if succeeds { has_unique_names(beds) and is_adjacency_of(beds, result) }
 
-  positions = positions_by_name(beds)
   var adjacent = List.filled(beds.size, List<Size>())
   for at, bed in beds {
     invariant is_linked_so_far(beds, adjacent, at, 0)

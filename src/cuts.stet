@@ -1,0 +1,66 @@
+// Dated cuts, of which a plan is a list in any order.
+import time { Date }
+import ./shore { Shore }
+import ./weight { Kg, Weight, max_weight }
+
+pub data Cut { date: Date, bed: Text, kg: Weight }
+
+// These say that a plan can't be judged at all, and not that it breaks a rule.
+pub type PlanError = unknown_bed(Cut) | before_survey(Cut) | too_heavy
+
+pub PlanError is Shown {
+  fn text(self) -> Text {
+    match self {
+      :unknown_bed(cut) => "the cut on {cut.date} is of {cut.bed}, which isn't a bed"
+      :before_survey(cut) => "the cut of {cut.bed} on {cut.date} is earlier than the survey"
+      :too_heavy => "the cuts add up to more than a trillion kg"
+    }
+  }
+}
+
+pub fn total_weight(cuts: [Cut]) -> Weight {
+  claim fails == (cuts.sum(cut => cut.kg) > max_weight)
+  claim if succeeds { result == cuts.sum(cut => cut.kg) }
+
+  var total: Weight = 0
+  for cut in cuts {
+    total = Weight.of(total + cut.kg) else fail PlanError.too_heavy
+  }
+
+  total
+}
+
+// What one bed's cuts take on a date.
+pub fn taken_on(own_cuts: [Cut], date: Date) -> Kg {
+  own_cuts.sum(cut => if cut.date == date { cut.kg } else { 0 })
+}
+
+pub spec fn cuts_of(cuts: [Cut], bed: Str) -> [Cut] { cuts.filter(cut => cut.bed == bed) }
+
+pub spec fn fits_shore(shore: Shore, cuts: [Cut]) -> Bool {
+  cuts.sum(cut => cut.kg) <= max_weight and every cut in cuts {
+    cut.date >= shore.surveyed_on and any bed in shore.beds { bed.name == cut.bed }
+  }
+}
+
+// Returns the cuts of each of the shore's beds.
+pub fn cuts_by_bed(shore: Shore, cuts: [Cut]) -> List<List<Cut>> {
+  claim succeeds == fits_shore(shore, cuts)
+  claim if succeeds {
+    result.size == shore.beds.size
+      and every at, bed in shore.beds { result[at] == cuts_of(cuts, bed.name) }
+  }
+
+  _ = total_weight(cuts)
+  var by_bed = List.filled(shore.beds.size, List<Cut>())
+  for done, cut in cuts {
+    invariant by_bed.size == shore.beds.size
+    invariant every at, bed in shore.beds { by_bed[at] == cuts_of(cuts[..done], bed.name) }
+
+    at = shore.find(cut.bed) else fail PlanError.unknown_bed(cut)
+    if cut.date < shore.surveyed_on { fail PlanError.before_survey(cut) }
+    by_bed[at].push(cut)
+  }
+
+  by_bed
+}

@@ -1,0 +1,55 @@
+// Projects beds forward a day at a time. Each day, a bed is cut first, and what's left then grows.
+import time { Date }
+import ./cuts { Cut, cuts_by_bed, taken_on }
+import ./shore { Bed, Shore }
+import ./weight { Kg, Weight }
+
+// `biomass[n]` is the bed's weight n days after the survey, before any cut of that day.
+pub data Projection { bed: Text, biomass: List<Weight> }
+
+// Projects each bed from the day of the survey through `last_day`, whether or not the cuts are
+// safe.
+pub fn project(shore: Shore, cuts: [Cut], last_day: Date) -> List<Projection> {
+  by_bed = cuts_by_bed(shore, cuts)
+  List.filled_by(shore.beds.size, at => Projection {
+    bed: shore.beds[at].name,
+    biomass: project_bed(shore.beds[at], shore.surveyed_on, by_bed[at], last_day),
+  })
+}
+
+// What a bed weighs on a day, given by its number, before any cut of that day.
+pub spec fn standing(bed: Bed, surveyed_on: Date, own_cuts: [Cut], day: time.DayNumber) -> Weight {
+  decreases day - surveyed_on.day_number()
+
+  if day <= surveyed_on.day_number() { return bed.biomass }
+  eve = Date.from_day_number(day - 1)
+  left = standing(bed, surveyed_on, own_cuts, day - 1) - taken_exactly(own_cuts, eve)
+  bed.curve.grow(eve, max(left, 0))
+}
+
+pub spec fn taken_exactly(own_cuts: [Cut], date: Date) -> Kg {
+  own_cuts.sum(cut => if cut.date == date { cut.kg } else { 0 })
+}
+
+pub fn project_bed(bed: Bed, surveyed_on: Date, own_cuts: [Cut], last_day: Date) -> List<Weight> {
+  claim result.size == max(time.days_between(surveyed_on, last_day) + 1, 0)
+  claim every n, biomass in result {
+    biomass == standing(bed, surveyed_on, own_cuts, surveyed_on.day_number() + n)
+  }
+
+  var mornings = List<Weight>(), biomass = bed.biomass
+  first = surveyed_on.day_number()
+  for day in first..=last_day.day_number() {
+    invariant mornings.size == day - first
+    invariant every n, each in mornings { each == standing(bed, surveyed_on, own_cuts, first + n) }
+    invariant biomass == standing(bed, surveyed_on, own_cuts, day)
+
+    mornings.push(biomass)
+    date = Date.from_day_number(day)
+
+    // A plan may ask for more than there is, which leaves bare rock.
+    biomass = bed.curve.grow(date, max(biomass - taken_on(own_cuts, date), 0))
+  }
+
+  mornings
+}
