@@ -1,0 +1,132 @@
+// The rules that make a plan safe, and the check that holds any plan to them.
+import time { Date, days_between }
+import ./cuts { Cut, cuts_by_bed, cuts_of, fits_shore, taken_on }
+import ./projection { project_bed, standing, taken_exactly }
+import ./shore { Bed, Shore, are_neighbors }
+import ./weight { Kg, Weight }
+
+pub spec fn is_safe(shore: Shore, cuts: [Cut]) -> Bool {
+  every bed in shore.beds {
+    every i in 0..cuts_of(cuts, bed.name).size { is_safe_cut(shore, cuts, bed, i) }
+  }
+}
+
+// Whether the bed's cut number i is safe.
+pub spec fn is_safe_cut(shore: Shore, cuts: [Cut], bed: Bed, i: Int) -> Bool {
+  own = cuts_of(cuts, bed.name)
+  date = own[i].date
+  standing(bed, shore.surveyed_on, own, date.day_number()) - taken_exactly(own, date) >= bed.floor
+    and has_recovered(bed, own, date, i)
+    and every other in shore.beds {
+      if are_neighbors(bed, other) { has_recovered(other, cuts_of(cuts, other.name), date, none) }
+    }
+}
+
+// Whether a date is outside every recovery period of a bed, leaving out the cut at `except`.
+pub spec fn has_recovered(bed: Bed, own_cuts: [Cut], date: Date, except: Int?) -> Bool {
+  not (bed.last_cut is some(last) and is_in_recovery(bed, last, date))
+    and every i, cut in own_cuts { except == i or not is_in_recovery(bed, cut.date, date) }
+}
+
+pub spec fn is_in_recovery(bed: Bed, cut_on: Date, date: Date) -> Bool {
+  cut_on.day_number() <= date.day_number() <= cut_on.day_number() + bed.recovery_days
+}
+
+// `left` is negative if the cut asks for more than there is.
+pub data BelowFloor { left: Kg, floor: Weight }
+
+// This is the bed that's cut, or one of its neighbors.
+pub data Recovering { bed: Text, cut_on: Date, recovery_days: Size }
+
+pub type Problem = below_floor(BelowFloor) | recovering(Recovering)
+pub data Breach { cut: Cut, problem: Problem }
+
+// Returns each way in which the cuts break a rule, by date. A cut that breaks one still counts as
+// made when the others are judged.
+pub fn check_plan(shore: Shore, cuts: [Cut]) -> List<Breach> {
+  claim succeeds == fits_shore(shore, cuts)
+  claim if succeeds { result.is_empty() == is_safe(shore, cuts) }
+
+  by_bed = cuts_by_bed(shore, cuts)
+  var breaches = List<Breach>()
+  for at in 0..shore.beds.size {
+    invariant breaches.is_empty() == every bed in shore.beds[..at] {
+      every i in 0..cuts_of(cuts, bed.name).size { is_safe_cut(shore, cuts, bed, i) }
+    }
+
+    breaches += check_bed(shore, by_bed, at, proof_only(cuts))
+  }
+
+  breaches.sort_by(breach => breach.cut.date)
+  breaches
+}
+
+spec fn is_grouping(shore: Shore, cuts: [Cut], by_bed: [List<Cut>]) -> Bool {
+  by_bed.size == shore.beds.size
+    and every at, bed in shore.beds { by_bed[at] == cuts_of(cuts, bed.name) }
+}
+
+fn check_bed(shore: Shore, by_bed: [List<Cut>], at: Size, cuts: ProofOnly<[Cut]>) -> List<Breach> {
+  proved require at < shore.beds.size and is_grouping(shore, cuts, by_bed)
+  claim result.is_empty()
+    == every i in 0..by_bed[at].size { is_safe_cut(shore, cuts, shore.beds[at], i) }
+
+  bed = shore.beds[at]
+  own = by_bed[at]
+  last = own.max_by(cut => cut.date) else return []
+  mornings = project_bed(bed, shore.surveyed_on, own, last.date)
+
+  var breaches = List<Breach>()
+  for i, cut in own {
+    invariant breaches.is_empty() == every done in 0..i { is_safe_cut(shore, cuts, bed, done) }
+
+    left = mornings[days_between(shore.surveyed_on, cut.date)] - taken_on(own, cut.date)
+    if left < bed.floor {
+      breaches.push(Breach { cut, problem: :below_floor(BelowFloor { left, floor: bed.floor }) })
+    }
+
+    if recovery_on(bed, own, cut.date, except: i) is some(recovering) {
+      breaches.push(Breach { cut, problem: :recovering(recovering) })
+    }
+
+    breaches += recovering_neighbors(shore, by_bed, at, cut.date)
+      .map(recovering => Breach { cut, problem: :recovering(recovering) })
+  }
+
+  breaches
+}
+
+pub fn recovering_neighbors(
+  shore: Shore,
+  by_bed: [List<Cut>],
+  at: Size,
+  date: Date,
+) -> List<Recovering> {
+  require at < shore.beds.size and by_bed.size == shore.beds.size
+  claim result.is_empty() == every other in 0..shore.beds.size {
+    if are_neighbors(shore.beds[at], shore.beds[other]) {
+      has_recovered(shore.beds[other], by_bed[other], date, none)
+    }
+  }
+
+  shore.adjacent[at].filter_map(other => recovery_on(shore.beds[other], by_bed[other], date))
+}
+
+// Returns the latest cut that a bed is recovering from on a date, leaving out the one at `except`.
+pub fn recovery_on(bed: Bed, own_cuts: [Cut], date: Date, except: Int? = none) -> Recovering? {
+  claim (result is none) == has_recovered(bed, own_cuts, date, except)
+
+  var latest: Date? = none
+  if bed.last_cut is some(last) and is_recovering(bed, last, date) { latest = last }
+  for i, cut in own_cuts {
+    if except == i or not is_recovering(bed, cut.date, date) { continue }
+    if latest is some(found) and found > cut.date { continue }
+    latest = cut.date
+  }
+
+  Recovering { bed: bed.name, cut_on: try latest, recovery_days: bed.recovery_days }
+}
+
+fn is_recovering(bed: Bed, cut_on: Date, date: Date) -> Bool {
+  0 <= days_between(cut_on, date) <= bed.recovery_days
+}
