@@ -1,6 +1,6 @@
 // Projects beds forward a day at a time. Each day, a bed is cut first, and what's left then grows.
 import time { Date }
-import ./cuts { Cut, cuts_by_bed, taken_on }
+import ./cuts { Cut, cuts_by_bed, cuts_of, taken_on }
 import ./shore { Bed, Shore }
 import ./weight { Kg, Weight }
 
@@ -10,6 +10,19 @@ pub data Projection { bed: Text, biomass: List<Weight> }
 // Projects each bed from the day of the survey through `last_day`, whether or not the cuts are
 // safe.
 pub fn project(shore: Shore, cuts: [Cut], last_day: Date) -> List<Projection> {
+  claim if succeeds {
+    result.size == shore.beds.size and every at, bed in shore.beds {
+      result[at].bed == bed.name and every n, biomass in result[at].biomass {
+        biomass == standing(
+          bed,
+          shore.surveyed_on,
+          cuts_of(cuts, bed.name),
+          shore.surveyed_on.day_number() + n,
+        )
+      }
+    }
+  }
+
   by_bed = cuts_by_bed(shore, cuts)
   List.filled_by(shore.beds.size, at => Projection {
     bed: shore.beds[at].name,

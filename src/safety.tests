@@ -1,4 +1,5 @@
 import ./samples { bed, cut, date, day, shore_of, steady }
+import ./worlds { SmallBed, model_is_safe, names, small_shore }
 
 fn problems(shore: Shore, cuts: [Cut]) -> List<Problem> {
   check_plan(shore, cuts).map(breach => breach.problem)
@@ -73,4 +74,19 @@ test "a recovery may outlast the calendar" {
   shore = Shore(date("9999-12-01"), [Bed { ..bed("a"), recovery_days: forever, last_cut: day(0) }])
   expect problems(shore, [Cut { date: date("9999-12-31"), bed: "a", kg: 1 }])
     == [recovering("a", 0, forever)]
+}
+
+type Position = Int where 0 <= it <= 3
+type Small = Int where 0 <= it <= 30
+
+// Each cut is tried on top of the safe ones before it, so that long safe plans come up too.
+test "the check agrees with the model" (beds: [SmallBed; 4], tries: [(Small, Position, Small); 8]) {
+  shore = small_shore(beds)
+  var cuts = List<Cut>()
+  for (on_day, at, kg) in tries {
+    cuts.push(cut(on_day, names[at], Weight(kg)))
+    is_accepted = check_plan(shore, cuts).is_empty()
+    expect is_accepted == model_is_safe(shore.beds, cuts)
+    if not is_accepted { _ = cuts.pop() }
+  }
 }

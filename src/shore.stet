@@ -26,6 +26,9 @@ pub type Shore {
   positions: Map<Text, Size>,
 }
   claim has_unique_names(@beds)
+  claim every bed in @beds {
+    if bed.last_cut is some(cut) { cut <= @surveyed_on }
+  }
   claim is_adjacency_of(@beds, @adjacent)
   claim is_index_of(@beds, @positions)
 

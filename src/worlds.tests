@@ -1,0 +1,71 @@
+// Small generated shores, and a plain model of the rules that's written from SPEC.md and NOTES.md.
+import ./curve { Curve }
+import ./cuts { Cut }
+import ./samples { day, season, shore_of }
+import ./shore { Bed, Shore }
+import ./weight { Growth, Kg, Weight }
+
+pub type Few = Int where 0 <= it <= 8
+type Figure = Int where -4 <= it <= 9
+
+pub data SmallBed {
+  lists: [Bool; 4],
+  biomass: Few,
+  floor: Few,
+  recovery_days: Few,
+  days_since_cut: Few?,
+  growth: [Figure; 4],
+}
+
+pub const names = ["a", "b", "c", "d"]
+
+pub fn small_shore(beds: [SmallBed; 4]) -> Shore {
+  shore_of(List.filled_by(4, at => {
+    small = beds[at]
+    growth = small.growth[..].map(kg => Growth(kg))
+    var neighbors = List<Text>()
+    for other in 0..4 {
+      if other != at and small.lists[other] { neighbors.push(names[other]) }
+    }
+
+    Bed {
+      name: names[at],
+      neighbors,
+      biomass: Weight(small.biomass * 10),
+      floor: Weight(small.floor * 5),
+      recovery_days: small.recovery_days,
+      last_cut: small.days_since_cut.map(days => day(-days)),
+      curve: Curve([30, 70], [season("03-03", growth[..2]), season("03-17", growth[2..])]),
+    }
+  }))
+}
+
+// Lives through the first 100 days with a countdown for each bed. Only growth is the real code's,
+// and that has a model of its own.
+pub fn model_is_safe(beds: [Bed], cuts: [Cut]) -> Bool {
+  var biomass = beds.map(bed => Kg(bed.biomass)), closed_for = List.filled(beds.size, 0)
+  for today in -10..100 {
+    for at, bed in beds {
+      if bed.last_cut == day(today) { closed_for[at] = bed.recovery_days + 1 }
+    }
+
+    for cut in cuts.filter(cut => cut.date == day(today)) {
+      at = beds.find_where(bed => bed.name == cut.bed) else panic("the cut is of a bed")
+      for other, bed in beds {
+        is_near = other == at or bed.neighbors.has(cut.bed) or beds[at].neighbors.has(bed.name)
+        if is_near and closed_for[other] > 0 { return false }
+      }
+
+      biomass[at] -= cut.kg
+      if biomass[at] < beds[at].floor { return false }
+      closed_for[at] = beds[at].recovery_days + 1
+    }
+
+    for at, bed in beds {
+      if today >= 0 { biomass[at] = bed.curve.grow(day(today), biomass[at]) }
+      closed_for[at] -= 1
+    }
+  }
+
+  true
+}
