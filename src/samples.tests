@@ -2,6 +2,7 @@
 import time { Date }
 import ./curve { Curve, Season, TimeOfYear }
 import ./cuts { Cut }
+import ./request { Request }
 import ./shore { Bed, Shore }
 import ./weight { Growth, Weight }
 
@@ -25,3 +26,7 @@ pub fn day(number: Int) -> Date { date("2027-03-01").plus_days(number) else pani
 pub fn shore_of(take beds: List<Bed>) -> Shore { Shore(day(0), beds) }
 
 pub fn cut(on_day: Int, name: Str, kg: Weight) -> Cut { Cut { date: day(on_day), bed: name, kg } }
+
+pub fn request(target: Weight, first: Int, last: Int) -> Request {
+  Request { target, first_day: day(first), last_day: day(last) }
+}

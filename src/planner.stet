@@ -1,0 +1,39 @@
+// Proposes dated cuts toward a harvest target.
+import ./cuts { Cut, fits_shore, total_weight }
+import ./request { Request, RequestError }
+import ./rotation { Rotation }
+import ./safety { check_plan, is_safe }
+import ./shore { Shore }
+import ./weight { Weight }
+
+// The cuts are in order of date, and `harvest` is their total.
+pub data Proposal { cuts: List<Cut>, harvest: Weight, shortfall: Weight }
+
+pub fn propose(shore: Shore, request: Request) -> Proposal {
+  claim succeeds == (shore.surveyed_on <= request.first_day <= request.last_day)
+  claim if succeeds {
+    fits_shore(shore, result.cuts) and is_safe(shore, result.cuts)
+  }
+
+  claim if succeeds {
+    every cut in result.cuts { request.first_day <= cut.date <= request.last_day }
+  }
+
+  claim if succeeds { result.harvest == result.cuts.sum(cut => cut.kg) }
+  claim if succeeds { result.harvest + result.shortfall == request.target }
+
+  if request.first_day < shore.surveyed_on { fail RequestError.starts_before_survey }
+  if request.last_day < request.first_day { fail RequestError.ends_before_start }
+
+  cuts = Rotation {}.follow(shore, request)
+  harvest = checked_harvest(shore, request, cuts) else panic("the search broke a rule")
+  Proposal { cuts, harvest, shortfall: request.target - harvest }
+}
+
+// Returns the total of the cuts, or none unless they're safe and keep to the request.
+fn checked_harvest(shore: Shore, request: Request, cuts: [Cut]) -> Weight? {
+  breaches = check_plan(shore, cuts) catch _ { return none }
+  harvest = total_weight(cuts) catch _ { return none }
+  is_in_time = cuts.all(cut => request.first_day <= cut.date <= request.last_day)
+  if breaches.is_empty() and is_in_time and harvest <= request.target { harvest } else { none }
+}

@@ -1,0 +1,44 @@
+import ./samples { bed, cut, request, shore_of }
+import ./worlds { Few, SmallBed, model_is_safe, small_shore }
+
+test "a target that's within reach is met exactly" {
+  expect propose(shore_of([bed("a"), bed("b")]), request(150, 0, 0))
+    == Proposal { cuts: [cut(0, "a", 100), cut(0, "b", 50)], harvest: 150, shortfall: 0 }
+}
+
+test "a target of nothing opens no bed" {
+  expect propose(shore_of([bed("a")]), request(0, 0, 30)).cuts == []
+}
+
+test "what can't be cut safely is the shortfall" {
+  proposal = propose(shore_of([bed("a", ["b"]), bed("b")]), request(150, 0, 0))
+  expect proposal.harvest == 100 and proposal.shortfall == 50
+}
+
+test "a request's dates have to make sense" {
+  expect propose(shore_of([bed("a")]), request(1, -1, 5)) fails :starts_before_survey
+  expect propose(shore_of([bed("a")]), request(1, 5, 4)) fails :ends_before_start
+}
+
+test "the last check refuses cuts that are unsafe, out of time or over the target" {
+  shore = shore_of([bed("a")])
+  expect checked_harvest(shore, request(200, 1, 5), [cut(1, "a", 50)]) == 50
+  expect checked_harvest(shore, request(200, 1, 5), [cut(1, "a", 150)]) is none
+  expect checked_harvest(shore, request(200, 1, 5), [cut(each(0, 6), "a", 50)]) is none
+  expect checked_harvest(shore, request(49, 1, 5), [cut(1, "a", 50)]) is none
+}
+
+type Target = Int where 0 <= it <= 600
+type Length = Int where 0 <= it <= 30
+
+test "the model finds every proposal safe" (
+  beds: [SmallBed; 4],
+  target: Target,
+  first: Few,
+  length: Length,
+) {
+  shore = small_shore(beds)
+  cuts = propose(shore, request(Weight(target), first, first + length)).cuts
+  expect model_is_safe(shore.beds, cuts)
+  expect cuts.all(each => each.kg > 0) and cuts.map(each => each.date).is_sorted()
+}

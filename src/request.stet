@@ -1,0 +1,13 @@
+// What the planner is asked for.
+import time { Date }
+import ./weight { Weight }
+
+// Cuts may be made on both days, and on those between.
+pub data Request { target: Weight, first_day: Date, last_day: Date }
+
+pub table RequestError | message: Str {
+  starts_before_survey | "the first day is earlier than the survey"
+  ends_before_start    | "the last day is earlier than the first"
+}
+
+pub fn Request.days(self) -> Int { time.days_between(@first_day, @last_day) + 1 }

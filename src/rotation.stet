@@ -1,0 +1,87 @@
+// Harvests a shore in rounds. Nothing here has to be trusted, since the planner checks the result.
+import time { Date, DayNumber }
+import ./cuts { Cut }
+import ./request { Request }
+import ./shore { Shore }
+import ./weight { Kg, Weight }
+
+// Rounds begin `delay` days after the request's first day, and come every `spacing` days.
+pub data Rotation { delay: Size = 0, spacing: Size = 1 } where spacing > 0
+
+// There's always a round on the last day, so a plan that's short leaves no bed open with some to
+// spare.
+fn Rotation.has_round(self, request: Request, date: Date) -> Bool {
+  since = time.days_between(request.first_day, date) - @delay
+  date == request.last_day or (since >= 0 and since % @spacing == 0)
+}
+
+// Returns the cuts by date. They stop when they reach the target.
+pub fn Rotation.follow(self, shore: Shore, request: Request) -> List<Cut> {
+  var harvest = Harvest(shore, request.target)
+  for day in shore.surveyed_on.day_number()..=request.last_day.day_number() {
+    if harvest.wanted == 0 { break }
+    date = Date.from_day_number(day)
+    if @has_round(request, date) { harvest.cut_round(date) }
+    harvest.grow(date)
+  }
+
+  harvest.cuts
+}
+
+// A harvest under way. `biomass` and `opens_on` have an entry for each bed.
+type Harvest {
+  shore: read Shore,
+  wanted: Weight,
+  biomass: List<Weight>,
+  opens_on: List<Int>,
+  cuts: List<Cut> = [],
+}
+
+fn Harvest.new(shore: Shore, target: Weight) -> Harvest {
+  var harvest = Harvest {
+    shore,
+    wanted: target,
+    biomass: shore.beds.map(bed => bed.biomass),
+    opens_on: List.filled(shore.beds.size, Int(shore.surveyed_on.day_number())),
+  }
+
+  for at, bed in shore.beds {
+    if bed.last_cut is some(date) { harvest.close_around(at, date) }
+  }
+
+  harvest
+}
+
+fn Harvest.close_around(edit self, at: Size, cut_on: Date) {
+  recovered = cut_on.day_number() + @shore.beds[at].recovery_days + 1
+  @opens_on[at] = max(@opens_on[at], recovered)
+  for other in @shore.adjacent[at] { @opens_on[other] = max(@opens_on[other], recovered) }
+}
+
+// What could be cut from a bed today.
+fn Harvest.available(self, at: Size, today: DayNumber) -> Weight {
+  if @opens_on[at] > today { 0 } else { max(@biomass[at] - @shore.beds[at].floor, 0) }
+}
+
+// Cuts the open beds, from the richest down. Each cut closes its neighbors.
+fn Harvest.cut_round(edit self, date: Date) {
+  today = date.day_number()
+  var open = List<Size>()
+  for at in 0..@biomass.size {
+    if @available(at, today) > 0 { open.push(at) }
+  }
+
+  open.sort_by(at => -@available(at, today))
+  for at in open {
+    kg = min(@available(at, today), @wanted)
+    if kg == 0 { continue }
+    @cuts.push(Cut { date, bed: @shore.beds[at].name, kg })
+    @biomass[at] -= kg
+    @wanted -= kg
+    @close_around(at, date)
+  }
+}
+
+fn Harvest.grow(edit self, date: Date) {
+  for at, bed in @shore.beds { @biomass[at] = bed.curve.grow(date, @biomass[at]) }
+}
