@@ -1,13 +1,15 @@
 // Proposes dated cuts toward a harvest target.
 import ./cuts { Cut, fits_shore, total_weight }
+import ./limits { Limit, find_limits }
 import ./request { Request, RequestError }
 import ./rotation { Rotation }
 import ./safety { check_plan, is_safe }
 import ./shore { Shore }
 import ./weight { Weight }
 
-// The cuts are in order of date, and `harvest` is their total.
-pub data Proposal { cuts: List<Cut>, harvest: Weight, shortfall: Weight }
+// The cuts are in order of date, and `harvest` is their total. `limits` is empty unless there's a
+// shortfall.
+pub data Proposal { cuts: List<Cut>, harvest: Weight, shortfall: Weight, limits: List<Limit> }
 
 pub fn propose(shore: Shore, request: Request) -> Proposal {
   claim succeeds == (shore.surveyed_on <= request.first_day <= request.last_day)
@@ -27,7 +29,9 @@ pub fn propose(shore: Shore, request: Request) -> Proposal {
 
   cuts = Rotation {}.follow(shore, request)
   harvest = checked_harvest(shore, request, cuts) else panic("the search broke a rule")
-  Proposal { cuts, harvest, shortfall: request.target - harvest }
+  shortfall = request.target - harvest
+  limits: List<Limit> = if shortfall == 0 { [] } else { find_limits(shore, request, cuts) }
+  Proposal { cuts, harvest, shortfall, limits }
 }
 
 // Returns the total of the cuts, or none unless they're safe and keep to the request.

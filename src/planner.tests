@@ -1,9 +1,14 @@
+import ./limits { Cause }
 import ./samples { bed, cut, request, shore_of }
 import ./worlds { Few, SmallBed, model_is_safe, small_shore }
 
 test "a target that's within reach is met exactly" {
-  expect propose(shore_of([bed("a"), bed("b")]), request(150, 0, 0))
-    == Proposal { cuts: [cut(0, "a", 100), cut(0, "b", 50)], harvest: 150, shortfall: 0 }
+  expect propose(shore_of([bed("a"), bed("b")]), request(150, 0, 0)) == Proposal {
+    cuts: [cut(0, "a", 100), cut(0, "b", 50)],
+    harvest: 150,
+    shortfall: 0,
+    limits: [],
+  }
 }
 
 test "a target of nothing opens no bed" {
@@ -13,6 +18,7 @@ test "a target of nothing opens no bed" {
 test "what can't be cut safely is the shortfall" {
   proposal = propose(shore_of([bed("a", ["b"]), bed("b")]), request(150, 0, 0))
   expect proposal.harvest == 100 and proposal.shortfall == 50
+  expect proposal.limits.map(limit => limit.cause) == [:floor, :neighbor_recovery("a")]
 }
 
 test "a request's dates have to make sense" {
@@ -41,4 +47,40 @@ test "the model finds every proposal safe" (
   cuts = propose(shore, request(Weight(target), first, first + length)).cuts
   expect model_is_safe(shore.beds, cuts)
   expect cuts.all(each => each.kg > 0) and cuts.map(each => each.date).is_sorted()
+}
+
+// One more gram is tried on each day, and the check has to refuse it as often as the limit says.
+test "a shortfall names limits for every bed, and each of them really applied" (
+  beds: [SmallBed; 4],
+  first: Few,
+  length: Length,
+) {
+  shore = small_shore(beds)
+  asked = request(9999, first, first + length)
+  proposal = propose(shore, asked)
+  for small in shore.beds {
+    var causes = List<Cause>()
+    for date in asked.first_day.through(asked.last_day) {
+      extra = Cut { date, bed: small.name, kg: 0.001 }
+      problems = check_plan(shore, proposal.cuts + [extra])
+        .filter(breach => breach.cut == extra)
+        .map(breach => breach.problem)
+
+      var today = problems.map(problem => match problem {
+        :below_floor(_) => Cause.floor
+        :recovering(which) if which.bed == small.name => Cause.own_recovery
+        :recovering(which) => Cause.neighbor_recovery(which.bed)
+      })
+
+      if today.has(:floor) { today = [:floor] }
+      causes += Set.of(today).keys()
+    }
+
+    limits = proposal.limits.filter(limit => limit.bed == small.name)
+    expect not limits.is_empty()
+    expect limits.sum(limit => limit.days) == causes.size
+    for limit in limits {
+      expect limit.days == causes.count(cause => cause == limit.cause)
+    }
+  }
 }

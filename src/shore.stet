@@ -51,6 +51,7 @@ spec fn is_index_of(beds: [Bed], positions: Map<Text, Size>) -> Bool {
 }
 
 pub type ShoreError =
+  | no_beds
   | repeated_name(bed: Text)
   | unknown_neighbor(bed: Text, neighbor: Text)
   | own_neighbor(bed: Text)
@@ -59,6 +60,7 @@ pub type ShoreError =
 pub ShoreError is Shown {
   fn text(self) -> Text {
     match self {
+      :no_beds => "there are no beds"
       :repeated_name(bed) => "two beds are named {bed}"
       :unknown_neighbor(bed, neighbor) => "{bed} lists {neighbor} as a neighbor, which isn't a bed"
       :own_neighbor(bed) => "{bed} lists itself as a neighbor"
@@ -72,6 +74,8 @@ pub fn Shore.new(surveyed_on: Date, take beds: List<Bed>) -> Shore {
     result.surveyed_on == surveyed_on and result.beds == old beds
   }
 
+  // A shortfall on a shore with no beds would have no limit to explain it.
+  if beds.is_empty() { fail ShoreError.no_beds }
   if beds.first_where(bed => bed.last_cut is some(cut) and cut > surveyed_on) is some(bed) {
     fail ShoreError.cut_after_survey(bed.name)
   }

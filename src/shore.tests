@@ -15,3 +15,5 @@ test "a last cut can be on the day of the survey, but no later" {
   expect shore_of([Bed { ..bed("a"), last_cut: day(0) }]).beds.size == 1
   expect shore_of([Bed { ..bed("a"), last_cut: day(1) }]) fails :cut_after_survey("a")
 }
+
+test "a shore has at least one bed" { expect shore_of([]) fails :no_beds }
