@@ -1,9 +1,12 @@
 // Dated cuts, of which a plan is a list in any order.
+import csv
 import time { Date }
 import ./shore { Shore }
 import ./weight { Kg, Weight, max_weight }
 
 pub data Cut { date: Date, bed: Text, kg: Weight }
+
+pub Cut is csv.Csv
 
 // These say that a plan can't be judged at all, and not that it breaks a rule.
 pub type PlanError = unknown_bed(Cut) | before_survey(Cut) | too_heavy

@@ -5,7 +5,7 @@ import ./weight { Weight }
 
 pub data Bed {
   name: Text,
-  neighbors: List<Text> = [],
+  neighbors: List<Text>,
   biomass: Weight,  // On the day of the survey, after any cut that was already made.
   floor: Weight,
   recovery_days: Size,

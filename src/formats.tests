@@ -1,0 +1,63 @@
+import ./samples { bed, cut, day, steady }
+
+const shore_json = """
+  \{
+    "surveyed_on": "2027-03-01",
+    "curves": \{"wrack": \{"biomass": [0, 1000], "seasons": [\{"on": "01-01", "growth": [1, 1]}]}},
+    "beds": [
+      \{"name": "a", "neighbors": ["b"], "biomass": 500, "floor": 400, "recovery_days": 10,
+       "curve": "wrack", "last_cut": "2027-02-27"},
+      \{"name": "b", "neighbors": [], "biomass": 12.5, "floor": 400, "recovery_days": 10,
+       "curve": "wrack"}
+    ]
+  }
+  """
+
+fn mistake(from: Str, to: Str) -> Text {
+  _ = read_shore(shore_json.replace(from, to)) catch e { return e.message }
+  "none"
+}
+
+fn plan_mistake(text: Str) -> Text {
+  _ = read_plan(text) catch e { return e.message }
+  "none"
+}
+
+test "a shore is read with its curves and earlier cuts" {
+  shore = read_shore(shore_json)
+  expect shore.surveyed_on == day(0)
+  expect shore.beds
+    == [Bed { ..bed("a", ["b"]), last_cut: day(-2) }, Bed { ..bed("b"), biomass: 12.5 }]
+}
+
+test "a mistake in a shore is refused, and pointed out" {
+  expect mistake("last_cut", "lastcut").contains("lastcut isn't allowed here")
+  expect mistake(`"neighbors": [], `, "") == `"beds[1].neighbors": is needed`
+  expect mistake("12.5", "-1") == `"beds[1].biomass": must be 0 to 1000000000000`
+  expect mistake("12.5", "12.0005").contains("at most 3 digits after the point")
+  expect mistake(`days": 10`, `days": -1`).contains(`recovery_days": must be at least 0`)
+  expect mistake("01-01", "02-30").contains("must be a month and a day")
+  expect mistake("[1, 1]", "[1]").starts_with("curve wrack: each season needs one growth figure")
+  expect mistake(`"curve": "wrack"`, `"curve": "kelp"`)
+    == "a uses the curve kelp, which isn't given"
+  expect mistake(`["b"]`, `["c"]`) == "a lists c as a neighbor, which isn't a bed"
+}
+
+test "a plan's columns are found by name" {
+  expect read_plan("bed,crew,kg,date\r\na,Ann,1.5,2027-03-02\r\n") == [cut(1, "a", 1.5)]
+}
+
+test "a mistake in a plan is refused, and pointed out" {
+  expect plan_mistake("date,bed,kg\n2027-03-01,a,-1\n")
+    == "kg: must be 0 to 1000000000000, on line 2"
+  expect plan_mistake("date,bed,kg\n1/3/27,a,1\n").starts_with("date: must be a date")
+  expect plan_mistake("date,bed\n2027-03-01,a\n").starts_with("kg: there's no column")
+}
+
+test "a file with no header isn't taken for a plan with no cuts" {
+  expect plan_mistake(each("2027-03-01,a,900\n", "")).starts_with("date: there's no column")
+}
+
+test "a plan reads back as it was written" (cuts: List<Cut>) {
+  expect read_plan(write_plan(cuts)) == cuts
+}
