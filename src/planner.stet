@@ -30,7 +30,9 @@ pub fn propose(shore: Shore, request: Request) -> Proposal {
   cuts = Rotation {}.follow(shore, request)
   harvest = checked_harvest(shore, request, cuts) else panic("the search broke a rule")
   shortfall = request.target - harvest
-  limits: List<Limit> = if shortfall == 0 { [] } else { find_limits(shore, request, cuts) }
+  if shortfall == 0 { return Proposal { cuts, harvest, shortfall, limits: [] } }
+
+  limits = find_limits(shore, request, cuts) catch _ { panic("the cuts were just checked") }
   Proposal { cuts, harvest, shortfall, limits }
 }
 

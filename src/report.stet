@@ -1,0 +1,39 @@
+// Words the library's answers for the people who read the command's output.
+import unicode
+import ./limits { Cause }
+import ./planner { Proposal }
+import ./request { Request }
+
+pub fn schedule(proposal: Proposal) -> Text {
+  rows = proposal.cuts.map(cut => row(["{cut.date}", cut.bed, "{cut.kg}"]))
+  tabulate(["date", "bed", "kg"], rows, [:left, :left, :right])
+}
+
+// Says how much of the target is met, and what held back the rest.
+pub fn outcome(proposal: Proposal, request: Request) -> Text {
+  cuts = proposal.cuts.size.with_noun("cut", "cuts")
+  if proposal.shortfall == 0 {
+    return "The target of {request.target} kg is met, in {cuts}.\n"
+  }
+
+  rows = proposal.limits.map(limit => {
+    row([limit.bed, describe_cause(limit.cause), "{limit.days}", "{limit.withheld}"])
+  })
+
+  "Short by {proposal.shortfall} kg: {proposal.harvest} of {request.target} kg by {request.last_day}, in {cuts}.\n\n"
+    + tabulate(["bed", "held back by", "days", "up to kg"], rows, [:left, :left, :right, :right])
+}
+
+fn describe_cause(cause: Cause) -> Text {
+  match cause {
+    :floor => "its floor"
+    :own_recovery => "its own recovery"
+    :neighbor_recovery(neighbor) => "the recovery of {neighbor}"
+  }
+}
+
+fn row(cells: [Text]) -> List<Text> { copy cells }
+
+fn tabulate(header: [Text], rows: [List<Text>], alignments: [unicode.Align]) -> Text {
+  unicode.format_table([row(header)] + rows, alignments)
+}
