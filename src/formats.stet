@@ -1,9 +1,10 @@
-// Reads a shore from JSON, and reads and writes plans as CSV.
+// Reads a shore from JSON, reads and writes plans as CSV, and writes projections as CSV.
 import csv
 import json { Json }
 import time { Date }
 import ./curve { Curve, Season }
 import ./cuts { Cut }
+import ./projection { Projection }
 import ./shore { Bed, Shore }
 import ./weight { Weight }
 
@@ -62,5 +63,20 @@ pub fn write_plan(cuts: [Cut]) -> Text {
   var writer = csv.Writer.for_programs(',', line_ending: :lf)
   writer.write_row(["date", "bed", "kg"])
   for cut in cuts { writer.write_row(["{cut.date}", cut.bed, "{cut.kg}"]) }
+  writer.take_text()
+}
+
+// There's a row for each of the projected dates, and a column for each bed.
+pub fn write_projections(projections: [Projection], dates: [Date]) -> Text {
+  var writer = csv.Writer.for_people(',', line_ending: :lf)
+  writer.write_cell("date")
+  for projection in projections { writer.write_cell(projection.bed) }
+  writer.end_row()
+  for n, date in dates {
+    writer.write_cell("{date}")
+    for projection in projections { writer.write_cell("{projection.biomass[n]}") }
+    writer.end_row()
+  }
+
   writer.take_text()
 }

@@ -3,10 +3,13 @@ import cli
 import io
 import system
 import time { Date }
+import ./cuts { Cut, total_weight }
 import ./formats
 import ./planner { propose }
+import ./projection { project }
 import ./report
 import ./request { Request }
+import ./safety { check_plan }
 import ./shore { Shore }
 import ./weight { Weight }
 
@@ -14,7 +17,9 @@ import ./weight { Weight }
 data Options { command: Command }
 
 type Command =
-  | plan(shore: cli.File, PlanOptions)  // propose dated cuts toward a target
+  | plan(shore: cli.File, PlanOptions)        // propose dated cuts toward a target
+  | check(shore: cli.File, plan: cli.File)    // check a plan that was made by hand
+  | project(shore: cli.File, ProjectOptions)  // print each bed's daily biomass, as CSV
 
 data PlanOptions {
   target: Weight,  // the weight to harvest
@@ -23,11 +28,18 @@ data PlanOptions {
   csv: Bool,       // print the cuts as a plan file, and the rest on standard error
 }
 
+data ProjectOptions {
+  plan: cli.File?,  // the cuts to make, if any
+  through: Date,    // the last day to print
+}
+
 Options is cli.Cli { command as "COMMAND" }
 
 PlanOptions is cli.Cli {
   target as "--target KG", from as "--from DATE", through as "--through DATE"
 }
+
+ProjectOptions is cli.Cli { plan as "--plan PLAN", through as "--through DATE" }
 
 table Exit        | code: u8 {
   done            | 0
@@ -56,6 +68,8 @@ fn complain(exit: Exit, message: Str) -> u8 {
 fn run(command: Command) -> Answer {
   match command {
     :plan(shore, options) => run_plan(load_shore(shore), options)
+    :check(shore, plan) => run_check(load_shore(shore), load_plan(plan))
+    :project(shore, options) => run_project(load_shore(shore), options)
   }
 }
 
@@ -72,8 +86,39 @@ fn run_plan(shore: Shore, options: PlanOptions) -> Answer {
   }
 }
 
+fn run_check(shore: Shore, cuts: [Cut]) -> Answer {
+  breaches = check_plan(shore, cuts) catch e { fail BadInput { message: e.text() } }
+  if not breaches.is_empty() {
+    return Answer { output: report.refusal(breaches), exit: :short_or_unsafe }
+  }
+
+  harvest = total_weight(cuts) catch _ { panic("the check has added these up") }
+  Answer { output: report.approval(cuts, harvest) }
+}
+
+fn run_project(shore: Shore, options: ProjectOptions) -> Answer {
+  if options.through < shore.surveyed_on {
+    fail BadInput { message: "the last day is earlier than the survey" }
+  }
+
+  cuts: List<Cut> = if options.plan is some(file) { load_plan(file) } else { [] }
+  projections = project(shore, cuts, options.through) catch e {
+    fail BadInput { message: e.text() }
+  }
+
+  Answer {
+    output: formats.write_projections(projections, shore.surveyed_on.through(options.through)),
+  }
+}
+
 fn load_shore(file: cli.File) -> Shore {
   formats.read_shore(read_text(file)) catch formats.FormatError(e) {
+    fail BadInput { message: "{file}: {e.message}" }
+  }
+}
+
+fn load_plan(file: cli.File) -> List<Cut> {
+  formats.read_plan(read_text(file)) catch formats.FormatError(e) {
     fail BadInput { message: "{file}: {e.message}" }
   }
 }

@@ -68,6 +68,43 @@ test "plan --csv prints nothing but the plan on standard output" with scenarios 
   })
 }
 
+test "check passes a plan that the planner printed" with scenarios {
+  with_tool(() => {
+    write_file("plan", run_command("plan shore --target 150 --through 2027-03-31 --csv").stdout)
+    expect run_command("check shore plan")
+      == CommandResult { stdout: "The plan is safe. It takes 150.000 kg, in 2 cuts.\n" }
+  })
+}
+
+test "check lists each breach, and exits with 1" with scenarios {
+  with_tool(() => {
+    write_file("plan", "date,bed,kg\n2027-03-05,a,105\n2027-04-01,b,500\n")
+    expect run_command("check shore plan") == CommandResult {
+      exit_code: 1,
+      stdout: """
+        The plan isn't safe.
+
+        date        bed       kg  problem
+        2027-03-05  a    105.000  leaves 399.000 kg, below the floor of 400.000 kg
+        2027-03-05  a    105.000  b is recovering for 10 days after its cut on 2027-02-23
+        2027-04-01  b    500.000  asks for 19.000 kg more than the whole bed
+
+        """,
+    }
+  })
+}
+
+test "project prints each morning's biomass" with scenarios {
+  with_tool(() => {
+    write_file("plan", "date,bed,kg\n2027-03-01,a,50\n")
+    expect run_command("project shore --through 2027-03-02 --plan plan") == CommandResult {
+      stdout: "date,a,b\n2027-03-01,500.000,450.000\n2027-03-02,451.000,451.000\n",
+    }
+
+    expect run_command("project shore --through 2027-03-02").stdout.ends_with("501.000,451.000\n")
+  })
+}
+
 test "bad input exits with 2" with scenarios {
   with_tool(() => {
     write_file("typo", shore_json.replace(`["b"]`, `["c"]`))
@@ -77,6 +114,11 @@ test "bad input exits with 2" with scenarios {
       == refusal("missing: no such file or folder")
     expect run_command("plan shore --target 1 --from 2027-02-28 --through 2027-04-01")
       == refusal("the first day is earlier than the survey")
+    expect run_command("project shore --through 2027-02-28")
+      == refusal("the last day is earlier than the survey")
+    write_file("plan", "date,bed,kg\n2027-03-09,z,1\n")
+    expect run_command("check shore plan")
+      == refusal("the cut on 2027-03-09 is of z, which isn't a bed")
     expect run_command("plan shore --target=-1 --through 2027-04-01").exit_code == 2
   })
 }

@@ -1,8 +1,11 @@
 // Words the library's answers for the people who read the command's output.
 import unicode
+import ./cuts { Cut }
 import ./limits { Cause }
 import ./planner { Proposal }
 import ./request { Request }
+import ./safety { Breach, Problem }
+import ./weight { Weight }
 
 pub fn schedule(proposal: Proposal) -> Text {
   rows = proposal.cuts.map(cut => row(["{cut.date}", cut.bed, "{cut.kg}"]))
@@ -29,6 +32,31 @@ fn describe_cause(cause: Cause) -> Text {
     :floor => "its floor"
     :own_recovery => "its own recovery"
     :neighbor_recovery(neighbor) => "the recovery of {neighbor}"
+  }
+}
+
+pub fn approval(cuts: [Cut], harvest: Weight) -> Text {
+  "The plan is safe. It takes {harvest} kg, in {cuts.size.with_noun("cut", "cuts")}.\n"
+}
+
+pub fn refusal(breaches: [Breach]) -> Text {
+  rows = breaches.map(breach => {
+    cut = breach.cut
+    row(["{cut.date}", cut.bed, "{cut.kg}", describe_problem(breach.problem)])
+  })
+
+  "The plan isn't safe.\n\n"
+    + tabulate(["date", "bed", "kg", "problem"], rows, [:left, :left, :right, :left])
+}
+
+fn describe_problem(problem: Problem) -> Text {
+  match problem {
+    :below_floor(bed) if bed.left < 0 => "asks for {-bed.left} kg more than the whole bed"
+    :below_floor(bed) => "leaves {bed.left} kg, below the floor of {bed.floor} kg"
+    :recovering(which) => {
+      days = which.recovery_days.with_noun("day", "days")
+      "{which.bed} is recovering for {days} after its cut on {which.cut_on}"
+    }
   }
 }
 

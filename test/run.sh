@@ -25,6 +25,12 @@ expect_text out 'The target of 4000.000 kg is met'
 expect_exit 1 "$PROGRAM" plan "$examples/cove.json" --target 9000 --through 2027-10-31
 expect_text out 'the recovery of mill-cove'
 
+expect_exit 1 "$PROGRAM" check "$examples/cove.json" "$examples/by-hand.csv"
+expect_text out 'mill-cove is recovering for 45 days after its cut on 2027-02-10'
+
+expect_exit 0 "$PROGRAM" project "$examples/cove.json" --through 2027-03-03
+expect_text out '2027-03-01,2600.000,1300.000,3100.000'
+
 expect_exit 2 "$PROGRAM" plan missing --target 1 --through 2027-10-31
 expect_text err 'no such file or folder'
 
