@@ -2,8 +2,8 @@
 import ./cuts { Cut, fits_shore, total_weight }
 import ./limits { Limit, find_limits }
 import ./request { Request, RequestError }
-import ./rotation { Rotation }
 import ./safety { check_plan, is_safe }
+import ./search { best_cuts }
 import ./shore { Shore }
 import ./weight { Weight }
 
@@ -27,7 +27,7 @@ pub fn propose(shore: Shore, request: Request) -> Proposal {
   if request.first_day < shore.surveyed_on { fail RequestError.starts_before_survey }
   if request.last_day < request.first_day { fail RequestError.ends_before_start }
 
-  cuts = Rotation {}.follow(shore, request)
+  cuts = best_cuts(shore, request)
   harvest = checked_harvest(shore, request, cuts) else panic("the search broke a rule")
   shortfall = request.target - harvest
   if shortfall == 0 { return Proposal { cuts, harvest, shortfall, limits: [] } }

@@ -1,0 +1,63 @@
+// Tries many rotations, and keeps the best. It may miss a plan that would reach the target.
+import time { days_between }
+import ./cuts { Cut }
+import ./projection { project_bed }
+import ./request { Request }
+import ./rotation { Rotation }
+import ./shore { Shore }
+import ./weight { Kg }
+
+// The first round is tried at this many evenly spread dates, among others.
+const spread_delays = 6
+
+// Returns the cuts by date.
+pub fn best_cuts(shore: Shore, request: Request) -> List<Cut> {
+  var best = List<Cut>()
+  for rotation in rotations(shore, request) {
+    cuts = rotation.follow(shore, request)
+    if rank(cuts) < rank(best) { best = cuts }
+  }
+
+  best
+}
+
+// The lowest rank is the best: the most harvest, then the fewest cuts, and then the earliest end.
+fn rank(cuts: [Cut]) -> (Kg, Int, Int) {
+  last = cuts.last() else return (0, 0, 0)
+  (-cuts.sum(cut => cut.kg), cuts.size, last.date.day_number())
+}
+
+fn rotations(shore: Shore, request: Request) -> List<Rotation> {
+  days = request.days()
+  peak = peak_delay(shore, request)
+  var rotations = List<Rotation>()
+  for spacing in spacings(shore, days) {
+    var delays = List.filled_by(spread_delays, n => days * n / spread_delays)
+    delays.push(peak)
+    delays.push((days - 1) % spacing)  // With this one, the last day is a regular round.
+    for delay in delays { rotations.push_unique(Rotation { delay, spacing }) }
+  }
+
+  rotations
+}
+
+// Daily rounds cut each bed as soon as it opens, but can keep one closed for good while its
+// neighbors take turns. Rounds that are a recovery period apart let every bed compete.
+fn spacings(shore: Shore, days: Int) -> List<Int> {
+  cycles = shore.beds.map(bed => bed.recovery_days + 1).sorted()
+  [1, cycles[0], cycles[cycles.size / 2], cycles[cycles.size - 1], days.ceil_div(3), days][..].map(
+    spacing => min(spacing, days)
+  )
+}
+
+// How long after the first day an uncut shore has the most to spare.
+fn peak_delay(shore: Shore, request: Request) -> Int {
+  lead = days_between(shore.surveyed_on, request.first_day)
+  var spare = List.filled(request.days(), i128(0))
+  for bed in shore.beds {
+    mornings = project_bed(bed, shore.surveyed_on, [], request.last_day)
+    for delay, biomass in mornings[lead..] { spare[delay] += max(biomass - bed.floor, 0).units }
+  }
+
+  spare.find_max_by(grams => grams) else panic("a request has at least one day")
+}

@@ -1,0 +1,39 @@
+import ./curve { Curve }
+import ./samples { bed, cut, day, request, season, shore_of }
+import ./shore { Bed }
+import ./worlds { Few, SmallBed, small_shore }
+
+test "a small target is cut at once" {
+  expect best_cuts(shore_of([bed("a"), bed("b")]), request(60, 0, 99)) == [cut(0, "a", 60)]
+}
+
+test "one cut later on is better than several" {
+  cuts = best_cuts(shore_of([bed("a")]), request(150, 0, 99))
+  expect cuts == [cut(50, "a", 150)]
+}
+
+test "a bed that can only be cut once is cut at its peak, before it dies back" {
+  curve = Curve(
+    [0, 1000],
+    [season("03-01", [7, 7]), season("03-15", [-7, -7]), season("12-01", [-7, -7])],
+  )
+  shore = shore_of([Bed { ..bed("a"), curve, recovery_days: 1000 }])
+  expect best_cuts(shore, request(999, 0, 99)) == [cut(7, "a", 128)]
+}
+
+test "a rich bed isn't shut out by two neighbors that take turns" {
+  shore = shore_of([
+    Bed { ..bed("left"), last_cut: day(-1) },
+    Bed { ..bed("middle", ["left", "right"]), biomass: 900 },
+    Bed { ..bed("right"), last_cut: day(-6) },
+  ])
+  expect not Rotation {}.follow(shore, request(9999, 0, 99)).any(each => each.bed == "middle")
+  expect best_cuts(shore, request(9999, 0, 99)).any(each => each.bed == "middle")
+}
+
+test "a lone bed meets any target that one cut could" (beds: [SmallBed; 4], first: Few) {
+  lone = Bed { ..small_shore(beds).beds[0], neighbors: [], last_cut: none }
+  peak = project_bed(lone, day(0), [], day(30))[first..].max() else panic("there are days")
+  target = max(peak - lone.floor, 0)
+  expect best_cuts(shore_of([lone]), request(target, first, 30)).sum(each => each.kg) == target
+}
