@@ -75,6 +75,12 @@ pub fn Curve.grow(self, date: Date, biomass: Weight) -> Weight {
   grown.clamp(0, max(biomass, @top_level()))
 }
 
+// The lowest level whose column has the most growth, summed over the seasons.
+pub fn Curve.most_productive_level(self) -> Weight {
+  totals = List.filled_by(@levels.size, at => @seasons.sum(season => season.growth[at]))
+  @levels[totals.find_max_by(total => total) else panic("a curve has levels")]
+}
+
 fn Curve.top_level(self) -> Weight { @levels[@levels.size - 1] }
 
 // Two entries of a table, and how far a point between them is from each, in days or in grams.

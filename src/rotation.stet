@@ -6,7 +6,11 @@ import ./shore { Shore }
 import ./weight { Kg, Weight }
 
 // Rounds begin `delay` days after the request's first day, and come every `spacing` days.
-pub data Rotation { delay: Size = 0, spacing: Size = 1 } where spacing > 0
+pub data Rotation { delay: Size = 0, spacing: Size = 1, depth: Depth = :to_floor } where spacing > 0
+
+// A gentle cut leaves a bed at the level where it regrows fastest, if that's above its floor. Each
+// bed's last cut still goes down to the floor, if the target needs it.
+pub type Depth = to_floor | gentle
 
 // There's always a round on the last day, so a plan that's short leaves no bed open with some to
 // spare.
@@ -17,31 +21,45 @@ fn Rotation.has_round(self, request: Request, date: Date) -> Bool {
 
 // Returns the cuts by date. They stop when they reach the target.
 pub fn Rotation.follow(self, shore: Shore, request: Request) -> List<Cut> {
-  var harvest = Harvest(shore, request.target)
+  var harvest = Harvest(shore, request.target, @depth)
   for day in shore.surveyed_on.day_number()..=request.last_day.day_number() {
     if harvest.wanted == 0 { break }
     date = Date.from_day_number(day)
+    if date == request.last_day { harvest.keep = floors(shore) }
     if @has_round(request, date) { harvest.cut_round(date) }
     harvest.grow(date)
   }
 
+  harvest.deepen_last_cuts()
   harvest.cuts
 }
 
-// A harvest under way. `biomass` and `opens_on` have an entry for each bed.
+fn floors(shore: Shore) -> List<Weight> { shore.beds.map(bed => bed.floor) }
+
+// A bed's latest cut so far: its position among the cuts, and what it left above the floor.
+data LastCut { position: Size, spare: Weight }
+
+// A harvest under way. Every list but `cuts` has an entry for each bed.
 type Harvest {
   shore: read Shore,
   wanted: Weight,
   biomass: List<Weight>,
+  keep: List<Weight>,
   opens_on: List<Int>,
+  last_cuts: List<LastCut?>,
   cuts: List<Cut> = [],
 }
 
-fn Harvest.new(shore: Shore, target: Weight) -> Harvest {
+fn Harvest.new(shore: Shore, target: Weight, depth: Depth) -> Harvest {
   var harvest = Harvest {
     shore,
     wanted: target,
     biomass: shore.beds.map(bed => bed.biomass),
+    keep: match depth {
+      :to_floor => floors(shore)
+      :gentle => shore.beds.map(bed => max(bed.floor, bed.curve.most_productive_level()))
+    },
+    last_cuts: List.filled(shore.beds.size, none),
     opens_on: List.filled(shore.beds.size, Int(shore.surveyed_on.day_number())),
   }
 
@@ -60,7 +78,7 @@ fn Harvest.close_around(edit self, at: Size, cut_on: Date) {
 
 // What could be cut from a bed today.
 fn Harvest.available(self, at: Size, today: DayNumber) -> Weight {
-  if @opens_on[at] > today { 0 } else { max(@biomass[at] - @shore.beds[at].floor, 0) }
+  if @opens_on[at] > today { 0 } else { max(@biomass[at] - @keep[at], 0) }
 }
 
 // Cuts the open beds, from the richest down. Each cut closes its neighbors.
@@ -78,10 +96,25 @@ fn Harvest.cut_round(edit self, date: Date) {
     @cuts.push(Cut { date, bed: @shore.beds[at].name, kg })
     @biomass[at] -= kg
     @wanted -= kg
+    @last_cuts[at] = LastCut {
+      position: @cuts.size - 1,
+      spare: @biomass[at] - @shore.beds[at].floor,
+    }
+
     @close_around(at, date)
   }
 }
 
 fn Harvest.grow(edit self, date: Date) {
   for at, bed in @shore.beds { @biomass[at] = bed.curve.grow(date, @biomass[at]) }
+}
+
+// No later cut depends on what a bed's last one leaves.
+fn Harvest.deepen_last_cuts(edit self) {
+  for last_cut in @last_cuts {
+    last = last_cut else continue
+    extra = min(last.spare, @wanted)
+    @cuts[last.position].kg += extra
+    @wanted -= extra
+  }
 }

@@ -1,4 +1,5 @@
-import ./samples { bed, cut, day, request, shore_of }
+import ./curve { Curve }
+import ./samples { bed, cut, day, request, season, shore_of }
 import ./shore { Bed }
 
 test "neighbors take turns, the richest first, until the target is reached" {
@@ -15,4 +16,14 @@ test "rounds wait for the delay, keep their spacing, and end with one on the las
 test "a cut from before the plan is waited out" {
   shore = shore_of([Bed { ..bed("a", ["b"]), biomass: 0, last_cut: day(-4) }, bed("b")])
   expect Rotation {}.follow(shore, request(50, 0, 99)) == [cut(7, "b", 50)]
+}
+
+test "gentle cuts keep a bed growing, and only its last one goes deeper" {
+  curve = Curve([100, 500, 1000], [season("01-01", [0, 1, 1])])
+  shore = shore_of([Bed { ..bed("a"), biomass: 600, floor: 100, curve }])
+  gentle = Rotation { depth: :gentle }
+  expect Rotation {}.follow(shore, request(999, 0, 25)) == [cut(0, "a", 500)]
+  expect gentle.follow(shore, request(999, 0, 25))
+    == [cut(0, "a", 100), cut(11, "a", 11), cut(22, "a", 411)]
+  expect gentle.follow(shore, request(200, 0, 25)).last() == cut(22, "a", 89)
 }

@@ -3,7 +3,7 @@ import time { days_between }
 import ./cuts { Cut }
 import ./projection { project_bed }
 import ./request { Request }
-import ./rotation { Rotation }
+import ./rotation { Depth, Rotation }
 import ./shore { Shore }
 import ./weight { Kg }
 
@@ -35,7 +35,9 @@ fn rotations(shore: Shore, request: Request) -> List<Rotation> {
     var delays = List.filled_by(spread_delays, n => days * n / spread_delays)
     delays.push(peak)
     delays.push((days - 1) % spacing)  // With this one, the last day is a regular round.
-    for delay in delays { rotations.push_unique(Rotation { delay, spacing }) }
+    for delay in delays {
+      for depth in Depth.all { rotations.push_unique(Rotation { delay, spacing, depth }) }
+    }
   }
 
   rotations
