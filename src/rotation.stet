@@ -6,11 +6,41 @@ import ./shore { Shore }
 import ./weight { Kg, Weight }
 
 // Rounds begin `delay` days after the request's first day, and come every `spacing` days.
-pub data Rotation { delay: Size = 0, spacing: Size = 1, depth: Depth = :to_floor } where spacing > 0
+pub data Rotation {
+  delay: Size = 0,
+  spacing: Size = 1,
+  depth: Depth = :to_floor,
+  priority: Priority = :richest,
+} where spacing > 0
 
 // A gentle cut leaves a bed at the level where it regrows fastest, if that's above its floor. Each
 // bed's last cut still goes down to the floor, if the target needs it.
 pub type Depth = to_floor | gentle
+
+// Which bed goes first in a round: the one with the most to cut, or the one that closes the least
+// of its neighbors' harvest for what it gives.
+pub type Priority = richest | least_blocking
+
+// Returns the positions of the beds that have something available.
+fn Priority.order(self, shore: Shore, available: [Weight]) -> List<Size> {
+  var open = List<Size>()
+  for at, kg in available {
+    if kg > 0 { open.push(at) }
+  }
+
+  open.sort_by(at => -available[at])
+  if self is :least_blocking {
+    // A bed's harvest is only lost once, however many of its neighbors are cut, so they share it.
+    shares = List.filled_by(available.size, at => {
+      rivals = shore.adjacent[at].count(other => available[other] > 0)
+      if rivals == 0 { 0.0 } else { F64(available[at]) / F64(rivals) }
+    })
+
+    open.sort_by(at => shore.adjacent[at].sum(other => shares[other]) / F64(available[at]))
+  }
+
+  open
+}
 
 // There's always a round on the last day, so a plan that's short leaves no bed open with some to
 // spare.
@@ -26,7 +56,7 @@ pub fn Rotation.follow(self, shore: Shore, request: Request) -> List<Cut> {
     if harvest.wanted == 0 { break }
     date = Date.from_day_number(day)
     if date == request.last_day { harvest.keep = floors(shore) }
-    if @has_round(request, date) { harvest.cut_round(date) }
+    if @has_round(request, date) { harvest.cut_round(date, @priority) }
     harvest.grow(date)
   }
 
@@ -81,16 +111,11 @@ fn Harvest.available(self, at: Size, today: DayNumber) -> Weight {
   if @opens_on[at] > today { 0 } else { max(@biomass[at] - @keep[at], 0) }
 }
 
-// Cuts the open beds, from the richest down. Each cut closes its neighbors.
-fn Harvest.cut_round(edit self, date: Date) {
+// Cuts the open beds, in order of priority. Each cut closes its neighbors.
+fn Harvest.cut_round(edit self, date: Date, priority: Priority) {
   today = date.day_number()
-  var open = List<Size>()
-  for at in 0..@biomass.size {
-    if @available(at, today) > 0 { open.push(at) }
-  }
-
-  open.sort_by(at => -@available(at, today))
-  for at in open {
+  available = List.filled_by(@biomass.size, at => @available(at, today))
+  for at in priority.order(@shore, available) {
     kg = min(@available(at, today), @wanted)
     if kg == 0 { continue }
     @cuts.push(Cut { date, bed: @shore.beds[at].name, kg })

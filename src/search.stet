@@ -3,7 +3,7 @@ import time { days_between }
 import ./cuts { Cut }
 import ./projection { project_bed }
 import ./request { Request }
-import ./rotation { Depth, Rotation }
+import ./rotation { Depth, Priority, Rotation }
 import ./shore { Shore }
 import ./weight { Kg }
 
@@ -36,7 +36,11 @@ fn rotations(shore: Shore, request: Request) -> List<Rotation> {
     delays.push(peak)
     delays.push((days - 1) % spacing)  // With this one, the last day is a regular round.
     for delay in delays {
-      for depth in Depth.all { rotations.push_unique(Rotation { delay, spacing, depth }) }
+      for depth in Depth.all {
+        for priority in Priority.all {
+          rotations.push_unique(Rotation { delay, spacing, depth, priority })
+        }
+      }
     }
   }
 

@@ -37,3 +37,9 @@ test "a lone bed meets any target that one cut could" (beds: [SmallBed; 4], firs
   target = max(peak - lone.floor, 0)
   expect best_cuts(shore_of([lone]), request(target, first, 30)).sum(each => each.kg) == target
 }
+
+test "a rich bed gives way to two neighbors that together have more" {
+  shore =
+    shore_of([bed("left"), Bed { ..bed("middle", ["left", "right"]), biomass: 550 }, bed("right")])
+  expect best_cuts(shore, request(200, 0, 0)) == [cut(0, "left", 100), cut(0, "right", 100)]
+}
