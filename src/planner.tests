@@ -84,3 +84,9 @@ test "a shortfall names limits for every bed, and each of them really applied" (
     }
   }
 }
+
+test "a target that's lowered by its shortfall is met" (beds: [SmallBed; 4], length: Length) {
+  shore = small_shore(beds)
+  most = propose(shore, request(9999, 0, length)).harvest
+  expect propose(shore, request(most, 0, length)).shortfall == 0
+}

@@ -5,13 +5,38 @@ import ./projection { project_bed }
 import ./request { Request }
 import ./rotation { Depth, Priority, Rotation }
 import ./shore { Shore }
-import ./weight { Kg }
+import ./weight { Kg, Weight }
 
 // The first round is tried at this many evenly spread dates, among others.
 const spread_delays = 6
 
 // Returns the cuts by date.
 pub fn best_cuts(shore: Shore, request: Request) -> List<Cut> {
+  together = best_rotation_cuts(shore, request)
+  if total(together) == request.target { return together }
+
+  // Stretches of shore can't block each other, so each may do better with a rotation of its own.
+  stretches = shore.stretches()
+  if stretches.size == 1 { return together }
+  separate = stretches.flat_map(stretch => best_rotation_cuts(stretch, request))
+  apart = up_to(request.target, separate.sorted_by(cut => cut.date))
+  if rank(apart) < rank(together) { apart } else { together }
+}
+
+// Safe cuts stay safe when the latest are dropped, and the last that's kept is made smaller.
+fn up_to(target: Weight, cuts: [Cut]) -> List<Cut> {
+  var kept = List<Cut>(), wanted = target
+  for cut in cuts {
+    if wanted == 0 { break }
+    kg = min(cut.kg, wanted)
+    kept.push(Cut { ..cut, kg })
+    wanted -= kg
+  }
+
+  kept
+}
+
+fn best_rotation_cuts(shore: Shore, request: Request) -> List<Cut> {
   var best = List<Cut>()
   for rotation in rotations(shore, request) {
     cuts = rotation.follow(shore, request)
@@ -24,8 +49,10 @@ pub fn best_cuts(shore: Shore, request: Request) -> List<Cut> {
 // The lowest rank is the best: the most harvest, then the fewest cuts, and then the earliest end.
 fn rank(cuts: [Cut]) -> (Kg, Int, Int) {
   last = cuts.last() else return (0, 0, 0)
-  (-cuts.sum(cut => cut.kg), cuts.size, last.date.day_number())
+  (-total(cuts), cuts.size, last.date.day_number())
 }
+
+fn total(cuts: [Cut]) -> Kg { cuts.sum(cut => cut.kg) }
 
 fn rotations(shore: Shore, request: Request) -> List<Rotation> {
   days = request.days()

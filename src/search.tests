@@ -12,13 +12,20 @@ test "one cut later on is better than several" {
   expect cuts == [cut(50, "a", 150)]
 }
 
+// Its growth falls from 7 kg a day on 1 March to a loss of 7 kg a day, and it can only be cut once.
+fn fading(name: Str, worst_from: Str) -> Bed {
+  seasons = [season("03-01", [7, 7]), season(worst_from, [-7, -7]), season("12-01", [-7, -7])]
+  Bed { ..bed(name), curve: Curve([0, 1000], seasons), recovery_days: 1000 }
+}
+
 test "a bed that can only be cut once is cut at its peak, before it dies back" {
-  curve = Curve(
-    [0, 1000],
-    [season("03-01", [7, 7]), season("03-15", [-7, -7]), season("12-01", [-7, -7])],
-  )
-  shore = shore_of([Bed { ..bed("a"), curve, recovery_days: 1000 }])
-  expect best_cuts(shore, request(999, 0, 99)) == [cut(7, "a", 128)]
+  expect best_cuts(shore_of([fading("a", "03-15")]), request(999, 0, 99)) == [cut(7, "a", 128)]
+}
+
+test "beds that are apart are each cut at their own peak, and only up to the target" {
+  shore = shore_of([fading("late", "04-26"), fading("early", "03-15")])
+  expect best_cuts(shore, request(999, 0, 99)) == [cut(7, "early", 128), cut(28, "late", 201.5)]
+  expect best_cuts(shore, request(329, 0, 99)) == [cut(7, "early", 128), cut(28, "late", 201)]
 }
 
 test "a rich bed isn't shut out by two neighbors that take turns" {

@@ -1,4 +1,5 @@
 // The beds of a shore as they were surveyed, and which of them are next to each other.
+import graph { Graph }
 import time { Date }
 import ./curve { Curve }
 import ./weight { Weight }
@@ -91,6 +92,16 @@ pub fn Shore.find(self, name: Str) -> Size? {
   claim if result is some(at) { at < @beds.size and @beds[at].name == name }
 
   @positions.get(name)
+}
+
+// Splits the shore into the smallest stretches that have no neighbors in each other.
+pub fn Shore.stretches(self) -> List<Shore> {
+  links = Graph.filled_by(@beds.size, (edit graph, at) => graph.add_all(@adjacent[at]))
+  links.connected_components().to_lists().map(members => {
+    Shore(@surveyed_on, members.map(at => @beds[at])) catch _ {
+      panic("a stretch has all of its beds' neighbors")
+    }
+  })
 }
 
 fn positions_by_name(beds: [Bed]) -> Map<Text, Size> {

@@ -17,3 +17,9 @@ test "a last cut can be on the day of the survey, but no later" {
 }
 
 test "a shore has at least one bed" { expect shore_of([]) fails :no_beds }
+
+test "a stretch is the beds that are joined by a chain of neighbors" {
+  shore = shore_of([bed("a", ["d"]), bed("b"), bed("c", ["d"]), bed("d")])
+  expect shore.stretches().map(stretch => stretch.beds.map(each => each.name).join(" "))
+    == ["a c d", "b"]
+}
