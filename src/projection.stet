@@ -1,6 +1,6 @@
 // Projects beds forward a day at a time. Each day, a bed is cut first, and what's left then grows.
 import time { Date }
-import ./cuts { Cut, cuts_by_bed, cuts_of, taken_on }
+import ./cuts { Cut, cuts_by_bed, cuts_of, fits_shore, taken_on }
 import ./shore { Bed, Shore }
 import ./weight { Kg, Weight }
 
@@ -10,6 +10,13 @@ pub data Projection { bed: Text, biomass: List<Weight> }
 // Projects each bed from the day of the survey through `last_day`, whether or not the cuts are
 // safe.
 pub fn project(shore: Shore, cuts: [Cut], last_day: Date) -> List<Projection> {
+  claim succeeds == fits_shore(shore, cuts)
+  claim if succeeds {
+    every each in result {
+      each.biomass.size == max(time.days_between(shore.surveyed_on, last_day) + 1, 0)
+    }
+  }
+
   claim if succeeds {
     result.size == shore.beds.size and every at, bed in shore.beds {
       result[at].bed == bed.name and every n, biomass in result[at].biomass {

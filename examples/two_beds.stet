@@ -1,0 +1,33 @@
+// Uses the library without any files: plans two neighboring beds, then checks a plan made by hand.
+import time { Date }
+import /src/curve { Curve, Season, TimeOfYear }
+import /src/cuts { Cut }
+import /src/planner { propose }
+import /src/request { Request }
+import /src/safety { check_plan }
+import /src/shore { Bed, Shore }
+
+fn main() {
+  spring = Date { year: 2027, month: 3, day: 1 }
+  autumn = Date { year: 2027, month: 10, day: 31 }
+  curve = Curve(
+    [0, 2000, 4000],
+    [
+      Season { on: TimeOfYear { month: 1, day: 15 }, growth: [0, -1, -4] },
+      Season { on: TimeOfYear { month: 7, day: 15 }, growth: [0, 12, 0] },
+    ],
+  )
+
+  shore = Shore(spring, [
+    Bed { name: "east", neighbors: ["west"], biomass: 2600, floor: 1500, recovery_days: 60, curve },
+    Bed { name: "west", neighbors: ["east"], biomass: 1900, floor: 1200, recovery_days: 45, curve },
+  ])
+
+  proposal = propose(shore, Request { target: 3000, first_day: spring, last_day: autumn })
+  for cut in proposal.cuts { Console.print("{cut.date}: {cut.kg} kg from {cut.bed}") }
+  Console.print("short by {proposal.shortfall} kg")
+
+  for breach in check_plan(shore, [Cut { date: spring, bed: "west", kg: 800 }]) {
+    Console.print("{breach.cut.bed}: {breach.problem}")
+  }
+}

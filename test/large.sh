@@ -1,0 +1,26 @@
+#!/bin/sh
+# Plans a year for a coast of 1,000 beds, and has the check pass the printed plan.
+set -eu
+
+awk 'BEGIN {
+  print "{\"surveyed_on\": \"2027-03-01\", \"curves\": {\"wrack\": {"
+  print "\"biomass\": [0, 2000, 4000], \"seasons\": ["
+  print "{\"on\": \"01-15\", \"growth\": [0, -1, -4]}, {\"on\": \"07-15\", \"growth\": [0, 12, 0]}"
+  print "]}}, \"beds\": ["
+  for (n = 0; n < 1000; n++) {
+    printf "{\"name\": \"b%d\", \"neighbors\": [\"b%d\"], ", n, (n + 1) % 1000
+    printf "\"biomass\": %d, \"floor\": 1200, ", 900 + n * 37 % 2500
+    printf "\"recovery_days\": %d, \"curve\": \"wrack\"}%s\n", 30 + n * 7 % 90, (n < 999 ? "," : "")
+  }
+  print "]}"
+}' > shore.json
+
+code=0
+"$PROGRAM" plan shore.json --target 9000000 --through 2028-02-29 --csv > plan.csv 2> err || code=$?
+test "$code" = 1
+test "$(grep -E '^b[0-9]+ ' err | cut -d ' ' -f 1 | sort -u | wc -l)" = 1000
+
+harvest=$(sed -n 's/^Short by .* kg: \([0-9.]*\) of .*/\1/p' err)
+test "${harvest%.*}" -gt 1500000
+"$PROGRAM" check shore.json plan.csv > out
+grep -qF "The plan is safe. It takes $harvest kg" out
