@@ -101,7 +101,6 @@ fn Curve.growth(self, date: Date, biomass: Weight) -> Growth {
   prove -max_weight.units * area <= total <= max_weight.units * area
   grams = total.floor_div(area)
   prove grams * area <= total < (grams + 1) * area
-  prove -max_weight.units <= grams <= max_weight.units
   Kg.units(Int(grams))
 }
 

@@ -57,7 +57,6 @@ pub fn cuts_by_bed(shore: Shore, cuts: [Cut]) -> List<List<Cut>> {
   _ = total_weight(cuts)
   var by_bed = List.filled(shore.beds.size, List<Cut>())
   for done, cut in cuts {
-    invariant by_bed.size == shore.beds.size
     invariant every at, bed in shore.beds { by_bed[at] == cuts_of(cuts[..done], bed.name) }
 
     at = shore.find(cut.bed) else fail PlanError.unknown_bed(cut)

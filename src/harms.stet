@@ -25,9 +25,7 @@ pub proof fn earlier_cuts_still_count(shore: Shore, cuts: [Cut], a: Bed, b: Bed,
   require cuts.has(next), next.bed == b.name, next.date >= shore.surveyed_on
   claim if a.last_cut is some(last) { days_between(last, next.date) > a.recovery_days }
 
-  prove cuts_of(cuts, b.name).has(next)
   prove if a.last_cut is some(last) { not is_in_recovery(a, last, next.date) }
-  prove if a.last_cut is some(last) { last.day_number() <= shore.surveyed_on.day_number() }
 }
 
 pub proof fn the_floor_is_left_standing(shore: Shore, cuts: [Cut], bed: Bed, cut: Cut) {

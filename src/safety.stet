@@ -49,13 +49,7 @@ pub fn check_plan(shore: Shore, cuts: [Cut]) -> List<Breach> {
 
   by_bed = cuts_by_bed(shore, cuts)
   var breaches = List<Breach>()
-  for at in 0..shore.beds.size {
-    invariant breaches.is_empty() == every bed in shore.beds[..at] {
-      every i in 0..cuts_of(cuts, bed.name).size { is_safe_cut(shore, cuts, bed, i) }
-    }
-
-    breaches += check_bed(shore, by_bed, at, proof_only(cuts))
-  }
+  for at in 0..shore.beds.size { breaches += check_bed(shore, by_bed, at, proof_only(cuts)) }
 
   breaches.sort_by(breach => breach.cut.date)
   breaches

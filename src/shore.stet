@@ -122,6 +122,7 @@ fn adjacency(beds: [Bed], positions: Map<Text, Size>) -> List<List<Size>> {
 
   var adjacent = List.filled(beds.size, List<Size>())
   for at, bed in beds {
+    // Every link that the earlier beds list is in place, both ways.
     invariant is_linked_so_far(beds, adjacent, at, 0)
 
     for done, name in bed.neighbors {
