@@ -24,7 +24,16 @@ pub TimeOfYear is Shown, FromText {
 
 type Place = Int where 1 <= it <= days_in_year
 
-fn place_in_year(month: time.Month, day: time.Day) -> Place { days_before_month[month - 1] + day }
+// The day of a leap year that has this month and day, by the calendar.
+spec fn calendar_place(month: time.Month, day: time.Day) -> Int {
+  Date { year: leap_year, month, day: 1 }.day_of_year() + day - 1
+}
+
+fn place_in_year(month: time.Month, day: time.Day) -> Place {
+  claim result == calendar_place(month, day)
+
+  days_before_month[month - 1] + day
+}
 
 // A row of a table: the growth in one day at this time of year, for each level of biomass.
 pub data Season { on: TimeOfYear, growth: List<Growth> }
@@ -35,6 +44,14 @@ pub type Curve { levels: List<Weight>, seasons: List<Season> }
   claim @levels.size >= 2 and @levels[0] == 0
   claim every i in 1..@levels.size { @levels[i - 1] < @levels[i] }
   claim @seasons.size >= 1 and every season in @seasons { season.growth.size == @levels.size }
+  claim are_in_calendar_order(@seasons)
+
+spec fn are_in_calendar_order(seasons: [Season]) -> Bool {
+  every i in 1..seasons.size {
+    (earlier, later) = (seasons[i - 1].on, seasons[i].on)
+    earlier.month < later.month or (earlier.month == later.month and earlier.day < later.day)
+  }
+}
 
 pub table CurveError   | message: Str {
   no_levels            | "it needs a biomass level above 0"
@@ -45,6 +62,25 @@ pub table CurveError   | message: Str {
 }
 
 pub fn Curve.new(take levels: List<Weight>, take seasons: List<Season>) -> Curve {
+  claim never panics
+  claim succeeds
+    == ((any level in old levels { level > 0 })
+      and (every i in 1..(old levels).size { (old levels)[i - 1] < (old levels)[i] })
+      and (old seasons).size > 0
+      and are_in_calendar_order(old seasons)
+      and every season in old seasons { season.growth.size == (old levels).size })
+
+  // The curve is the caller's table, with a column of zeros in front unless it starts at 0 kg.
+  claim if succeeds {
+    zero: [Weight] = if (old levels)[0] > 0 { [0] } else { [] }
+    no_growth: [Growth] = if (old levels)[0] > 0 { [0] } else { [] }
+    result.levels == zero + old levels
+      and result.seasons.size == (old seasons).size
+      and every i, season in old seasons {
+        result.seasons[i].on == season.on and result.seasons[i].growth == no_growth + season.growth
+      }
+  }
+
   if not levels.any(level => level > 0) { fail CurveError.no_levels }
   if any i in 1..levels.size { levels[i - 1] >= levels[i] } { fail CurveError.levels_out_of_order }
   if seasons.is_empty() { fail CurveError.no_seasons }
