@@ -40,7 +40,7 @@ pub data Season { on: TimeOfYear, growth: List<Growth> }
 
 fn Season.place(self) -> Place { place_in_year(@on.month, @on.day) }
 
-pub type Curve { levels: List<Weight>, seasons: List<Season> }
+pub type Curve { pub readonly levels: List<Weight>, pub readonly seasons: List<Season> }
   claim @levels.size >= 2 and @levels[0] == 0
   claim every i in 1..@levels.size { @levels[i - 1] < @levels[i] }
   claim @seasons.size >= 1 and every season in @seasons { season.growth.size == @levels.size }
@@ -104,12 +104,94 @@ pub fn Curve.grow(self, date: Date, biomass: Weight) -> Weight {
   claim never panics
   claim terminates
 
+  // A bed changes by just what the table says, as far as bare rock or the top level.
+  spec top = @levels[@levels.size - 1]
+  spec grams = biomass.units + @table_grams(date, min(biomass, top))
+  claim result.units == max(min(grams, max(biomass, top).units), 0)
+
   // The table says nothing about a heavier bed, so no bed is expected to grow past its top level.
   claim result <= max(biomass, @top_level())
 
   grown = biomass + @growth(date, min(biomass, @top_level()))
   grown.clamp(0, max(biomass, @top_level()))
 }
+
+// What the table says that a bed gains in a day, in grams and rounded down. It goes by the
+// nearest seasons on each side of the date, and the nearest levels on each side of the biomass.
+spec fn Curve.table_grams(self, date: Date, biomass: Weight) -> Int {
+  opaque
+
+  require biomass <= @levels[@levels.size - 1]
+
+  // It's never more than the table's highest figure, and at a point of the table it's that figure.
+  claim any season in @seasons {
+    any figure in season.growth { result <= figure.units }
+  }
+
+  claim every season in @seasons {
+    every column, level in @levels {
+      if days_since(season, date) == 0 and level == biomass {
+        result == season.growth[column].units
+      }
+    }
+  }
+
+  proof @is_strictly_ordered()
+
+  earlier = @seasons[@seasons.find_min_by(season => days_since(season, date)) else 0]
+  later = @seasons[@seasons.find_min_by(season => days_until(season, date)) else 0]
+  heavier = @levels.find_where(level => level > biomass) else (@levels.size - 1)
+  lighter = heavier - 1
+  weighted_mean(
+    (earlier.growth[lighter].units, earlier.growth[heavier].units),
+    (later.growth[lighter].units, later.growth[heavier].units),
+    (days_since(earlier, date), days_until(later, date)),
+    ((biomass - @levels[lighter]).units, (@levels[heavier] - biomass).units),
+  )
+}
+
+// Of the four figures around a point, each counts by how far the point is from the opposite one.
+spec fn weighted_mean(
+  earlier: (Int, Int),
+  later: (Int, Int),
+  days: (Int, Int),
+  grams: (Int, Int),
+) -> Int {
+  opaque
+
+  require days.0 >= 0, days.1 > 0, grams.0 >= 0, grams.1 >= 0, grams.0 + grams.1 > 0
+  claim result <= max(max(earlier.0, earlier.1), max(later.0, later.1))
+  claim if days.0 == 0 and grams.0 == 0 { result == earlier.0 }
+  claim if days.0 == 0 and grams.1 == 0 { result == earlier.1 }
+
+  lighter = earlier.0 * days.1 + later.0 * days.0
+  heavier = earlier.1 * days.1 + later.1 * days.0
+  total = lighter * grams.1 + heavier * grams.0
+  area = (days.0 + days.1) * (grams.0 + grams.1)
+  most = max(max(earlier.0, earlier.1), max(later.0, later.1))
+  prove lighter <= most * (days.0 + days.1)
+  prove heavier <= most * (days.0 + days.1)
+  prove total <= most * area
+  total.floor_div(area)
+}
+
+proof fn Curve.is_strictly_ordered(self) {
+  claim every a in 0..@levels.size {
+    every b in 0..a { @levels[b] < @levels[a] }
+  }
+
+  claim every a in 0..@seasons.size {
+    every b in 0..a { @seasons[b].place() < @seasons[a].place() }
+  }
+}
+
+// On a season's own day, it's 0 days since that season, and a whole year until it.
+spec fn days_since(season: Season, date: Date) -> Int {
+  days = calendar_place(date.month, date.day) - calendar_place(season.on.month, season.on.day)
+  if days < 0 { days + 366 } else { days }
+}
+
+spec fn days_until(season: Season, date: Date) -> Int { 366 - days_since(season, date) }
 
 // The lowest level whose column has the most growth, summed over the seasons.
 pub fn Curve.most_productive_level(self) -> Weight {
@@ -122,18 +204,47 @@ fn Curve.top_level(self) -> Weight { @levels[@levels.size - 1] }
 // Two entries of a table, and how far a point between them is from each, in days or in grams.
 data Span { before: Size, after: Size, since: Size, until: Size } where since + until > 0
 
-// Interpolates linearly along both sides of the table, and rounds down once, at the end.
 fn Curve.growth(self, date: Date, biomass: Weight) -> Growth {
   proved require biomass <= @top_level()
+  claim result.units == @table_grams(date, biomass)
 
-  rows = @seasons_around(place_in_year(date.month, date.day))
+  rows = @seasons_around(date)
   columns = @levels_around(biomass)
   earlier = @seasons[rows.before].growth
   later = @seasons[rows.after].growth
-  lighter = weighted_sum(earlier[columns.before].units, later[columns.before].units, rows)
-  heavier = weighted_sum(earlier[columns.after].units, later[columns.after].units, rows)
+  interpolate(
+    (earlier[columns.before], earlier[columns.after]),
+    (later[columns.before], later[columns.after]),
+    rows,
+    columns,
+  )
+}
+
+// Interpolates linearly along both sides of the table, and rounds down once, at the end. Each pair
+// has the figures at the lighter level and at the heavier one.
+fn interpolate(
+  earlier: (Growth, Growth),
+  later: (Growth, Growth),
+  rows: Span,
+  columns: Span,
+) -> Growth {
+  proved require rows.until > 0 and rows.since + rows.until <= days_in_year
+  proved require columns.since + columns.until <= max_weight.units
+  claim never panics
+  claim result.units == weighted_mean(
+    (earlier.0.units, earlier.1.units),
+    (later.0.units, later.1.units),
+    (rows.since, rows.until),
+    (columns.since, columns.until),
+  )
+
+  lighter = weighted_sum(earlier.0.units, later.0.units, rows)
+  heavier = weighted_sum(earlier.1.units, later.1.units, rows)
   total = weighted_sum(Int(lighter), Int(heavier), columns)
   area = i128(rows.since + rows.until) * (columns.since + columns.until)
+  spec bound = max_weight.units * (rows.since + rows.until)
+  prove -bound <= lighter <= bound and -bound <= heavier <= bound
+  prove -bound * (columns.since + columns.until) <= total <= bound * (columns.since + columns.until)
   prove -max_weight.units * area <= total <= max_weight.units * area
   grams = total.floor_div(area)
   prove grams * area <= total < (grams + 1) * area
@@ -148,10 +259,16 @@ fn weighted_sum(before: Int, after: Int, span: Span) -> i128 {
 }
 
 // The last season of a year leads to the first of the next.
-fn Curve.seasons_around(self, place: Place) -> Span {
+fn Curve.seasons_around(self, date: Date) -> Span {
   claim result.before < @seasons.size and result.after < @seasons.size
-  claim result.since + result.until <= 2 * days_in_year
+  claim result.since + result.until <= days_in_year
+  claim @seasons.find_min_by(season => days_since(season, date)) == result.before
+  claim @seasons.find_min_by(season => days_until(season, date)) == result.after
+  claim result.since == days_since(@seasons[result.before], date)
+  claim result.until == days_until(@seasons[result.after], date)
 
+  proof @is_strictly_ordered()
+  place = place_in_year(date.month, date.day)
   next = @seasons.partition_point(season => season.place() <= place)
   before = if next == 0 { @seasons.size - 1 } else { next - 1 }
   after = if next == @seasons.size { 0 } else { next }
@@ -164,7 +281,12 @@ fn Curve.levels_around(self, biomass: Weight) -> Span {
   proved require biomass <= @top_level()
   claim result.before < @levels.size and result.after < @levels.size
   claim result.since + result.until <= max_weight.units
+  claim result.after == (@levels.find_where(level => level > biomass) else (@levels.size - 1))
+  claim result.before == result.after - 1
+  claim result.since == (biomass - @levels[result.before]).units
+  claim result.until == (@levels[result.after] - biomass).units
 
+  proof @is_strictly_ordered()
   after = min(@levels.partition_point(level => level <= biomass), @levels.size - 1)
   before = after - 1
   since = biomass - @levels[before]

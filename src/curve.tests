@@ -90,4 +90,64 @@ test "growth is never more than the table says, and at most a gram less" (
   expect -0.001_000_1 < error < 0.000_000_1
 }
 
+type Gap = Int where 1 <= it <= 200_000
+type Gaps = List<Gap> where 1 <= it.size <= 4
+type Rows = List<(TimeOfYear, [Figure; 5])> where 1 <= it.size <= 5
+type Percent = Int where 0 <= it <= 120
+
+// Here the table's size, levels and dates are drawn too. The model walks a leap year's calendar.
+test "growth follows any table" (
+  gaps: Gaps,
+  starts_at_zero: Bool,
+  rows: Rows,
+  today: Date,
+  percent: Percent,
+) {
+  levels = List.filled_by(gaps.size + 1, n => Weight(Kg.units(gaps[..n].sum())))
+  skipped = if starts_at_zero { 0 } else { 1 }
+  var seasons = rows.map(((on, figures)) => Season {
+    on,
+    growth: figures[skipped..levels.size].map(kg => Growth(kg)),
+  })
+
+  seasons.sort_by(each => "{each.on}")
+  seasons.dedup_by(each => "{each.on}")
+  curve = Curve(levels[skipped..], seasons)
+
+  top = levels[levels.size - 1]
+  biomass = Weight(Kg.units(top.units * percent / 100))
+  (earlier, since) = walk_to_season(seasons, today, 0, -1)
+  (later, until) = walk_to_season(seasons, today, 1, 1)
+  growth = blend(
+    row_growth(levels, earlier, min(biomass, top)),
+    row_growth(levels, later, min(biomass, top)),
+    F64(since) / F64(since + until),
+  )
+
+  expected = (F64(biomass) + growth).clamp(0.0, F64(max(biomass, top)))
+  expect -0.001_000_1 < F64(curve.grow(today, biomass)) - expected < 0.000_000_1
+}
+
+// Returns the first season that's met in steps of a day, and how many days away it is.
+fn walk_to_season(seasons: [Season], from: Date, nearest: Int, step: Int) -> (Season, Int) {
+  year = date("2028-01-01").through(date("2028-12-31"))
+  start = year.find(Date { ..from, year: 2028 }) else panic("a leap year has every date")
+  for days in nearest..=366 {
+    there = year[(start + days * step).floor_mod(366)]
+    on = TimeOfYear { month: there.month, day: there.day }
+    if seasons.first_where(each => each.on == on) is some(found) { return (found, days) }
+  }
+
+  panic("a curve has a season")
+}
+
+// `levels` begins with 0 kg, where a row that has no figure for it has no growth.
+fn row_growth(levels: [Weight], row: Season, biomass: Weight) -> F64 {
+  figures = List.filled(levels.size - row.growth.size, 0.0) + row.growth.map(kg => F64(kg))
+  var at = 1
+  while levels[at] < biomass { at += 1 }
+  part = F64(biomass - levels[at - 1]) / F64(levels[at] - levels[at - 1])
+  blend(figures[at - 1], figures[at], part)
+}
+
 fn blend(from: F64, to: F64, part: F64) -> F64 { from + (to - from) * part }

@@ -1,9 +1,12 @@
-// What a safe plan can never do to a shore, stated without the words that define `is_safe`.
-import time { days_between }
+// What a safe plan can never do to a shore, and what a curve can never promise, stated without the
+// words that define `is_safe` and the interpolation.
+import time { Date, days_between }
+import ./curve { Curve }
 import ./cuts { Cut, cuts_of }
 import ./projection { standing }
 import ./safety { is_in_recovery, is_safe }
 import ./shore { Bed, Shore }
+import ./weight { Growth, Weight }
 
 pub proof fn neighbors_get_their_rest(
   shore: Shore,
@@ -32,4 +35,23 @@ pub proof fn the_floor_is_left_standing(shore: Shore, cuts: [Cut], bed: Bed, cut
   require is_safe(shore, cuts), shore.beds.has(bed), cuts.has(cut), cut.bed == bed.name
   claim standing(bed, shore.surveyed_on, cuts_of(cuts, bed.name), cut.date.day_number()) - cut.kg
     >= bed.floor
+}
+
+// With a negative `most`, this says that dieback isn't overlooked.
+pub proof fn no_bed_outgrows_its_table(curve: Curve, date: Date, biomass: Weight, most: Growth) {
+  require every season in curve.seasons {
+    every figure in season.growth { figure <= most }
+  }
+
+  claim curve.grow(date, biomass) <= max(biomass + most, 0)
+}
+
+pub proof fn a_figure_means_what_it_says(curve: Curve, row: Size, column: Size, date: Date) {
+  require row < curve.seasons.size, column < curve.levels.size
+  require date.month == curve.seasons[row].on.month, date.day == curve.seasons[row].on.day
+
+  spec grown = curve.levels[column] + curve.seasons[row].growth[column]
+  claim if 0 <= grown <= curve.levels[curve.levels.size - 1] {
+    curve.grow(date, curve.levels[column]) == grown
+  }
 }
