@@ -3,8 +3,9 @@
 import time { Date, days_between }
 import ./curve { Curve }
 import ./cuts { Cut, cuts_of }
+import ./limits { Cause, holds_back }
 import ./projection { standing }
-import ./safety { is_in_recovery, is_safe }
+import ./safety { is_in_recovery, is_safe, is_safe_cut }
 import ./shore { Bed, Shore }
 import ./weight { Growth, Weight }
 
@@ -35,6 +36,29 @@ pub proof fn the_floor_is_left_standing(shore: Shore, cuts: [Cut], bed: Bed, cut
   require is_safe(shore, cuts), shore.beds.has(bed), cuts.has(cut), cut.bed == bed.name
   claim standing(bed, shore.surveyed_on, cuts_of(cuts, bed.name), cut.date.day_number()) - cut.kg
     >= bed.floor
+}
+
+// A limit is never an excuse: on a day that it counts, any further cut of its bed would be unsafe.
+pub proof fn a_limit_really_applied(shore: Shore, cuts: [Cut], bed: Bed, cause: Cause, extra: Cut) {
+  require shore.beds.has(bed), holds_back(shore, cuts, bed, cause, extra.date)
+  require extra.bed == bed.name, extra.kg > 0
+  claim not is_safe(shore, cuts + [extra])
+
+  own = cuts_of(cuts, bed.name)
+  prove cuts_of(cuts + [extra], bed.name) == own + [extra]
+  a_cut_leaves_the_past_alone(bed, shore.surveyed_on, own, extra, extra.date.day_number())
+  prove not is_safe_cut(shore, cuts + [extra], bed, own.size)
+}
+
+proof fn a_cut_leaves_the_past_alone(
+  bed: Bed,
+  surveyed_on: Date,
+  own: [Cut],
+  cut: Cut,
+  day: time.DayNumber,
+) {
+  require day <= cut.date.day_number()
+  claim standing(bed, surveyed_on, own + [cut], day) == standing(bed, surveyed_on, own, day)
 }
 
 // With a negative `most`, this says that dieback isn't overlooked.

@@ -1,11 +1,11 @@
 // Explains a shortfall, by finding what stood in the way of cutting more on each day.
-import time { days_between }
-import ./cuts { Cut, cuts_by_bed, taken_on }
-import ./projection { project_bed }
+import time { Date, days_between }
+import ./cuts { Cut, cuts_by_bed, cuts_of, fits_shore, taken_on }
+import ./projection { project_bed, standing, taken_exactly }
 import ./request { Request }
-import ./safety { recovering_neighbors, recovery_on }
-import ./shore { Shore }
-import ./weight { Weight }
+import ./safety { has_recovered, is_grouping, recovery_on }
+import ./shore { Bed, Shore, are_neighbors }
+import ./weight { Kg, Weight }
 
 pub type Cause = floor | own_recovery | neighbor_recovery(Text)
 
@@ -13,44 +13,268 @@ pub type Cause = floor | own_recovery | neighbor_recovery(Text)
 // the most that it kept standing on any one of them. Several causes may withhold the same seaweed.
 pub data Limit { bed: Text, cause: Cause, days: Size = 0, withheld: Weight = 0 }
 
+// What the cuts leave of a bed on a date.
+pub spec fn left_on(shore: Shore, cuts: [Cut], bed: Bed, date: Date) -> Kg {
+  opaque
+
+  own = cuts_of(cuts, bed.name)
+  standing(bed, shore.surveyed_on, own, date.day_number()) - taken_exactly(own, date)
+}
+
+pub spec fn holds_back(shore: Shore, cuts: [Cut], bed: Bed, cause: Cause, date: Date) -> Bool {
+  opaque
+
+  has_spare = left_on(shore, cuts, bed, date) > bed.floor
+  match cause {
+    :floor => not has_spare
+    :own_recovery => has_spare and not has_recovered(bed, cuts_of(cuts, bed.name), date, none)
+    :neighbor_recovery(name) => has_spare and any other in shore.beds {
+      other.name == name
+        and are_neighbors(bed, other)
+        and not has_recovered(other, cuts_of(cuts, other.name), date, none)
+    }
+  }
+}
+
+pub spec fn withheld_on(shore: Shore, cuts: [Cut], bed: Bed, cause: Cause, date: Date) -> Kg {
+  left = left_on(shore, cuts, bed, date)
+  if cause is :floor { max(left, 0) } else { left - bed.floor }
+}
+
+// Whether a limit held this bed back on some of the dates, and its figures are right.
+pub spec fn is_true_limit(
+  shore: Shore,
+  cuts: [Cut],
+  dates: [Date],
+  bed: Bed,
+  limit: Limit,
+) -> Bool {
+  opaque
+
+  held = dates.filter(date => holds_back(shore, cuts, bed, limit.cause, date))
+  limit.bed == bed.name
+    and limit.days == held.size
+    and (every date in held {
+      withheld_on(shore, cuts, bed, limit.cause, date) <= limit.withheld
+    })
+    and any date in held {
+      withheld_on(shore, cuts, bed, limit.cause, date) == limit.withheld
+    }
+}
+
+// Whether each of the limits is true, none is left out, and none is listed twice.
+pub spec fn are_the_limits(shore: Shore, cuts: [Cut], dates: [Date], limits: [Limit]) -> Bool {
+  (every limit in limits {
+    any bed in shore.beds { is_true_limit(shore, cuts, dates, bed, limit) }
+  })
+    and (every bed in shore.beds { has_every_cause(shore, cuts, dates, bed, limits) })
+    and has_no_repeats(limits)
+}
+
+pub spec fn has_every_cause(
+  shore: Shore,
+  cuts: [Cut],
+  dates: [Date],
+  bed: Bed,
+  limits: [Limit],
+) -> Bool {
+  every cause: Cause {
+    every date in dates {
+      if holds_back(shore, cuts, bed, cause, date) {
+        any limit in limits { limit.bed == bed.name and limit.cause == cause }
+      }
+    }
+  }
+}
+
+pub spec fn has_no_repeats(limits: [Limit]) -> Bool {
+  every a in 0..limits.size {
+    every b in 0..a {
+      limits[a].bed != limits[b].bed or limits[a].cause != limits[b].cause
+    }
+  }
+}
+
 // Returns the limits bed by bed, in the shore's order.
 pub fn find_limits(shore: Shore, request: Request, cuts: [Cut]) -> List<Limit> {
   require request.first_day >= shore.surveyed_on
+  claim succeeds == fits_shore(shore, cuts)
+  claim if succeeds { are_the_limits(shore, cuts, request.dates(), result) }
 
   by_bed = cuts_by_bed(shore, cuts)
   var limits = List<Limit>()
-  for at in 0..shore.beds.size { limits += limits_of_bed(shore, request, by_bed, at) }
-  limits
-}
-
-fn limits_of_bed(shore: Shore, request: Request, by_bed: [List<Cut>], at: Size) -> List<Limit> {
-  bed = shore.beds[at]
-  mornings = project_bed(bed, shore.surveyed_on, by_bed[at], request.last_day)
-  var limits = List<Limit>()
-  for date in request.first_day.through(request.last_day) {
-    left = mornings[days_between(shore.surveyed_on, date)] - taken_on(by_bed[at], date)
-
-    // A recovery period only withholds what's above the floor.
-    if left <= bed.floor {
-      count_day(edit limits, bed.name, :floor, left)
-      continue
+  for at in 0..shore.beds.size {
+    invariant every limit in limits {
+      any done in 0..at {
+        limit.bed == shore.beds[done].name
+          and is_true_limit(shore, cuts, request.dates(), shore.beds[done], limit)
+      }
     }
 
-    if recovery_on(bed, by_bed[at], date) is not none {
-      count_day(edit limits, bed.name, :own_recovery, left - bed.floor)
+    invariant every done in 0..at {
+      has_every_cause(shore, cuts, request.dates(), shore.beds[done], limits)
     }
 
-    for neighbor in recovering_neighbors(shore, by_bed, at, date) {
-      count_day(edit limits, bed.name, :neighbor_recovery(neighbor.bed), left - bed.floor)
-    }
+    invariant has_no_repeats(limits)
+
+    limits += limits_of_bed(shore, request, by_bed, at, proof_only(cuts))
   }
 
   limits
 }
 
-fn count_day(edit limits: List<Limit>, bed: Str, cause: Cause, withheld: Weight) {
-  if not limits.any(limit => limit.cause == cause) { limits.push(Limit { bed, cause }) }
-  edit limit = limits.first_where(each => each.cause == cause) else panic("it was just added")
-  limit.days += 1
-  limit.withheld = max(limit.withheld, withheld)
+fn limits_of_bed(
+  shore: Shore,
+  request: Request,
+  by_bed: [List<Cut>],
+  at: Size,
+  cuts: ProofOnly<[Cut]>,
+) -> List<Limit> {
+  proved require at < shore.beds.size and is_grouping(shore, cuts, by_bed)
+  proved require request.first_day >= shore.surveyed_on
+  claim every limit in result {
+    limit.bed == shore.beds[at].name
+      and is_true_limit(shore, cuts, request.dates(), shore.beds[at], limit)
+  }
+
+  claim has_every_cause(shore, cuts, request.dates(), shore.beds[at], result)
+  claim has_no_repeats(result)
+
+  bed = shore.beds[at]
+  mornings = project_bed(bed, shore.surveyed_on, by_bed[at], request.last_day)
+  dates = request.dates()
+  var limits = Map<Cause, Limit>()
+  for done, date in dates {
+    invariant every cause: Cause {
+      is_tally(shore, cuts, dates[..done], bed, cause, limits.get(cause))
+    }
+
+    left = mornings[days_between(shore.surveyed_on, date)] - taken_on(by_bed[at], date)
+    prove left == left_on(shore, cuts, bed, date)
+    causes = causes_on(shore, by_bed, at, date, left, cuts)
+    spec before = limits
+    count_day(
+      edit limits,
+      bed.name,
+      causes,
+      if left <= bed.floor { max(left, 0) } else { left - bed.floor },
+    )
+    prove every cause: Cause {
+      is_tally(shore, cuts, dates[..done] + [date], bed, cause, limits.get(cause))
+    } by {
+      one_more_day(
+        shore,
+        cuts,
+        dates[..done],
+        date,
+        bed,
+        cause,
+        before.get(cause),
+        limits.get(cause),
+      )
+    }
+  }
+
+  limits.values()
+}
+
+spec fn is_tally(
+  shore: Shore,
+  cuts: [Cut],
+  dates: [Date],
+  bed: Bed,
+  cause: Cause,
+  tally: Limit?,
+) -> Bool {
+  limit = tally else return every date in dates { not holds_back(shore, cuts, bed, cause, date) }
+  limit.bed == bed.name
+    and limit.cause == cause
+    and limit.days <= dates.size
+    and is_true_limit(shore, cuts, dates, bed, limit)
+}
+
+spec fn is_counted(before: Limit?, after: Limit?, bed: Str, cause: Cause, withheld: Kg) -> Bool {
+  had = before else Limit { bed, cause }
+  after is some(limit)
+    and limit.bed == had.bed
+    and limit.cause == had.cause
+    and limit.days == had.days + 1
+    and limit.withheld == max(had.withheld, withheld)
+}
+
+proof fn one_more_day(
+  shore: Shore,
+  cuts: [Cut],
+  dates: [Date],
+  date: Date,
+  bed: Bed,
+  cause: Cause,
+  before: Limit?,
+  after: Limit?,
+) {
+  require is_tally(shore, cuts, dates, bed, cause, before)
+  require if holds_back(shore, cuts, bed, cause, date) {
+    is_counted(before, after, bed.name, cause, withheld_on(shore, cuts, bed, cause, date))
+  } else {
+    after == before
+  }
+
+  claim is_tally(shore, cuts, dates + [date], bed, cause, after)
+}
+
+fn causes_on(
+  shore: Shore,
+  by_bed: [List<Cut>],
+  at: Size,
+  date: Date,
+  left: Kg,
+  cuts: ProofOnly<[Cut]>,
+) -> Set<Cause> {
+  proved require at < shore.beds.size and is_grouping(shore, cuts, by_bed)
+  proved require left == left_on(shore, cuts, shore.beds[at], date)
+  claim every cause: Cause {
+    result.has(cause) == holds_back(shore, cuts, shore.beds[at], cause, date)
+  }
+
+  // A recovery period only withholds what's above the floor.
+  var causes = Set<Cause>()
+  if left <= shore.beds[at].floor {
+    causes.add(:floor)
+    return causes
+  }
+
+  if recovery_on(shore.beds[at], by_bed[at], date) is not none { causes.add(:own_recovery) }
+  for done, other in shore.adjacent[at] {
+    invariant every cause: Cause {
+      causes.has(cause) == match cause {
+        :floor => false
+        :own_recovery => not has_recovered(shore.beds[at], by_bed[at], date, none)
+        :neighbor_recovery(name) => any b in shore.adjacent[at][..done] {
+          shore.beds[b].name == name and not has_recovered(shore.beds[b], by_bed[b], date, none)
+        }
+      }
+    }
+
+    if recovery_on(shore.beds[other], by_bed[other], date) is not none {
+      causes.add(:neighbor_recovery(shore.beds[other].name))
+    }
+  }
+
+  causes
+}
+
+fn count_day(edit limits: Map<Cause, Limit>, bed: Str, causes: Set<Cause>, withheld: Weight) {
+  claim every cause: Cause {
+    if causes.has(cause) {
+      is_counted((old limits).get(cause), limits.get(cause), bed, cause, withheld)
+    } else {
+      limits.get(cause) == (old limits).get(cause)
+    }
+  }
+
+  for cause in causes {
+    edit limit = limits.get_or_insert(cause, Limit { bed, cause })
+    limit.days += 1
+    limit.withheld = max(limit.withheld, withheld)
+  }
 }

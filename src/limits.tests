@@ -27,3 +27,8 @@ test "each recovering neighbor is named, for the days of the request that it cov
     Limit { bed: "a", cause: :neighbor_recovery("c"), days: 4, withheld: 104 },
   ]
 }
+
+test "a cut of more than there is leaves nothing to withhold" {
+  expect find_limits(shore_of([bed("a")]), request(999, 0, 0), [cut(0, "a", 900)])
+    == [Limit { bed: "a", cause: :floor, days: 1, withheld: 0 }]
+}

@@ -1,6 +1,6 @@
 // Proposes dated cuts toward a harvest target.
 import ./cuts { Cut, fits_shore, total_weight }
-import ./limits { Limit, find_limits }
+import ./limits { Limit, are_the_limits, find_limits }
 import ./request { Request, RequestError }
 import ./safety { check_plan, is_safe }
 import ./search { best_cuts }
@@ -23,6 +23,10 @@ pub fn propose(shore: Shore, request: Request) -> Proposal {
 
   claim if succeeds { result.harvest == result.cuts.sum(cut => cut.kg) }
   claim if succeeds { result.harvest + result.shortfall == request.target }
+  claim if succeeds and result.shortfall == 0 { result.limits.is_empty() }
+  claim if succeeds and result.shortfall > 0 {
+    are_the_limits(shore, result.cuts, request.dates(), result.limits)
+  }
 
   if request.first_day < shore.surveyed_on { fail RequestError.starts_before_survey }
   if request.last_day < request.first_day { fail RequestError.ends_before_start }

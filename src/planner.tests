@@ -1,5 +1,6 @@
 import ./limits { Cause }
 import ./samples { bed, cut, request, shore_of }
+import ./weight { Kg }
 import ./worlds { Few, SmallBed, model_is_safe, small_shore }
 
 test "a target that's within reach is met exactly" {
@@ -50,6 +51,7 @@ test "the model finds every proposal safe" (
 }
 
 // One more gram is tried on each day, and the check has to refuse it as often as the limit says.
+// The weight withheld is read from the next check, of a cut that takes far more than there is.
 test "a shortfall names limits for every bed, and each of them really applied" (
   beds: [SmallBed; 4],
   first: Few,
@@ -59,7 +61,7 @@ test "a shortfall names limits for every bed, and each of them really applied" (
   asked = request(9999, first, first + length)
   proposal = propose(shore, asked)
   for small in shore.beds {
-    var causes = List<Cause>()
+    var causes = List<Cause>(), withheld = Map<Cause, Kg>()
     for date in asked.first_day.through(asked.last_day) {
       extra = Cut { date, bed: small.name, kg: 0.001 }
       problems = check_plan(shore, proposal.cuts + [extra])
@@ -74,6 +76,11 @@ test "a shortfall names limits for every bed, and each of them really applied" (
 
       if today.has(:floor) { today = [:floor] }
       causes += Set.of(today).keys()
+      left = left_after(shore, proposal.cuts, Cut { ..extra, kg: 1000 }) + 1000
+      for cause in today {
+        kept = if cause is :floor { left } else { left - small.floor }
+        withheld[cause] = max(withheld.get(cause) else 0, kept)
+      }
     }
 
     limits = proposal.limits.filter(limit => limit.bed == small.name)
@@ -81,8 +88,17 @@ test "a shortfall names limits for every bed, and each of them really applied" (
     expect limits.sum(limit => limit.days) == causes.size
     for limit in limits {
       expect limit.days == causes.count(cause => cause == limit.cause)
+      expect withheld.get(limit.cause) == limit.withheld
     }
   }
+}
+
+fn left_after(shore: Shore, cuts: [Cut], too_deep: Cut) -> Kg {
+  for breach in check_plan(shore, cuts + [too_deep]) {
+    if breach.cut == too_deep and breach.problem is :below_floor(below) { return below.left }
+  }
+
+  panic("the cut is too deep")
 }
 
 test "a target that's lowered by its shortfall is met" (beds: [SmallBed; 4], length: Length) {

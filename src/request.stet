@@ -11,3 +11,5 @@ pub table RequestError | message: Str {
 }
 
 pub fn Request.days(self) -> Int { time.days_between(@first_day, @last_day) + 1 }
+
+pub fn Request.dates(self) -> List<Date> { @first_day.through(@last_day) }

@@ -55,7 +55,7 @@ pub fn check_plan(shore: Shore, cuts: [Cut]) -> List<Breach> {
   breaches
 }
 
-spec fn is_grouping(shore: Shore, cuts: [Cut], by_bed: [List<Cut>]) -> Bool {
+pub spec fn is_grouping(shore: Shore, cuts: [Cut], by_bed: [List<Cut>]) -> Bool {
   by_bed.size == shore.beds.size
     and every at, bed in shore.beds { by_bed[at] == cuts_of(cuts, bed.name) }
 }
@@ -90,7 +90,7 @@ fn check_bed(shore: Shore, by_bed: [List<Cut>], at: Size, cuts: ProofOnly<[Cut]>
   breaches
 }
 
-pub fn recovering_neighbors(
+fn recovering_neighbors(
   shore: Shore,
   by_bed: [List<Cut>],
   at: Size,
