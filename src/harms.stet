@@ -2,8 +2,8 @@
 // words that define `is_safe` and the interpolation.
 import time { Date, days_between }
 import ./curve { Curve }
-import ./cuts { Cut, cuts_of }
-import ./limits { Cause, holds_back }
+import ./cuts { Cut, cuts_of, fits_shore }
+import ./limits { Cause, holds_back, is_closed }
 import ./projection { standing }
 import ./safety { is_in_recovery, is_safe, is_safe_cut }
 import ./shore { Bed, Shore }
@@ -48,6 +48,35 @@ pub proof fn a_limit_really_applied(shore: Shore, cuts: [Cut], bed: Bed, cause: 
   prove cuts_of(cuts + [extra], bed.name) == own + [extra]
   a_cut_leaves_the_past_alone(bed, shore.surveyed_on, own, extra, extra.date.day_number())
   prove not is_safe_cut(shore, cuts + [extra], bed, own.size)
+}
+
+// When the planner gives up with no cuts, no plan made by hand could have taken a gram either.
+pub proof fn a_closed_shore_yields_nothing(shore: Shore, dates: [Date], cuts: [Cut]) {
+  require is_closed(shore, dates), fits_shore(shore, cuts), is_safe(shore, cuts)
+  require every cut in cuts { dates.has(cut.date) }
+  claim every cut in cuts { cut.kg == 0 }
+
+  if cuts.filter(cut => cut.kg > 0).min_by(cut => cut.date.day_number()) is some(first) {
+    if shore.beds.first_where(bed => bed.name == first.bed) is some(bed) {
+      own = cuts_of(cuts, bed.name)
+      prove every cut in own {
+        cut.kg == 0 or cut.date.day_number() >= first.date.day_number()
+      }
+
+      empty_cuts_change_nothing(bed, shore.surveyed_on, own, first.date.day_number())
+      the_floor_is_left_standing(shore, cuts, bed, first)
+      prove own.has(first)
+      if own.find(first) is some(i) {
+        prove is_safe_cut(shore, cuts, bed, i)
+        prove every cause: Cause { not holds_back(shore, [], bed, cause, first.date) }
+      }
+    }
+  }
+}
+
+proof fn empty_cuts_change_nothing(bed: Bed, surveyed_on: Date, own: [Cut], day: time.DayNumber) {
+  require every cut in own { cut.kg == 0 or cut.date.day_number() >= day }
+  claim standing(bed, surveyed_on, own, day) == standing(bed, surveyed_on, [], day)
 }
 
 proof fn a_cut_leaves_the_past_alone(

@@ -123,6 +123,34 @@ pub fn find_limits(shore: Shore, request: Request, cuts: [Cut]) -> List<Limit> {
   limits
 }
 
+// Whether something holds back every bed on every one of the dates, even if nothing is cut.
+pub spec fn is_closed(shore: Shore, dates: [Date]) -> Bool {
+  every bed in shore.beds {
+    every date in dates {
+      any cause: Cause { holds_back(shore, [], bed, cause, date) }
+    }
+  }
+}
+
+// Whether there's a day on which some bed could be cut, if nothing else is.
+pub fn has_opening(shore: Shore, request: Request) -> Bool {
+  require request.first_day >= shore.surveyed_on
+  claim result == not is_closed(shore, request.dates())
+
+  no_cuts = List.filled(shore.beds.size, List<Cut>())
+  for at, bed in shore.beds {
+    mornings = project_bed(bed, shore.surveyed_on, [], request.last_day)
+    for date in request.dates() {
+      left = mornings[days_between(shore.surveyed_on, date)]
+      causes = causes_on(shore, no_cuts, at, date, left, proof_only([]))
+      if causes.is_empty() { return true }
+      prove holds_back(shore, [], bed, causes.keys()[0], date)
+    }
+  }
+
+  false
+}
+
 fn limits_of_bed(
   shore: Shore,
   request: Request,

@@ -1,6 +1,6 @@
 // Proposes dated cuts toward a harvest target.
 import ./cuts { Cut, fits_shore, total_weight }
-import ./limits { Limit, are_the_limits, find_limits }
+import ./limits { Limit, are_the_limits, find_limits, has_opening, is_closed }
 import ./request { Request, RequestError }
 import ./safety { check_plan, is_safe }
 import ./search { best_cuts }
@@ -21,29 +21,63 @@ pub fn propose(shore: Shore, request: Request) -> Proposal {
     every cut in result.cuts { request.first_day <= cut.date <= request.last_day }
   }
 
+  claim if succeeds {
+    (every cut in result.cuts { cut.kg > 0 })
+      and every i in 1..result.cuts.size { result.cuts[i - 1].date <= result.cuts[i].date }
+  }
+
+  // There are cuts unless nothing is wanted, or there's nothing to be had.
+  claim if succeeds and result.cuts.is_empty() {
+    request.target == 0 or is_closed(shore, request.dates())
+  }
+
   claim if succeeds { result.harvest == result.cuts.sum(cut => cut.kg) }
   claim if succeeds { result.harvest + result.shortfall == request.target }
   claim if succeeds and result.shortfall == 0 { result.limits.is_empty() }
   claim if succeeds and result.shortfall > 0 {
-    are_the_limits(shore, result.cuts, request.dates(), result.limits)
+    are_the_limits(shore, result.cuts, request.dates(), result.limits) and every bed in shore.beds {
+      any limit in result.limits { limit.bed == bed.name }
+    }
   }
 
   if request.first_day < shore.surveyed_on { fail RequestError.starts_before_survey }
   if request.last_day < request.first_day { fail RequestError.ends_before_start }
 
   cuts = best_cuts(shore, request)
-  harvest = checked_harvest(shore, request, cuts) else panic("the search broke a rule")
+  harvest = checked_harvest(shore, request, cuts) else search_failed("it broke a rule")
   shortfall = request.target - harvest
   if shortfall == 0 { return Proposal { cuts, harvest, shortfall, limits: [] } }
 
   limits = find_limits(shore, request, cuts) catch _ { panic("the cuts were just checked") }
+  if cuts.is_empty() and has_opening(shore, request) { search_failed("it missed every opening") }
+  if not names_every_bed(shore, limits) {
+    search_failed("it passed over a bed that nothing held back")
+  }
+
   Proposal { cuts, harvest, shortfall, limits }
 }
 
-// Returns the total of the cuts, or none unless they're safe and keep to the request.
+fn search_failed(how: Str) -> never { panic("the search has a bug: {how}") }
+
+fn names_every_bed(shore: Shore, limits: [Limit]) -> Bool {
+  claim result == every bed in shore.beds {
+    any limit in limits { limit.bed == bed.name }
+  }
+
+  named = Set.of(limits.map(limit => limit.bed))
+  shore.beds.all(bed => named.has(bed.name))
+}
+
+// Returns the total of the cuts, or none unless they're safe, keep to the request, are in order
+// of date and each take something.
 fn checked_harvest(shore: Shore, request: Request, cuts: [Cut]) -> Weight? {
   breaches = check_plan(shore, cuts) catch _ { return none }
   harvest = total_weight(cuts) catch _ { return none }
   is_in_time = cuts.all(cut => request.first_day <= cut.date <= request.last_day)
-  if breaches.is_empty() and is_in_time and harvest <= request.target { harvest } else { none }
+  is_tidy = cuts.all(cut => cut.kg > 0) and cuts.map(cut => cut.date).is_sorted()
+  if breaches.is_empty() and is_in_time and is_tidy and harvest <= request.target {
+    harvest
+  } else {
+    none
+  }
 }

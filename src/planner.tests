@@ -1,5 +1,6 @@
 import ./limits { Cause }
-import ./samples { bed, cut, request, shore_of }
+import ./samples { bed, cut, day, request, shore_of, steady }
+import ./shore { Bed }
 import ./weight { Kg }
 import ./worlds { Few, SmallBed, model_is_safe, small_shore }
 
@@ -33,6 +34,29 @@ test "the last check refuses cuts that are unsafe, out of time or over the targe
   expect checked_harvest(shore, request(200, 1, 5), [cut(1, "a", 150)]) is none
   expect checked_harvest(shore, request(200, 1, 5), [cut(each(0, 6), "a", 50)]) is none
   expect checked_harvest(shore, request(49, 1, 5), [cut(1, "a", 50)]) is none
+}
+
+test "the last check refuses cuts that are empty or out of order" {
+  shore = shore_of([bed("a"), bed("b")])
+  asked = request(200, 1, 5)
+  expect checked_harvest(shore, asked, [cut(1, "a", 50), cut(2, "b", 50)]) == 100
+  expect checked_harvest(shore, asked, [cut(2, "a", 50), cut(1, "b", 50)]) is none
+  expect checked_harvest(shore, asked, [cut(1, "a", 50), cut(2, "b", 0)]) is none
+}
+
+test "a shore that's closed throughout gets no cuts, and one day's opening is enough for a cut" {
+  // Its recovery ends on day 4, and it's above its floor through day 5.
+  shore = shore_of([Bed { ..bed("a"), biomass: 406, last_cut: day(-6), curve: steady(-1) }])
+  expect propose(shore, request(50, 0, 4)) == Proposal {
+    cuts: [],
+    harvest: 0,
+    shortfall: 50,
+    limits: [Limit { bed: "a", cause: :own_recovery, days: 5, withheld: 6 }],
+  }
+
+  expect propose(shore, request(50, 6, 99)).limits
+    == [Limit { bed: "a", cause: :floor, days: 94, withheld: 400 }]
+  expect propose(shore, request(50, 0, 99)).cuts == [cut(5, "a", 1)]
 }
 
 type Target = Int where 0 <= it <= 600
