@@ -195,6 +195,10 @@ spec fn days_until(season: Season, date: Date) -> Int { 366 - days_since(season,
 
 // The lowest level whose column has the most growth, summed over the seasons.
 pub fn Curve.most_productive_level(self) -> Weight {
+  claim never panics
+
+  prove every i, season in @seasons { i < season.place() }
+  prove @seasons.size <= days_in_year
   totals = List.filled_by(@levels.size, at => @seasons.sum(season => season.growth[at]))
   @levels[totals.find_max_by(total => total) else panic("a curve has levels")]
 }

@@ -35,13 +35,17 @@ pub fn total_weight(cuts: [Cut]) -> Weight {
 
 // What one bed's cuts take on a date.
 pub fn taken_on(own_cuts: [Cut], date: Date) -> Kg {
+  proved require is_light_enough(own_cuts)
+
   own_cuts.sum(cut => if cut.date == date { cut.kg } else { 0 })
 }
 
 pub spec fn cuts_of(cuts: [Cut], bed: Str) -> [Cut] { cuts.filter(cut => cut.bed == bed) }
 
+pub spec fn is_light_enough(cuts: [Cut]) -> Bool { cuts.sum(cut => cut.kg) <= max_weight }
+
 pub spec fn fits_shore(shore: Shore, cuts: [Cut]) -> Bool {
-  cuts.sum(cut => cut.kg) <= max_weight and every cut in cuts {
+  is_light_enough(cuts) and every cut in cuts {
     cut.date >= shore.surveyed_on and any bed in shore.beds { bed.name == cut.bed }
   }
 }
@@ -52,6 +56,10 @@ pub fn cuts_by_bed(shore: Shore, cuts: [Cut]) -> List<List<Cut>> {
   claim if succeeds {
     result.size == shore.beds.size
       and every at, bed in shore.beds { result[at] == cuts_of(cuts, bed.name) }
+  }
+
+  claim if succeeds {
+    every own in result { is_light_enough(own) }
   }
 
   _ = total_weight(cuts)

@@ -98,6 +98,7 @@ pub spec fn has_no_repeats(limits: [Limit]) -> Bool {
 // Returns the limits bed by bed, in the shore's order.
 pub fn find_limits(shore: Shore, request: Request, cuts: [Cut]) -> List<Limit> {
   require request.first_day >= shore.surveyed_on
+  claim never panics
   claim succeeds == fits_shore(shore, cuts)
   claim if succeeds { are_the_limits(shore, cuts, request.dates(), result) }
 
@@ -292,6 +293,10 @@ fn causes_on(
 }
 
 fn count_day(edit limits: Map<Cause, Limit>, bed: Str, causes: Set<Cause>, withheld: Weight) {
+  proved require every cause in causes {
+    if limits.get(cause) is some(limit) { limit.days < 1 << 56 }
+  }
+
   claim every cause: Cause {
     if causes.has(cause) {
       is_counted((old limits).get(cause), limits.get(cause), bed, cause, withheld)

@@ -12,6 +12,18 @@ import ./weight { Weight }
 pub data Proposal { cuts: List<Cut>, harvest: Weight, shortfall: Weight, limits: List<Limit> }
 
 pub fn propose(shore: Shore, request: Request) -> Proposal {
+  // Splitting the shore into stretches rests on the graph library, whose components aren't proved.
+  claim never panics except [
+    search_failed,
+    Shore.stretches,
+    graph.Graph.end_node,
+    graph.Graph.connected_components,
+    graph.add_counts,
+    graph.Graph.checked,
+    graph.Graph.add,
+    graph.components_of,
+  ]
+  claim terminates
   claim succeeds == (shore.surveyed_on <= request.first_day <= request.last_day)
   claim if succeeds {
     fits_shore(shore, result.cuts) and is_safe(shore, result.cuts)

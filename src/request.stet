@@ -12,4 +12,9 @@ pub table RequestError | message: Str {
 
 pub fn Request.days(self) -> Int { time.days_between(@first_day, @last_day) + 1 }
 
-pub fn Request.dates(self) -> List<Date> { @first_day.through(@last_day) }
+pub fn Request.dates(self) -> List<Date> {
+  claim every date: Date { result.has(date) == (@first_day <= date <= @last_day) }
+  claim every i, date in result { time.days_between(@first_day, date) == i }
+
+  @first_day.through(@last_day)
+}

@@ -23,6 +23,9 @@ pub type Priority = richest | least_blocking
 
 // Returns the positions of the beds that have something available.
 fn Priority.order(self, shore: Shore, available: [Weight]) -> List<Size> {
+  proved require available.size == shore.beds.size
+  claim every at in result { at < available.size }
+
   var open = List<Size>()
   for at, kg in available {
     if kg > 0 { open.push(at) }
@@ -51,6 +54,9 @@ fn Rotation.has_round(self, request: Request, date: Date) -> Bool {
 
 // Returns the cuts by date. They stop when they reach the target.
 pub fn Rotation.follow(self, shore: Shore, request: Request) -> List<Cut> {
+  claim never panics
+  claim result.sum(cut => cut.kg) <= request.target
+
   var harvest = Harvest(shore, request.target, @depth)
   for day in shore.surveyed_on.day_number()..=request.last_day.day_number() {
     if harvest.wanted == 0 { break }
@@ -69,9 +75,10 @@ fn floors(shore: Shore) -> List<Weight> { shore.beds.map(bed => bed.floor) }
 // A bed's latest cut so far: its position among the cuts, and what it left above the floor.
 data LastCut { position: Size, spare: Weight }
 
-// A harvest under way. Every list but `cuts` has an entry for each bed.
+// A harvest under way.
 type Harvest {
   shore: read Shore,
+  target: Weight,
   wanted: Weight,
   biomass: List<Weight>,
   keep: List<Weight>,
@@ -79,10 +86,17 @@ type Harvest {
   last_cuts: List<LastCut?>,
   cuts: List<Cut> = [],
 }
+  claim @biomass.size == @keep.size == @opens_on.size == @last_cuts.size == @shore.beds.size
+  claim every at, bed in @shore.beds { @keep[at] >= bed.floor }
+  claim every last_cut in @last_cuts {
+    if last_cut is some(last) { last.position < @cuts.size }
+  }
+  claim @cuts.sum(cut => cut.kg) + @wanted == @target
 
 fn Harvest.new(shore: Shore, target: Weight, depth: Depth) -> Harvest {
   var harvest = Harvest {
     shore,
+    target,
     wanted: target,
     biomass: shore.beds.map(bed => bed.biomass),
     keep: match depth {

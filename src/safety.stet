@@ -1,6 +1,6 @@
 // The rules that make a plan safe, and the check that holds any plan to them.
 import time { Date, days_between }
-import ./cuts { Cut, cuts_by_bed, cuts_of, fits_shore, taken_on }
+import ./cuts { Cut, cuts_by_bed, cuts_of, fits_shore, is_light_enough, taken_on }
 import ./projection { project_bed, standing, taken_exactly }
 import ./shore { Bed, Shore, are_neighbors }
 import ./weight { Kg, Weight }
@@ -44,6 +44,8 @@ pub data Breach { cut: Cut, problem: Problem }
 // Returns each way in which the cuts break a rule, by date. A cut that breaks one still counts as
 // made when the others are judged.
 pub fn check_plan(shore: Shore, cuts: [Cut]) -> List<Breach> {
+  claim never panics
+  claim terminates
   claim succeeds == fits_shore(shore, cuts)
   claim if succeeds { result.is_empty() == is_safe(shore, cuts) }
 
@@ -56,8 +58,9 @@ pub fn check_plan(shore: Shore, cuts: [Cut]) -> List<Breach> {
 }
 
 pub spec fn is_grouping(shore: Shore, cuts: [Cut], by_bed: [List<Cut>]) -> Bool {
-  by_bed.size == shore.beds.size
-    and every at, bed in shore.beds { by_bed[at] == cuts_of(cuts, bed.name) }
+  by_bed.size == shore.beds.size and every at, bed in shore.beds {
+    by_bed[at] == cuts_of(cuts, bed.name) and is_light_enough(by_bed[at])
+  }
 }
 
 fn check_bed(shore: Shore, by_bed: [List<Cut>], at: Size, cuts: ProofOnly<[Cut]>) -> List<Breach> {

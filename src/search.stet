@@ -1,17 +1,23 @@
 // Tries many rotations, and keeps the best. It may miss a plan that would reach the target.
 import time { days_between }
-import ./cuts { Cut }
+import ./cuts { Cut, is_light_enough }
 import ./projection { project_bed }
 import ./request { Request }
 import ./rotation { Depth, Priority, Rotation }
 import ./shore { Shore }
-import ./weight { Kg, Weight }
+import ./weight { Kg, Weight, max_weight }
 
 // The first round is tried at this many evenly spread dates, among others.
 const spread_delays = 6
 
+pub spec fn is_in_time(shore: Shore, request: Request) -> Bool {
+  shore.surveyed_on <= request.first_day <= request.last_day
+}
+
 // Returns the cuts by date.
 pub fn best_cuts(shore: Shore, request: Request) -> List<Cut> {
+  proved require is_in_time(shore, request)
+
   together = best_rotation_cuts(shore, request)
   if total(together) == request.target { return together }
 
@@ -25,6 +31,8 @@ pub fn best_cuts(shore: Shore, request: Request) -> List<Cut> {
 
 // Safe cuts stay safe when the latest are dropped, and the last that's kept is made smaller.
 fn up_to(target: Weight, cuts: [Cut]) -> List<Cut> {
+  claim result.sum(cut => cut.kg) <= target
+
   var kept = List<Cut>(), wanted = target
   for cut in cuts {
     if wanted == 0 { break }
@@ -37,6 +45,10 @@ fn up_to(target: Weight, cuts: [Cut]) -> List<Cut> {
 }
 
 fn best_rotation_cuts(shore: Shore, request: Request) -> List<Cut> {
+  proved require is_in_time(shore, request)
+  claim never panics
+  claim is_light_enough(result)
+
   var best = List<Cut>()
   for rotation in rotations(shore, request) {
     cuts = rotation.follow(shore, request)
@@ -48,13 +60,22 @@ fn best_rotation_cuts(shore: Shore, request: Request) -> List<Cut> {
 
 // The lowest rank is the best: the most harvest, then the fewest cuts, and then the earliest end.
 fn rank(cuts: [Cut]) -> (Kg, Int, Int) {
+  proved require is_light_enough(cuts)
+
   last = cuts.last() else return (0, 0, 0)
   (-total(cuts), cuts.size, last.date.day_number())
 }
 
-fn total(cuts: [Cut]) -> Kg { cuts.sum(cut => cut.kg) }
+fn total(cuts: [Cut]) -> Kg {
+  proved require is_light_enough(cuts)
+
+  cuts.sum(cut => cut.kg)
+}
 
 fn rotations(shore: Shore, request: Request) -> List<Rotation> {
+  proved require is_in_time(shore, request)
+  claim never panics
+
   days = request.days()
   peak = peak_delay(shore, request)
   var rotations = List<Rotation>()
@@ -76,7 +97,11 @@ fn rotations(shore: Shore, request: Request) -> List<Rotation> {
 
 // Daily rounds cut each bed as soon as it opens, but can keep one closed for good while its
 // neighbors take turns. Rounds that are a recovery period apart let every bed compete.
-fn spacings(shore: Shore, days: Int) -> List<Int> {
+fn spacings(shore: Shore, days: Size) -> List<Int> {
+  proved require days > 0
+  claim never panics
+  claim every spacing in result { 1 <= spacing <= days }
+
   cycles = shore.beds.map(bed => bed.recovery_days + 1).sorted()
   [1, cycles[0], cycles[cycles.size / 2], cycles[cycles.size - 1], days.ceil_div(3), days][..].map(
     spacing => min(spacing, days)
@@ -84,10 +109,15 @@ fn spacings(shore: Shore, days: Int) -> List<Int> {
 }
 
 // How long after the first day an uncut shore has the most to spare.
-fn peak_delay(shore: Shore, request: Request) -> Int {
+fn peak_delay(shore: Shore, request: Request) -> Size {
+  proved require is_in_time(shore, request)
+  claim never panics
+
   lead = days_between(shore.surveyed_on, request.first_day)
   var spare = List.filled(request.days(), i128(0))
-  for bed in shore.beds {
+  for done, bed in shore.beds {
+    invariant every grams in spare { 0 <= grams <= done * max_weight.units }
+
     mornings = project_bed(bed, shore.surveyed_on, [], request.last_day)
     for delay, biomass in mornings[lead..] { spare[delay] += max(biomass - bed.floor, 0).units }
   }

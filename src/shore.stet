@@ -26,7 +26,7 @@ pub type Shore {
   pub readonly adjacent: List<List<Size>>,
   positions: Map<Text, Size>,
 }
-  claim has_unique_names(@beds)
+  claim @beds.size > 0 and has_unique_names(@beds)
   claim every bed in @beds {
     if bed.last_cut is some(cut) { cut <= @surveyed_on }
   }
@@ -96,6 +96,8 @@ pub fn Shore.find(self, name: Str) -> Size? {
 
 // Splits the shore into the smallest stretches that have no neighbors in each other.
 pub fn Shore.stretches(self) -> List<Shore> {
+  claim every stretch in result { stretch.surveyed_on == @surveyed_on }
+
   links = Graph.filled_by(@beds.size, (edit graph, at) => graph.add_all(@adjacent[at]))
   links.connected_components().to_lists().map(members => {
     Shore(@surveyed_on, members.map(at => @beds[at])) catch _ {
