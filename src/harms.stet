@@ -23,6 +23,15 @@ pub proof fn neighbors_get_their_rest(
   claim next.date < first.date or days_between(first.date, next.date) > a.recovery_days
 }
 
+pub proof fn a_bed_gets_its_own_rest(shore: Shore, cuts: [Cut], bed: Bed, first: Size, next: Size) {
+  require is_safe(shore, cuts), shore.beds.has(bed)
+
+  spec own = cuts_of(cuts, bed.name)
+  claim if first < own.size and next < own.size and first != next {
+    days_between(own[first].date, own[next].date).abs() > bed.recovery_days
+  }
+}
+
 pub proof fn earlier_cuts_still_count(shore: Shore, cuts: [Cut], a: Bed, b: Bed, next: Cut) {
   require is_safe(shore, cuts), shore.beds.has(a), shore.beds.has(b)
   require a == b or a.neighbors.has(b.name) or b.neighbors.has(a.name)

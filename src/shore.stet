@@ -39,6 +39,14 @@ pub spec fn has_unique_names(beds: [Bed]) -> Bool {
   }
 }
 
+pub spec fn lists_only_other_beds(beds: [Bed]) -> Bool {
+  every bed in beds {
+    every name in bed.neighbors {
+      name != bed.name and any other in beds { other.name == name }
+    }
+  }
+}
+
 pub spec fn is_adjacency_of(beds: [Bed], adjacent: [List<Size>]) -> Bool {
   adjacent.size == beds.size and every a in 0..beds.size {
     (every b in adjacent[a] { b < beds.size and b != a })
@@ -71,6 +79,14 @@ pub ShoreError is Shown {
 }
 
 pub fn Shore.new(surveyed_on: Date, take beds: List<Bed>) -> Shore {
+  claim succeeds
+    == ((old beds).size > 0
+      and has_unique_names(old beds)
+      and lists_only_other_beds(old beds)
+      and every bed in old beds {
+        if bed.last_cut is some(cut) { cut <= surveyed_on }
+      })
+
   claim if succeeds {
     result.surveyed_on == surveyed_on and result.beds == old beds
   }
@@ -107,6 +123,7 @@ pub fn Shore.stretches(self) -> List<Shore> {
 }
 
 fn positions_by_name(beds: [Bed]) -> Map<Text, Size> {
+  claim succeeds == has_unique_names(beds)
   claim if succeeds { is_index_of(beds, result) }
 
   var positions = Map<Text, Size>()
@@ -120,6 +137,7 @@ fn positions_by_name(beds: [Bed]) -> Map<Text, Size> {
 
 fn adjacency(beds: [Bed], positions: Map<Text, Size>) -> List<List<Size>> {
   proved require is_index_of(beds, positions)
+  claim succeeds == lists_only_other_beds(beds)
   claim if succeeds { has_unique_names(beds) and is_adjacency_of(beds, result) }
 
   var adjacent = List.filled(beds.size, List<Size>())
