@@ -1,0 +1,137 @@
+// How much the planner harvests, which no claim says. These go through `propose`, and ask only for
+// a least amount, so a better search passes them too.
+import random
+import ./curve { Curve }
+import ./planner { propose }
+import ./projection { project }
+import ./safety { check_plan }
+import ./samples { bed, cut, day, request, season, shore_of, steady }
+import ./shore { Bed, Shore }
+import ./weight { Growth, Weight, max_weight }
+import ./worlds { Few, SmallBed, small_shore }
+
+// Eight beds along a coast, with some gaps and some links across a bay. Each grows fastest in
+// summer at half of its full weight, and dies back in winter.
+fn sample_coast(seed: u64) -> Shore {
+  var rng = random.new(seed), beds = List<Bed>()
+  for at in 0..8 {
+    var neighbors = List<Text>()
+    if at > 0 and rng.below(8) > 0 { neighbors.push("b{at - 1}") }
+    if at > 1 and rng.below(4) == 0 { neighbors.push("b{rng.below(at - 1)}") }
+    half = 1000 + rng.below(2000)
+    summer = Growth(4 + rng.below(16))
+    beds.push(Bed {
+      name: "b{at}",
+      neighbors,
+      biomass: Weight(half / 2 + rng.below(half)),
+      floor: Weight(half / 4 + rng.below(half)),
+      recovery_days: 5 + rng.below(70),
+      last_cut: if rng.below(3) == 0 { day(-rng.below(40)) } else { none },
+      curve: Curve(
+        [Weight(half), Weight(2 * half)],
+        [season("01-15", [-2, -6]), season("06-15", [summer, 0]), season("10-15", [-1, -3])],
+      ),
+    })
+  }
+
+  shore_of(beds)
+}
+
+fn most_from(shore: Shore, first: Int, last: Int) -> Weight {
+  propose(shore, request(max_weight, first, last)).harvest
+}
+
+// What the planner takes from each sample coast, March through October. Raise these when it
+// improves.
+const season_harvests: List<Weight> = [
+  12806.953, 9544.808, 10993.043, 9177.472, 10955.321, 13163.500, 13539.494, 11271.733, 10007.141,
+  10542.060, 19196.131, 9437.573, 14004.627, 10790.615, 8034.399, 11548.351, 10273.255, 12870.788,
+  11893.523, 8862.705, 12444.078, 9586.846, 15848.387, 13220.386, 11488.152, 8117.746, 11709.791,
+  10080.154, 11999.389, 9217.983, 6689.788, 13131.798, 13862.413, 9210.743, 10617.680, 8819.395,
+  13588.442, 10242.405, 12465.198, 11762.568,
+]
+
+test "no sample coast yields less in a season than it used to" {
+  seed = each(0..40)
+  expect most_from(sample_coast(u64(seed)), 0, 244) >= season_harvests[seed]
+}
+
+test "a plan takes at least what one cut could, on its first day or its last" (
+  beds: [SmallBed; 4],
+  first: Few,
+  length: Few,
+) {
+  shore = small_shore(beds)
+  most = most_from(shore, first, first + length)
+  for at, uncut in project(shore, [], day(first + length)) {
+    for today in [first, first + length] {
+      spare = max(uncut.biomass[today] - shore.beds[at].floor, 0)
+      if check_plan(shore, [cut(today, uncut.bed, spare)]).is_empty() { expect most >= spare }
+    }
+  }
+}
+
+// One of three beds in a row. It grows at a steady rate, so it's never wrong to cut it to its
+// floor.
+data Patch { spare: Int, growth: Int, recovery_days: Size, closed_for: Int = 0 }
+
+// Tries every plan for the days that are left.
+fn best_possible(patches: [Patch; 3], days: Int) -> Int {
+  if days == 0 { return 0 }
+
+  choices: List<List<Int>> = [[], [0], [1], [2], [0, 2]]
+  var best = 0
+  for chosen in choices {
+    if chosen.any(at => patches[max(at - 1, 0)..min(at + 2, 3)].any(near => near.closed_for > 0)) {
+      continue
+    }
+
+    var next = patches
+    for at, edit patch in next {
+      if chosen.has(at) {
+        patch.spare = 0
+        patch.closed_for = patch.recovery_days + 1
+      }
+
+      patch.spare += patch.growth
+      patch.closed_for -= 1
+    }
+
+    best = max(best, chosen.sum(at => patches[at].spare) + best_possible(next, days - 1))
+  }
+
+  best
+}
+
+fn row_of(patches: [Patch; 3]) -> Shore {
+  shore_of(List.filled_by(3, at => Bed {
+    ..bed("b{at}", if at == 1 { ["b0", "b2"] } else { [] }),
+    biomass: Weight(400 + patches[at].spare),
+    recovery_days: patches[at].recovery_days,
+    curve: steady(Growth(patches[at].growth)),
+  }))
+}
+
+test "on three beds in a row, a week's plan gets 65% of the best there is, and 94% overall" {
+  var kinds = List<Patch>()
+  for spare in [0, 20] {
+    for growth in [1, 4] {
+      for recovery_days in [1, 4] { kinds.push(Patch { spare, growth, recovery_days }) }
+    }
+  }
+
+  var taken = 0, possible = 0
+  for left in kinds {
+    for middle in kinds {
+      for right in kinds {
+        most = most_from(row_of([left, middle, right]), 0, 6).to_int(:floor)
+        best = best_possible([left, middle, right], 7)
+        expect best * 65 <= most * 100 and most <= best
+        taken += most
+        possible += best
+      }
+    }
+  }
+
+  expect possible * 94 <= taken * 100
+}
