@@ -1,7 +1,9 @@
+import arrays
+import ./curve { Curve }
 import ./limits { Cause }
-import ./samples { bed, cut, day, request, shore_of, steady }
+import ./samples { bed, cut, date, day, request, season, shore_of, steady }
 import ./shore { Bed }
-import ./weight { Kg }
+import ./weight { Growth, Kg, max_weight }
 import ./worlds { Few, SmallBed, model_is_safe, small_shore }
 
 test "a target that's within reach is met exactly" {
@@ -129,4 +131,67 @@ test "a target that's lowered by its shortfall is met" (beds: [SmallBed; 4], len
   shore = small_shore(beds)
   most = propose(shore, request(9999, 0, length)).harvest
   expect propose(shore, request(most, 0, length)).shortfall == 0
+}
+
+type WildWeight = Int where 0 <= it <= 5
+type WildFigure = Int where -5 <= it <= 5
+
+data WildBed {
+  small: SmallBed,
+  biomass: WildWeight,
+  floor: WildWeight,
+  growth: [[WildFigure; 3]; 2],
+  rests_forever: Bool,
+}
+
+type Unit = gram | kilogram | huge
+
+// The curves are so steep that a deeper cut can leave more standing the next day, the weights run
+// from a few grams to the most that's allowed, and few beds are linked, so that there are
+// stretches.
+fn wild_shore(beds: [WildBed; 4], unit: Kg) -> Shore {
+  tame = small_shore(arrays.map(beds, wild => wild.small)).beds
+  shore_of(List.filled_by(4, at => {
+    wild = beds[at]
+    rows = wild.growth[..].map(row => row[..].map(figure => Growth(unit * figure)))
+    Bed {
+      ..tame[at],
+      neighbors: copy tame[at].neighbors.first_items(at % 2),
+      biomass: unit * wild.biomass,
+      floor: unit * wild.floor,
+      recovery_days: if wild.rests_forever and at == 0 {
+        1 << 56
+      } else {
+        wild.small.recovery_days
+      },
+      curve: Curve([0, unit * 2, unit * 4], [season("03-03", rows[0]), season("03-09", rows[1])]),
+    }
+  }))
+}
+
+// A search that fails one of the planner's checks panics, which no claim rules out.
+test "the search passes its checks on wild shores, for any part of what it can harvest" (
+  beds: [WildBed; 4],
+  unit: Unit,
+  first: Few,
+  length: Length,
+  eighths: Few,
+) {
+  shore = wild_shore(beds, match unit {
+    :gram => 0.001
+    :kilogram => 1
+    :huge => 200_000_000_000
+  })
+
+  most = propose(shore, request(max_weight, first, first + length))
+  part = propose(shore, request(Kg.units(most.harvest.units * eighths / 8), first, first + length))
+  expect part.shortfall == 0
+  expect model_is_safe(shore.beds, most.cuts) and model_is_safe(shore.beds, part.cuts)
+}
+
+test "a plan may run to either end of the calendar" {
+  (first, last) = each(("0000-01-01", "0000-01-20"), ("9999-12-12", "9999-12-31"))
+  shore = Shore(date(first), [bed("a", ["b"]), Bed { ..bed("b"), recovery_days: 1 << 56 }])
+  proposal = propose(shore, Request { target: 999, first_day: date(first), last_day: date(last) })
+  expect proposal.cuts.map(each => each.bed) == ["a", "b"] and proposal.harvest >= 219
 }

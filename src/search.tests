@@ -28,6 +28,13 @@ test "beds that are apart are each cut at their own peak, and only up to the tar
   expect best_cuts(shore, request(329, 0, 99)) == [cut(7, "early", 128), cut(28, "late", 201)]
 }
 
+test "a stretch whose cut comes after the target is met is left alone" {
+  slow = Bed { ..fading("last", "06-29"), biomass: 200 }
+  shore = shore_of([slow, fading("late", "04-26"), fading("early", "03-15")])
+  expect best_cuts(shore, request(999, 0, 99)).map(each => each.bed) == ["early", "late", "last"]
+  expect best_cuts(shore, request(329, 0, 99)) == [cut(7, "early", 128), cut(28, "late", 201)]
+}
+
 test "a rich bed isn't shut out by two neighbors that take turns" {
   shore = shore_of([
     Bed { ..bed("left"), last_cut: day(-1) },
