@@ -68,6 +68,23 @@ test "plan --csv prints nothing but the plan on standard output" with scenarios 
   })
 }
 
+test "plan --csv reports a shortfall on standard error, and exits with 1" with scenarios {
+  with_tool(() => {
+    expect run_command("plan shore --target 200 --through 2027-03-01 --csv") == CommandResult {
+      exit_code: 1,
+      stdout: "date,bed,kg\n",
+      stderr: """
+        Short by 200.000 kg: 0.000 of 200.000 kg by 2027-03-01, in 0 cuts.
+
+        bed  held back by       days  up to kg
+        a    the recovery of b     1   100.000
+        b    its own recovery      1    50.000
+
+        """,
+    }
+  })
+}
+
 test "check passes a plan that the planner printed" with scenarios {
   with_tool(() => {
     write_file("plan", run_command("plan shore --target 150 --through 2027-03-31 --csv").stdout)
@@ -120,6 +137,20 @@ test "bad input exits with 2" with scenarios {
     expect run_command("check shore plan")
       == refusal("the cut on 2027-03-09 is of z, which isn't a bed")
     expect run_command("plan shore --target=-1 --through 2027-04-01").exit_code == 2
+  })
+}
+
+test "a plan that can't be read or judged is never called safe, or projected" with scenarios {
+  (rows, message) = each(
+    ("2027-04-01,a,lots", "plan: kg: must be a number with at most 3 decimal places, on line 2"),
+    ("2027-02-28,a,1", "the cut of a on 2027-02-28 is earlier than the survey"),
+    ("2027-04-01,a,1000000000000\n2027-05-01,a,1", "the cuts add up to more than a trillion kg"),
+  )
+
+  with_tool(() => {
+    write_file("plan", "date,bed,kg\n{rows}\n")
+    expect run_command("check shore plan") == refusal(message)
+    expect run_command("project shore --plan plan --through 2027-06-01") == refusal(message)
   })
 }
 
