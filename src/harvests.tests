@@ -56,6 +56,28 @@ test "no sample coast yields less in a season than it used to" {
   expect most_from(sample_coast(u64(seed)), 0, 244) >= season_harvests[seed]
 }
 
+// The same from mid-September until the end of December, when the beds are dying back.
+const autumn_harvests: List<Weight> = [
+  10415.772, 8216.515, 9714.827, 6880.771, 8132.020, 11485.078, 10949.082, 9984.310, 8215.280,
+  9052.443, 17634.820, 7679.454, 12155.875, 8778.072, 6784.310, 10548.813, 9138.435, 11643.402,
+  9976.294, 7416.993, 10482.129, 8131.990, 14172.367, 10865.639, 9592.731, 7734.016, 9317.590,
+  8820.090, 9727.108, 8471.876, 5923.533, 11647.721, 11482.556, 8332.970, 9205.879, 7634.403,
+  11075.561, 8371.358, 9888.481, 10526.463,
+]
+
+test "no sample coast yields less in the autumn than it used to" {
+  seed = each(0..40)
+  expect most_from(sample_coast(u64(seed)), 200, 300) >= autumn_harvests[seed]
+}
+
+const cuts_for_five_tonnes = [3, 3, 3, 5, 3, 3, 3, 2, 4, 3, 2, 4, 2, 3, 4, 3, 2, 2, 3, 4]
+
+test "no sample coast needs more cuts for a target than it used to" {
+  seed = each(0..20)
+  proposal = propose(sample_coast(u64(seed)), request(5000, 0, 244))
+  expect proposal.shortfall == 0 and proposal.cuts.size <= cuts_for_five_tonnes[seed]
+}
+
 test "a plan takes at least what one cut could, on its first day or its last" (
   beds: [SmallBed; 4],
   first: Few,

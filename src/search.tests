@@ -1,5 +1,5 @@
 import ./curve { Curve }
-import ./samples { bed, cut, day, request, season, shore_of }
+import ./samples { bed, cut, day, request, season, shore_of, steady }
 import ./shore { Bed }
 import ./worlds { Few, SmallBed, small_shore }
 
@@ -20,6 +20,17 @@ fn fading(name: Str, worst_from: Str) -> Bed {
 
 test "a bed that can only be cut once is cut at its peak, before it dies back" {
   expect best_cuts(shore_of([fading("a", "03-15")]), request(999, 0, 99)) == [cut(7, "a", 128)]
+}
+
+test "a bed that's growing below its floor doesn't move its neighbor's peak" {
+  young = Bed { ..bed("young", ["a"]), biomass: 0, floor: 1000, curve: steady(9) }
+  expect best_cuts(shore_of([fading("a", "03-15"), young]), request(999, 0, 99))
+    == [cut(7, "a", 128)]
+}
+
+test "a full bed is cut at the start and at the end, if cuts between them would add nothing" {
+  shore = shore_of([Bed { ..bed("a"), biomass: 1000 }])
+  expect best_cuts(shore, request(999, 0, 99)) == [cut(0, "a", 600), cut(99, "a", 99)]
 }
 
 test "beds that are apart are each cut at their own peak, and only up to the target" {
