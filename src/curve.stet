@@ -249,7 +249,6 @@ fn interpolate(
   spec bound = max_weight.units * (rows.since + rows.until)
   prove -bound <= lighter <= bound and -bound <= heavier <= bound
   prove -bound * (columns.since + columns.until) <= total <= bound * (columns.since + columns.until)
-  prove -max_weight.units * area <= total <= max_weight.units * area
   grams = total.floor_div(area)
   prove grams * area <= total < (grams + 1) * area
   Kg.units(Int(grams))
@@ -290,7 +289,6 @@ fn Curve.levels_around(self, biomass: Weight) -> Span {
   claim result.since == (biomass - @levels[result.before]).units
   claim result.until == (@levels[result.after] - biomass).units
 
-  proof @is_strictly_ordered()
   after = min(@levels.partition_point(level => level <= biomass), @levels.size - 1)
   before = after - 1
   since = biomass - @levels[before]
