@@ -242,9 +242,9 @@ fn interpolate(
     (columns.since, columns.until),
   )
 
-  lighter = weighted_sum(earlier.0.units, later.0.units, rows)
-  heavier = weighted_sum(earlier.1.units, later.1.units, rows)
-  total = weighted_sum(Int(lighter), Int(heavier), columns)
+  lighter = earlier.0.units * rows.until + later.0.units * rows.since
+  heavier = earlier.1.units * rows.until + later.1.units * rows.since
+  total = weighted_sum(lighter, heavier, columns)
   area = i128(rows.since + rows.until) * (columns.since + columns.until)
   spec bound = max_weight.units * (rows.since + rows.until)
   prove -bound <= lighter <= bound and -bound <= heavier <= bound
