@@ -65,7 +65,9 @@ pub proof fn a_closed_shore_yields_nothing(shore: Shore, dates: [Date], cuts: [C
   require every cut in cuts { dates.has(cut.date) }
   claim every cut in cuts { cut.kg == 0 }
 
-  if cuts.filter(cut => cut.kg > 0).min_by(cut => cut.date.day_number()) is some(first) {
+  // The earliest cut that takes anything meets the bed just as an uncut shore would have it.
+  if cuts.find_min_by(cut => (cut.kg == 0, cut.date.day_number())) is some(at) and cuts[at].kg > 0 {
+    first = cuts[at]
     if shore.beds.first_where(bed => bed.name == first.bed) is some(bed) {
       own = cuts_of(cuts, bed.name)
       prove every cut in own {

@@ -1,8 +1,8 @@
 // Projects beds forward a day at a time. Each day, a bed is cut first, and what's left then grows.
 import time { Date }
-import ./cuts { Cut, cuts_by_bed, cuts_of, fits_shore, is_light_enough, taken_on }
+import ./cuts { Cut, cuts_by_bed, cuts_of, fits_shore, taken_on }
 import ./shore { Bed, Shore }
-import ./weight { Kg, Weight }
+import ./weight { Kg, Weight, max_weight }
 
 // `biomass[n]` is the bed's weight n days after the survey, before any cut of that day.
 pub data Projection { bed: Text, biomass: List<Weight> }
@@ -54,7 +54,7 @@ pub spec fn taken_exactly(own_cuts: [Cut], date: Date) -> Kg {
 }
 
 pub fn project_bed(bed: Bed, surveyed_on: Date, own_cuts: [Cut], last_day: Date) -> List<Weight> {
-  proved require is_light_enough(own_cuts)
+  require own_cuts.sum(cut => cut.kg) <= max_weight
   claim result.size == max(time.days_between(surveyed_on, last_day) + 1, 0)
   claim every n, biomass in result {
     biomass == standing(bed, surveyed_on, own_cuts, surveyed_on.day_number() + n)

@@ -23,7 +23,7 @@ pub type Priority = richest | least_blocking
 
 // Returns the positions of the beds that have something available.
 fn Priority.order(self, shore: Shore, available: [Weight]) -> List<Size> {
-  proved require available.size == shore.beds.size
+  require available.size == shore.beds.size
   claim every at in result { at < available.size }
 
   var open = List<Size>()

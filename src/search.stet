@@ -10,13 +10,13 @@ import ./weight { Kg, Weight, max_weight }
 // The first round is tried at this many evenly spread dates, among others.
 const spread_delays = 6
 
-pub spec fn is_in_time(shore: Shore, request: Request) -> Bool {
+spec fn is_in_time(shore: Shore, request: Request) -> Bool {
   shore.surveyed_on <= request.first_day <= request.last_day
 }
 
 // Returns the cuts by date.
 pub fn best_cuts(shore: Shore, request: Request) -> List<Cut> {
-  proved require is_in_time(shore, request)
+  require shore.surveyed_on <= request.first_day <= request.last_day
 
   together = best_rotation_cuts(shore, request)
   if total(together) == request.target { return together }
