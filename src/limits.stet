@@ -1,4 +1,6 @@
 // Explains a shortfall, by finding what stood in the way of cutting more on each day.
+part proofs/limits
+
 import time { Date, days_between }
 import ./cuts { Cut, cuts_by_bed, cuts_of, fits_shore, taken_on }
 import ./projection { project_bed, standing, taken_exactly }
@@ -181,13 +183,9 @@ fn limits_of_bed(
     left = mornings[days_between(shore.surveyed_on, date)] - taken_on(by_bed[at], date)
     prove left == left_on(shore, cuts, bed, date)
     causes = causes_on(shore, by_bed, at, date, left, cuts)
+    withheld = if left <= bed.floor { max(left, 0) } else { left - bed.floor }
     spec before = limits
-    count_day(
-      edit limits,
-      bed.name,
-      causes,
-      if left <= bed.floor { max(left, 0) } else { left - bed.floor },
-    )
+    count_day(edit limits, bed.name, causes, withheld)
     prove every cause: Cause {
       is_tally(shore, cuts, dates[..done] + [date], bed, cause, limits.get(cause))
     } by {
@@ -205,50 +203,6 @@ fn limits_of_bed(
   }
 
   limits.values()
-}
-
-spec fn is_tally(
-  shore: Shore,
-  cuts: [Cut],
-  dates: [Date],
-  bed: Bed,
-  cause: Cause,
-  tally: Limit?,
-) -> Bool {
-  limit = tally else return every date in dates { not holds_back(shore, cuts, bed, cause, date) }
-  limit.bed == bed.name
-    and limit.cause == cause
-    and limit.days <= dates.size
-    and is_true_limit(shore, cuts, dates, bed, limit)
-}
-
-spec fn is_counted(before: Limit?, after: Limit?, bed: Str, cause: Cause, withheld: Kg) -> Bool {
-  had = before else Limit { bed, cause }
-  after is some(limit)
-    and limit.bed == had.bed
-    and limit.cause == had.cause
-    and limit.days == had.days + 1
-    and limit.withheld == max(had.withheld, withheld)
-}
-
-proof fn one_more_day(
-  shore: Shore,
-  cuts: [Cut],
-  dates: [Date],
-  date: Date,
-  bed: Bed,
-  cause: Cause,
-  before: Limit?,
-  after: Limit?,
-) {
-  require is_tally(shore, cuts, dates, bed, cause, before)
-  require if holds_back(shore, cuts, bed, cause, date) {
-    is_counted(before, after, bed.name, cause, withheld_on(shore, cuts, bed, cause, date))
-  } else {
-    after == before
-  }
-
-  claim is_tally(shore, cuts, dates + [date], bed, cause, after)
 }
 
 fn causes_on(
