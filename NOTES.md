@@ -11,18 +11,20 @@
 2. No bed is opened while it or a neighbor is recovering, even from a cut made before the plan began.
 3. A plan made by hand passes the check if it keeps those two rules, and only then.
 4. A proposed plan cuts only on the dates that were asked for and never takes more than the target. What it takes and its shortfall add up to the target.
-5. A shortfall always comes with the limits that held the plan back, and each of them really applied.
+5. A shortfall always comes with the limits that held the plan back, and each of them really applied. Every bed has at least one.
 6. A bed is never expected to grow more than its curve says.
+7. The planner proposes a plan with no cuts only if the target is 0, or no safe plan could take anything.
 
 ## Other rules
 - A bed's biomass is what stands on the day of the survey, after its `last_cut`, which can be on that day but no later.
 - A bed may start below its floor. It can't be cut until it has grown above it.
 - Below a curve's first level, growth tapers to nothing at 0 kg. Above its top level, a bed loses what the top level loses, and gains nothing.
+- Dieback stops at 0 kg, even if the curve gives a greater loss.
 - Times of year are spaced as in a leap year, so a date has the same growth in every year.
 - A cut of 0 kg in a hand-made plan still opens the bed, and starts its recovery. The planner proposes none, but has no other smallest cut, and no limit on a day's work.
 - A cut that breaks a rule still counts as made when the rest of its plan is judged.
 - `project` follows a plan even if it's unsafe. A cut of more than the whole bed leaves 0 kg.
 - A shore is refused if it has no beds, a repeated name, an unknown neighbor or curve, a bed that's its own neighbor, or a field that isn't known. Names are compared exactly.
-- A plan file's other columns are ignored.
+- A plan file's other columns are ignored. A field or a column that's given twice is refused, and so is a row with more cells than the header.
 - On a day when a bed has nothing above its floor, only the floor is reported as its limit.
 - No weight, and no plan's total, may be over a trillion kg.

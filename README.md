@@ -63,12 +63,25 @@ Weights are in kilograms, with up to three decimal places. A **plan** is CSV, wi
 **The planner** cuts in rounds. It tries up to about 200 rotations, which differ in when the rounds start, how far apart they are, which bed goes first, and whether earlier cuts leave a bed where it regrows fastest. It keeps the one with the most harvest up to the target, then the fewest cuts, then the earliest end. A shortfall means that it found no plan, and not that there is none. A year's plan for 1,000 beds takes about 5 seconds, and one for 10,000 about a minute and a half.
 
 ## What's proved, and what isn't
-**Proved,** for every call that returns:
+The proofs are about the library, from the values that it's given to those that it returns. They go by projected weights, so they say nothing about a survey or a curve that's wrong.
+
+**Proved:**
+- A curve is accepted exactly when it has a level above 0 kg, its levels rise, and it has seasons, in calendar order, each with a figure for each level. It then holds the table that it was given.
+- A day's growth is exactly the table's linear interpolation, rounded down to the gram, except that a bed neither grows past the top level nor falls below 0 kg. Within those bounds, it's the table's own figure at each point of the table, and it's nowhere more than the highest figure.
+- A shore is accepted exactly when it has beds, their names differ, each lists only other beds of that shore, and no last cut is after the survey. Two beds are neighbors if either lists the other.
 - The check passes a plan exactly when each cut leaves its bed's projected floor standing, and falls outside the recovery periods of that bed and its neighbors, including those from before the plan. It refuses to judge a plan only for an unknown bed, a date before the survey or a total of over a trillion kg.
-- Two beds are neighbors if either lists the other.
 - `project` gives the same biomass that the check goes by.
-- A day's growth never overflows, and never takes a bed past its curve's top level.
+- A proposal's harvest is the total of its cuts, and adds up with its shortfall to the target. A request is refused only if it starts before the survey or ends before it starts.
+- A shortfall lists each limit that held a bed back on a requested day, once, with the right number of days and the right weight. On each of those days, any further cut of that bed would be unsafe. A target that's met has no limits.
+- `check_plan`, `project` and `propose` always finish, given the time and memory. The first two never panic. `propose` can panic only if the search fails a check below, or in splitting the shore into stretches. These two facts about `propose` take some unproved code of Stet's libraries on trust.
 
-**Checked on every call:** the search isn't proved, but no proposal is returned unless it passes that check, keeps to the requested dates and stays within the target. That's proved, and so is that its harvest and shortfall add up to the target. A search that broke a rule would panic.
+**Checked on every call:** the search isn't proved, so `propose` checks its answer, and panics if that's wrong. It's proved that no proposal gets past those checks unless:
+- It's safe, keeps to the requested dates and stays within the target. Its cuts are in order of date, and none is of 0 kg.
+- If it's short, it names a limit for every bed.
+- It has cuts, unless the target is 0 or no safe plan could take a gram on those dates.
 
-**Only tested:** the interpolation of curves, on which every projected weight depends; how close the planner gets to a target; the limits behind a shortfall; the details of each breach; and reading and printing the files.
+**Only tested:**
+- That the search passes those checks, on drawn shores that include steep curves and extreme weights, and the split into stretches.
+- How much the planner harvests. It may not get less than it does today from 40 sample coasts or from one of 1,000 beds. Against an exhaustive search of a week on 512 rows of three beds, it gets 94% of what's possible overall, and 65% on the worst. Those figures aren't a bound for other shores.
+- The details of each breach.
+- Reading and printing the files, and the command's options and exit codes.
