@@ -66,7 +66,7 @@ Weights are in kilograms, with up to three decimal places. A **plan** is CSV, wi
 The proofs are about the library, from the values that it's given to those that it returns. They go by projected weights, so they say nothing about a survey or a curve that's wrong.
 
 **Proved:**
-- A curve is accepted exactly when it has a level above 0 kg, its levels rise, and it has seasons, in calendar order, each with a figure for each level. It then holds the table that it was given.
+- A curve is accepted exactly when it has a level above 0 kg, its levels rise, and it has seasons, in calendar order, each with a figure for each level. It then holds the table that it was given, with no growth at 0 kg added if the levels start higher.
 - A day's growth is exactly the table's linear interpolation, rounded down to the gram, except that a bed neither grows past the top level nor falls below 0 kg. Within those bounds, it's the table's own figure at each point of the table, and it's nowhere more than the highest figure.
 - A shore is accepted exactly when it has beds, their names differ, each lists only other beds of that shore, and no last cut is after the survey. Two beds are neighbors if either lists the other.
 - The check passes a plan exactly when each cut leaves its bed's projected floor standing, and falls outside the recovery periods of that bed and its neighbors, including those from before the plan. It refuses to judge a plan only for an unknown bed, a date before the survey or a total of over a trillion kg.
