@@ -1,4 +1,3 @@
-import arrays
 import ./curve { Curve }
 import ./limits { Cause }
 import ./samples { bed, cut, date, day, request, season, shore_of, steady }
@@ -150,7 +149,7 @@ type Unit = gram | kilogram | huge
 // from a few grams to the most that's allowed, and few beds are linked, so that there are
 // stretches.
 fn wild_shore(beds: [WildBed; 4], unit: Kg) -> Shore {
-  tame = small_shore(arrays.map(beds, wild => wild.small)).beds
+  tame = small_shore([beds[0].small, beds[1].small, beds[2].small, beds[3].small]).beds
   shore_of(List.filled_by(4, at => {
     wild = beds[at]
     rows = wild.growth[..].map(row => row[..].map(figure => Growth(unit * figure)))
