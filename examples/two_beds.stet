@@ -1,11 +1,6 @@
 // Uses the library without any files: plans two neighboring beds, then checks a plan made by hand.
 import time { Date }
-import /src/curve { Curve, Season, TimeOfYear }
-import /src/cuts { Cut }
-import /src/planner { propose }
-import /src/request { Request }
-import /src/safety { check_plan }
-import /src/shore { Bed, Shore }
+import shorebeds { Bed, Curve, Cut, Request, Season, Shore, TimeOfYear, check_plan, propose }
 
 fn main() {
   spring = Date { year: 2027, month: 3, day: 1 }

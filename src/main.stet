@@ -3,15 +3,8 @@ import cli
 import io
 import system
 import time { Date }
-import ./cuts { Cut, total_weight }
-import ./formats
-import ./planner { propose }
-import ./projection { project }
+import shorebeds { Cut, Request, Shore, Weight, check_plan, project, propose, total_weight }
 import ./report
-import ./request { Request }
-import ./safety { check_plan }
-import ./shore { Shore }
-import ./weight { Weight }
 
 // Plans seaweed harvests that leave every bed its floor, and its neighbors their rest.
 data Options { command: Command }
@@ -80,7 +73,7 @@ fn run_plan(shore: Shore, options: PlanOptions) -> Answer {
   outcome = report.outcome(proposal, request)
   exit: Exit = if proposal.shortfall == 0 { :done } else { :short_or_unsafe }
   if options.csv {
-    Answer { output: formats.write_plan(proposal.cuts), remarks: outcome, exit }
+    Answer { output: shorebeds.write_plan(proposal.cuts), remarks: outcome, exit }
   } else {
     Answer { output: "{report.schedule(proposal)}\n{outcome}", exit }
   }
@@ -107,18 +100,18 @@ fn run_project(shore: Shore, options: ProjectOptions) -> Answer {
   }
 
   Answer {
-    output: formats.write_projections(projections, shore.surveyed_on.through(options.through)),
+    output: shorebeds.write_projections(projections, shore.surveyed_on.through(options.through)),
   }
 }
 
 fn load_shore(file: cli.File) -> Shore {
-  formats.read_shore(read_text(file)) catch formats.FormatError(e) {
+  shorebeds.read_shore(read_text(file)) catch shorebeds.FormatError(e) {
     fail BadInput { message: "{file}: {e.message}" }
   }
 }
 
 fn load_plan(file: cli.File) -> List<Cut> {
-  formats.read_plan(read_text(file)) catch formats.FormatError(e) {
+  shorebeds.read_plan(read_text(file)) catch shorebeds.FormatError(e) {
     fail BadInput { message: "{file}: {e.message}" }
   }
 }

@@ -1,11 +1,6 @@
 // Words the library's answers for the people who read the command's output.
 import unicode
-import ./cuts { Cut }
-import ./limits { Cause }
-import ./planner { Proposal }
-import ./request { Request }
-import ./safety { Breach, Problem }
-import ./weight { Weight }
+import shorebeds { Breach, Cause, Cut, Problem, Proposal, Request, Weight }
 
 pub fn schedule(proposal: Proposal) -> Text {
   rows = proposal.cuts.map(cut => row(["{cut.date}", cut.bed, "{cut.kg}"]))
