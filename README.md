@@ -2,9 +2,9 @@
 A Stet library, with a small command, that plans wild seaweed harvests. It projects each bed forward, proposes dated cuts toward a target and checks plans made by hand. No cut takes a bed below its floor, and no bed is opened while it or a neighbor is recovering. NOTES.md has the finer points.
 
 ## The command
-`stet build` writes the command to tmp/main.
+`stet build src/shorebeds/main.stet -o tmp/shorebeds` builds the command.
 
-    $ tmp/main plan examples/cove.json --target 4000 --through 2027-10-31
+    $ tmp/shorebeds plan examples/cove.json --target 4000 --through 2027-10-31
     date        bed                kg
     2027-05-21  seal-rock    1558.335
     2027-05-21  north-ledge  1491.619
@@ -14,7 +14,7 @@ A Stet library, with a small command, that plans wild seaweed harvests. It proje
 
 Cuts may begin on the day of the survey, or on `--from DATE`. `--csv` prints them as a plan file. When the planner can't reach the target, it prints its best schedule, and then what held it back:
 
-    $ tmp/main plan examples/cove.json --target 9000 --through 2027-10-31
+    $ tmp/shorebeds plan examples/cove.json --target 9000 --through 2027-10-31
     …
     Short by 1681.573 kg: 7318.427 of 9000.000 kg by 2027-10-31, in 8 cuts.
 
@@ -26,14 +26,14 @@ Cuts may begin on the day of the survey, or on `--from DATE`. `--csv` prints the
 
 `days` counts the days on which that limit kept more from being cut, and `up to kg` is the most that it kept standing on any one of them. Limits overlap, so those weights don't add up to the shortfall.
 
-    $ tmp/main check examples/cove.json examples/by-hand.csv
+    $ tmp/shorebeds check examples/cove.json examples/by-hand.csv
     The plan isn't safe.
 
     date        bed               kg  problem
     2027-03-20  north-ledge  800.000  mill-cove is recovering for 45 days after its cut on 2027-02-10
     2027-06-01  mill-cove    900.000  leaves 1058.101 kg, below the floor of 1200.000 kg
 
-    $ tmp/main project examples/cove.json --plan examples/by-hand.csv --through 2027-03-02
+    $ tmp/shorebeds project examples/cove.json --plan examples/by-hand.csv --through 2027-03-02
     date,north-ledge,mill-cove,seal-rock
     2027-03-01,2600.000,1300.000,3100.000
     2027-03-02,2602.396,1303.339,3101.014
@@ -47,7 +47,7 @@ Weights are in kilograms, with up to three decimal places. A **plan** is CSV, wi
 - Each of the `curves` has rising `biomass` levels, and `seasons` in calendar order. A season has a month and day (`on`), and the `growth` in **kg per day** at each level, which is negative for dieback. The figures are for a whole bed, so beds of different sizes need different curves.
 
 ## The library
-[examples/two_beds.stet](examples/two_beds.stet) is a whole program that uses it. The library reads no files and no clock.
+To use it in your project, run `stet add DIR coop/shorebeds`, where DIR is this folder, and write `import coop/shorebeds`. [shorebeds.stet](shorebeds.stet) has all that you can call, and [examples/two_beds.stet](examples/two_beds.stet) is a whole program that uses it. The library reads no files and no clock.
 
 | Call | Module in src/ | Returns |
 |-|-|-|
@@ -56,7 +56,8 @@ Weights are in kilograms, with up to three decimal places. A **plan** is CSV, wi
 | `project(shore, cuts, last_day)` | projection | each bed's biomass on each morning |
 | `propose(shore, request)` | planner | cuts, their total, the shortfall and its limits |
 | `check_plan(shore, cuts)` | safety | the breaches, of which a safe plan has none |
-| `read_shore`, `read_plan`, `write_plan` | formats | the files' contents as values, and a plan as CSV |
+| `total_weight(cuts)` | cuts | what a plan takes in all |
+| `read_shore`, `read_plan`, `write_plan`, `write_projections` | formats | the files' contents as values, and a plan or projections as CSV |
 
 **Growth** goes a day at a time: a bed is cut first, and what's left then grows. Curves are interpolated linearly in both time of year and biomass, wrap around the new year, and are rounded down to the gram.
 

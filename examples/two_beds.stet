@@ -1,6 +1,6 @@
 // Uses the library without any files: plans two neighboring beds, then checks a plan made by hand.
-import time { Date }
 import shorebeds { Bed, Curve, Cut, Request, Season, Shore, TimeOfYear, check_plan, propose }
+import time { Date }
 
 fn main() {
   spring = Date { year: 2027, month: 3, day: 1 }

@@ -61,7 +61,7 @@ pub table CurveError   | message: Str {
   uneven_season        | "each season needs one growth figure for each biomass level"
 }
 
-pub fn Curve.new(take levels: List<Weight>, take seasons: List<Season>) -> Curve {
+pub fn Curve.new(take levels: List<Weight>, take seasons: List<Season>) -> Curve fails CurveError {
   claim never panics
   claim succeeds
     == ((any level in old levels { level > 0 })

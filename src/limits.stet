@@ -11,6 +11,16 @@ import ./weight { Kg, Weight }
 
 pub type Cause = floor | own_recovery | neighbor_recovery(Text)
 
+pub Cause is Shown {
+  fn text(self) -> Text {
+    match self {
+      :floor => "its floor"
+      :own_recovery => "its own recovery"
+      :neighbor_recovery(neighbor) => "the recovery of {neighbor}"
+    }
+  }
+}
+
 // A cause that kept more from being cut from a bed, on `days` of the request's days. `withheld` is
 // the most that it kept standing on any one of them. Several causes may withhold the same seaweed.
 pub data Limit { bed: Text, cause: Cause, days: Size = 0, withheld: Weight = 0 }

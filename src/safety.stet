@@ -39,6 +39,20 @@ pub data BelowFloor { left: Kg, floor: Weight }
 pub data Recovering { bed: Text, cut_on: Date, recovery_days: Size }
 
 pub type Problem = below_floor(BelowFloor) | recovering(Recovering)
+
+pub Problem is Shown {
+  fn text(self) -> Text {
+    match self {
+      :below_floor(bed) if bed.left < 0 => "asks for {-bed.left} kg more than the whole bed"
+      :below_floor(bed) => "leaves {bed.left} kg, below the floor of {bed.floor} kg"
+      :recovering(which) => {
+        days = which.recovery_days.with_noun("day", "days")
+        "{which.bed} is recovering for {days} after its cut on {which.cut_on}"
+      }
+    }
+  }
+}
+
 pub data Breach { cut: Cut, problem: Problem }
 
 // Returns each way in which the cuts break a rule, by date. A cut that breaks one still counts as

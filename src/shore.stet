@@ -78,7 +78,7 @@ pub ShoreError is Shown {
   }
 }
 
-pub fn Shore.new(surveyed_on: Date, take beds: List<Bed>) -> Shore {
+pub fn Shore.new(surveyed_on: Date, take beds: List<Bed>) -> Shore fails ShoreError {
   claim succeeds
     == ((old beds).size > 0
       and has_unique_names(old beds)

@@ -1,15 +1,12 @@
 #!/bin/sh
 # Adds the library to a new project, as a user would, and runs the example there.
 set -eu
-library=$(cd "$(dirname "$0")/.." && pwd)
-scratch=$(mktemp -d)
-trap 'rm -rf "$scratch"' EXIT
-cd "$scratch"
+. "$(dirname "$0")/scratch.inc"
 
 stet new caller tool empty
 cd caller
-stet add "$library" coop/shorebeds
-sed 's|^import shorebeds|import coop/shorebeds|' "$library/examples/two_beds.stet" > src/main.stet
+stet add "$project" coop/shorebeds
+sed 's|^import shorebeds|import coop/shorebeds|' "$project/examples/two_beds.stet" > src/main.stet
 stet run > printed
 grep -qF 'short by 0.000 kg' printed
-grep -qF 'below_floor' printed
+grep -qF 'west: leaves 1100.000 kg, below the floor of 1200.000 kg' printed

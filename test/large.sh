@@ -1,6 +1,7 @@
 #!/bin/sh
 # Plans a year for a coast of 1,000 beds, and has the check pass the printed plan.
 set -eu
+. "$(dirname "$0")/scratch.inc"
 
 awk 'BEGIN {
   print "{\"surveyed_on\": \"2027-03-01\", \"curves\": {\"wrack\": {"

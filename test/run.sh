@@ -1,7 +1,8 @@
 #!/bin/sh
-# Runs the built program, $PROGRAM, on the README's examples. It runs in an empty folder.
+# Runs the built program, $PROGRAM, on the README's examples.
 set -eu
-examples=$(dirname "$0")/../examples
+. "$(dirname "$0")/scratch.inc"
+examples=$project/examples
 
 # Runs a command, saves what it prints in the files out and err, and checks its exit code.
 expect_exit() {

@@ -1,6 +1,6 @@
 // Words the library's answers for the people who read the command's output.
-import unicode
 import shorebeds { Breach, Cause, Cut, Problem, Proposal, Request, Weight }
+import unicode
 
 pub fn schedule(proposal: Proposal) -> Text {
   rows = proposal.cuts.map(cut => row(["{cut.date}", cut.bed, "{cut.kg}"]))
@@ -15,19 +15,11 @@ pub fn outcome(proposal: Proposal, request: Request) -> Text {
   }
 
   rows = proposal.limits.map(limit => {
-    row([limit.bed, describe_cause(limit.cause), "{limit.days}", "{limit.withheld}"])
+    row([limit.bed, limit.cause.text(), "{limit.days}", "{limit.withheld}"])
   })
 
   "Short by {proposal.shortfall} kg: {proposal.harvest} of {request.target} kg by {request.last_day}, in {cuts}.\n\n"
     + tabulate(["bed", "held back by", "days", "up to kg"], rows, [:left, :left, :right, :right])
-}
-
-fn describe_cause(cause: Cause) -> Text {
-  match cause {
-    :floor => "its floor"
-    :own_recovery => "its own recovery"
-    :neighbor_recovery(neighbor) => "the recovery of {neighbor}"
-  }
 }
 
 pub fn approval(cuts: [Cut], harvest: Weight) -> Text {
@@ -37,22 +29,11 @@ pub fn approval(cuts: [Cut], harvest: Weight) -> Text {
 pub fn refusal(breaches: [Breach]) -> Text {
   rows = breaches.map(breach => {
     cut = breach.cut
-    row(["{cut.date}", cut.bed, "{cut.kg}", describe_problem(breach.problem)])
+    row(["{cut.date}", cut.bed, "{cut.kg}", breach.problem.text()])
   })
 
   "The plan isn't safe.\n\n"
     + tabulate(["date", "bed", "kg", "problem"], rows, [:left, :left, :right, :left])
-}
-
-fn describe_problem(problem: Problem) -> Text {
-  match problem {
-    :below_floor(bed) if bed.left < 0 => "asks for {-bed.left} kg more than the whole bed"
-    :below_floor(bed) => "leaves {bed.left} kg, below the floor of {bed.floor} kg"
-    :recovering(which) => {
-      days = which.recovery_days.with_noun("day", "days")
-      "{which.bed} is recovering for {days} after its cut on {which.cut_on}"
-    }
-  }
 }
 
 fn row(cells: [Text]) -> List<Text> { copy cells }

@@ -1,9 +1,9 @@
 // The shorebeds command, which runs the library on files.
 import cli
 import io
+import shorebeds { Cut, Request, Shore, Weight, check_plan, project, propose, total_weight }
 import system
 import time { Date }
-import shorebeds { Cut, Request, Shore, Weight, check_plan, project, propose, total_weight }
 import ./report
 
 // Plans seaweed harvests that leave every bed its floor, and its neighbors their rest.

@@ -1,0 +1,80 @@
+// Plans wild seaweed harvests that leave every bed its floor, and its neighbors their rest. This is
+// all that a caller imports. Each function's claims are in the module that it comes from.
+pub module
+
+import time { Date }
+import ./src/curve
+import ./src/cuts
+import ./src/formats
+import ./src/limits
+import ./src/planner
+import ./src/projection
+import ./src/request
+import ./src/safety
+import ./src/shore
+import ./src/weight
+
+pub type Kg = weight.Kg
+pub type Weight = weight.Weight
+pub type Growth = weight.Growth
+
+pub type TimeOfYear = curve.TimeOfYear
+pub type Season = curve.Season
+pub type Curve = curve.Curve
+pub type CurveError = curve.CurveError
+
+pub type Bed = shore.Bed
+pub type Shore = shore.Shore
+pub type ShoreError = shore.ShoreError
+
+pub type Cut = cuts.Cut
+pub type PlanError = cuts.PlanError
+
+// What a plan takes in all.
+pub fn total_weight(plan: [Cut]) -> Weight fails PlanError { cuts.total_weight(plan) }
+
+pub type Projection = projection.Projection
+
+// Projects each bed from the day of the survey through `last_day`, whether or not the plan is safe.
+pub fn project(shore: Shore, cuts: [Cut], last_day: Date) -> List<Projection> fails PlanError {
+  projection.project(shore, cuts, last_day)
+}
+
+pub type Request = request.Request
+pub type RequestError = request.RequestError
+pub type Proposal = planner.Proposal
+pub type Limit = limits.Limit
+pub type Cause = limits.Cause
+
+// Proposes safe, dated cuts toward a target. If they fall short, it says what held them back.
+pub fn propose(shore: Shore, request: Request) -> Proposal fails RequestError {
+  planner.propose(shore, request)
+}
+
+pub type Breach = safety.Breach
+pub type Problem = safety.Problem
+pub type BelowFloor = safety.BelowFloor
+pub type Recovering = safety.Recovering
+
+// Returns each way in which the cuts break a rule, by date. A safe plan has none.
+pub fn check_plan(shore: Shore, cuts: [Cut]) -> List<Breach> fails PlanError {
+  safety.check_plan(shore, cuts)
+}
+
+pub type FormatError = formats.FormatError
+
+// Reads a shore from JSON. README.md describes the files.
+pub fn read_shore(text: Str) -> Shore fails FormatError { formats.read_shore(text) }
+
+// Reads a plan from CSV with the columns date, bed and kg.
+pub fn read_plan(text: Str) -> List<Cut> fails FormatError { formats.read_plan(text) }
+
+// Writes the CSV that `read_plan` reads.
+pub fn write_plan(cuts: [Cut]) -> Text { formats.write_plan(cuts) }
+
+// Writes CSV with a column for each bed, and a row for each of the dates that were projected.
+pub fn write_projections(projections: [Projection], dates: [Date]) -> Text {
+  require every each in projections { each.biomass.size == dates.size }
+
+  formats.write_projections(projections, dates)
+}
