@@ -37,3 +37,10 @@ expect_text err 'no such file or folder'
 
 expect_exit 0 "$PROGRAM" --help
 expect_text out usage
+
+# Whichever stream a part of the answer goes to, losing it exits with 3.
+errors_to_full() { "$@" 2> /dev/full; }
+
+if [ -w /dev/full ]; then
+  expect_exit 3 errors_to_full "$PROGRAM" plan "$examples/cove.json" --target 9000 --through 2027-10-31 --csv
+fi
