@@ -39,8 +39,25 @@ expect_exit 0 "$PROGRAM" --help
 expect_text out usage
 
 # Whichever stream a part of the answer goes to, losing it exits with 3.
+output_to_full() { "$@" > /dev/full; }
 errors_to_full() { "$@" 2> /dev/full; }
 
+# Takes a command's usual exit code, which a full disk only changes if something was to go there.
+expect_losses_noticed() {
+  usual=$1
+  shift
+  expect_exit "$usual" "$@"
+  if [ -s err ]; then without_errors=3; else without_errors=$usual; fi
+  expect_exit "$without_errors" errors_to_full "$@"
+  expect_exit 3 output_to_full "$@"
+}
+
 if [ -w /dev/full ]; then
-  expect_exit 3 errors_to_full "$PROGRAM" plan "$examples/cove.json" --target 9000 --through 2027-10-31 --csv
+  cove=$examples/cove.json
+  for format in '' --csv; do
+    expect_losses_noticed 0 "$PROGRAM" plan "$cove" --target 4000 --through 2027-10-31 $format
+    expect_losses_noticed 1 "$PROGRAM" plan "$cove" --target 9000 --through 2027-10-31 $format
+  done
+  expect_losses_noticed 1 "$PROGRAM" check "$cove" "$examples/by-hand.csv"
+  expect_losses_noticed 0 "$PROGRAM" project "$cove" --through 2027-03-03
 fi
