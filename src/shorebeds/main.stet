@@ -4,6 +4,7 @@ import io
 import shorebeds { Cut, Request, Shore, Weight, check_plan, project, propose, total_weight }
 import system
 import time { Date }
+import unix { Stderr }
 import ./report
 
 // Plans seaweed harvests that leave every bed its floor, and its neighbors their rest.
@@ -50,7 +51,10 @@ fn main() -> u8 {
   options = cli.read<Options>("shorebeds") catch e { return cli.report(e) }
   answer = run(options.command) catch e { return complain(:bad_input, e.message) }
   io.write_stdout(answer.output) catch e { return complain(:output_lost, "output was lost: {e}") }
-  if not answer.remarks.is_empty() { io.print_error(answer.remarks.trim_end()) }
+  if not answer.remarks.is_empty() and Stderr.write(answer.remarks) is not :done {
+    return complain(:output_lost, "output was lost: standard error couldn't be written")
+  }
+
   answer.exit.code
 }
 
