@@ -24,6 +24,15 @@ test "what can't be cut safely is the shortfall" {
   expect proposal.limits.map(limit => limit.cause) == [:floor, :neighbor_recovery("a")]
 }
 
+test "a shortfall that a shorter recovery would end isn't put down to the floor alone" {
+  quick = Bed { ..bed("a"), curve: Curve([400, 1000], [season("01-01", [6, 0])]) }
+  expect propose(shore_of([quick]), request(500, 0, 99)).shortfall == 0
+
+  proposal = propose(shore_of([Bed { ..quick, recovery_days: 365 }]), request(500, 0, 99))
+  expect proposal.shortfall > 0
+  expect proposal.limits.any(limit => limit.cause is not :floor)
+}
+
 test "a request's dates have to make sense" {
   expect propose(shore_of([bed("a")]), request(1, -1, 5)) fails :starts_before_survey
   expect propose(shore_of([bed("a")]), request(1, 5, 4)) fails :ends_before_start
