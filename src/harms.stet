@@ -59,6 +59,24 @@ pub proof fn a_limit_really_applied(shore: Shore, cuts: [Cut], bed: Bed, cause: 
   prove not is_safe_cut(shore, cuts + [extra], bed, own.size)
 }
 
+// No recovery goes unreported: on a day that no limit counts, a cut of the bed would be clear of
+// every cut of it and of its neighbors, whether that comes earlier or later.
+pub proof fn no_recovery_is_overlooked(shore: Shore, cuts: [Cut], bed: Bed, near: Bed, date: Date) {
+  require shore.beds.has(bed), shore.beds.has(near), date >= shore.surveyed_on
+  require near == bed or bed.neighbors.has(near.name) or near.neighbors.has(bed.name)
+  require every cause: Cause { not holds_back(shore, cuts, bed, cause, date) }
+  claim if near.last_cut is some(last) { days_between(last, date) > near.recovery_days }
+  claim every cut in cuts_of(cuts, near.name) {
+    days_between(cut.date, date) > near.recovery_days
+      or days_between(date, cut.date) > bed.recovery_days
+  }
+
+  prove not holds_back(shore, cuts, bed, :floor, date)
+  prove not holds_back(shore, cuts, bed, :own_recovery, date)
+  prove not holds_back(shore, cuts, bed, :neighbor_recovery(near.name), date)
+  prove if near.last_cut is some(last) { not is_in_recovery(near, last, date) }
+}
+
 // When the planner gives up with no cuts, no plan made by hand could have taken a gram either.
 pub proof fn a_closed_shore_yields_nothing(shore: Shore, dates: [Date], cuts: [Cut]) {
   require is_closed(shore, dates), fits_shore(shore, cuts), is_safe(shore, cuts)
