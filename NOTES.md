@@ -26,5 +26,5 @@
 - `project` follows a plan even if it's unsafe. A cut of more than the whole bed leaves 0 kg.
 - A shore is refused if it has no beds, a repeated name, an unknown neighbor or curve, a bed that's its own neighbor, or a field that isn't known. Names are compared exactly.
 - A plan file's other columns are ignored. A field or a column that's given twice is refused, and so is a row with more cells than the header.
-- On a day when a bed has nothing above its floor, only the floor is reported as its limit.
+- On a day when a bed has nothing above its floor, only the floor is reported as its limit. Having no time to recover is only reported for days with no other limit.
 - No weight, and no plan's total, may be over a trillion kg.

@@ -24,7 +24,7 @@ Cuts may begin on the day of the survey, or on `--from DATE`. `--csv` prints the
     north-ledge  its own recovery              123   502.440
     …
 
-`days` counts the days on which that limit kept more from being cut, and `up to kg` is the most that it kept standing on any one of them. Limits overlap, so those weights don't add up to the shortfall.
+`days` counts the days on which that limit kept more from being cut, and `up to kg` is the most that it kept standing on any one of them. Limits overlap, so those weights don't add up to the shortfall. The limit `no time to recover before a later cut` counts the days on which a bed was open and had some to spare, but a cut would have left it recovering at the plan's next cut of it or of a neighbor.
 
     $ tmp/shorebeds check examples/cove.json examples/by-hand.csv
     The plan isn't safe.

@@ -3,10 +3,10 @@
 import time { Date, days_between }
 import ./curve { Curve }
 import ./cuts { Cut, cuts_of, fits_shore }
-import ./limits { Cause, holds_back, is_closed }
+import ./limits { Cause, has_time_to_recover, holds_back, is_closed, is_open }
 import ./projection { standing }
 import ./safety { is_in_recovery, is_safe, is_safe_cut }
-import ./shore { Bed, Shore }
+import ./shore { Bed, Shore, are_neighbors }
 import ./weight { Growth, Weight }
 
 pub proof fn neighbors_get_their_rest(
@@ -56,7 +56,11 @@ pub proof fn a_limit_really_applied(shore: Shore, cuts: [Cut], bed: Bed, cause: 
   own = cuts_of(cuts, bed.name)
   prove cuts_of(cuts + [extra], bed.name) == own + [extra]
   a_cut_leaves_the_past_alone(bed, shore.surveyed_on, own, extra, extra.date.day_number())
-  prove not is_safe_cut(shore, cuts + [extra], bed, own.size)
+  if cause is :no_time_to_recover {
+    a_late_recovery_spoils_a_cut(shore, cuts, bed, extra)
+  } else {
+    prove not is_safe_cut(shore, cuts + [extra], bed, own.size)
+  }
 }
 
 // No recovery goes unreported: on a day that no limit counts, a cut of the bed would be clear of
@@ -73,7 +77,12 @@ pub proof fn no_recovery_is_overlooked(shore: Shore, cuts: [Cut], bed: Bed, near
 
   prove not holds_back(shore, cuts, bed, :floor, date)
   prove not holds_back(shore, cuts, bed, :own_recovery, date)
-  prove not holds_back(shore, cuts, bed, :neighbor_recovery(near.name), date)
+  prove every other in shore.beds {
+    not holds_back(shore, cuts, bed, :neighbor_recovery(other.name), date)
+  }
+
+  prove is_open(shore, cuts, bed, date)
+  prove not holds_back(shore, cuts, bed, :no_time_to_recover, date)
   prove if near.last_cut is some(last) { not is_in_recovery(near, last, date) }
 }
 
@@ -100,6 +109,25 @@ pub proof fn a_closed_shore_yields_nothing(shore: Shore, dates: [Date], cuts: [C
         prove every cause: Cause { not holds_back(shore, [], bed, cause, first.date) }
       }
     }
+  }
+}
+
+proof fn a_late_recovery_spoils_a_cut(shore: Shore, cuts: [Cut], bed: Bed, extra: Cut) {
+  require shore.beds.has(bed), extra.bed == bed.name
+  claim if is_safe(shore, cuts + [extra]) { has_time_to_recover(shore, cuts, bed, extra.date) }
+
+  if not is_safe(shore, cuts + [extra]) { return }
+  prove every near in shore.beds {
+    every i, cut in cuts_of(cuts, near.name) {
+      if near.name == bed.name or are_neighbors(bed, near) {
+        not is_in_recovery(bed, extra.date, cut.date)
+      }
+    }
+  } by {
+    own = cuts_of(cuts, bed.name)
+    prove cuts_of(cuts + [extra], bed.name)[own.size] == extra
+    prove cuts_of(cuts + [extra], near.name)[i] == cut
+    prove is_safe_cut(shore, cuts + [extra], near, i)
   }
 }
 

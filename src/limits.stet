@@ -5,11 +5,13 @@ import time { Date, days_between }
 import ./cuts { Cut, cuts_by_bed, cuts_of, fits_shore, taken_on }
 import ./projection { project_bed, standing, taken_exactly }
 import ./request { Request }
-import ./safety { has_recovered, is_grouping, recovery_on }
+import ./safety { has_recovered, is_grouping, is_in_recovery, is_recovering, recovery_on }
 import ./shore { Bed, Shore, are_neighbors }
 import ./weight { Kg, Weight }
 
-pub type Cause = floor | own_recovery | neighbor_recovery(Text)
+// With `no_time_to_recover`, a bed is open and has some to spare. But if it were cut, it would
+// still be recovering at the plan's next cut of it or of a neighbor.
+pub type Cause = floor | own_recovery | neighbor_recovery(Text) | no_time_to_recover
 
 pub Cause is Shown {
   fn text(self) -> Text {
@@ -17,6 +19,7 @@ pub Cause is Shown {
       :floor => "its floor"
       :own_recovery => "its own recovery"
       :neighbor_recovery(neighbor) => "the recovery of {neighbor}"
+      :no_time_to_recover => "no time to recover before a later cut"
     }
   }
 }
@@ -44,6 +47,24 @@ pub spec fn holds_back(shore: Shore, cuts: [Cut], bed: Bed, cause: Cause, date: 
       other.name == name
         and are_neighbors(bed, other)
         and not has_recovered(other, cuts_of(cuts, other.name), date, none)
+    }
+    :no_time_to_recover => has_spare
+      and is_open(shore, cuts, bed, date)
+      and not has_time_to_recover(shore, cuts, bed, date)
+  }
+}
+
+pub spec fn is_open(shore: Shore, cuts: [Cut], bed: Bed, date: Date) -> Bool {
+  has_recovered(bed, cuts_of(cuts, bed.name), date, none) and every other in shore.beds {
+    if are_neighbors(bed, other) { has_recovered(other, cuts_of(cuts, other.name), date, none) }
+  }
+}
+
+// Whether a bed that was cut on this date would recover before it or a neighbor is next cut.
+pub spec fn has_time_to_recover(shore: Shore, cuts: [Cut], bed: Bed, date: Date) -> Bool {
+  every other in shore.beds {
+    if other.name == bed.name or are_neighbors(bed, other) {
+      every cut in cuts_of(cuts, other.name) { not is_in_recovery(bed, date, cut.date) }
     }
   }
 }
@@ -240,7 +261,7 @@ fn causes_on(
   for done, other in shore.adjacent[at] {
     invariant every cause: Cause {
       causes.has(cause) == match cause {
-        :floor => false
+        :floor | :no_time_to_recover => false
         :own_recovery => not has_recovered(shore.beds[at], by_bed[at], date, none)
         :neighbor_recovery(name) => any b in shore.adjacent[at][..done] {
           shore.beds[b].name == name and not has_recovered(shore.beds[b], by_bed[b], date, none)
@@ -253,7 +274,36 @@ fn causes_on(
     }
   }
 
+  prove causes.has(:own_recovery) or has_recovered(shore.beds[at], by_bed[at], date, none)
+  prove every b, other in shore.beds {
+    if are_neighbors(shore.beds[at], other) {
+      causes.has(:neighbor_recovery(other.name)) or has_recovered(other, by_bed[b], date, none)
+    }
+  }
+
+  prove causes.is_empty() == is_open(shore, cuts, shore.beds[at], date)
+  if causes.is_empty() and not recovers_in_time(shore, by_bed, at, date, cuts) {
+    causes.add(:no_time_to_recover)
+  }
+
   causes
+}
+
+fn recovers_in_time(
+  shore: Shore,
+  by_bed: [List<Cut>],
+  at: Size,
+  date: Date,
+  cuts: ProofOnly<[Cut]>,
+) -> Bool {
+  proved require at < shore.beds.size and is_grouping(shore, cuts, by_bed)
+  claim result == has_time_to_recover(shore, cuts, shore.beds[at], date)
+
+  bed = shore.beds[at]
+  not by_bed[at].any(cut => is_recovering(bed, date, cut.date))
+    and not shore.adjacent[at].any(
+      other => by_bed[other].any(cut => is_recovering(bed, date, cut.date))
+    )
 }
 
 fn count_day(edit limits: Map<Cause, Limit>, bed: Str, causes: Set<Cause>, withheld: Weight) {

@@ -32,3 +32,12 @@ test "a cut of more than there is leaves nothing to withhold" {
   expect find_limits(shore_of([bed("a")]), request(999, 0, 0), [cut(0, "a", 900)])
     == [Limit { bed: "a", cause: :floor, days: 1, withheld: 0 }]
 }
+
+test "an open bed is held back while its recovery would reach its next cut, or a neighbor's" {
+  shore = shore_of([bed("a", ["b"]), Bed { ..bed("b"), recovery_days: 3 }, bed("apart")])
+  limits = find_limits(shore, request(999, 0, 20), [cut(20, "a", 120)])
+  expect limits.filter(limit => limit.cause is :no_time_to_recover) == [
+    Limit { bed: "a", cause: :no_time_to_recover, days: 10, withheld: 119 },
+    Limit { bed: "b", cause: :no_time_to_recover, days: 3, withheld: 119 },
+  ]
+}

@@ -30,7 +30,8 @@ test "a shortfall that a shorter recovery would end isn't put down to the floor 
 
   proposal = propose(shore_of([Bed { ..quick, recovery_days: 365 }]), request(500, 0, 99))
   expect proposal.shortfall > 0
-  expect proposal.limits.any(limit => limit.cause is not :floor)
+  expect proposal.limits.map(limit => (limit.cause, limit.days))
+    == [(:no_time_to_recover, 99), (:floor, 1)]
 }
 
 test "a request's dates have to make sense" {
@@ -98,9 +99,8 @@ test "a shortfall names limits for every bed, and each of them really applied" (
     var causes = List<Cause>(), withheld = Map<Cause, Kg>()
     for date in asked.first_day.through(asked.last_day) {
       extra = Cut { date, bed: small.name, kg: 0.001 }
-      problems = check_plan(shore, proposal.cuts + [extra])
-        .filter(breach => breach.cut == extra)
-        .map(breach => breach.problem)
+      breaches = check_plan(shore, proposal.cuts + [extra])
+      problems = breaches.filter(breach => breach.cut == extra).map(breach => breach.problem)
 
       var today = problems.map(problem => match problem {
         :below_floor(_) => Cause.floor
@@ -109,6 +109,10 @@ test "a shortfall names limits for every bed, and each of them really applied" (
       })
 
       if today.has(:floor) { today = [:floor] }
+      if today.is_empty() and breaches.any(breach => breach.problem is :recovering(_)) {
+        today = [:no_time_to_recover]
+      }
+
       causes += Set.of(today).keys()
       left = left_after(shore, proposal.cuts, Cut { ..extra, kg: 1000 }) + 1000
       for cause in today {

@@ -138,6 +138,6 @@ pub fn recovery_on(bed: Bed, own_cuts: [Cut], date: Date, except: Int? = none) -
   Recovering { bed: bed.name, cut_on: try latest, recovery_days: bed.recovery_days }
 }
 
-fn is_recovering(bed: Bed, cut_on: Date, date: Date) -> Bool {
+pub fn is_recovering(bed: Bed, cut_on: Date, date: Date) -> Bool {
   0 <= days_between(cut_on, date) <= bed.recovery_days
 }

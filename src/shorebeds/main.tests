@@ -58,6 +58,13 @@ test "plan reports a shortfall and its limits, and exits with 1" with scenarios 
   })
 }
 
+test "plan says when a bed had no time to recover" with scenarios {
+  with_tool(() => {
+    printed = run_command("plan shore --target 200 --through 2027-03-09").stdout
+    expect printed.contains("\nb    no time to recover before a later cut     3    57.000\n")
+  })
+}
+
 test "plan --csv prints nothing but the plan on standard output" with scenarios {
   with_tool(() => {
     expect run_command("plan shore --target 9 --from 2027-04-01 --through 2027-05-01 --csv")
