@@ -34,6 +34,11 @@ test "a shortfall that a shorter recovery would end isn't put down to the floor 
     == [(:no_time_to_recover, 99), (:floor, 1)]
 }
 
+test "a bed isn't passed over if it can recover before its richer neighbor's only cut" {
+  shore = shore_of([bed("a", ["b"]), Bed { ..bed("b"), biomass: 600, recovery_days: 365 }])
+  expect propose(shore, request(450, 0, 99)).cuts == [cut(88, "a", 151), cut(99, "b", 299)]
+}
+
 test "a request's dates have to make sense" {
   expect propose(shore_of([bed("a")]), request(1, -1, 5)) fails :starts_before_survey
   expect propose(shore_of([bed("a")]), request(1, 5, 4)) fails :ends_before_start
