@@ -88,7 +88,7 @@ pub proof fn no_recovery_is_overlooked(shore: Shore, cuts: [Cut], bed: Bed, near
 
 // When the planner gives up with no cuts, no plan made by hand could have taken a gram either.
 pub proof fn a_closed_shore_yields_nothing(shore: Shore, dates: [Date], cuts: [Cut]) {
-  require is_closed(shore, dates), fits_shore(shore, cuts), is_safe(shore, cuts)
+  require is_closed(shore, [], dates), fits_shore(shore, cuts), is_safe(shore, cuts)
   require every cut in cuts { dates.has(cut.date) }
   claim every cut in cuts { cut.kg == 0 }
 

@@ -157,19 +157,23 @@ pub fn find_limits(shore: Shore, request: Request, cuts: [Cut]) -> List<Limit> {
   limits
 }
 
-// Whether something holds back every bed on every one of the dates, even if nothing is cut.
-pub spec fn is_closed(shore: Shore, dates: [Date]) -> Bool {
-  every bed in shore.beds {
-    every date in dates {
-      any cause: Cause { holds_back(shore, [], bed, cause, date) }
-    }
+// Whether something holds back every bed on each of the dates from its last cut on, which is all of
+// them if it isn't cut. Before its last cut, a bed may just be growing for it.
+pub spec fn is_closed(shore: Shore, cuts: [Cut], dates: [Date]) -> Bool {
+  every bed in shore.beds { is_bed_closed(shore, cuts, dates, bed) }
+}
+
+pub spec fn is_bed_closed(shore: Shore, cuts: [Cut], dates: [Date], bed: Bed) -> Bool {
+  every date in dates {
+    (any cut in cuts_of(cuts, bed.name) { cut.date > date })
+      or any cause: Cause { holds_back(shore, cuts, bed, cause, date) }
   }
 }
 
 // Whether there's a day on which some bed could be cut, if nothing else is.
 pub fn has_opening(shore: Shore, request: Request) -> Bool {
   require request.first_day >= shore.surveyed_on
-  claim result == not is_closed(shore, request.dates())
+  claim result == not is_closed(shore, [], request.dates())
 
   no_cuts = List.filled(shore.beds.size, List<Cut>())
   for at, bed in shore.beds {

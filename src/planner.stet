@@ -38,9 +38,11 @@ pub fn propose(shore: Shore, request: Request) -> Proposal {
       and every i in 1..result.cuts.size { result.cuts[i - 1].date <= result.cuts[i].date }
   }
 
-  // There are cuts unless nothing is wanted, or there's nothing to be had.
+  // A plan that's short leaves no bed free for one more cut. So there are cuts unless nothing is
+  // wanted, or there's nothing to be had.
+  claim if succeeds and result.shortfall > 0 { is_closed(shore, result.cuts, request.dates()) }
   claim if succeeds and result.cuts.is_empty() {
-    request.target == 0 or is_closed(shore, request.dates())
+    request.target == 0 or is_closed(shore, [], request.dates())
   }
 
   claim if succeeds { result.harvest == result.cuts.sum(cut => cut.kg) }

@@ -144,6 +144,22 @@ fn left_after(shore: Shore, cuts: [Cut], too_deep: Cut) -> Kg {
   panic("the cut is too deep")
 }
 
+test "the model refuses one more cut of any bed, after its last in a plan that's short" (
+  beds: [SmallBed; 4],
+  first: Few,
+  length: Few,
+) {
+  shore = small_shore(beds)
+  asked = request(9999, first, first + 2 * length)
+  cuts = propose(shore, asked).cuts
+  for small in shore.beds {
+    for date in asked.dates() {
+      if cuts.any(each => each.bed == small.name and each.date > date) { continue }
+      expect not model_is_safe(shore.beds, cuts + [Cut { date, bed: small.name, kg: 0.001 }])
+    }
+  }
+}
+
 test "a target that's lowered by its shortfall is met" (beds: [SmallBed; 4], length: Length) {
   shore = small_shore(beds)
   most = propose(shore, request(9999, 0, length)).harvest
