@@ -13,7 +13,7 @@
 4. A proposed plan cuts only on the dates that were asked for and never takes more than the target. What it takes and its shortfall add up to the target.
 5. A shortfall always comes with the limits that held the plan back, and each of them really applied. Every bed has at least one.
 6. A bed is never expected to grow more than its curve says.
-7. The planner proposes a plan with no cuts only if the target is 0, or no safe plan could take anything.
+7. No cut can be safely added to a proposed plan that's short, either of an uncut bed or after a bed's last cut. So it has no cuts only if the target is 0, or no safe plan could take anything.
 
 ## Other rules
 - A bed's biomass is what stands on the day of the survey, after its `last_cut`, which can be on that day but no later.

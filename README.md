@@ -61,7 +61,7 @@ To use it in your project, run `stet add DIR coop/shorebeds`, where DIR is this 
 
 **Growth** goes a day at a time: a bed is cut first, and what's left then grows. Curves are interpolated linearly in both time of year and biomass, wrap around the new year, and are rounded down to the gram.
 
-**The planner** cuts in rounds. It tries up to about 200 rotations, which differ in when the rounds start, how far apart they are, which bed goes first, and whether earlier cuts leave a bed where it regrows fastest. It keeps the one with the most harvest up to the target, then the fewest cuts, then the earliest end. A shortfall means that it found no plan, and not that there is none. A year's plan for 1,000 beds takes about 5 seconds, and one for 10,000 about a minute and a half.
+**The planner** cuts in rounds. It tries up to about 200 rotations, which differ in when the rounds start, how far apart they are, which bed goes first, and whether earlier cuts leave a bed where it regrows fastest. It keeps the one with the most harvest up to the target, then the fewest cuts, then the earliest end. If that's short, it adds cuts wherever a bed is still free after its last one. A shortfall means that it found no plan, and not that there is none. A year's plan for 1,000 beds takes about 5 seconds, and one for 10,000 about a minute and a half.
 
 ## What's proved, and what isn't
 The proofs are about the library, from the values that it's given to those that it returns. They go by projected weights, so they say nothing about a survey or a curve that's wrong.
@@ -78,7 +78,7 @@ The proofs are about the library, from the values that it's given to those that 
 
 **Checked on every call:** the search isn't proved, so `propose` checks its answer, and panics if that's wrong. It's proved that no proposal gets past those checks unless:
 - It's safe, keeps to the requested dates and stays within the target. Its cuts are in order of date, and none is of 0 kg.
-- If it's short, it names a limit for every bed.
+- If it's short, it names a limit for every bed, and no cut can be safely added to a bed that it leaves uncut, or after a bed's last cut. More may still be had by moving cuts, or by adding one earlier.
 - It has cuts, unless the target is 0 or no safe plan could take a gram on those dates.
 
 **Only tested:**

@@ -3,7 +3,8 @@
 import time { Date, days_between }
 import ./curve { Curve }
 import ./cuts { Cut, cuts_of, fits_shore }
-import ./limits { Cause, has_time_to_recover, holds_back, is_closed, is_open }
+import ./limits { Cause, has_time_to_recover, holds_back, is_open }
+import ./openings { is_closed }
 import ./projection { standing }
 import ./safety { is_in_recovery, is_safe, is_safe_cut }
 import ./shore { Bed, Shore, are_neighbors }

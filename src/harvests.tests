@@ -44,10 +44,10 @@ fn most_from(shore: Shore, first: Int, last: Int) -> Weight {
 // What the planner takes from each sample coast, March through October. Raise these when it
 // improves.
 const season_harvests: List<Weight> = [
-  12806.953, 9544.808, 10993.043, 9177.472, 10955.321, 13163.500, 13539.494, 11271.733, 10007.141,
-  10542.060, 19196.131, 9437.573, 14004.627, 10790.615, 8034.399, 11548.351, 10273.255, 12870.788,
-  11893.523, 8862.705, 12444.078, 9586.846, 15848.387, 13220.386, 11488.152, 8117.746, 11709.791,
-  10080.154, 11999.389, 9217.983, 6689.788, 13131.798, 13862.413, 9210.743, 10617.680, 8819.395,
+  12806.953, 9544.808, 10993.043, 9177.472, 10955.321, 13163.500, 13539.494, 11271.733, 10028.333,
+  10542.060, 19196.131, 9437.573, 14004.627, 10790.615, 8034.399, 12222.835, 10273.255, 12870.788,
+  11893.523, 8862.705, 12444.078, 9586.846, 15984.048, 13251.428, 11522.696, 8117.746, 11709.791,
+  10080.154, 11999.389, 9217.983, 7261.880, 13131.798, 13862.413, 9210.743, 10617.680, 8819.395,
   13588.442, 10242.405, 12465.198, 11762.568,
 ]
 
@@ -59,9 +59,9 @@ test "no sample coast yields less in a season than it used to" {
 // The same from mid-September until the end of December, when the beds are dying back.
 const autumn_harvests: List<Weight> = [
   10415.772, 8216.515, 9714.827, 6880.771, 8132.020, 11485.078, 10949.082, 9984.310, 8215.280,
-  9052.443, 17634.820, 7679.454, 12155.875, 8778.072, 6784.310, 10548.813, 9138.435, 11643.402,
+  9052.443, 17634.820, 7679.454, 12155.875, 8778.072, 6784.310, 10548.813, 9138.435, 11647.319,
   9976.294, 7416.993, 10482.129, 8131.990, 14172.367, 10865.639, 9592.731, 7734.016, 9317.590,
-  8820.090, 9727.108, 8471.876, 5923.533, 11647.721, 11482.556, 8332.970, 9205.879, 7634.403,
+  8820.090, 9727.108, 8471.876, 5923.533, 11647.721, 11482.556, 8344.091, 9205.879, 7634.403,
   11075.561, 8371.358, 9888.481, 10526.463,
 ]
 

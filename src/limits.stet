@@ -157,38 +157,6 @@ pub fn find_limits(shore: Shore, request: Request, cuts: [Cut]) -> List<Limit> {
   limits
 }
 
-// Whether something holds back every bed on each of the dates from its last cut on, which is all of
-// them if it isn't cut. Before its last cut, a bed may just be growing for it.
-pub spec fn is_closed(shore: Shore, cuts: [Cut], dates: [Date]) -> Bool {
-  every bed in shore.beds { is_bed_closed(shore, cuts, dates, bed) }
-}
-
-pub spec fn is_bed_closed(shore: Shore, cuts: [Cut], dates: [Date], bed: Bed) -> Bool {
-  every date in dates {
-    (any cut in cuts_of(cuts, bed.name) { cut.date > date })
-      or any cause: Cause { holds_back(shore, cuts, bed, cause, date) }
-  }
-}
-
-// Whether there's a day on which some bed could be cut, if nothing else is.
-pub fn has_opening(shore: Shore, request: Request) -> Bool {
-  require request.first_day >= shore.surveyed_on
-  claim result == not is_closed(shore, [], request.dates())
-
-  no_cuts = List.filled(shore.beds.size, List<Cut>())
-  for at, bed in shore.beds {
-    mornings = project_bed(bed, shore.surveyed_on, [], request.last_day)
-    for date in request.dates() {
-      left = mornings[days_between(shore.surveyed_on, date)]
-      causes = causes_on(shore, no_cuts, at, date, left, proof_only([]))
-      if causes.is_empty() { return true }
-      prove holds_back(shore, [], bed, causes.keys()[0], date)
-    }
-  }
-
-  false
-}
-
 fn limits_of_bed(
   shore: Shore,
   request: Request,
@@ -240,7 +208,7 @@ fn limits_of_bed(
   limits.values()
 }
 
-fn causes_on(
+pub fn causes_on(
   shore: Shore,
   by_bed: [List<Cut>],
   at: Size,

@@ -1,6 +1,7 @@
 // Proposes dated cuts toward a harvest target.
 import ./cuts { Cut, fits_shore, total_weight }
-import ./limits { Limit, are_the_limits, find_limits, has_opening, is_closed }
+import ./limits { Limit, are_the_limits, find_limits }
+import ./openings { has_opening, is_closed }
 import ./request { Request, RequestError }
 import ./safety { check_plan, is_safe }
 import ./search { best_cuts }
@@ -57,13 +58,14 @@ pub fn propose(shore: Shore, request: Request) -> Proposal {
   if request.first_day < shore.surveyed_on { fail RequestError.starts_before_survey }
   if request.last_day < request.first_day { fail RequestError.ends_before_start }
 
-  cuts = best_cuts(shore, request)
+  cuts = best_cuts(shore, request) catch _ { search_failed("its cuts don't fit the shore") }
   harvest = checked_harvest(shore, request, cuts) else search_failed("it broke a rule")
   shortfall = request.target - harvest
   if shortfall == 0 { return Proposal { cuts, harvest, shortfall, limits: [] } }
 
   limits = find_limits(shore, request, cuts) catch _ { panic("the cuts were just checked") }
-  if cuts.is_empty() and has_opening(shore, request) { search_failed("it missed every opening") }
+  has_more = has_opening(shore, request, cuts) catch _ { panic("the cuts were just checked") }
+  if has_more { search_failed("it missed an opening") }
   if not names_every_bed(shore, limits) {
     search_failed("it passed over a bed that nothing held back")
   }

@@ -45,8 +45,7 @@ fn Priority.order(self, shore: Shore, available: [Weight]) -> List<Size> {
   open
 }
 
-// There's always a round on the last day, so a plan that's short only passes over a bed that's held
-// back then. The planner relies on that to name a limit for every bed.
+// There's always a round on the last day, to take what has grown since the one before.
 fn Rotation.has_round(self, request: Request, date: Date) -> Bool {
   since = time.days_between(request.first_day, date) - @delay
   date == request.last_day or (since >= 0 and since % @spacing == 0)

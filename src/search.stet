@@ -1,6 +1,7 @@
 // Tries many rotations, and keeps the best. It may miss a plan that would reach the target.
 import time { days_between }
 import ./cuts { Cut, is_light_enough }
+import ./openings { fill_openings }
 import ./projection { project_bed }
 import ./request { Request }
 import ./rotation { Depth, Priority, Rotation }
@@ -17,6 +18,19 @@ spec fn is_in_time(shore: Shore, request: Request) -> Bool {
 // Returns the cuts by date.
 pub fn best_cuts(shore: Shore, request: Request) -> List<Cut> {
   require shore.surveyed_on <= request.first_day <= request.last_day
+
+  var cuts = cuts_in_rounds(shore, request)
+  if total(cuts) == request.target { return cuts }
+
+  // A bed that loses every round to a neighbor may still be free between two of them.
+  fill_openings(shore, request, edit cuts)
+  cuts.sort_by(cut => cut.date)
+  cuts
+}
+
+fn cuts_in_rounds(shore: Shore, request: Request) -> List<Cut> {
+  proved require is_in_time(shore, request)
+  claim is_light_enough(result)
 
   together = best_rotation_cuts(shore, request)
   if total(together) == request.target { return together }

@@ -23,6 +23,6 @@ test "$(grep -E '^b[0-9]+ ' err | cut -d ' ' -f 1 | sort -u | wc -l)" = 1000
 
 # This is what the planner gets today. Raise it when that improves.
 harvest=$(sed -n 's/^Short by .* kg: \([0-9.]*\) of .*/\1/p' err)
-test "${harvest%.*}" -ge 2375988
+test "${harvest%.*}" -ge 2391074
 "$PROGRAM" check shore.json plan.csv > out
 grep -qF "The plan is safe. It takes $harvest kg" out
