@@ -4,7 +4,7 @@ pub module
 
 import time { Date }
 import ./src/curve
-import ./src/cuts
+import ./src/cuts as plans
 import ./src/formats
 import ./src/limits
 import ./src/planner
@@ -27,16 +27,22 @@ pub type Bed = shore.Bed
 pub type Shore = shore.Shore
 pub type ShoreError = shore.ShoreError
 
-pub type Cut = cuts.Cut
-pub type PlanError = cuts.PlanError
+pub type Cut = plans.Cut
+pub type PlanError = plans.PlanError
 
 // What a plan takes in all.
-pub fn total_weight(plan: [Cut]) -> Weight fails PlanError { cuts.total_weight(plan) }
+pub fn total_weight(cuts: [Cut]) -> Weight fails PlanError {
+  claim same as plans.total_weight
+
+  plans.total_weight(cuts)
+}
 
 pub type Projection = projection.Projection
 
 // Projects each bed from the day of the survey through `last_day`, whether or not the plan is safe.
 pub fn project(shore: Shore, cuts: [Cut], last_day: Date) -> List<Projection> fails PlanError {
+  claim same as projection.project
+
   projection.project(shore, cuts, last_day)
 }
 
@@ -48,6 +54,8 @@ pub type Cause = limits.Cause
 
 // Proposes safe, dated cuts toward a target. If they fall short, it says what held them back.
 pub fn propose(shore: Shore, request: Request) -> Proposal fails RequestError {
+  claim same as planner.propose
+
   planner.propose(shore, request)
 }
 
@@ -58,6 +66,8 @@ pub type Recovering = safety.Recovering
 
 // Returns each way in which the cuts break a rule, by date. A safe plan has none.
 pub fn check_plan(shore: Shore, cuts: [Cut]) -> List<Breach> fails PlanError {
+  claim same as safety.check_plan
+
   safety.check_plan(shore, cuts)
 }
 

@@ -79,6 +79,7 @@ pub ShoreError is Shown {
 }
 
 pub fn Shore.new(surveyed_on: Date, take beds: List<Bed>) -> Shore fails ShoreError {
+  claim never panics
   claim succeeds
     == ((old beds).size > 0
       and has_unique_names(old beds)
@@ -111,7 +112,7 @@ pub fn Shore.find(self, name: Str) -> Size? {
 }
 
 // Splits the shore into the smallest stretches that have no neighbors in each other.
-pub fn Shore.stretches(self) -> List<Shore> {
+internal fn Shore.stretches(self) -> List<Shore> {
   claim every stretch in result { stretch.surveyed_on == @surveyed_on }
 
   links = Graph.filled_by(@beds.size, (edit graph, at) => graph.add_all(@adjacent[at]))
