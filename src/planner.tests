@@ -160,6 +160,21 @@ test "the model refuses one more cut of any bed, after its last in a plan that's
   }
 }
 
+// The claims would let the planner take a gram from a bed, and then blame its recovery.
+test "a plan that's short takes each bed's last cut down to its floor" (
+  beds: [SmallBed; 4],
+  length: Length,
+) {
+  shore = small_shore(beds)
+  cuts = propose(shore, request(9999, 0, length)).cuts
+  for small in shore.beds {
+    last = cuts.find_last_where(each => each.bed == small.name) else continue
+    var deeper = copy cuts
+    deeper[last].kg += 0.001
+    expect not model_is_safe(shore.beds, deeper)
+  }
+}
+
 test "a target that's lowered by its shortfall is met" (beds: [SmallBed; 4], length: Length) {
   shore = small_shore(beds)
   most = propose(shore, request(9999, 0, length)).harvest
