@@ -4,14 +4,17 @@
 - **When does a recovery period end?** The day of the cut isn't counted, which is the safer reading. A bed with 30 recovery days that's cut on 1 March recovers through 31 March, and its neighbors open on 1 April. So neighbors are never cut on the same day, even with 0 recovery days.
 - **May a bed be cut during its own recovery?** The spec only speaks of adjacent beds. It's refused, and so is a second cut of a bed on one day.
 - **What if only one of two beds lists the other?** They're neighbors both ways.
-- **Does the floor also guard against dieback after a cut?** No, it's tested at the cut. A bed that's cut to its floor in autumn may be projected to sink below it in winter, and can't be cut again until it's back above it. A cooperative that wants a margin has to raise the floor.
+- **Does the floor also guard against dieback after a cut?** No, it's tested at the cut. A bed that's cut to its floor in autumn may be projected to sink below it in winter, and can't be cut again until it's back above it. A cooperative that wants a margin has to raise the floor. The alternative is to refuse a cut if the bed would sink below its floor while it recovers.
+- **What about a cut made after the survey, but before the plan begins?** A `last_cut` that's later than the survey is refused, since the weight that it took isn't known. So replanning in mid-season needs a shore with that day's weights, which `project` can estimate. The alternative is to give `plan` the cuts that were already made.
+- **Is there a smallest cut that's worth making?** There's none, so the planner may open a bed for a few grams, which closes its neighbors for its whole recovery. The alternative is a least weight in the request.
+- **How near the best possible harvest does the planner have to get?** The spec leaves the strategy open. Where neighbors' recovery periods differ widely, it may get only about two thirds of what another safe plan would. The alternative is a slower search that moves single cuts.
 
 ## Rules that must always hold
 1. No cut takes a bed below its floor.
 2. No bed is opened while it or a neighbor is recovering, even from a cut made before the plan began.
 3. A plan made by hand passes the check if it keeps those two rules, and only then.
 4. A proposed plan cuts only on the dates that were asked for and never takes more than the target. What it takes and its shortfall add up to the target.
-5. A shortfall always comes with the limits that held the plan back, and each of them really applied. Every bed has at least one.
+5. A shortfall always comes with the limits that held the plan back, and each of them really applied. Every bed has at least one, and so does every day on which a recovery period rules out cutting it.
 6. A bed is never expected to grow more than its curve says.
 7. No cut can be safely added to a proposed plan that's short, either of an uncut bed or after a bed's last cut. So it has no cuts only if the target is 0, or no safe plan could take anything.
 

@@ -61,7 +61,7 @@ To use it in your project, run `stet add DIR coop/shorebeds`, where DIR is this 
 
 **Growth** goes a day at a time: a bed is cut first, and what's left then grows. Curves are interpolated linearly in both time of year and biomass, wrap around the new year, and are rounded down to the gram.
 
-**The planner** cuts in rounds. It tries up to about 200 rotations, which differ in when the rounds start, how far apart they are, which bed goes first, and whether earlier cuts leave a bed where it regrows fastest. It keeps the one with the most harvest up to the target, then the fewest cuts, then the earliest end. If that's short, it adds cuts wherever a bed is still free after its last one. A shortfall means that it found no plan, and not that there is none. A year's plan for 1,000 beds takes about 5 seconds, and one for 10,000 about a minute and a half.
+**The planner** cuts in rounds. It tries up to about 200 rotations, which differ in when the rounds start, how far apart they are, which bed goes first, and whether earlier cuts leave a bed where it regrows fastest. It keeps the one with the most harvest up to the target, then the fewest cuts, then the earliest end. If that's short, it adds cuts wherever a bed is still free after its last one. A shortfall means that it found no plan, and not that there is none. A year's plan for 1,000 beds takes about 5 seconds, and one for 10,000 about a minute and a half. For very long plans, the time grows as the square of their length: the example's three beds take about a second for 100 years, and half a minute for 800.
 
 ## What's proved, and what isn't
 The proofs are about the library, from the values that it's given to those that it returns. They go by projected weights, so they say nothing about a survey or a curve that's wrong.
@@ -73,8 +73,8 @@ The proofs are about the library, from the values that it's given to those that 
 - The check passes a plan exactly when each cut leaves its bed's projected floor standing, and falls outside the recovery periods of that bed and its neighbors, including those from before the plan. It refuses to judge a plan only for an unknown bed, a date before the survey or a total of over a trillion kg.
 - `project` gives the same biomass that the check goes by.
 - A proposal's harvest is the total of its cuts, and adds up with its shortfall to the target. A request is refused only if it starts before the survey or ends before it starts.
-- A shortfall lists each limit that held a bed back on a requested day, once, with the right number of days and the right weight. On each of those days, any further cut of that bed would be unsafe. A target that's met has no limits.
-- `check_plan`, `project` and `propose` always finish, given the time and memory. The first two never panic. `propose` can panic only if the search fails a check below, or in splitting the shore into stretches. These two facts about `propose` take some unproved code of Stet's libraries on trust.
+- A shortfall lists each limit that held a bed back on a requested day, once, with the right number of days and the right weight. On each of those days, any further cut of that bed would be unsafe. On any other day, no recovery period stands in a cut's way. The floor is only counted on days when there's nothing above it, and not when what's above it is needed for a later cut. A target that's met has no limits.
+- `check_plan`, `project` and `propose` always finish, given the time and memory. The first two never panic. `propose` can panic only if the search fails a check below, or in splitting the shore into stretches. What's proved about `propose` takes some unproved code of Stet's libraries on trust.
 
 **Checked on every call:** the search isn't proved, so `propose` checks its answer, and panics if that's wrong. It's proved that no proposal gets past those checks unless:
 - It's safe, keeps to the requested dates and stays within the target. Its cuts are in order of date, and none is of 0 kg.
@@ -84,5 +84,6 @@ The proofs are about the library, from the values that it's given to those that 
 **Only tested:**
 - That the search passes those checks, on drawn shores that include steep curves and extreme weights, and the split into stretches.
 - How much the planner harvests. It may not get less than it does today from 40 sample coasts or from one of 1,000 beds. Against an exhaustive search of a week on 512 rows of three beds, it gets 94% of what's possible overall, and 65% on the worst. Those figures aren't a bound for other shores.
+- That a plan that's short takes each bed's last cut down to its floor.
 - The details of each breach.
 - Reading and printing the files, and the command's options and exit codes.
