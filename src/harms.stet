@@ -84,7 +84,6 @@ pub proof fn no_recovery_is_overlooked(shore: Shore, cuts: [Cut], bed: Bed, near
 
   prove is_open(shore, cuts, bed, date)
   prove not holds_back(shore, cuts, bed, :no_time_to_recover, date)
-  prove if near.last_cut is some(last) { not is_in_recovery(near, last, date) }
 }
 
 // When the planner gives up with no cuts, no plan made by hand could have taken a gram either.
@@ -125,8 +124,6 @@ proof fn a_late_recovery_spoils_a_cut(shore: Shore, cuts: [Cut], bed: Bed, extra
       }
     }
   } by {
-    own = cuts_of(cuts, bed.name)
-    prove cuts_of(cuts + [extra], bed.name)[own.size] == extra
     prove cuts_of(cuts + [extra], near.name)[i] == cut
     prove is_safe_cut(shore, cuts + [extra], near, i)
   }

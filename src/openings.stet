@@ -49,11 +49,7 @@ pub fn fill_openings(shore: Shore, request: Request, edit cuts: List<Cut>) {
 
   // A cut never opens another bed, so one pass is enough.
   for at in open_beds(shore, request, by_bed, proof_only(cuts)) {
-    invariant is_grouping(shore, cuts, by_bed)
-    invariant wanted == 0 or cuts.sum(cut => cut.kg) + wanted == request.target
-
     while wanted > 0 {
-      invariant is_grouping(shore, cuts, by_bed)
       invariant wanted == 0 or cuts.sum(cut => cut.kg) + wanted == request.target
       decreases wanted.units
 
@@ -72,7 +68,6 @@ fn add_cut(shore: Shore, edit cuts: List<Cut>, edit by_bed: List<List<Cut>>, at:
 
   cuts.push(added)
   by_bed[at].push(added)
-  prove by_bed[at] == cuts_of(cuts, added.bed)
   prove is_light_enough(cuts_of(cuts, added.bed))
 }
 
