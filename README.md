@@ -64,7 +64,7 @@ To use it in your project, run `stet add DIR coop/shorebeds`, where DIR is this 
 **The planner** cuts in rounds. It tries up to about 200 rotations, which differ in when the rounds start, how far apart they are, which bed goes first, and whether earlier cuts leave a bed where it regrows fastest. It keeps the one with the most harvest up to the target, then the fewest cuts, then the earliest end. If that's short, it adds cuts wherever a bed is still free after its last one. A shortfall means that it found no plan, and not that there is none. A year's plan for 1,000 beds takes about 5 seconds, and one for 10,000 about a minute and a half. For very long plans, the time grows as the square of their length: the example's three beds take about a second for 100 years, and half a minute for 800.
 
 ## What's proved, and what isn't
-The proofs are about the library, from the values that it's given to those that it returns. They go by projected weights, so they say nothing about a survey or a curve that's wrong.
+The proofs are about the library, from the values that it's given to those that it returns. They go by projected weights, so they say nothing about a survey or a curve that's wrong. They use claims of Stet's libraries that are proved separately, and none rests on unproved library code. `slow/trust.sh` checks that.
 
 **Proved:**
 - A curve is accepted exactly when it has a level above 0 kg, its levels rise, and it has seasons, in calendar order, each with a figure for each level. It then holds the table that it was given, with no growth at 0 kg added if the levels start higher.
@@ -74,7 +74,7 @@ The proofs are about the library, from the values that it's given to those that 
 - `project` gives the same biomass that the check goes by.
 - A proposal's harvest is the total of its cuts, and adds up with its shortfall to the target. A request is refused only if it starts before the survey or ends before it starts.
 - A shortfall lists each limit that held a bed back on a requested day, once, with the right number of days and the right weight. On each of those days, any further cut of that bed would be unsafe. On any other day, no recovery period stands in a cut's way. The floor is only counted on days when there's nothing above it, and not when what's above it is needed for a later cut. A target that's met has no limits.
-- `check_plan`, `project` and `propose` always finish, given the time and memory. The first two never panic. `propose` can panic only if the search fails a check below, or in splitting the shore into stretches. What's proved about `propose` takes some unproved code of Stet's libraries on trust.
+- `check_plan`, `project` and `propose` always finish, given the time and memory. The first two never panic. `propose` can panic only if the search fails a check below, or in splitting the shore into stretches.
 
 **Checked on every call:** the search isn't proved, so `propose` checks its answer, and panics if that's wrong. It's proved that no proposal gets past those checks unless:
 - It's safe, keeps to the requested dates and stays within the target. Its cuts are in order of date, and none is of 0 kg.

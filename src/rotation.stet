@@ -21,17 +21,21 @@ pub type Depth = to_floor | gentle
 // of its neighbors' harvest for what it gives.
 pub type Priority = richest | least_blocking
 
+data OpenBed { at: Size, kg: Weight, blocking: F64 = 0.0 }
+
 // Returns the positions of the beds that have something available.
 fn Priority.order(self, shore: Shore, available: [Weight]) -> List<Size> {
   require available.size == shore.beds.size
   claim every at in result { at < available.size }
 
-  var open = List<Size>()
+  // Each bed carries its keys. If a sort's closure looked them up by position, the proof of that
+  // index would rest on an unproved claim of std's, and so would every claim of `propose`.
+  var open = List<OpenBed>()
   for at, kg in available {
-    if kg > 0 { open.push(at) }
+    if kg > 0 { open.push(OpenBed { at, kg }) }
   }
 
-  open.sort_by(at => -available[at])
+  open.sort_by(bed => -bed.kg)
   if self is :least_blocking {
     // A bed's harvest is only lost once, however many of its neighbors are cut, so they share it.
     shares = List.filled_by(available.size, at => {
@@ -39,10 +43,15 @@ fn Priority.order(self, shore: Shore, available: [Weight]) -> List<Size> {
       if rivals == 0 { 0.0 } else { F64(available[at]) / F64(rivals) }
     })
 
-    open.sort_by(at => shore.adjacent[at].sum(other => shares[other]) / F64(available[at]))
+    open = open.map(bed => OpenBed {
+      ..bed,
+      blocking: shore.adjacent[bed.at].sum(other => shares[other]) / F64(bed.kg),
+    })
+
+    open.sort_by(bed => bed.blocking)
   }
 
-  open
+  open.map(bed => bed.at)
 }
 
 // There's always a round on the last day, to take what has grown since the one before.
