@@ -1,6 +1,7 @@
 // Harvests a shore in rounds. Nothing here has to be trusted, since the planner checks the result.
 import time { Date, DayNumber }
 import ./cuts { Cut }
+import ./projection { project_bed }
 import ./request { Request }
 import ./shore { Shore }
 import ./weight { Kg, Weight }
@@ -60,13 +61,24 @@ fn Rotation.has_round(self, request: Request, date: Date) -> Bool {
   date == request.last_day or (since >= 0 and since % @spacing == 0)
 }
 
-// Returns the cuts by date. They stop when they reach the target.
-pub fn Rotation.follow(self, shore: Shore, request: Request) -> List<Cut> {
+// What each bed weighs on the morning of the request's first day.
+pub fn starting_biomass(shore: Shore, request: Request) -> List<Weight> {
+  require request.first_day >= shore.surveyed_on
+  claim never panics
+  claim result.size == shore.beds.size
+
+  lead = time.days_between(shore.surveyed_on, request.first_day)
+  shore.beds.map(bed => project_bed(bed, shore.surveyed_on, [], request.first_day)[lead])
+}
+
+// Returns the cuts by date, given the starting biomass. They stop when they reach the target.
+pub fn Rotation.follow(self, shore: Shore, request: Request, biomass: [Weight]) -> List<Cut> {
+  require biomass.size == shore.beds.size
   claim never panics
   claim result.sum(cut => cut.kg) <= request.target
 
-  var harvest = Harvest(shore, request.target, @depth)
-  for day in shore.surveyed_on.day_number()..=request.last_day.day_number() {
+  var harvest = Harvest(shore, biomass, request.target, @depth)
+  for day in request.first_day.day_number()..=request.last_day.day_number() {
     if harvest.wanted == 0 { break }
     date = Date.from_day_number(day)
     if date == request.last_day { harvest.keep = floors(shore) }
@@ -101,12 +113,14 @@ type Harvest {
   }
   claim @cuts.sum(cut => cut.kg) + @wanted == @target
 
-fn Harvest.new(shore: Shore, target: Weight, depth: Depth) -> Harvest {
+fn Harvest.new(shore: Shore, biomass: [Weight], target: Weight, depth: Depth) -> Harvest {
+  require biomass.size == shore.beds.size
+
   var harvest = Harvest {
     shore,
     target,
     wanted: target,
-    biomass: shore.beds.map(bed => bed.biomass),
+    biomass,
     keep: match depth {
       :to_floor => floors(shore)
       :gentle => shore.beds.map(bed => max(bed.floor, bed.curve.most_productive_level()))

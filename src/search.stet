@@ -4,7 +4,7 @@ import ./cuts { Cut, is_light_enough }
 import ./openings { fill_openings }
 import ./projection { project_bed }
 import ./request { Request }
-import ./rotation { Depth, Priority, Rotation }
+import ./rotation { Depth, Priority, Rotation, starting_biomass }
 import ./shore { Shore }
 import ./weight { Kg, Weight, max_weight }
 
@@ -63,9 +63,10 @@ fn best_rotation_cuts(shore: Shore, request: Request) -> List<Cut> {
   claim never panics
   claim is_light_enough(result)
 
+  biomass = starting_biomass(shore, request)
   var best = List<Cut>()
   for rotation in rotations(shore, request) {
-    cuts = rotation.follow(shore, request)
+    cuts = rotation.follow(shore, request, biomass)
     if rank(cuts) < rank(best) { best = cuts }
   }
 

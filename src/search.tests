@@ -52,8 +52,10 @@ test "a rich bed isn't shut out by two neighbors that take turns" {
     Bed { ..bed("middle", ["left", "right"]), biomass: 900 },
     Bed { ..bed("right"), last_cut: day(-6) },
   ])
-  expect not Rotation {}.follow(shore, request(9999, 0, 99)).any(each => each.bed == "middle")
-  expect best_cuts(shore, request(9999, 0, 99)).any(each => each.bed == "middle")
+  asked = request(9999, 0, 99)
+  daily = Rotation {}.follow(shore, asked, starting_biomass(shore, asked))
+  expect not daily.any(each => each.bed == "middle")
+  expect best_cuts(shore, asked).any(each => each.bed == "middle")
 }
 
 test "a lone bed meets any target that one cut could" (beds: [SmallBed; 4], first: Few) {
