@@ -1,7 +1,7 @@
 // Dated cuts, of which a plan is a list in any order.
 import csv
 import time { Date }
-import ./shore { Shore }
+import ./shore { Bed, Shore }
 import ./weight { Kg, Weight, max_weight }
 
 pub data Cut { date: Date, bed: Text, kg: Weight }
@@ -45,9 +45,39 @@ pub spec fn cuts_of(cuts: [Cut], bed: Str) -> [Cut] { cuts.filter(cut => cut.bed
 pub spec fn is_light_enough(cuts: [Cut]) -> Bool { cuts.sum(cut => cut.kg) <= max_weight }
 
 pub spec fn fits_shore(shore: Shore, cuts: [Cut]) -> Bool {
-  is_light_enough(cuts) and every cut in cuts {
-    cut.date >= shore.surveyed_on and any bed in shore.beds { bed.name == cut.bed }
+  is_light_enough(cuts) and every cut in cuts { is_on_shore(shore, cut) }
+}
+
+pub spec fn is_on_shore(shore: Shore, cut: Cut) -> Bool {
+  cut.date >= shore.surveyed_on and any bed in shore.beds { bed.name == cut.bed }
+}
+
+// Returns the shore with these cuts added to those already made. They may be in any order.
+pub fn with_made_cuts(shore: Shore, made: [Cut]) -> Shore {
+  claim never panics
+  claim terminates
+  claim succeeds == every cut in made { is_on_shore(shore, cut) }
+  claim if succeeds {
+    result.surveyed_on == shore.surveyed_on
+      and result.beds.size == shore.beds.size
+      and every at, bed in shore.beds { is_bed_after(result.beds[at], bed, made) }
   }
+
+  var beds = copy shore.beds
+  for done, cut in made {
+    invariant beds.size == shore.beds.size
+    invariant every at, bed in shore.beds { is_bed_after(beds[at], bed, made[..done]) }
+
+    beds[bed_position(shore, cut)].made.push(cut)
+  }
+
+  Shore(shore.surveyed_on, beds) catch _ { panic("only the made cuts are new, and they fit") }
+}
+
+// Whether a bed has gained just its own of these cuts, and is otherwise as it was.
+pub spec fn is_bed_after(after: Bed, before: Bed, made: [Cut]) -> Bool {
+  after.made == before.made + cuts_of(made, before.name)
+    and after == Bed { ..before, made: after.made }
 }
 
 // Returns the cuts of each of the shore's beds.
@@ -67,10 +97,20 @@ pub fn cuts_by_bed(shore: Shore, cuts: [Cut]) -> List<List<Cut>> {
   for done, cut in cuts {
     invariant every at, bed in shore.beds { by_bed[at] == cuts_of(cuts[..done], bed.name) }
 
-    at = shore.find(cut.bed) else fail PlanError.unknown_bed(cut)
-    if cut.date < shore.surveyed_on { fail PlanError.before_survey(cut) }
+    at = bed_position(shore, cut)
     by_bed[at].push(cut)
   }
 
   by_bed
+}
+
+fn bed_position(shore: Shore, cut: Cut) -> Size {
+  claim succeeds == is_on_shore(shore, cut)
+  claim if succeeds {
+    result < shore.beds.size and shore.beds[result].name == cut.bed
+  }
+
+  at = shore.find(cut.bed) else fail PlanError.unknown_bed(cut)
+  if cut.date < shore.surveyed_on { fail PlanError.before_survey(cut) }
+  at
 }

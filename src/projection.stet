@@ -45,7 +45,8 @@ pub spec fn standing(bed: Bed, surveyed_on: Date, own_cuts: [Cut], day: time.Day
 
   if day <= surveyed_on.day_number() { return bed.biomass }
   eve = Date.from_day_number(day - 1)
-  left = standing(bed, surveyed_on, own_cuts, day - 1) - taken_exactly(own_cuts, eve)
+  taken = taken_exactly(bed.made, eve) + taken_exactly(own_cuts, eve)
+  left = standing(bed, surveyed_on, own_cuts, day - 1) - taken
   bed.curve.grow(eve, max(left, 0))
 }
 
@@ -71,8 +72,23 @@ pub fn project_bed(bed: Bed, surveyed_on: Date, own_cuts: [Cut], last_day: Date)
     date = Date.from_day_number(day)
 
     // A plan may ask for more than there is, which leaves bare rock.
-    biomass = bed.curve.grow(date, max(biomass - taken_on(own_cuts, date), 0))
+    left = left_by_made_cuts(bed, date, biomass) - taken_on(own_cuts, date)
+    biomass = bed.curve.grow(date, max(left, 0))
   }
 
   mornings
+}
+
+// Made cuts have no limit on their total, so they're taken one at a time, down to bare rock.
+fn left_by_made_cuts(bed: Bed, date: Date, biomass: Weight) -> Weight {
+  claim result == max(biomass - taken_exactly(bed.made, date), 0)
+
+  var left = biomass
+  for done, cut in bed.made {
+    invariant left == max(biomass - taken_exactly(bed.made[..done], date), 0)
+
+    if cut.date == date { left = max(left - cut.kg, 0) }
+  }
+
+  left
 }

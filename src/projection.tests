@@ -1,6 +1,8 @@
 import ./curve { Curve }
+import ./cuts { with_made_cuts }
 import ./samples { bed, cut, day, season, shore_of }
 import ./weight { max_weight }
+import ./worlds { SmallBed, SmallCut, small_cuts, small_shore }
 
 test "a cut shows from the next morning, and only in its own bed" {
   shore = shore_of([bed("a"), bed("b")])
@@ -29,4 +31,17 @@ test "cuts that don't fit the shore are refused" {
   expect project(shore, [cut(0, "z", 1)], day(1)) fails :unknown_bed(_)
   expect project(shore, [cut(-1, "a", 1)], day(1)) fails :before_survey(_)
   expect project(shore, [cut(0, "a", max_weight), cut(1, "a", 1)], day(1)) fails :too_heavy
+}
+
+test "made cuts are followed as a plan's would be" (beds: [SmallBed; 4], drawn: List<SmallCut>) {
+  shore = small_shore(beds)
+  made = small_cuts(drawn)
+  later = cut(12, "a", 5)
+  expect project(with_made_cuts(shore, made), [later], day(20))
+    == project(shore, made + [later], day(20))
+}
+
+test "made cuts may add up to any weight, and aren't in a plan's total" {
+  shore = with_made_cuts(shore_of([bed("a")]), List.filled(10_000, cut(0, "a", max_weight)))
+  expect project(shore, [cut(2, "a", max_weight)], day(3))[0].biomass == [500, 1, 2, 1]
 }

@@ -1,17 +1,20 @@
-// The beds of a shore as they were surveyed, and which of them are next to each other.
+// The beds of a shore as they were surveyed, the cuts made since, and which beds are neighbors.
 import graph { Graph }
 import time { Date }
 import ./curve { Curve }
+import ./cuts { Cut }
 import ./weight { Weight }
 
 pub data Bed {
   name: Text,
   neighbors: List<Text>,
-  biomass: Weight,  // On the day of the survey, after any cut that was already made.
+  biomass: Weight,  // On the day of the survey, after `last_cut` and before `made`.
   floor: Weight,
   recovery_days: Size,
   last_cut: Date? = none,
   curve: Curve,
+  // Its cuts since the survey, in any order. They're facts, and aren't judged.
+  made: List<Cut> = [],
 }
 
 pub spec fn are_neighbors(a: Bed, b: Bed) -> Bool {
@@ -30,6 +33,8 @@ pub type Shore {
   claim every bed in @beds {
     if bed.last_cut is some(cut) { cut <= @surveyed_on }
   }
+  claim made_cuts_fit(@surveyed_on, @beds)
+  claim lists_only_other_beds(@beds)
   claim is_adjacency_of(@beds, @adjacent)
   claim is_index_of(@beds, @positions)
 
@@ -44,6 +49,12 @@ pub spec fn lists_only_other_beds(beds: [Bed]) -> Bool {
     every name in bed.neighbors {
       name != bed.name and any other in beds { other.name == name }
     }
+  }
+}
+
+pub spec fn made_cuts_fit(surveyed_on: Date, beds: [Bed]) -> Bool {
+  every bed in beds {
+    every cut in bed.made { cut.bed == bed.name and cut.date >= surveyed_on }
   }
 }
 
@@ -65,6 +76,7 @@ pub type ShoreError =
   | unknown_neighbor(bed: Text, neighbor: Text)
   | own_neighbor(bed: Text)
   | cut_after_survey(bed: Text)
+  | stray_made_cut(bed: Text)
 
 pub ShoreError is Shown {
   fn text(self) -> Text {
@@ -74,6 +86,7 @@ pub ShoreError is Shown {
       :unknown_neighbor(bed, neighbor) => "{bed} lists {neighbor} as a neighbor, which isn't a bed"
       :own_neighbor(bed) => "{bed} lists itself as a neighbor"
       :cut_after_survey(bed) => "the last cut of {bed} is later than the survey"
+      :stray_made_cut(bed) => "a made cut of {bed} names another bed, or is earlier than the survey"
     }
   }
 }
@@ -84,6 +97,7 @@ pub fn Shore.new(surveyed_on: Date, take beds: List<Bed>) -> Shore fails ShoreEr
     == ((old beds).size > 0
       and has_unique_names(old beds)
       and lists_only_other_beds(old beds)
+      and made_cuts_fit(surveyed_on, old beds)
       and every bed in old beds {
         if bed.last_cut is some(cut) { cut <= surveyed_on }
       })
@@ -96,6 +110,12 @@ pub fn Shore.new(surveyed_on: Date, take beds: List<Bed>) -> Shore fails ShoreEr
   if beds.is_empty() { fail ShoreError.no_beds }
   if beds.first_where(bed => bed.last_cut is some(cut) and cut > surveyed_on) is some(bed) {
     fail ShoreError.cut_after_survey(bed.name)
+  }
+
+  for bed in beds {
+    if bed.made.any(cut => cut.bed != bed.name or cut.date < surveyed_on) {
+      fail ShoreError.stray_made_cut(bed.name)
+    }
   }
 
   positions = positions_by_name(beds)

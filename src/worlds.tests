@@ -40,6 +40,15 @@ pub fn small_shore(beds: [SmallBed; 4]) -> Shore {
   }))
 }
 
+pub type Position = Int where 0 <= it <= 3
+
+// A cut on one of the first nine days, which may break any rule.
+pub data SmallCut { on_day: Few, at: Position, kg: Few }
+
+pub fn small_cuts(drawn: [SmallCut]) -> List<Cut> {
+  drawn.map(each => Cut { date: day(each.on_day), bed: names[each.at], kg: Weight(each.kg * 5) })
+}
+
 // Lives through the first 100 days with a countdown for each bed. Only growth is the real code's,
 // and that has a model of its own.
 pub fn model_is_safe(beds: [Bed], cuts: [Cut]) -> Bool {
