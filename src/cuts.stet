@@ -1,7 +1,7 @@
 // Dated cuts, of which a plan is a list in any order.
 import csv
 import time { Date }
-import ./shore { Bed, Shore }
+import ./shore { Bed, Shore, is_after_made_cuts }
 import ./weight { Kg, Weight, max_weight }
 
 pub data Cut { date: Date, bed: Text, kg: Weight }
@@ -9,7 +9,11 @@ pub data Cut { date: Date, bed: Text, kg: Weight }
 pub Cut is csv.Csv
 
 // These say that a plan can't be judged at all, and not that it breaks a rule.
-pub type PlanError = unknown_bed(Cut) | before_survey(Cut) | too_heavy
+pub type PlanError =
+  | unknown_bed(Cut)
+  | before_survey(Cut)
+  | too_heavy
+  | too_soon(cut: Cut, latest_made: Date)
 
 pub PlanError is Shown {
   fn text(self) -> Text {
@@ -17,6 +21,9 @@ pub PlanError is Shown {
       :unknown_bed(cut) => "the cut on {cut.date} is of {cut.bed}, which isn't a bed"
       :before_survey(cut) => "the cut of {cut.bed} on {cut.date} is earlier than the survey"
       :too_heavy => "the cuts add up to more than a trillion kg"
+      :too_soon(cut, latest) => {
+        "the cut of {cut.bed} on {cut.date} isn't after the latest made cut, on {latest}"
+      }
     }
   }
 }
@@ -45,7 +52,9 @@ pub spec fn cuts_of(cuts: [Cut], bed: Str) -> [Cut] { cuts.filter(cut => cut.bed
 pub spec fn is_light_enough(cuts: [Cut]) -> Bool { cuts.sum(cut => cut.kg) <= max_weight }
 
 pub spec fn fits_shore(shore: Shore, cuts: [Cut]) -> Bool {
-  is_light_enough(cuts) and every cut in cuts { is_on_shore(shore, cut) }
+  is_light_enough(cuts) and every cut in cuts {
+    is_on_shore(shore, cut) and is_after_made_cuts(shore, cut.date)
+  }
 }
 
 pub spec fn is_on_shore(shore: Shore, cut: Cut) -> Bool {
@@ -93,10 +102,12 @@ pub fn cuts_by_bed(shore: Shore, cuts: [Cut]) -> List<List<Cut>> {
   }
 
   _ = total_weight(cuts)
+  latest_made = shore.latest_made_cut()
   var by_bed = List.filled(shore.beds.size, List<Cut>())
   for done, cut in cuts {
     invariant every at, bed in shore.beds { by_bed[at] == cuts_of(cuts[..done], bed.name) }
 
+    if latest_made is some(latest) and cut.date <= latest { fail PlanError.too_soon(cut, latest) }
     at = bed_position(shore, cut)
     by_bed[at].push(cut)
   }

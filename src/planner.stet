@@ -5,7 +5,7 @@ import ./openings { has_opening, is_closed }
 import ./request { Request, RequestError }
 import ./safety { check_plan, is_safe }
 import ./search { best_cuts }
-import ./shore { Shore }
+import ./shore { Shore, is_after_made_cuts }
 import ./weight { Weight }
 
 // The cuts are in order of date, and `harvest` is their total. `limits` is empty unless there's a
@@ -25,7 +25,9 @@ pub fn propose(shore: Shore, request: Request) -> Proposal {
     graph.components_of,
   ]
   claim terminates
-  claim succeeds == (shore.surveyed_on <= request.first_day <= request.last_day)
+  claim succeeds
+    == (shore.surveyed_on <= request.first_day <= request.last_day
+      and is_after_made_cuts(shore, request.first_day))
   claim if succeeds {
     fits_shore(shore, result.cuts) and is_safe(shore, result.cuts)
   }
@@ -53,6 +55,10 @@ pub fn propose(shore: Shore, request: Request) -> Proposal {
     are_the_limits(shore, result.cuts, request.dates(), result.limits) and every bed in shore.beds {
       any limit in result.limits { limit.bed == bed.name }
     }
+  }
+
+  if shore.latest_made_cut() is some(latest) and request.first_day <= latest {
+    fail RequestError.starts_too_soon(latest)
   }
 
   if request.first_day < shore.surveyed_on { fail RequestError.starts_before_survey }

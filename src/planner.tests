@@ -1,4 +1,5 @@
 import ./curve { Curve }
+import ./cuts { with_made_cuts }
 import ./limits { Cause }
 import ./samples { bed, cut, date, day, request, season, shore_of, steady }
 import ./shore { Bed }
@@ -42,6 +43,12 @@ test "a bed isn't passed over if it can recover before its richer neighbor's onl
 test "a request's dates have to make sense" {
   expect propose(shore_of([bed("a")]), request(1, -1, 5)) fails :starts_before_survey
   expect propose(shore_of([bed("a")]), request(1, 5, 4)) fails :ends_before_start
+}
+
+test "a request has to start after the latest made cut" {
+  shore = with_made_cuts(shore_of([bed("a"), bed("b")]), [cut(4, "a", 1), cut(1, "b", 1)])
+  expect propose(shore, request(0, 5, 9)).shortfall == 0
+  expect propose(shore, request(0, each(-1, 2, 4), 9)) fails :starts_too_soon(_)
 }
 
 test "the last check refuses cuts that are unsafe, out of time or over the target" {

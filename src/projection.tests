@@ -45,3 +45,10 @@ test "made cuts may add up to any weight, and aren't in a plan's total" {
   shore = with_made_cuts(shore_of([bed("a")]), List.filled(10_000, cut(0, "a", max_weight)))
   expect project(shore, [cut(2, "a", max_weight)], day(3))[0].biomass == [500, 1, 2, 1]
 }
+
+test "a plan's cuts have to come after the latest made cut, of whichever bed" {
+  shore = with_made_cuts(shore_of([bed("a"), bed("b")]), [cut(4, "b", 1), cut(1, "b", 1)])
+  expect project(shore, [cut(5, "a", 1)], day(9)).size == 2
+  early = cut(each(-1, 2, 4), "a", 1)
+  expect project(shore, [cut(5, "a", 1), early], day(9)) fails :too_soon(_, _)
+}

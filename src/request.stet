@@ -5,9 +5,16 @@ import ./weight { Weight }
 // Cuts may be made on both days, and on those between.
 pub data Request { target: Weight, first_day: Date, last_day: Date }
 
-pub table RequestError | message: Str {
-  starts_before_survey | "the first day is earlier than the survey"
-  ends_before_start    | "the last day is earlier than the first"
+pub table RequestError               | message: Str {
+  starts_before_survey               | "the first day is earlier than the survey"
+  ends_before_start                  | "the last day is earlier than the first"
+  starts_too_soon(latest_made: Date) | "the first day isn't after the latest made cut"
+}
+
+pub RequestError is Shown {
+  fn text(self) -> Text {
+    if self is :starts_too_soon(latest) { "{@message}, on {latest}" } else { @message }
+  }
 }
 
 pub fn Request.days(self) -> Int { time.days_between(@first_day, @last_day) + 1 }

@@ -131,6 +131,35 @@ pub fn Shore.find(self, name: Str) -> Size? {
   @positions.get(name)
 }
 
+pub spec fn is_after_made_cuts(shore: Shore, date: Date) -> Bool {
+  every bed in shore.beds {
+    every cut in bed.made { cut.date < date }
+  }
+}
+
+// Returns the day of the latest made cut, after which a plan may begin.
+pub fn Shore.latest_made_cut(self) -> Date? {
+  claim every bed in @beds {
+    every cut in bed.made { result is some(latest) and cut.date <= latest }
+  }
+
+  claim if result is some(latest) {
+    any bed in @beds {
+      any cut in bed.made { cut.date == latest }
+    }
+  }
+
+  var latest: Date? = none
+  for bed in @beds {
+    for cut in bed.made {
+      if latest is some(found) and found >= cut.date { continue }
+      latest = cut.date
+    }
+  }
+
+  latest
+}
+
 // Splits the shore into the smallest stretches that have no neighbors in each other.
 internal fn Shore.stretches(self) -> List<Shore> {
   claim every stretch in result { stretch.surveyed_on == @surveyed_on }
