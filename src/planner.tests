@@ -1,10 +1,11 @@
 import ./curve { Curve }
 import ./cuts { with_made_cuts }
 import ./limits { Cause }
+import ./projection { project }
 import ./samples { bed, cut, date, day, request, season, shore_of, steady }
 import ./shore { Bed }
 import ./weight { Growth, Kg, max_weight }
-import ./worlds { Few, SmallBed, model_is_safe, small_shore }
+import ./worlds { Few, SmallBed, SmallCut, model_is_safe, small_cuts, small_shore }
 
 test "a target that's within reach is met exactly" {
   expect propose(shore_of([bed("a"), bed("b")]), request(150, 0, 0)) == Proposal {
@@ -95,6 +96,29 @@ test "the model finds every proposal safe" (
   cuts = propose(shore, request(Weight(target), first, first + length)).cuts
   expect model_is_safe(shore.beds, cuts)
   expect cuts.all(each => each.kg > 0) and cuts.map(each => each.date).is_sorted()
+}
+
+// This is how a cooperative had to replan, and it carries the other tests over to made cuts.
+test "a proposal after made cuts is safe, and is what retyping every bed would give" (
+  beds: [SmallBed; 4],
+  drawn: [SmallCut; 3],
+  target: Target,
+  length: Length,
+) {
+  surveyed = small_shore(beds)
+  made = small_cuts(drawn)
+  asked = request(Weight(target), 9, 9 + length)
+  proposal = propose(with_made_cuts(surveyed, made), asked)
+  expect model_is_safe(surveyed.beds, proposal.cuts, made)
+
+  var retyped = copy surveyed.beds
+  for at, projection in project(surveyed, made, day(9)) {
+    dates = made.filter(each => each.bed == projection.bed).map(each => each.date)
+    retyped[at].biomass = projection.biomass[9]
+    if dates.max() is some(latest) { retyped[at].last_cut = latest }
+  }
+
+  expect proposal == propose(Shore(day(9), retyped), asked)
 }
 
 // One more gram is tried on each day, and the check has to refuse it as often as the limit says.

@@ -131,6 +131,7 @@ fn Harvest.new(shore: Shore, biomass: [Weight], target: Weight, depth: Depth) ->
 
   for at, bed in shore.beds {
     if bed.last_cut is some(date) { harvest.close_around(at, date) }
+    for cut in bed.made { harvest.close_around(at, cut.date) }
   }
 
   harvest

@@ -2,7 +2,7 @@
 import time { Date, days_between }
 import ./cuts { Cut, cuts_by_bed, cuts_of, fits_shore, is_light_enough, taken_on }
 import ./projection { project_bed, standing, taken_exactly }
-import ./shore { Bed, Shore, are_neighbors }
+import ./shore { Bed, Shore, are_neighbors, later_of }
 import ./weight { Kg, Weight }
 
 pub spec fn is_safe(shore: Shore, cuts: [Cut]) -> Bool {
@@ -25,6 +25,7 @@ pub spec fn is_safe_cut(shore: Shore, cuts: [Cut], bed: Bed, i: Int) -> Bool {
 // Whether a date is outside every recovery period of a bed, leaving out the cut at `except`.
 pub spec fn has_recovered(bed: Bed, own_cuts: [Cut], date: Date, except: Int?) -> Bool {
   not (bed.last_cut is some(last) and is_in_recovery(bed, last, date))
+    and (every cut in bed.made { not is_in_recovery(bed, cut.date, date) })
     and every i, cut in own_cuts { except == i or not is_in_recovery(bed, cut.date, date) }
 }
 
@@ -56,7 +57,7 @@ pub Problem is Shown {
 pub data Breach { cut: Cut, problem: Problem }
 
 // Returns each way in which the cuts break a rule, by date. A cut that breaks one still counts as
-// made when the others are judged.
+// made when the others are judged. The shore's made cuts count too, and aren't judged.
 pub fn check_plan(shore: Shore, cuts: [Cut]) -> List<Breach> {
   claim never panics
   claim terminates
@@ -129,10 +130,12 @@ pub fn recovery_on(bed: Bed, own_cuts: [Cut], date: Date, except: Int? = none) -
 
   var latest: Date? = none
   if bed.last_cut is some(last) and is_recovering(bed, last, date) { latest = last }
+  for cut in bed.made {
+    if is_recovering(bed, cut.date, date) { latest = later_of(latest, cut.date) }
+  }
+
   for i, cut in own_cuts {
-    if except == i or not is_recovering(bed, cut.date, date) { continue }
-    if latest is some(found) and found > cut.date { continue }
-    latest = cut.date
+    if except != i and is_recovering(bed, cut.date, date) { latest = later_of(latest, cut.date) }
   }
 
   Recovering { bed: bed.name, cut_on: try latest, recovery_days: bed.recovery_days }

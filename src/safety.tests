@@ -1,5 +1,6 @@
+import ./cuts { with_made_cuts }
 import ./samples { bed, cut, date, day, shore_of, steady }
-import ./worlds { SmallBed, model_is_safe, names, small_shore }
+import ./worlds { Position, SmallBed, SmallCut, model_is_safe, names, small_cuts, small_shore }
 
 fn problems(shore: Shore, cuts: [Cut]) -> List<Problem> {
   check_plan(shore, cuts).map(breach => breach.problem)
@@ -56,6 +57,21 @@ test "a cut from before the plan closes its bed and that bed's neighbors" {
   expect problems(shore, [cut(7, each("a", "b"), 1)]) == []
 }
 
+test "made cuts aren't judged, and the latest that's in a cut's way is named" {
+  shore = with_made_cuts(shore_of([bed("a"), bed("b", ["a"])]), [cut(4, "a", 900), cut(2, "a", 1)])
+  expect problems(shore, []) == []
+  expect problems(shore, [cut(each(5, 14), "b", 1)]) == [recovering("a", 4)]
+  expect problems(shore, [cut(14, "a", 1)]) == [below_floor(9), recovering("a", 4)]
+  expect problems(shore, [cut(15, "b", 115)]) == []
+}
+
+test "a last cut still counts beside made cuts" {
+  beds: List<Bed> = [Bed { ..bed("a"), last_cut: day(0), recovery_days: 20 }, bed("b", ["a"])]
+  shore = with_made_cuts(shore_of(beds), [cut(1, "b", 1)])
+  expect problems(shore, [cut(20, "b", 1)]) == [recovering("a", 0, 20)]
+  expect problems(shore, [cut(21, "b", 1)]) == []
+}
+
 test "two cuts of a bed on one day are both refused, and count together against the floor" {
   expect problems(shore_of([bed("a")]), [cut(0, "a", 60), cut(0, "a", 60)])
     == [below_floor(380), recovering("a", 0), below_floor(380), recovering("a", 0)]
@@ -76,7 +92,6 @@ test "a recovery may outlast the calendar" {
     == [recovering("a", 0, forever)]
 }
 
-type Position = Int where 0 <= it <= 3
 type Small = Int where 0 <= it <= 30
 
 // Each cut is tried on top of the safe ones before it, so that long safe plans come up too.
@@ -87,6 +102,23 @@ test "the check agrees with the model" (beds: [SmallBed; 4], tries: [(Small, Pos
     cuts.push(cut(on_day, names[at], Weight(kg)))
     is_accepted = check_plan(shore, cuts).is_empty()
     expect is_accepted == model_is_safe(shore.beds, cuts)
+    if not is_accepted { _ = cuts.pop() }
+  }
+}
+
+test "the check agrees with the model, whatever the made cuts broke" (
+  beds: [SmallBed; 4],
+  drawn: [SmallCut; 3],
+  tries: [(Small, Position, Small); 8],
+) {
+  surveyed = small_shore(beds)
+  made = small_cuts(drawn)
+  shore = with_made_cuts(surveyed, made)
+  var cuts = List<Cut>()
+  for (delay, at, kg) in tries {
+    cuts.push(cut(9 + delay, names[at], Weight(kg)))
+    is_accepted = check_plan(shore, cuts).is_empty()
+    expect is_accepted == model_is_safe(surveyed.beds, cuts, made)
     if not is_accepted { _ = cuts.pop() }
   }
 }

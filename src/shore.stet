@@ -151,13 +151,14 @@ pub fn Shore.latest_made_cut(self) -> Date? {
 
   var latest: Date? = none
   for bed in @beds {
-    for cut in bed.made {
-      if latest is some(found) and found >= cut.date { continue }
-      latest = cut.date
-    }
+    for cut in bed.made { latest = later_of(latest, cut.date) }
   }
 
   latest
+}
+
+pub fn later_of(so_far: Date?, date: Date) -> Date {
+  if so_far is some(found) and found > date { found } else { date }
 }
 
 // Splits the shore into the smallest stretches that have no neighbors in each other.

@@ -50,12 +50,18 @@ pub fn small_cuts(drawn: [SmallCut]) -> List<Cut> {
 }
 
 // Lives through the first 100 days with a countdown for each bed. Only growth is the real code's,
-// and that has a model of its own.
-pub fn model_is_safe(beds: [Bed], cuts: [Cut]) -> Bool {
+// and that has a model of its own. It's told of made cuts by `made`, and not by the beds.
+pub fn model_is_safe(beds: [Bed], cuts: [Cut], made: [Cut] = []) -> Bool {
   var biomass = beds.map(bed => Kg(bed.biomass)), closed_for = List.filled(beds.size, 0)
   for today in -10..100 {
     for at, bed in beds {
       if bed.last_cut == day(today) { closed_for[at] = bed.recovery_days + 1 }
+    }
+
+    for cut in made.filter(cut => cut.date == day(today)) {
+      at = beds.find_where(bed => bed.name == cut.bed) else panic("the cut is of a bed")
+      biomass[at] = max(biomass[at] - cut.kg, 0)
+      closed_for[at] = beds[at].recovery_days + 1
     }
 
     for cut in cuts.filter(cut => cut.date == day(today)) {
