@@ -37,6 +37,14 @@ pub fn total_weight(cuts: [Cut]) -> Weight fails PlanError {
   plans.total_weight(cuts)
 }
 
+// Returns the shore with these cuts already made, in any order, whatever rules they broke. The
+// calls below then count them, and refuse a plan that isn't after the shore's `latest_made_cut()`.
+pub fn with_made_cuts(shore: Shore, made: [Cut]) -> Shore fails PlanError {
+  claim same as plans.with_made_cuts
+
+  plans.with_made_cuts(shore, made)
+}
+
 pub type Projection = projection.Projection
 
 // Projects each bed from the day of the survey through `last_day`, whether or not the plan is safe.

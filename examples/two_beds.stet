@@ -1,4 +1,4 @@
-// Uses the library without any files: plans two neighboring beds, then checks a plan made by hand.
+// Uses the library without any files: plans two beds, checks a plan made by hand, and replans.
 import shorebeds { Bed, Curve, Cut, Request, Season, Shore, TimeOfYear, check_plan, propose }
 import time { Date }
 
@@ -25,4 +25,13 @@ fn main() {
   for breach in check_plan(shore, [Cut { date: spring, bed: "west", kg: 800 }]) {
     Console.print("{breach.cut.bed}: {breach.problem}")
   }
+
+  summer = Date { year: 2027, month: 7, day: 1 }
+  since = shorebeds.with_made_cuts(shore, [Cut { date: summer, bed: "east", kg: 2000 }])
+  _ = propose(since, Request { target: 500, first_day: spring, last_day: autumn }) catch e {
+    Console.print(e.text())
+  }
+
+  rest = Request { target: 500, first_day: summer.with_day(2), last_day: autumn }
+  for cut in propose(since, rest).cuts { Console.print("then {cut.bed} on {cut.date}") }
 }

@@ -10,3 +10,5 @@ sed 's|^import shorebeds|import coop/shorebeds|' "$project/examples/two_beds.ste
 stet run > printed
 grep -qF 'short by 0.000 kg' printed
 grep -qF 'west: leaves 1100.000 kg, below the floor of 1200.000 kg' printed
+grep -qF "the first day isn't after the latest made cut, on 2027-07-01" printed
+grep -qF 'then west on 2027-08-31' printed
