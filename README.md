@@ -38,12 +38,23 @@ Cuts may begin on the day of the survey, or on `--from DATE`. `--csv` prints the
     2027-03-01,2600.000,1300.000,3100.000
     2027-03-02,2602.396,1303.339,3101.014
 
+To replan in mid-season, give any of the three commands `--made FILE`, a plan file of the cuts made since the survey:
+
+    $ tmp/shorebeds plan examples/cove.json --made examples/made.csv --target 2000 --from 2027-06-01 --through 2027-10-31
+    date        bed                kg
+    2027-07-21  mill-cove    1262.156
+    2027-09-05  north-ledge   737.844
+
+    The target of 2000.000 kg is met, in 2 cuts.
+
+Made cuts take their weight and start their recoveries, but aren't judged, and don't count toward the target. A plan has to come after the latest of them, and without `--from` it begins on the next day.
+
 The exit code is 0 for success, 1 for a shortfall or an unsafe plan, 2 for bad input and 3 if output was lost.
 
 ## The files
 Weights are in kilograms, with up to three decimal places. A **plan** is CSV, with the columns `date`, `bed` and `kg`. A **shore** is JSON, like [examples/cove.json](examples/cove.json):
 - `surveyed_on` is the day on which the beds have the given biomass.
-- Each of the `beds` has a `name`, `neighbors`, `biomass`, `floor`, `recovery_days` and the name of a `curve`. If it has been cut before, give the date as `last_cut`.
+- Each of the `beds` has a `name`, `neighbors`, `biomass`, `floor`, `recovery_days` and the name of a `curve`. If it was cut before it was surveyed, give the date as `last_cut`.
 - Each of the `curves` has rising `biomass` levels, and `seasons` in calendar order. A season has a month and day (`on`), and the `growth` in **kg per day** at each level, which is negative for dieback. The figures are for a whole bed, so beds of different sizes need different curves.
 
 ## The library
@@ -53,6 +64,8 @@ To use it in your project, run `stet add DIR coop/shorebeds`, where DIR is this 
 |-|-|-|
 | `Curve(levels, seasons)` | curve | a regrowth curve |
 | `Shore(surveyed_on, beds)` | shore | a shore whose names and neighbors have been checked |
+| `with_made_cuts(shore, made)` | cuts | the shore with those cuts in its beds' `made` lists, which `project`, `propose` and `check_plan` count |
+| `shore.latest_made_cut()` | shore | the day after which a plan may begin, or none |
 | `project(shore, cuts, last_day)` | projection | each bed's biomass on each morning |
 | `propose(shore, request)` | planner | cuts, their total, the shortfall and its limits |
 | `check_plan(shore, cuts)` | safety | the breaches, of which a safe plan has none |

@@ -32,6 +32,19 @@ expect_text out 'mill-cove is recovering for 45 days after its cut on 2027-02-10
 expect_exit 0 "$PROGRAM" project "$examples/cove.json" --through 2027-03-03
 expect_text out '2027-03-01,2600.000,1300.000,3100.000'
 
+made=$examples/made.csv
+replan='--target 2000 --from 2027-06-01 --through 2027-10-31 --csv'
+expect_exit 0 "$PROGRAM" plan "$examples/cove.json" --made "$made" $replan
+mv out replanned.csv
+expect_exit 0 "$PROGRAM" check "$examples/cove.json" replanned.csv --made "$made"
+expect_text out 'It takes 2000.000 kg'
+
+# A plan that wasn't told of the made cuts opens their beds again too soon.
+expect_exit 0 "$PROGRAM" plan "$examples/cove.json" $replan
+mv out unaware.csv
+expect_exit 1 "$PROGRAM" check "$examples/cove.json" unaware.csv --made "$made"
+expect_text out 'seal-rock is recovering for 60 days after its cut on 2027-05-21'
+
 expect_exit 2 "$PROGRAM" plan missing --target 1 --through 2027-10-31
 expect_text err 'no such file or folder'
 

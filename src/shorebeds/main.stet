@@ -8,7 +8,10 @@ import unix { Stderr }
 import ./report
 
 // Plans seaweed harvests that leave every bed its floor, and its neighbors their rest.
-data Options { command: Command }
+data Options {
+  made: cli.File?,  // the cuts already made since the survey, as a plan file
+  command: Command,
+}
 
 type Command =
   | plan(shore: cli.File, PlanOptions)        // propose dated cuts toward a target
@@ -17,7 +20,7 @@ type Command =
 
 data PlanOptions {
   target: Weight,  // the weight to harvest
-  from: Date?,     // the first day for cuts, which is otherwise the day of the survey
+  from: Date?,     // the first day for cuts, or else the survey's, or the day after the made cuts
   through: Date,   // the last day for cuts
   csv: Bool,       // print the cuts as a plan file, and the rest on standard error
 }
@@ -27,7 +30,7 @@ data ProjectOptions {
   through: Date,    // the last day to print
 }
 
-Options is cli.Cli { command as "COMMAND" }
+Options is cli.Cli { made as "--made FILE", command as "COMMAND" }
 
 PlanOptions is cli.Cli {
   target as "--target KG", from as "--from DATE", through as "--through DATE"
@@ -49,7 +52,7 @@ data Answer { output: Text, remarks: Text = "", exit: Exit = :done }
 
 fn main() -> u8 {
   options = cli.read<Options>("shorebeds") catch e { return cli.report(e) }
-  answer = run(options.command) catch e { return complain(:bad_input, e.message) }
+  answer = run(options.command, options.made) catch e { return complain(:bad_input, e.message) }
   io.write_stdout(answer.output) catch e { return complain(:output_lost, "output was lost: {e}") }
   if not answer.remarks.is_empty() and Stderr.write(answer.remarks) is not :done {
     return complain(:output_lost, "output was lost: standard error couldn't be written")
@@ -62,18 +65,18 @@ fn complain(exit: Exit, message: Str) -> u8 {
   io.report(exit.code, "shorebeds: {system.unquoted_line(message)}")
 }
 
-fn run(command: Command) -> Answer {
+fn run(command: Command, made: cli.File?) -> Answer {
   match command {
-    :plan(shore, options) => run_plan(load_shore(shore), options)
-    :check(shore, plan) => run_check(load_shore(shore), load_plan(plan))
-    :project(shore, options) => run_project(load_shore(shore), options)
+    :plan(shore, options) => run_plan(load_shore(shore, made), options)
+    :check(shore, plan) => run_check(load_shore(shore, made), load_plan(plan))
+    :project(shore, options) => run_project(load_shore(shore, made), options)
   }
 }
 
 fn run_plan(shore: Shore, options: PlanOptions) -> Answer {
-  first_day = options.from else shore.surveyed_on
+  first_day = options.from else default_first_day(shore, options.through)
   request = Request { target: options.target, first_day, last_day: options.through }
-  proposal = propose(shore, request) catch e { fail BadInput { message: e.message } }
+  proposal = propose(shore, request) catch e { fail BadInput { message: e.text() } }
   outcome = report.outcome(proposal, request)
   exit: Exit = if proposal.shortfall == 0 { :done } else { :short_or_unsafe }
   if options.csv {
@@ -81,6 +84,15 @@ fn run_plan(shore: Shore, options: PlanOptions) -> Answer {
   } else {
     Answer { output: "{report.schedule(proposal)}\n{outcome}", exit }
   }
+}
+
+fn default_first_day(shore: Shore, last_day: Date) -> Date {
+  latest = shore.latest_made_cut() else return shore.surveyed_on
+  if last_day <= latest {
+    fail BadInput { message: "the last day isn't after the latest made cut, on {latest}" }
+  }
+
+  latest.plus_days(1) else panic("the last day is later")
 }
 
 fn run_check(shore: Shore, cuts: [Cut]) -> Answer {
@@ -108,9 +120,14 @@ fn run_project(shore: Shore, options: ProjectOptions) -> Answer {
   }
 }
 
-fn load_shore(file: cli.File) -> Shore {
-  shorebeds.read_shore(read_text(file)) catch shorebeds.FormatError(e) {
+fn load_shore(file: cli.File, made: cli.File?) -> Shore {
+  shore = shorebeds.read_shore(read_text(file)) catch shorebeds.FormatError(e) {
     fail BadInput { message: "{file}: {e.message}" }
+  }
+
+  made_file = made else return shore
+  shorebeds.with_made_cuts(shore, load_plan(made_file)) catch shorebeds.PlanError(e) {
+    fail BadInput { message: "{made_file}: {e.text()}" }
   }
 }
 
