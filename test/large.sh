@@ -26,3 +26,15 @@ harvest=$(sed -n 's/^Short by .* kg: \([0-9.]*\) of .*/\1/p' err)
 test "${harvest%.*}" -ge 2391074
 "$PROGRAM" check shore.json plan.csv > out
 grep -qF "The plan is safe. It takes $harvest kg" out
+
+# With that year's cuts made, the next year's plan has to be safe as the second half of one plan.
+code=0
+"$PROGRAM" plan shore.json --made plan.csv --target 9000000 --through 2029-02-28 --csv \
+  > next.csv 2> err || code=$?
+test "$code" = 1
+harvest=$(sed -n 's/^Short by .* kg: \([0-9.]*\) of .*/\1/p' err)
+test "${harvest%.*}" -ge 1565605
+"$PROGRAM" check shore.json next.csv --made plan.csv > out
+grep -qF "The plan is safe. It takes $harvest kg" out
+tail -n +2 next.csv | cat plan.csv - > both.csv
+"$PROGRAM" check shore.json both.csv > out
