@@ -2,11 +2,11 @@
 // words that define `is_safe` and the interpolation.
 import time { Date, days_between }
 import ./curve { Curve }
-import ./cuts { Cut, cuts_of, fits_shore }
+import ./cuts { Cut, cuts_of, fits_shore, is_bed_after }
 import ./limits { Cause, has_time_to_recover, holds_back, is_open }
 import ./openings { is_closed }
 import ./projection { standing }
-import ./safety { is_in_recovery, is_safe, is_safe_cut }
+import ./safety { has_recovered, is_in_recovery, is_safe, is_safe_cut }
 import ./shore { Bed, Shore, are_neighbors }
 import ./weight { Growth, Weight }
 
@@ -48,6 +48,43 @@ pub proof fn the_floor_is_left_standing(shore: Shore, cuts: [Cut], bed: Bed, cut
     >= bed.floor
 }
 
+pub proof fn made_cuts_get_their_rest(shore: Shore, cuts: [Cut], a: Bed, b: Bed, next: Cut) {
+  require fits_shore(shore, cuts), is_safe(shore, cuts), shore.beds.has(a), shore.beds.has(b)
+  require a == b or a.neighbors.has(b.name) or b.neighbors.has(a.name)
+  require cuts.has(next), next.bed == b.name
+  claim every made in a.made { days_between(made.date, next.date) > a.recovery_days }
+
+  prove every made in a.made { made.date < next.date }
+  prove every made in a.made { not is_in_recovery(a, made.date, next.date) }
+}
+
+// These two say that a cut does no more and no less to its bed when it's made than when it's
+// planned.
+pub proof fn a_made_cut_weighs_the_same(
+  before: Bed,
+  after: Bed,
+  surveyed_on: Date,
+  made: [Cut],
+  own: [Cut],
+  day: time.DayNumber,
+) {
+  require is_bed_after(after, before, made)
+  claim standing(after, surveyed_on, own, day)
+    == standing(before, surveyed_on, cuts_of(made, before.name) + own, day)
+}
+
+pub proof fn a_made_cut_closes_the_same_days(
+  before: Bed,
+  after: Bed,
+  made: [Cut],
+  own: [Cut],
+  date: Date,
+) {
+  require is_bed_after(after, before, made)
+  claim has_recovered(after, own, date, none)
+    == has_recovered(before, cuts_of(made, before.name) + own, date, none)
+}
+
 // A limit is never an excuse: on a day that it counts, any further cut of its bed would be unsafe.
 pub proof fn a_limit_really_applied(shore: Shore, cuts: [Cut], bed: Bed, cause: Cause, extra: Cut) {
   require shore.beds.has(bed), holds_back(shore, cuts, bed, cause, extra.date)
@@ -71,6 +108,10 @@ pub proof fn no_recovery_is_overlooked(shore: Shore, cuts: [Cut], bed: Bed, near
   require near == bed or bed.neighbors.has(near.name) or near.neighbors.has(bed.name)
   require every cause: Cause { not holds_back(shore, cuts, bed, cause, date) }
   claim if near.last_cut is some(last) { days_between(last, date) > near.recovery_days }
+  claim every made in near.made {
+    if made.date < date { days_between(made.date, date) > near.recovery_days }
+  }
+
   claim every cut in cuts_of(cuts, near.name) {
     days_between(cut.date, date) > near.recovery_days
       or days_between(date, cut.date) > bed.recovery_days

@@ -272,6 +272,10 @@ fn recovers_in_time(
   claim result == has_time_to_recover(shore, cuts, shore.beds[at], date)
 
   bed = shore.beds[at]
+  prove every b, other in shore.beds {
+    (other.name == bed.name or are_neighbors(bed, other)) == (b == at or shore.adjacent[at].has(b))
+  }
+
   not by_bed[at].any(cut => is_recovering(bed, date, cut.date))
     and not shore.adjacent[at].any(
       other => by_bed[other].any(cut => is_recovering(bed, date, cut.date))
