@@ -74,7 +74,7 @@ To use it in your project, run `stet add DIR coop/shorebeds`, where DIR is this 
 
 **Growth** goes a day at a time: a bed is cut first, and what's left then grows. Curves are interpolated linearly in both time of year and biomass, wrap around the new year, and are rounded down to the gram.
 
-**The planner** cuts in rounds. It tries up to about 200 rotations, which differ in when the rounds start, how far apart they are, which bed goes first, and whether earlier cuts leave a bed where it regrows fastest. It keeps the one with the most harvest up to the target, then the fewest cuts, then the earliest end. If that's short, it adds cuts wherever a bed is still free after its last one. A shortfall means that it found no plan, and not that there is none. A year's plan for 1,000 beds takes about 5 seconds, and one for 10,000 about a minute and a half. For very long plans, the time grows as the square of their length: the example's three beds take about a second for 100 years, and half a minute for 800.
+**The planner** cuts in rounds. It tries up to about 200 rotations, which differ in when the rounds start, how far apart they are, which bed goes first, and whether earlier cuts leave a bed where it regrows fastest. It keeps the one with the most harvest up to the target, then the fewest cuts, then the earliest end. If that's short, it adds cuts wherever a bed is still free after its last one. A shortfall means that it found no plan, and not that there is none. A year's plan for 1,000 beds takes about 5 seconds, and one for 10,000 about a minute and a half. For very long plans, the time grows as the square of their length: the example's three beds take about a second for 100 years, and half a minute for 800. A year's made cuts add little, but a million of them take up to half a minute.
 
 ## What's proved, and what isn't
 The proofs are about the library, from the values that it's given to those that it returns. They go by projected weights, so they say nothing about a survey or a curve that's wrong. They use claims of Stet's libraries that are proved separately, and none rests on unproved library code. `slow/trust.sh` checks that.
@@ -82,12 +82,13 @@ The proofs are about the library, from the values that it's given to those that 
 **Proved:**
 - A curve is accepted exactly when it has a level above 0 kg, its levels rise, and it has seasons, in calendar order, each with a figure for each level. It then holds the table that it was given, with no growth at 0 kg added if the levels start higher.
 - A day's growth is exactly the table's linear interpolation, rounded down to the gram, except that a bed neither grows past the top level nor falls below 0 kg. Within those bounds, it's the table's own figure at each point of the table, and it's nowhere more than the highest figure.
-- A shore is accepted exactly when it has beds, their names differ, each lists only other beds of that shore, and no last cut is after the survey. Two beds are neighbors if either lists the other.
-- The check passes a plan exactly when each cut leaves its bed's projected floor standing, and falls outside the recovery periods of that bed and its neighbors, including those from before the plan. It refuses to judge a plan only for an unknown bed, a date before the survey or a total of over a trillion kg.
-- `project` gives the same biomass that the check goes by.
-- A proposal's harvest is the total of its cuts, and adds up with its shortfall to the target. A request is refused only if it starts before the survey or ends before it starts.
+- A shore is accepted exactly when it has beds, their names differ, each lists only other beds of that shore, no last cut is after the survey, and each bed's made cuts are its own and not before the survey. Two beds are neighbors if either lists the other.
+- `with_made_cuts` refuses only an unknown bed or a date before the survey. It gives each bed all of its made cuts, and changes nothing else. A made cut takes the same weight, and closes its bed for the same days, as it would in a plan.
+- The check passes a plan exactly when each cut leaves its bed's projected floor standing, and falls outside the recovery periods of that bed and its neighbors, including those from before the plan. That counts every made cut, and judges none of them. It refuses to judge a plan exactly when that has an unknown bed, a date that's before the survey or isn't after every made cut, or a total of over a trillion kg.
+- `project` gives the same biomass that the check goes by, and refuses the same plans.
+- A proposal's harvest is the total of its cuts, and adds up with its shortfall to the target. A request is refused exactly when it starts before the survey, doesn't start after every made cut, or ends before it starts.
 - A shortfall lists each limit that held a bed back on a requested day, once, with the right number of days and the right weight. On each of those days, any further cut of that bed would be unsafe. On any other day, no recovery period stands in a cut's way. The floor is only counted on days when there's nothing above it, and not when what's above it is needed for a later cut. A target that's met has no limits.
-- `check_plan`, `project` and `propose` always finish, given the time and memory. The first two never panic. `propose` can panic only if the search fails a check below, or in splitting the shore into stretches.
+- `with_made_cuts`, `check_plan`, `project` and `propose` always finish, given the time and memory. The first three never panic. `propose` can panic only if the search fails a check below, or in splitting the shore into stretches.
 
 **Checked on every call:** the search isn't proved, so `propose` checks its answer, and panics if that's wrong. It's proved that no proposal gets past those checks unless:
 - It's safe, keeps to the requested dates and stays within the target. Its cuts are in order of date, and none is of 0 kg.
@@ -99,4 +100,4 @@ The proofs are about the library, from the values that it's given to those that 
 - How much the planner harvests. It may not get less than it does today from 40 sample coasts or from one of 1,000 beds. Against an exhaustive search of a week on 512 rows of three beds, it gets 94% of what's possible overall, and 65% on the worst. Those figures aren't a bound for other shores.
 - That a plan that's short takes each bed's last cut down to its floor.
 - The details of each breach.
-- Reading and printing the files, and the command's options and exit codes.
+- Reading and printing the files, the messages, and the command's options and exit codes, which include `--made` and the day on which a plan begins without `--from`.
