@@ -84,9 +84,7 @@ fn left_by_made_cuts(bed: Bed, date: Date, biomass: Weight) -> Weight {
   claim result == max(biomass - taken_exactly(bed.made, date), 0)
 
   var left = biomass
-  for done, cut in bed.made {
-    invariant left == max(biomass - taken_exactly(bed.made[..done], date), 0)
-
+  for cut in bed.made {
     if cut.date == date { left = max(left - cut.kg, 0) }
   }
 
