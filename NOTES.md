@@ -20,7 +20,7 @@ There are none.
 - The search needn't find the best harvest, but may not get less than it does today.
 - A made cut is one from the day of the survey or later that the surveyed biomass doesn't show. It takes its weight and starts its recovery as a cut in any plan does, and each bed's `last_cut` still counts.
 - Made cuts are facts, and aren't judged. They don't count toward the target, and are in no printed schedule, total or number of cuts. A shortfall's limits do reflect them.
-- Every made cut comes before the plan. A first day or a plan's cut on or before the latest made cut's day is refused, and the message gives that day. So is a `plan` with no `--from` that ends by then, but `project` may end on any day from the survey on.
+- Every made cut comes before the plan. A first day or a plan's cut on or before the latest made cut's day is refused, and the message gives that day. A `plan` with no `--from` that ends by then is refused in the same way, but `project` may end on any day from the survey on.
 - A made cut of an unknown bed, or before the survey, is refused.
 - A bed's biomass is what stands on the day of the survey, after its `last_cut`, which can be on that day but no later.
 - A bed may start below its floor. It can't be cut until it has grown above it.
