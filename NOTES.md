@@ -6,11 +6,12 @@ There are none.
 ## Rules that must always hold
 1. No cut that's proposed, or that passes the check, takes a bed below its floor, counting every cut already made.
 2. No such cut opens a bed while it or a neighbor is recovering, whether from a cut of the plan, a made cut or a `last_cut`.
-3. A plan made by hand passes the check if it keeps those two rules, and only then, whatever the made cuts broke.
-4. A proposed plan cuts only on the dates that were asked for and never takes more than the target. What it takes and its shortfall add up to the target.
-5. A shortfall always comes with the limits that held the plan back, and each of them really applied. Every bed has at least one, and so does every day on which a recovery period rules out cutting it.
-6. A bed is never expected to grow more than its curve says.
-7. No cut can be safely added to a proposed plan that's short, either of an uncut bed or after a bed's last cut. So it has no cuts only if the target is 0, or no safe plan could take anything.
+3. No such cut is outside the working days, under the smallest cut, or on a day whose cuts take more than its capacity.
+4. A plan made by hand passes the check if it keeps those three rules, and only then, whatever the made cuts broke.
+5. A proposed plan cuts only on the dates that were asked for and never takes more than the target. What it takes and its shortfall add up to the target.
+6. A shortfall always comes with the limits that held the plan back, and each of them really applied. Every bed has at least one, and so does every day on which a recovery period rules out cutting it.
+7. A bed is never expected to grow more than its curve says.
+8. No cut can be added to a proposed plan that's short, safely and within the crew's limits and the target, either of an uncut bed or after a bed's last cut. So it has no cuts only if the target is 0, or no such plan could take anything.
 
 ## Other rules
 - Recovery runs for its full days after the day of the cut. A bed with 30 recovery days that's cut on 1 March recovers through 31 March, and its neighbors open on 1 April. So neighbors are never cut on the same day, even with 0 recovery days.
@@ -19,7 +20,7 @@ There are none.
 - The floor is tested at the cut, and doesn't guard against dieback. A bed that's cut to its floor in autumn may sink below it in winter.
 - The search needn't find the best harvest, but may not get less than it does today.
 - A made cut is one from the day of the survey or later that the surveyed biomass doesn't show. It takes its weight and starts its recovery as a cut in any plan does, and each bed's `last_cut` still counts.
-- Made cuts are facts, and aren't judged. They don't count toward the target, and are in no printed schedule, total or number of cuts. A shortfall's limits do reflect them.
+- Made cuts are facts, and aren't judged, or held to the crew's limits. They don't count toward the target, and are in no printed schedule, total or number of cuts. A shortfall's limits do reflect them.
 - Every made cut comes before the plan. A first day or a plan's cut on or before the latest made cut's day is refused, and the message gives that day. A `plan` with no `--from` that ends by then is refused in the same way, but `project` may end on any day from the survey on.
 - A made cut of an unknown bed, or before the survey, is refused.
 - A bed's biomass is what stands on the day of the survey, after its `last_cut`, which can be on that day but no later.
@@ -27,10 +28,16 @@ There are none.
 - Below a curve's first level, growth tapers to nothing at 0 kg. Above its top level, a bed loses what the top level loses, and gains nothing.
 - Dieback stops at 0 kg, even if the curve gives a greater loss.
 - Times of year are spaced as in a leap year, so a date has the same growth in every year.
-- A cut of 0 kg, made or in a hand-made plan, still opens the bed, and starts its recovery. The planner proposes none, but has no built-in smallest cut, and no limit on a day's work.
+- A cut of 0 kg, made or in a hand-made plan, still opens the bed, and starts its recovery. The planner proposes none.
 - A cut that breaks a rule still counts as made when the rest of its plan is judged.
 - `project` follows a plan even if it's unsafe. A cut of more than the whole bed leaves 0 kg.
 - A shore is refused if it has no beds, a repeated name, an unknown neighbor or curve, a bed that's its own neighbor, or a field that isn't known. Names are compared exactly.
 - A plan file's other columns are ignored. A field or a column that's given twice is refused, and so is a row with more cells than the header.
-- On a day when a bed has nothing above its floor, only the floor is reported as its limit. Having no time to recover is only reported for days with no other limit.
+- On a day when a bed has nothing above its floor, only the floor is reported as its limit, working day or not. Otherwise a day that isn't a working day has only that limit. The day's capacity and the smallest cut count alongside each other and the recoveries. Having no time to recover is only reported for days with no other limit.
+- A working day is full if the plan leaves none of its capacity, or less than the smallest cut. So one whose whole capacity is under the smallest cut is full with no cuts. Without working days, no day is ever full.
+- A cut that capacity holds back still starts a full recovery.
+- A plan that's short takes each bed's last cut down to the floor, unless none of that day's capacity is left.
+- The planner never exceeds the target to make up a smallest cut. Where it can, it shares the weight between cuts, rather than fall short by less than one.
+- A cut on a day that isn't a working day has that problem even at 0 kg, and isn't also over capacity. Every cut of a working day that's over has that problem, even one of 0 kg.
+- Working days are read as a plan file is. Two rows that share a day are refused even if one has 0 kg, or the day is outside the plan. A file with only a header has no working days.
 - No weight, and no plan's total, may be over a trillion kg. The made cuts have no total, so only each one's weight is limited.
