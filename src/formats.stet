@@ -1,7 +1,9 @@
-// Reads a shore from JSON, reads and writes plans as CSV, and writes projections as CSV.
+// Reads a shore from JSON, reads plans and working days from CSV, and writes plans and projections
+// as CSV.
 import csv
 import json { Json }
 import time { Date }
+import ./crew { Spell, WorkingDays }
 import ./curve { Curve, Season }
 import ./cuts { Cut }
 import ./projection { Projection }
@@ -57,6 +59,12 @@ fn BedEntry.to_bed(self, curves: Map<Text, Curve>) -> Bed {
 // The columns date, bed and kg may be in any order, and others are ignored.
 pub fn read_plan(text: Str) -> List<Cut> {
   csv.decode<Cut>(text, ',') catch e { fail FormatError { message: "{e}" } }
+}
+
+// The columns from, through and kg are read as a plan's are.
+pub fn read_working_days(text: Str) -> WorkingDays {
+  spells = csv.decode<Spell>(text, ',') catch e { fail FormatError { message: "{e}" } }
+  WorkingDays(spells) catch e { fail FormatError { message: e.text() } }
 }
 
 pub fn write_plan(cuts: [Cut]) -> Text {

@@ -1,6 +1,6 @@
 import ./curve { TimeOfYear }
 import ./weight { Growth }
-import ./samples { bed, cut, day, steady }
+import ./samples { bed, cut, day, spell, steady }
 
 const shore_json = """
   \{
@@ -125,4 +125,28 @@ test "a file with no header isn't taken for a plan with no cuts" {
 
 test "a plan reads back as it was written" (cuts: List<Cut>) {
   expect read_plan(write_plan(cuts)) == cuts
+}
+
+fn days_mistake(text: Str) -> Text {
+  _ = read_working_days(text) catch e { return e.message }
+  "none"
+}
+
+test "the columns of working days are found by name, and the rows may be in any order" {
+  text = "kg,tide,through,from\r\n1.5,low,2027-03-09,2027-03-08\r\n0,,2027-03-01,2027-03-01\r\n"
+  expect read_working_days(text).spells == [spell(0, 0, 0), spell(7, 8, 1.5)]
+  expect read_working_days("from,through,kg\n").spells == []
+}
+
+test "a mistake in the working days is refused, and pointed out" {
+  header = "from,through,kg\n"
+  expect days_mistake("{header}2027-03-05,2027-03-04,1\n")
+    == "the row from 2027-03-05 ends earlier, on 2027-03-04"
+  expect days_mistake("{header}2027-03-05,2027-03-09,1\n2027-03-01,2027-03-07,1\n")
+    == "two rows share the day 2027-03-05"
+  expect days_mistake("{header}2027-03-05,2027-03-05,-1\n")
+    == "kg: must be 0 to 1000000000000, on line 2"
+  expect days_mistake("{header}2027-03-05,2027-03-05,0.0001\n").contains("at most 3 decimal places")
+  expect days_mistake("from,through,kg,kg\n").starts_with("two columns have the same name")
+  expect days_mistake(each("2027-03-01,2027-03-02,9\n", "")).starts_with("from: there's no column")
 }

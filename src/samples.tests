@@ -1,5 +1,6 @@
 // Helpers that the tests share.
 import time { Date }
+import ./crew { Spell }
 import ./curve { Curve, Season, TimeOfYear }
 import ./cuts { Cut }
 import ./request { Request }
@@ -29,4 +30,8 @@ pub fn cut(on_day: Int, name: Str, kg: Weight) -> Cut { Cut { date: day(on_day),
 
 pub fn request(target: Weight, first: Int, last: Int) -> Request {
   Request { target, first_day: day(first), last_day: day(last) }
+}
+
+pub fn spell(first: Int, last: Int, kg: Weight) -> Spell {
+  Spell { from: day(first), through: day(last), kg }
 }
