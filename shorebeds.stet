@@ -3,6 +3,7 @@
 pub module
 
 import time { Date }
+import ./src/crew as crews
 import ./src/curve
 import ./src/cuts as plans
 import ./src/formats
@@ -45,6 +46,11 @@ pub fn with_made_cuts(shore: Shore, made: [Cut]) -> Shore fails PlanError {
   plans.with_made_cuts(shore, made)
 }
 
+pub type Spell = crews.Spell
+pub type WorkingDays = crews.WorkingDays
+pub type WorkingDaysError = crews.WorkingDaysError
+pub type Crew = crews.Crew
+
 pub type Projection = projection.Projection
 
 // Projects each bed from the day of the survey through `last_day`, whether or not the plan is safe.
@@ -71,12 +77,14 @@ pub type Breach = safety.Breach
 pub type Problem = safety.Problem
 pub type BelowFloor = safety.BelowFloor
 pub type Recovering = safety.Recovering
+pub type OverCapacity = safety.OverCapacity
 
-// Returns each way in which the cuts break a rule, by date. A safe plan has none.
-pub fn check_plan(shore: Shore, cuts: [Cut]) -> List<Breach> fails PlanError {
+// Returns each way in which the cuts break a rule, by date. A plan has none if it's safe and
+// the crew can work it.
+pub fn check_plan(shore: Shore, cuts: [Cut], crew: Crew = Crew {}) -> List<Breach> fails PlanError {
   claim same as safety.check_plan
 
-  safety.check_plan(shore, cuts)
+  safety.check_plan(shore, cuts, crew)
 }
 
 pub type FormatError = formats.FormatError
@@ -86,6 +94,11 @@ pub fn read_shore(text: Str) -> Shore fails FormatError { formats.read_shore(tex
 
 // Reads a plan from CSV with the columns date, bed and kg.
 pub fn read_plan(text: Str) -> List<Cut> fails FormatError { formats.read_plan(text) }
+
+// Reads working days from CSV with the columns from, through and kg.
+pub fn read_working_days(text: Str) -> WorkingDays fails FormatError {
+  formats.read_working_days(text)
+}
 
 // Writes the CSV that `read_plan` reads.
 pub fn write_plan(cuts: [Cut]) -> Text { formats.write_plan(cuts) }

@@ -1,9 +1,16 @@
-// The days on which the crew works, and how much it can land on each.
+// The crew's limits: the days on which it works, how much it can land on each, and the smallest cut
+// that's worth the trip.
 part proofs/crew
 
 import csv
 import time { Date }
 import ./weight { Weight }
+
+// Without `days`, every day is a working day, with no limit.
+pub data Crew { days: WorkingDays? = none, smallest_cut: Weight = 0 }
+
+// Returns none if there's no limit, and 0 kg if it isn't a working day.
+pub fn Crew.capacity_on(self, date: Date) -> Weight? { (try @days).capacity_on(date) }
 
 // On each of these days, both ends included, the crew can land `kg` from all beds together.
 pub data Spell { from: Date, through: Date, kg: Weight }

@@ -1,6 +1,7 @@
 // How much the planner harvests, which no claim says. These go through `propose`, and ask only for
 // a least amount, so a better search passes them too.
 import random
+import ./crew { Crew }
 import ./curve { Curve }
 import ./planner { propose }
 import ./projection { project }
@@ -88,7 +89,9 @@ test "a plan takes at least what one cut could, on its first day or its last" (
   for at, uncut in project(shore, [], day(first + length)) {
     for today in [first, first + length] {
       spare = max(uncut.biomass[today] - shore.beds[at].floor, 0)
-      if check_plan(shore, [cut(today, uncut.bed, spare)]).is_empty() { expect most >= spare }
+      if check_plan(shore, [cut(today, uncut.bed, spare)], Crew {}).is_empty() {
+        expect most >= spare
+      }
     }
   }
 }

@@ -1,4 +1,5 @@
 // Proposes dated cuts toward a harvest target.
+import ./crew { Crew }
 import ./cuts { Cut, fits_shore, total_weight }
 import ./limits { Limit, are_the_limits, find_limits }
 import ./openings { has_opening, is_closed }
@@ -93,7 +94,7 @@ fn names_every_bed(shore: Shore, limits: [Limit]) -> Bool {
 // Returns the total of the cuts, or none unless they're safe, keep to the request, are in order
 // of date and each take something.
 fn checked_harvest(shore: Shore, request: Request, cuts: [Cut]) -> Weight? {
-  breaches = check_plan(shore, cuts) catch _ { return none }
+  breaches = check_plan(shore, cuts, Crew {}) catch _ { return none }
   harvest = total_weight(cuts) catch _ { return none }
   is_in_time = cuts.all(cut => request.first_day <= cut.date <= request.last_day)
   is_tidy = cuts.all(cut => cut.kg > 0) and cuts.map(cut => cut.date).is_sorted()

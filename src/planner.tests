@@ -1,3 +1,4 @@
+import ./crew { Crew }
 import ./curve { Curve }
 import ./cuts { with_made_cuts }
 import ./limits { Cause }
@@ -135,13 +136,14 @@ test "a shortfall names limits for every bed, and each of them really applied" (
     var causes = List<Cause>(), withheld = Map<Cause, Kg>()
     for date in asked.first_day.through(asked.last_day) {
       extra = Cut { date, bed: small.name, kg: 0.001 }
-      breaches = check_plan(shore, proposal.cuts + [extra])
+      breaches = check_plan(shore, proposal.cuts + [extra], Crew {})
       problems = breaches.filter(breach => breach.cut == extra).map(breach => breach.problem)
 
       var today = problems.map(problem => match problem {
         :below_floor(_) => Cause.floor
         :recovering(which) if which.bed == small.name => Cause.own_recovery
         :recovering(which) => Cause.neighbor_recovery(which.bed)
+        else => panic("this check has no crew")
       })
 
       if today.has(:floor) { today = [:floor] }
@@ -168,7 +170,7 @@ test "a shortfall names limits for every bed, and each of them really applied" (
 }
 
 fn left_after(shore: Shore, cuts: [Cut], too_deep: Cut) -> Kg {
-  for breach in check_plan(shore, cuts + [too_deep]) {
+  for breach in check_plan(shore, cuts + [too_deep], Crew {}) {
     if breach.cut == too_deep and breach.problem is :below_floor(below) { return below.left }
   }
 

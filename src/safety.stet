@@ -1,9 +1,12 @@
-// The rules that make a plan safe, and the check that holds any plan to them.
+// The rules that make a plan safe, and the check that holds any plan to them and to the crew's
+// limits.
 import time { Date, days_between }
+import ./crew { Crew }
 import ./cuts { Cut, cuts_by_bed, cuts_of, fits_shore, is_light_enough, taken_on }
 import ./projection { project_bed, standing, taken_exactly }
 import ./shore { Bed, Shore, are_neighbors, later_of }
 import ./weight { Kg, Weight }
+import ./workload { Workload, is_workable, is_workable_cut, is_workload_of }
 
 pub spec fn is_safe(shore: Shore, cuts: [Cut]) -> Bool {
   every bed in shore.beds {
@@ -39,7 +42,23 @@ pub data BelowFloor { left: Kg, floor: Weight }
 // This is the bed that's cut, or one of its neighbors.
 pub data Recovering { bed: Text, cut_on: Date, recovery_days: Size }
 
-pub type Problem = below_floor(BelowFloor) | recovering(Recovering)
+// `taken` is the total of the day's cuts, from all beds.
+pub data OverCapacity { taken: Weight, capacity: Weight }
+
+pub type Problem =
+  | below_floor(BelowFloor)
+  | recovering(Recovering)
+  | not_a_working_day
+  | over_capacity(OverCapacity)
+  | under_smallest_cut(Weight)
+
+// The other problems only mean that the crew can't work the plan.
+pub fn Problem.is_unsafe(self) -> Bool {
+  match self {
+    :below_floor(_) | :recovering(_) => true
+    :not_a_working_day | :over_capacity(_) | :under_smallest_cut(_) => false
+  }
+}
 
 pub Problem is Shown {
   fn text(self) -> Text {
@@ -50,6 +69,11 @@ pub Problem is Shown {
         days = which.recovery_days.with_noun("day", "days")
         "{which.bed} is recovering for {days} after its cut on {which.cut_on}"
       }
+      :not_a_working_day => "not a working day"
+      :over_capacity(day) => {
+        "the day's cuts take {day.taken} kg, over its capacity of {day.capacity} kg"
+      }
+      :under_smallest_cut(smallest) => "under the smallest cut of {smallest} kg"
     }
   }
 }
@@ -58,17 +82,58 @@ pub data Breach { cut: Cut, problem: Problem }
 
 // Returns each way in which the cuts break a rule, by date. A cut that breaks one still counts as
 // made when the others are judged. The shore's made cuts count too, and aren't judged.
-pub fn check_plan(shore: Shore, cuts: [Cut]) -> List<Breach> {
+pub fn check_plan(shore: Shore, cuts: [Cut], crew: Crew) -> List<Breach> {
   claim never panics
   claim terminates
   claim succeeds == fits_shore(shore, cuts)
-  claim if succeeds { result.is_empty() == is_safe(shore, cuts) }
+  claim if succeeds {
+    result.is_empty() == (is_safe(shore, cuts) and is_workable(crew, cuts))
+  }
+
+  claim if succeeds { has_unsafe(result) == not is_safe(shore, cuts) }
 
   by_bed = cuts_by_bed(shore, cuts)
+  workload = Workload(cuts)
   var breaches = List<Breach>()
-  for at in 0..shore.beds.size { breaches += check_bed(shore, by_bed, at, proof_only(cuts)) }
+  for at in 0..shore.beds.size {
+    breaches += check_bed(shore, by_bed, at, proof_only(cuts))
+    breaches += check_work(crew, workload, by_bed[at], proof_only(cuts))
+  }
 
   breaches.sort_by(breach => breach.cut.date)
+  breaches
+}
+
+spec fn has_unsafe(breaches: [Breach]) -> Bool {
+  any breach in breaches { breach.problem.is_unsafe() }
+}
+
+fn check_work(
+  crew: Crew,
+  workload: Workload,
+  own_cuts: [Cut],
+  cuts: ProofOnly<[Cut]>,
+) -> List<Breach> {
+  proved require is_workload_of(cuts, workload)
+  claim result.is_empty() == every cut in own_cuts { is_workable_cut(crew, cuts, cut) }
+  claim not has_unsafe(result)
+
+  var breaches = List<Breach>()
+  for cut in own_cuts {
+    if crew.capacity_on(cut.date) is some(capacity) {
+      taken = workload.on(cut.date)
+      if capacity == 0 {
+        breaches.push(Breach { cut, problem: :not_a_working_day })
+      } else if taken > capacity {
+        breaches.push(Breach { cut, problem: :over_capacity(OverCapacity { taken, capacity }) })
+      }
+    }
+
+    if cut.kg < crew.smallest_cut {
+      breaches.push(Breach { cut, problem: :under_smallest_cut(crew.smallest_cut) })
+    }
+  }
+
   breaches
 }
 
@@ -82,6 +147,8 @@ fn check_bed(shore: Shore, by_bed: [List<Cut>], at: Size, cuts: ProofOnly<[Cut]>
   proved require at < shore.beds.size and is_grouping(shore, cuts, by_bed)
   claim result.is_empty()
     == every i in 0..by_bed[at].size { is_safe_cut(shore, cuts, shore.beds[at], i) }
+
+  claim every breach in result { breach.problem.is_unsafe() }
 
   bed = shore.beds[at]
   own = by_bed[at]

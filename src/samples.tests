@@ -1,6 +1,6 @@
 // Helpers that the tests share.
 import time { Date }
-import ./crew { Spell }
+import ./crew { Crew, Spell, WorkingDays }
 import ./curve { Curve, Season, TimeOfYear }
 import ./cuts { Cut }
 import ./request { Request }
@@ -34,4 +34,8 @@ pub fn request(target: Weight, first: Int, last: Int) -> Request {
 
 pub fn spell(first: Int, last: Int, kg: Weight) -> Spell {
   Spell { from: day(first), through: day(last), kg }
+}
+
+pub fn crew_of(spells: [Spell], smallest_cut: Weight = 0) -> Crew {
+  Crew { days: WorkingDays(spells), smallest_cut }
 }

@@ -1,7 +1,8 @@
 // Small generated shores, and a plain model of the rules that's written from SPEC.md and NOTES.md.
+import ./crew { Crew, WorkingDays }
 import ./curve { Curve }
 import ./cuts { Cut }
-import ./samples { day, season, shore_of }
+import ./samples { day, season, shore_of, spell }
 import ./shore { Bed, Shore }
 import ./weight { Growth, Kg, Weight }
 
@@ -47,6 +48,35 @@ pub data SmallCut { on_day: Few, at: Position, kg: Few }
 
 pub fn small_cuts(drawn: [SmallCut]) -> List<Cut> {
   drawn.map(each => Cut { date: day(each.on_day), bed: names[each.at], kg: Weight(each.kg * 5) })
+}
+
+// Its capacities repeat every five days, and a third of them are 0 kg.
+pub data SmallCrew { capacities: [Few; 5]?, smallest_cut: Few }
+
+fn SmallCrew.capacity(self, today: Int) -> Int? { max((try @capacities)[today % 5] - 2, 0) * 7 }
+
+// Each unit is a kilogram, unless a test scales it. Of the days off, only the odd ones are listed.
+pub fn SmallCrew.crew(self, unit: Kg = 1) -> Crew {
+  smallest_cut = unit * (@smallest_cut * 3)
+  if @capacities is none { return Crew { smallest_cut } }
+
+  spells = List.filled_by(50, today => spell(today, today, unit * (@capacity(today) else 0)))
+  listed = spells.filter(each => each.kg > 0 or each.from.day % 2 == 1)
+  Crew { days: WorkingDays(listed.reversed()), smallest_cut }
+}
+
+// Goes through the first 50 days, which are all that a small crew has.
+pub fn model_is_workable(crew: SmallCrew, cuts: [Cut]) -> Bool {
+  for today in 0..50 {
+    var landed: Kg = 0
+    for cut in cuts.filter(cut => cut.date == day(today)) {
+      if cut.kg < Kg(crew.smallest_cut * 3) { return false }
+      landed += cut.kg
+      if crew.capacity(today) is some(most) and (most == 0 or landed > Kg(most)) { return false }
+    }
+  }
+
+  true
 }
 
 // Lives through the first 100 days with a countdown for each bed. Only growth is the real code's,
