@@ -1,7 +1,7 @@
 // The shorebeds command, which runs the library on files.
 import cli
 import io
-import shorebeds { Cut, Request, Shore, Weight, check_plan, project, propose, total_weight }
+import shorebeds { Crew, Cut, Request, Shore, Weight, check_plan, project, propose, total_weight }
 import system
 import time { Date }
 import unix { Stderr }
@@ -14,15 +14,20 @@ data Options {
 }
 
 type Command =
-  | plan(shore: cli.File, PlanOptions)        // propose dated cuts toward a target
-  | check(shore: cli.File, plan: cli.File)    // check a plan that was made by hand
-  | project(shore: cli.File, ProjectOptions)  // print each bed's daily biomass, as CSV
+  | plan(shore: cli.File, PlanOptions)                   // propose dated cuts toward a target
+  | check(shore: cli.File, plan: cli.File, CrewOptions)  // check a plan that was made by hand
+  | project(shore: cli.File, ProjectOptions)             // print each bed's daily biomass, as CSV
 
 data PlanOptions {
   target: Weight,  // the weight to harvest
   from: Date?,     // the first day for cuts, or else the survey's, or the day after the made cuts
   through: Date,   // the last day for cuts
   csv: Bool,       // print the cuts as a plan file, and the rest on standard error
+}
+
+data CrewOptions {
+  days: cli.File?,      // the working days, as CSV with the columns from, through and kg
+  min_cut: Weight = 0,  // the smallest cut that's worth the trip
 }
 
 data ProjectOptions {
@@ -36,13 +41,14 @@ PlanOptions is cli.Cli {
   target as "--target KG", from as "--from DATE", through as "--through DATE"
 }
 
+CrewOptions is cli.Cli { days as "--days FILE", min_cut as "--min-cut KG" }
 ProjectOptions is cli.Cli { plan as "--plan PLAN", through as "--through DATE" }
 
-table Exit        | code: u8 {
-  done            | 0
-  short_or_unsafe | 1
-  bad_input       | 2
-  output_lost     | 3
+table Exit         | code: u8 {
+  done             | 0
+  short_or_refused | 1
+  bad_input        | 2
+  output_lost      | 3
 }
 
 data BadInput { message: Text }
@@ -68,7 +74,8 @@ fn complain(exit: Exit, message: Str) -> u8 {
 fn run(command: Command, made: cli.File?) -> Answer {
   match command {
     :plan(shore, options) => run_plan(load_shore(shore, made), options)
-    :check(shore, plan) => run_check(load_shore(shore, made), load_plan(plan))
+    :check(shore, plan, crew) =>
+      run_check(load_shore(shore, made), load_plan(plan), load_crew(crew))
     :project(shore, options) => run_project(load_shore(shore, made), options)
   }
 }
@@ -78,7 +85,7 @@ fn run_plan(shore: Shore, options: PlanOptions) -> Answer {
   request = Request { target: options.target, first_day, last_day: options.through }
   proposal = propose(shore, request) catch e { fail BadInput { message: e.text() } }
   outcome = report.outcome(proposal, request)
-  exit: Exit = if proposal.shortfall == 0 { :done } else { :short_or_unsafe }
+  exit: Exit = if proposal.shortfall == 0 { :done } else { :short_or_refused }
   if options.csv {
     Answer { output: shorebeds.write_plan(proposal.cuts), remarks: outcome, exit }
   } else {
@@ -95,10 +102,10 @@ fn default_first_day(shore: Shore, last_day: Date) -> Date {
   latest.plus_days(1) else panic("the last day is later")
 }
 
-fn run_check(shore: Shore, cuts: [Cut]) -> Answer {
-  breaches = check_plan(shore, cuts) catch e { fail BadInput { message: e.text() } }
+fn run_check(shore: Shore, cuts: [Cut], crew: Crew) -> Answer {
+  breaches = check_plan(shore, cuts, crew) catch e { fail BadInput { message: e.text() } }
   if not breaches.is_empty() {
-    return Answer { output: report.refusal(breaches), exit: :short_or_unsafe }
+    return Answer { output: report.refusal(breaches), exit: :short_or_refused }
   }
 
   harvest = total_weight(cuts) catch _ { panic("the check has added these up") }
@@ -135,6 +142,15 @@ fn load_plan(file: cli.File) -> List<Cut> {
   shorebeds.read_plan(read_text(file)) catch shorebeds.FormatError(e) {
     fail BadInput { message: "{file}: {e.message}" }
   }
+}
+
+fn load_crew(options: CrewOptions) -> Crew {
+  file = options.days else return Crew { smallest_cut: options.min_cut }
+  days = shorebeds.read_working_days(read_text(file)) catch shorebeds.FormatError(e) {
+    fail BadInput { message: "{file}: {e.message}" }
+  }
+
+  Crew { days, smallest_cut: options.min_cut }
 }
 
 fn read_text(file: cli.File) -> Text {

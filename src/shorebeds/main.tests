@@ -337,3 +337,96 @@ test "a file of no made cuts changes no answer" with scenarios {
     expect not without.stdout.is_empty() and run_command("{command} --made made") == without
   })
 }
+
+fn write_days(rows: Str) { write_file("days", "from,through,kg\n{rows}\n") }
+
+// West has only 800 kg in these two shores, and in the second the beds aren't neighbors.
+fn with_uneven_pair(scene: fn()) {
+  pair = pair_json.replace(`["east"], "biomass": 1000`, `["east"], "biomass": 800`)
+  with_tool(() => {
+    write_file("pair", pair)
+    write_file("apart", pair.replace(`["east"]`, "[]").replace(`["west"]`, "[]"))
+    scene()
+  })
+}
+
+fn check_for_crew(rows: Str) -> CommandResult {
+  write_days("2027-03-01,2027-03-02,600")
+  write_cuts("plan", rows)
+  run_command("check apart plan --days days --min-cut 100")
+}
+
+test "check allows a day's whole capacity and the smallest cut, but no more" with scenarios {
+  with_uneven_pair(() => {
+    expect check_for_crew("2027-03-01,east,500\n2027-03-01,west,100")
+      == CommandResult { stdout: "The plan is safe. It takes 600.000 kg, in 2 cuts.\n" }
+    expect check_for_crew("2027-03-01,east,500\n2027-03-01,west,100.001") == CommandResult {
+      exit_code: 1,
+      stdout: """
+        The plan is safe, but can't be worked.
+
+        date        bed        kg  problem
+        2027-03-01  east  500.000  the day's cuts take 600.001 kg, over its capacity of 600.000 kg
+        2027-03-01  west  100.001  the day's cuts take 600.001 kg, over its capacity of 600.000 kg
+
+        """,
+    }
+  })
+}
+
+test "check only calls a plan safe if the crew's limits are its only problems" with scenarios {
+  with_uneven_pair(() => {
+    expect check_for_crew("2027-03-03,west,99.999") == CommandResult {
+      exit_code: 1,
+      stdout: """
+        The plan is safe, but can't be worked.
+
+        date        bed       kg  problem
+        2027-03-03  west  99.999  not a working day
+        2027-03-03  west  99.999  under the smallest cut of 100.000 kg
+
+        """,
+    }
+
+    expect check_for_crew("2027-03-03,east,600") == CommandResult {
+      exit_code: 1,
+      stdout: """
+        The plan isn't safe.
+
+        date        bed        kg  problem
+        2027-03-03  east  600.000  leaves 420.000 kg, below the floor of 500.000 kg
+        2027-03-03  east  600.000  not a working day
+
+        """,
+    }
+  })
+}
+
+test "check takes either of the crew's limits alone" with scenarios {
+  with_uneven_pair(() => {
+    write_days("2027-03-01,2027-03-02,600")
+    write_cuts("plan", "2027-03-03,west,0")
+    expect has_one_problem(run_command("check pair plan --days days"), "not a working day")
+    too_small = run_command("check pair plan --min-cut 0.001")
+    expect has_one_problem(too_small, "under the smallest cut of 0.001 kg")
+  })
+}
+
+const crew_commands = ["check pair plan"]
+
+test "working days that overlap, run backward or can't be read are refused" with scenarios {
+  command = each(crew_commands)
+  (rows, message) = each(
+    ("2027-03-01,2027-03-05,9\n2027-03-05,2027-03-09,9", "two rows share the day 2027-03-05"),
+    ("2027-03-05,2027-03-04,9", "the row from 2027-03-05 ends earlier, on 2027-03-04"),
+    ("2027-03-05,2027-03-05,lots", "kg: must be a number with at most 3 decimal places, on line 2"),
+  )
+
+  with_uneven_pair(() => {
+    write_days(rows)
+    write_cuts("plan", "2027-03-01,east,100")
+    expect run_command("{command} --days days") == refusal("days: {message}")
+    expect run_command("{command} --days missing") == refusal("missing: no such file or folder")
+    expect run_command("{command} --min-cut=-1").exit_code == 2
+  })
+}

@@ -32,8 +32,13 @@ pub fn refusal(breaches: [Breach]) -> Text {
     row(["{cut.date}", cut.bed, "{cut.kg}", breach.problem.text()])
   })
 
-  "The plan isn't safe.\n\n"
-    + tabulate(["date", "bed", "kg", "problem"], rows, [:left, :left, :right, :left])
+  verdict = if breaches.any(breach => breach.problem.is_unsafe()) {
+    "The plan isn't safe."
+  } else {
+    "The plan is safe, but can't be worked."
+  }
+
+  "{verdict}\n\n" + tabulate(["date", "bed", "kg", "problem"], rows, [:left, :left, :right, :left])
 }
 
 fn row(cells: [Text]) -> List<Text> { copy cells }
