@@ -12,6 +12,8 @@ pub data Crew { days: WorkingDays? = none, smallest_cut: Weight = 0 }
 // Returns none if there's no limit, and 0 kg if it isn't a working day.
 pub fn Crew.capacity_on(self, date: Date) -> Weight? { (try @days).capacity_on(date) }
 
+pub fn Crew.works_on(self, date: Date) -> Bool { @capacity_on(date) != 0 }
+
 // On each of these days, both ends included, the crew can land `kg` from all beds together.
 pub data Spell { from: Date, through: Date, kg: Weight }
 

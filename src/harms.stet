@@ -6,9 +6,11 @@ import ./cuts { Cut, cuts_of, fits_shore, is_bed_after }
 import ./limits { Cause, has_time_to_recover, holds_back, is_open }
 import ./openings { is_closed }
 import ./projection { standing }
+import ./request { Request }
 import ./safety { has_recovered, is_in_recovery, is_safe, is_safe_cut }
 import ./shore { Bed, Shore, are_neighbors }
 import ./weight { Growth, Weight }
+import ./workload { is_workable, is_workable_cut }
 
 pub proof fn neighbors_get_their_rest(
   shore: Shore,
@@ -85,17 +87,43 @@ pub proof fn a_made_cut_closes_the_same_days(
     == has_recovered(before, cuts_of(made, before.name) + own, date, none)
 }
 
-// A limit is never an excuse: on a day that it counts, any further cut of its bed would be unsafe.
-pub proof fn a_limit_really_applied(shore: Shore, cuts: [Cut], bed: Bed, cause: Cause, extra: Cut) {
-  require shore.beds.has(bed), holds_back(shore, cuts, bed, cause, extra.date)
+// Whether a plan is safe, keeps to the crew's limits and stays within the target.
+spec fn is_allowed(shore: Shore, request: Request, cuts: [Cut]) -> Bool {
+  is_safe(shore, cuts)
+    and is_workable(request.crew, cuts)
+    and cuts.sum(cut => cut.kg) <= request.target
+}
+
+// A limit is never an excuse: on a day that it counts, no further cut of its bed would be allowed.
+// The floor and the recoveries would make it unsafe.
+pub proof fn a_limit_really_applied(
+  shore: Shore,
+  request: Request,
+  cuts: [Cut],
+  bed: Bed,
+  cause: Cause,
+  extra: Cut,
+) {
+  require shore.beds.has(bed), holds_back(shore, request, cuts, bed, cause, extra.date)
   require extra.bed == bed.name, extra.kg > 0
-  claim not is_safe(shore, cuts + [extra])
+  claim match cause {
+    :floor | :own_recovery | :neighbor_recovery(_) | :no_time_to_recover =>
+      not is_safe(shore, cuts + [extra])
+    :no_work | :capacity => not is_workable(request.crew, cuts + [extra])
+    :smallest_cut => not is_allowed(shore, request, cuts + [extra])
+  }
 
   own = cuts_of(cuts, bed.name)
   prove cuts_of(cuts + [extra], bed.name) == own + [extra]
   a_cut_leaves_the_past_alone(bed, shore.surveyed_on, own, extra, extra.date.day_number())
   if cause is :no_time_to_recover {
     a_late_recovery_spoils_a_cut(shore, cuts, bed, extra)
+  } else if cause is :no_work | :capacity {
+    prove not is_workable_cut(request.crew, cuts + [extra], extra)
+  } else if cause is :smallest_cut {
+    prove not is_safe_cut(shore, cuts + [extra], bed, own.size)
+      or not is_workable_cut(request.crew, cuts + [extra], extra)
+      or (cuts + [extra]).sum(cut => cut.kg) > request.target
   } else {
     prove not is_safe_cut(shore, cuts + [extra], bed, own.size)
   }
@@ -103,10 +131,17 @@ pub proof fn a_limit_really_applied(shore: Shore, cuts: [Cut], bed: Bed, cause: 
 
 // No recovery goes unreported: on a day that no limit counts, a cut of the bed would be clear of
 // every cut of it and of its neighbors, whether that comes earlier or later.
-pub proof fn no_recovery_is_overlooked(shore: Shore, cuts: [Cut], bed: Bed, near: Bed, date: Date) {
+pub proof fn no_recovery_is_overlooked(
+  shore: Shore,
+  request: Request,
+  cuts: [Cut],
+  bed: Bed,
+  near: Bed,
+  date: Date,
+) {
   require shore.beds.has(bed), shore.beds.has(near), date >= shore.surveyed_on
   require near == bed or bed.neighbors.has(near.name) or near.neighbors.has(bed.name)
-  require every cause: Cause { not holds_back(shore, cuts, bed, cause, date) }
+  require every cause: Cause { not holds_back(shore, request, cuts, bed, cause, date) }
   claim if near.last_cut is some(last) { days_between(last, date) > near.recovery_days }
   claim every made in near.made {
     if made.date < date { days_between(made.date, date) > near.recovery_days }
@@ -117,19 +152,30 @@ pub proof fn no_recovery_is_overlooked(shore: Shore, cuts: [Cut], bed: Bed, near
       or days_between(date, cut.date) > bed.recovery_days
   }
 
-  prove not holds_back(shore, cuts, bed, :floor, date)
-  prove not holds_back(shore, cuts, bed, :own_recovery, date)
+  prove not holds_back(shore, request, cuts, bed, :floor, date)
+  prove not holds_back(shore, request, cuts, bed, :no_work, date)
+  prove not holds_back(shore, request, cuts, bed, :capacity, date)
+  prove not holds_back(shore, request, cuts, bed, :smallest_cut, date)
+  prove not holds_back(shore, request, cuts, bed, :own_recovery, date)
   prove every other in shore.beds {
-    not holds_back(shore, cuts, bed, :neighbor_recovery(other.name), date)
+    not holds_back(shore, request, cuts, bed, :neighbor_recovery(other.name), date)
   }
 
   prove is_open(shore, cuts, bed, date)
-  prove not holds_back(shore, cuts, bed, :no_time_to_recover, date)
+  prove not holds_back(shore, request, cuts, bed, :no_time_to_recover, date)
 }
 
-// When the planner gives up with no cuts, no plan made by hand could have taken a gram either.
-pub proof fn a_closed_shore_yields_nothing(shore: Shore, dates: [Date], cuts: [Cut]) {
-  require is_closed(shore, [], dates), fits_shore(shore, cuts), is_safe(shore, cuts)
+// When the planner gives up with no cuts, no plan made by hand could have taken a gram either,
+// within the same limits and target.
+pub proof fn a_closed_shore_yields_nothing(
+  shore: Shore,
+  request: Request,
+  dates: [Date],
+  cuts: [Cut],
+) {
+  require is_closed(shore, request, [], dates),
+    fits_shore(shore, cuts),
+    is_allowed(shore, request, cuts)
   require every cut in cuts { dates.has(cut.date) }
   claim every cut in cuts { cut.kg == 0 }
 
@@ -147,7 +193,8 @@ pub proof fn a_closed_shore_yields_nothing(shore: Shore, dates: [Date], cuts: [C
       prove own.has(first)
       if own.find(first) is some(i) {
         prove is_safe_cut(shore, cuts, bed, i)
-        prove every cause: Cause { not holds_back(shore, [], bed, cause, first.date) }
+        prove is_workable_cut(request.crew, cuts, first)
+        prove every cause: Cause { not holds_back(shore, request, [], bed, cause, first.date) }
       }
     }
   }

@@ -8,10 +8,18 @@ import ./request { Request }
 import ./safety { has_recovered, is_grouping, is_in_recovery, is_recovering, recovery_on }
 import ./shore { Bed, Shore, are_neighbors }
 import ./weight { Kg, Weight }
+import ./workload { Workload, is_full, is_workload_of }
 
 // With `no_time_to_recover`, a bed is open and has some to spare. But if it were cut, it would
 // still be recovering at the plan's next cut of it or of a neighbor.
-pub type Cause = floor | own_recovery | neighbor_recovery(Text) | no_time_to_recover
+pub type Cause =
+  | floor
+  | own_recovery
+  | neighbor_recovery(Text)
+  | no_time_to_recover
+  | no_work
+  | capacity
+  | smallest_cut
 
 pub Cause is Shown {
   fn text(self) -> Text {
@@ -20,6 +28,9 @@ pub Cause is Shown {
       :own_recovery => "its own recovery"
       :neighbor_recovery(neighbor) => "the recovery of {neighbor}"
       :no_time_to_recover => "no time to recover before a later cut"
+      :no_work => "no work that day"
+      :capacity => "the day's capacity"
+      :smallest_cut => "the smallest cut"
     }
   }
 }
@@ -36,20 +47,35 @@ pub spec fn left_on(shore: Shore, cuts: [Cut], bed: Bed, date: Date) -> Kg {
   standing(bed, shore.surveyed_on, own, date.day_number()) - taken_exactly(own, date)
 }
 
-pub spec fn holds_back(shore: Shore, cuts: [Cut], bed: Bed, cause: Cause, date: Date) -> Bool {
+pub spec fn holds_back(
+  shore: Shore,
+  request: Request,
+  cuts: [Cut],
+  bed: Bed,
+  cause: Cause,
+  date: Date,
+) -> Bool {
   opaque
 
-  has_spare = left_on(shore, cuts, bed, date) > bed.floor
+  spare = left_on(shore, cuts, bed, date) - bed.floor
+  is_in_reach = spare > 0 and request.crew.works_on(date)
+  shortfall = request.target - cuts.sum(cut => cut.kg)
+  is_too_small = spare < request.crew.smallest_cut or shortfall < request.crew.smallest_cut
   match cause {
-    :floor => not has_spare
-    :own_recovery => has_spare and not has_recovered(bed, cuts_of(cuts, bed.name), date, none)
-    :neighbor_recovery(name) => has_spare and any other in shore.beds {
+    :floor => spare <= 0
+    :no_work => spare > 0 and not request.crew.works_on(date)
+    :own_recovery => is_in_reach and not has_recovered(bed, cuts_of(cuts, bed.name), date, none)
+    :neighbor_recovery(name) => is_in_reach and any other in shore.beds {
       other.name == name
         and are_neighbors(bed, other)
         and not has_recovered(other, cuts_of(cuts, other.name), date, none)
     }
-    :no_time_to_recover => has_spare
+    :capacity => is_in_reach and is_full(request.crew, cuts, date)
+    :smallest_cut => is_in_reach and is_too_small
+    :no_time_to_recover => is_in_reach
       and is_open(shore, cuts, bed, date)
+      and not is_full(request.crew, cuts, date)
+      and not is_too_small
       and not has_time_to_recover(shore, cuts, bed, date)
   }
 }
@@ -77,6 +103,7 @@ pub spec fn withheld_on(shore: Shore, cuts: [Cut], bed: Bed, cause: Cause, date:
 // Whether a limit held this bed back on some of the dates, and its figures are right.
 pub spec fn is_true_limit(
   shore: Shore,
+  request: Request,
   cuts: [Cut],
   dates: [Date],
   bed: Bed,
@@ -84,7 +111,7 @@ pub spec fn is_true_limit(
 ) -> Bool {
   opaque
 
-  held = dates.filter(date => holds_back(shore, cuts, bed, limit.cause, date))
+  held = dates.filter(date => holds_back(shore, request, cuts, bed, limit.cause, date))
   limit.bed == bed.name
     and limit.days == held.size
     and (every date in held {
@@ -96,16 +123,23 @@ pub spec fn is_true_limit(
 }
 
 // Whether each of the limits is true, none is left out, and none is listed twice.
-pub spec fn are_the_limits(shore: Shore, cuts: [Cut], dates: [Date], limits: [Limit]) -> Bool {
+pub spec fn are_the_limits(
+  shore: Shore,
+  request: Request,
+  cuts: [Cut],
+  dates: [Date],
+  limits: [Limit],
+) -> Bool {
   (every limit in limits {
-    any bed in shore.beds { is_true_limit(shore, cuts, dates, bed, limit) }
+    any bed in shore.beds { is_true_limit(shore, request, cuts, dates, bed, limit) }
   })
-    and (every bed in shore.beds { has_every_cause(shore, cuts, dates, bed, limits) })
+    and (every bed in shore.beds { has_every_cause(shore, request, cuts, dates, bed, limits) })
     and has_no_repeats(limits)
 }
 
 pub spec fn has_every_cause(
   shore: Shore,
+  request: Request,
   cuts: [Cut],
   dates: [Date],
   bed: Bed,
@@ -113,7 +147,7 @@ pub spec fn has_every_cause(
 ) -> Bool {
   every cause: Cause {
     every date in dates {
-      if holds_back(shore, cuts, bed, cause, date) {
+      if holds_back(shore, request, cuts, bed, cause, date) {
         any limit in limits { limit.bed == bed.name and limit.cause == cause }
       }
     }
@@ -133,25 +167,28 @@ pub fn find_limits(shore: Shore, request: Request, cuts: [Cut]) -> List<Limit> {
   require request.first_day >= shore.surveyed_on
   claim never panics
   claim succeeds == fits_shore(shore, cuts)
-  claim if succeeds { are_the_limits(shore, cuts, request.dates(), result) }
+  claim if succeeds {
+    are_the_limits(shore, request, cuts, request.dates(), result)
+  }
 
   by_bed = cuts_by_bed(shore, cuts)
+  workload = Workload(cuts)
   var limits = List<Limit>()
   for at in 0..shore.beds.size {
     invariant every limit in limits {
       any done in 0..at {
         limit.bed == shore.beds[done].name
-          and is_true_limit(shore, cuts, request.dates(), shore.beds[done], limit)
+          and is_true_limit(shore, request, cuts, request.dates(), shore.beds[done], limit)
       }
     }
 
     invariant every done in 0..at {
-      has_every_cause(shore, cuts, request.dates(), shore.beds[done], limits)
+      has_every_cause(shore, request, cuts, request.dates(), shore.beds[done], limits)
     }
 
     invariant has_no_repeats(limits)
 
-    limits += limits_of_bed(shore, request, by_bed, at, proof_only(cuts))
+    limits += limits_of_bed(shore, request, by_bed, workload, at, proof_only(cuts))
   }
 
   limits
@@ -161,17 +198,18 @@ fn limits_of_bed(
   shore: Shore,
   request: Request,
   by_bed: [List<Cut>],
+  workload: Workload,
   at: Size,
   cuts: ProofOnly<[Cut]>,
 ) -> List<Limit> {
   proved require at < shore.beds.size and is_grouping(shore, cuts, by_bed)
-  proved require request.first_day >= shore.surveyed_on
+  proved require is_workload_of(cuts, workload) and request.first_day >= shore.surveyed_on
   claim every limit in result {
     limit.bed == shore.beds[at].name
-      and is_true_limit(shore, cuts, request.dates(), shore.beds[at], limit)
+      and is_true_limit(shore, request, cuts, request.dates(), shore.beds[at], limit)
   }
 
-  claim has_every_cause(shore, cuts, request.dates(), shore.beds[at], result)
+  claim has_every_cause(shore, request, cuts, request.dates(), shore.beds[at], result)
   claim has_no_repeats(result)
 
   bed = shore.beds[at]
@@ -180,20 +218,21 @@ fn limits_of_bed(
   var limits = Map<Cause, Limit>()
   for done, date in dates {
     invariant every cause: Cause {
-      is_tally(shore, cuts, dates[..done], bed, cause, limits.get(cause))
+      is_tally(shore, request, cuts, dates[..done], bed, cause, limits.get(cause))
     }
 
     left = mornings[days_between(shore.surveyed_on, date)] - taken_on(by_bed[at], date)
     prove left == left_on(shore, cuts, bed, date)
-    causes = causes_on(shore, by_bed, at, date, left, cuts)
+    causes = causes_on(shore, request, by_bed, workload, at, date, left, cuts)
     withheld = if left <= bed.floor { max(left, 0) } else { left - bed.floor }
     spec before = limits
     count_day(edit limits, bed.name, causes, withheld)
     prove every cause: Cause {
-      is_tally(shore, cuts, dates[..done] + [date], bed, cause, limits.get(cause))
+      is_tally(shore, request, cuts, dates[..done] + [date], bed, cause, limits.get(cause))
     } by {
       one_more_day(
         shore,
+        request,
         cuts,
         dates[..done],
         date,
@@ -210,22 +249,30 @@ fn limits_of_bed(
 
 pub fn causes_on(
   shore: Shore,
+  request: Request,
   by_bed: [List<Cut>],
+  workload: Workload,
   at: Size,
   date: Date,
   left: Kg,
   cuts: ProofOnly<[Cut]>,
 ) -> Set<Cause> {
   proved require at < shore.beds.size and is_grouping(shore, cuts, by_bed)
-  proved require left == left_on(shore, cuts, shore.beds[at], date)
+  proved require is_workload_of(cuts, workload)
+    and left == left_on(shore, cuts, shore.beds[at], date)
   claim every cause: Cause {
-    result.has(cause) == holds_back(shore, cuts, shore.beds[at], cause, date)
+    result.has(cause) == holds_back(shore, request, cuts, shore.beds[at], cause, date)
   }
 
-  // A recovery period only withholds what's above the floor.
+  // The other causes only withhold what's above the floor.
   var causes = Set<Cause>()
   if left <= shore.beds[at].floor {
     causes.add(:floor)
+    return causes
+  }
+
+  if not request.crew.works_on(date) {
+    causes.add(:no_work)
     return causes
   }
 
@@ -233,7 +280,7 @@ pub fn causes_on(
   for done, other in shore.adjacent[at] {
     invariant every cause: Cause {
       causes.has(cause) == match cause {
-        :floor | :no_time_to_recover => false
+        :floor | :no_time_to_recover | :no_work | :capacity | :smallest_cut => false
         :own_recovery => not has_recovered(shore.beds[at], by_bed[at], date, none)
         :neighbor_recovery(name) => any b in shore.adjacent[at][..done] {
           shore.beds[b].name == name and not has_recovered(shore.beds[b], by_bed[b], date, none)
@@ -254,6 +301,11 @@ pub fn causes_on(
   }
 
   prove causes.is_empty() == is_open(shore, cuts, shore.beds[at], date)
+  if workload.fills(request.crew, date) { causes.add(:capacity) }
+  if min(left - shore.beds[at].floor, request.target - workload.total) < request.crew.smallest_cut {
+    causes.add(:smallest_cut)
+  }
+
   if causes.is_empty() and not recovers_in_time(shore, by_bed, at, date, cuts) {
     causes.add(:no_time_to_recover)
   }

@@ -1,4 +1,5 @@
-import ./samples { bed, cut, day, request, shore_of, steady }
+import ./crew { Crew }
+import ./samples { bed, crew_of, cut, day, request, shore_of, spell, steady }
 import ./shore { Bed }
 
 test "a cut meets its floor, and its recovery then withholds its own and its neighbor's growth" {
@@ -40,4 +41,51 @@ test "an open bed is held back while its recovery would reach its next cut, or a
     Limit { bed: "a", cause: :no_time_to_recover, days: 10, withheld: 119 },
     Limit { bed: "b", cause: :no_time_to_recover, days: 3, withheld: 119 },
   ]
+}
+
+fn causes(shore: Shore, asked: Request, cuts: [Cut], name: Str) -> List<Cause> {
+  find_limits(shore, asked, cuts).filter(limit => limit.bed == name).map(limit => limit.cause)
+}
+
+test "a day off is a bed's only limit, unless the bed has nothing above its floor" {
+  shore = shore_of([Bed { ..bed("a"), biomass: 399, last_cut: day(0) }])
+  expect find_limits(shore, request(999, 0, 4, crew_of([], 50)), []) == [
+    Limit { bed: "a", cause: :floor, days: 2, withheld: 400 },
+    Limit { bed: "a", cause: :no_work, days: 3, withheld: 3 },
+  ]
+}
+
+test "a day is full if none of its capacity is left, or less than the smallest cut" {
+  shore = shore_of([bed("a"), bed("b")])
+  (taken, smallest, is_held): (Weight, Weight, Bool) =
+    each((90, 0, true), (89.999, 0, false), (70, 20, false), (70.001, 20, true))
+  asked = request(999, 0, 0, crew_of([spell(0, 0, 90)], smallest))
+  expect causes(shore, asked, [cut(0, "a", taken)], "b").has(:capacity) == is_held
+}
+
+test "without working days no day is full, however large the smallest cut is" {
+  shore = shore_of([Bed { ..bed("a"), biomass: 900_000_000_000 }, bed("b")])
+  asked = request(1_000_000_000_000, 0, 0, Crew { smallest_cut: 600_000_000_000 })
+  expect causes(shore, asked, [cut(0, "a", 600_000_000_000)], "b") == [:smallest_cut]
+}
+
+test "the smallest cut holds a bed back while its spare weight or the shortfall is less" {
+  (shore, crew) = (shore_of([bed("a")]), Crew { smallest_cut: 102 })
+  expect find_limits(shore, request(102, 0, 4, crew), [])
+    == [Limit { bed: "a", cause: :smallest_cut, days: 2, withheld: 101 }]
+  expect find_limits(shore, request(101.999, 0, 4, crew), [])
+    == [Limit { bed: "a", cause: :smallest_cut, days: 5, withheld: 104 }]
+}
+
+test "capacity and the smallest cut count alongside each other and the recoveries" {
+  shore = shore_of([bed("a", ["b"]), bed("b")].map(each => Bed { ..each, last_cut: day(0) }))
+  expect causes(shore, request(999, 0, 0, crew_of([spell(0, 0, 150)], 200)), [], "a")
+    == [:own_recovery, :neighbor_recovery("b"), :capacity, :smallest_cut]
+}
+
+test "having no time to recover isn't counted on days that the crew's limits rule out" {
+  crew = crew_of([spell(0, 0, 500), spell(2, 2, 50), spell(3, 4, 500)], 101)
+  limits = find_limits(shore_of([bed("a")]), request(999, 0, 3, crew), [cut(4, "a", 104)])
+  expect limits.map(limit => (limit.cause, limit.days))
+    == [(:smallest_cut, 1), (:no_work, 1), (:capacity, 1), (:no_time_to_recover, 1)]
 }

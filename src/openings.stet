@@ -1,23 +1,30 @@
 // Finds the cuts that could still be added to a plan, after each bed's last one.
 import time { Date, days_between }
-import ./cuts { Cut, cuts_by_bed, cuts_of, fits_shore, is_light_enough, taken_on, total_weight }
+import ./cuts { Cut, cuts_by_bed, cuts_of, fits_shore, is_light_enough, taken_on }
 import ./limits { Cause, causes_on, holds_back, left_on }
 import ./projection { project_bed }
 import ./request { Request }
 import ./safety { is_grouping }
 import ./shore { Bed, Shore }
 import ./weight { Weight }
+import ./workload { Workload, is_workload_of }
 
 // Whether something holds back every bed on each of the dates from its last cut on, which is all of
 // them if it isn't cut. Before its last cut, a bed may just be growing for it.
-pub spec fn is_closed(shore: Shore, cuts: [Cut], dates: [Date]) -> Bool {
-  every bed in shore.beds { is_bed_closed(shore, cuts, dates, bed) }
+pub spec fn is_closed(shore: Shore, request: Request, cuts: [Cut], dates: [Date]) -> Bool {
+  every bed in shore.beds { is_bed_closed(shore, request, cuts, dates, bed) }
 }
 
-spec fn is_bed_closed(shore: Shore, cuts: [Cut], dates: [Date], bed: Bed) -> Bool {
+spec fn is_bed_closed(
+  shore: Shore,
+  request: Request,
+  cuts: [Cut],
+  dates: [Date],
+  bed: Bed,
+) -> Bool {
   every date in dates {
     (any cut in cuts_of(cuts, bed.name) { cut.date > date })
-      or any cause: Cause { holds_back(shore, cuts, bed, cause, date) }
+      or any cause: Cause { holds_back(shore, request, cuts, bed, cause, date) }
   }
 }
 
@@ -25,15 +32,20 @@ pub fn has_opening(shore: Shore, request: Request, cuts: [Cut]) -> Bool {
   require request.first_day >= shore.surveyed_on
   claim never panics
   claim succeeds == fits_shore(shore, cuts)
-  claim if succeeds { result == not is_closed(shore, cuts, request.dates()) }
+  claim if succeeds {
+    result == not is_closed(shore, request, cuts, request.dates())
+  }
 
   by_bed = cuts_by_bed(shore, cuts)
+  workload = Workload(cuts)
   for at in 0..shore.beds.size {
     invariant every done in 0..at {
-      is_bed_closed(shore, cuts, request.dates(), shore.beds[done])
+      is_bed_closed(shore, request, cuts, request.dates(), shore.beds[done])
     }
 
-    if best_opening(shore, request, by_bed, at, proof_only(cuts)) is not none { return true }
+    if best_opening(shore, request, by_bed, workload, at, proof_only(cuts)) is not none {
+      return true
+    }
   }
 
   false
@@ -44,19 +56,21 @@ pub fn fill_openings(shore: Shore, request: Request, edit cuts: List<Cut>) {
   require request.first_day >= shore.surveyed_on
   claim never panics
 
-  var wanted: Weight = max(request.target - total_weight(cuts), 0)
   var by_bed = cuts_by_bed(shore, cuts)
+  var workload = Workload(cuts)
 
   // A cut never opens another bed, so one pass is enough.
-  for at in open_beds(shore, request, by_bed, proof_only(cuts)) {
-    while wanted > 0 {
-      invariant wanted == 0 or cuts.sum(cut => cut.kg) + wanted == request.target
-      decreases wanted.units
+  for at in open_beds(shore, request, by_bed, workload, proof_only(cuts)) {
+    invariant is_grouping(shore, cuts, by_bed) and is_workload_of(cuts, workload)
 
-      opening = best_opening(shore, request, by_bed, at, proof_only(cuts)) else break
-      added = Cut { ..opening, kg: min(opening.kg, wanted) }
-      wanted -= added.kg
+    while workload.total < request.target {
+      invariant is_grouping(shore, cuts, by_bed) and is_workload_of(cuts, workload)
+      decreases (request.target - workload.total).units
+
+      opening = best_opening(shore, request, by_bed, workload, at, proof_only(cuts)) else break
+      added = Cut { ..opening, kg: min(opening.kg, request.target - workload.total) }
       add_cut(shore, edit cuts, edit by_bed, at, added)
+      workload.add(added.date, added.kg)
     }
   }
 }
@@ -76,14 +90,18 @@ fn open_beds(
   shore: Shore,
   request: Request,
   by_bed: [List<Cut>],
+  workload: Workload,
   cuts: ProofOnly<[Cut]>,
 ) -> List<Size> {
-  proved require is_grouping(shore, cuts, by_bed) and request.first_day >= shore.surveyed_on
+  proved require is_grouping(shore, cuts, by_bed) and is_workload_of(cuts, workload)
+  proved require request.first_day >= shore.surveyed_on
   claim every at in result { at < shore.beds.size }
 
   var open = List<(Size, Weight)>()
   for at in 0..shore.beds.size {
-    if best_opening(shore, request, by_bed, at, cuts) is some(cut) { open.push((at, cut.kg)) }
+    if best_opening(shore, request, by_bed, workload, at, cuts) is some(cut) {
+      open.push((at, cut.kg))
+    }
   }
 
   open.sorted_by(((_, kg)) => -kg).map(((at, _)) => at)
@@ -94,13 +112,14 @@ fn best_opening(
   shore: Shore,
   request: Request,
   by_bed: [List<Cut>],
+  workload: Workload,
   at: Size,
   cuts: ProofOnly<[Cut]>,
 ) -> Cut? {
   proved require at < shore.beds.size and is_grouping(shore, cuts, by_bed)
-  proved require request.first_day >= shore.surveyed_on
+  proved require is_workload_of(cuts, workload) and request.first_day >= shore.surveyed_on
   claim never panics
-  claim (result is none) == is_bed_closed(shore, cuts, request.dates(), shore.beds[at])
+  claim (result is none) == is_bed_closed(shore, request, cuts, request.dates(), shore.beds[at])
   claim if result is some(cut) { cut.bed == shore.beds[at].name and cut.kg > 0 }
 
   bed = shore.beds[at]
@@ -108,19 +127,19 @@ fn best_opening(
   dates = request.dates()
   var best: Cut? = none
   for done, date in dates {
-    invariant (best is none) == is_bed_closed(shore, cuts, dates[..done], bed)
+    invariant (best is none) == is_bed_closed(shore, request, cuts, dates[..done], bed)
     invariant if best is some(cut) { cut.bed == bed.name and cut.kg > 0 }
 
     if by_bed[at].any(cut => cut.date > date) { continue }
     left = mornings[days_between(shore.surveyed_on, date)] - taken_on(by_bed[at], date)
     prove left == left_on(shore, cuts, bed, date)
-    causes = causes_on(shore, by_bed, at, date, left, cuts)
+    causes = causes_on(shore, request, by_bed, workload, at, date, left, cuts)
     if not causes.is_empty() {
-      prove holds_back(shore, cuts, bed, causes.keys()[0], date)
+      prove holds_back(shore, request, cuts, bed, causes.keys()[0], date)
       continue
     }
 
-    prove not holds_back(shore, cuts, bed, :floor, date)
+    prove not holds_back(shore, request, cuts, bed, :floor, date)
     kg = left - bed.floor
     if kg > (best?.kg else 0) { best = Cut { date, bed: bed.name, kg } }
   }

@@ -44,18 +44,22 @@ pub fn propose(shore: Shore, request: Request) -> Proposal {
 
   // A plan that's short leaves no bed free for one more cut. So there are cuts unless nothing is
   // wanted, or there's nothing to be had.
-  claim if succeeds and result.shortfall > 0 { is_closed(shore, result.cuts, request.dates()) }
+  claim if succeeds and result.shortfall > 0 {
+    is_closed(shore, request, result.cuts, request.dates())
+  }
+
   claim if succeeds and result.cuts.is_empty() {
-    request.target == 0 or is_closed(shore, [], request.dates())
+    request.target == 0 or is_closed(shore, request, [], request.dates())
   }
 
   claim if succeeds { result.harvest == result.cuts.sum(cut => cut.kg) }
   claim if succeeds { result.harvest + result.shortfall == request.target }
   claim if succeeds and result.shortfall == 0 { result.limits.is_empty() }
   claim if succeeds and result.shortfall > 0 {
-    are_the_limits(shore, result.cuts, request.dates(), result.limits) and every bed in shore.beds {
-      any limit in result.limits { limit.bed == bed.name }
-    }
+    are_the_limits(shore, request, result.cuts, request.dates(), result.limits)
+      and every bed in shore.beds {
+        any limit in result.limits { limit.bed == bed.name }
+      }
   }
 
   if shore.latest_made_cut() is some(latest) and request.first_day <= latest {

@@ -1,9 +1,10 @@
 // What the planner is asked for.
 import time { Date }
+import ./crew { Crew }
 import ./weight { Weight }
 
 // Cuts may be made on both days, and on those between.
-pub data Request { target: Weight, first_day: Date, last_day: Date }
+pub data Request { target: Weight, first_day: Date, last_day: Date, crew: Crew = Crew {} }
 
 pub table RequestError               | message: Str {
   starts_before_survey               | "the first day is earlier than the survey"

@@ -28,8 +28,8 @@ pub fn shore_of(take beds: List<Bed>) -> Shore { Shore(day(0), beds) }
 
 pub fn cut(on_day: Int, name: Str, kg: Weight) -> Cut { Cut { date: day(on_day), bed: name, kg } }
 
-pub fn request(target: Weight, first: Int, last: Int) -> Request {
-  Request { target, first_day: day(first), last_day: day(last) }
+pub fn request(target: Weight, first: Int, last: Int, crew: Crew = Crew {}) -> Request {
+  Request { target, first_day: day(first), last_day: day(last), crew }
 }
 
 pub fn spell(first: Int, last: Int, kg: Weight) -> Spell {

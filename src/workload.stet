@@ -16,6 +16,13 @@ pub spec fn is_workable_cut(crew: Crew, cuts: [Cut], cut: Cut) -> Bool {
     }
 }
 
+// Whether the cuts leave none of a working day's capacity, or less than the smallest cut.
+pub spec fn is_full(crew: Crew, cuts: [Cut], date: Date) -> Bool {
+  capacity = crew.capacity_on(date) else return false
+  room = capacity - taken_exactly(cuts, date)
+  capacity > 0 and (room <= 0 or room < crew.smallest_cut)
+}
+
 // What some cuts take from all beds together.
 pub type Workload { pub readonly total: Weight, by_date: Map<Date, Weight> }
   claim every _, kg in @by_date { kg <= @total }
@@ -40,6 +47,11 @@ pub fn Workload.new(cuts: [Cut]) -> Workload {
 }
 
 pub fn Workload.on(self, date: Date) -> Weight { @by_date.get(date) else 0 }
+
+pub fn Workload.fills(self, crew: Crew, date: Date) -> Bool {
+  capacity = crew.capacity_on(date) else return false
+  capacity > 0 and capacity - @on(date) < max(crew.smallest_cut, 0.001)
+}
 
 pub fn Workload.add(edit self, date: Date, kg: Weight) {
   proved require @total + kg <= max_weight

@@ -4,17 +4,19 @@ part of limits
 // Whether this is a cause's limit over some dates, where none means that it never applied.
 spec fn is_tally(
   shore: Shore,
+  request: Request,
   cuts: [Cut],
   dates: [Date],
   bed: Bed,
   cause: Cause,
   tally: Limit?,
 ) -> Bool {
-  limit = tally else return every date in dates { not holds_back(shore, cuts, bed, cause, date) }
+  limit = tally
+    else return every date in dates { not holds_back(shore, request, cuts, bed, cause, date) }
   limit.bed == bed.name
     and limit.cause == cause
     and limit.days <= dates.size
-    and is_true_limit(shore, cuts, dates, bed, limit)
+    and is_true_limit(shore, request, cuts, dates, bed, limit)
 }
 
 // Whether `after` is `before` with one more day.
@@ -29,6 +31,7 @@ spec fn is_counted(before: Limit?, after: Limit?, bed: Str, cause: Cause, withhe
 
 proof fn one_more_day(
   shore: Shore,
+  request: Request,
   cuts: [Cut],
   dates: [Date],
   date: Date,
@@ -37,12 +40,12 @@ proof fn one_more_day(
   before: Limit?,
   after: Limit?,
 ) {
-  require is_tally(shore, cuts, dates, bed, cause, before)
-  require if holds_back(shore, cuts, bed, cause, date) {
+  require is_tally(shore, request, cuts, dates, bed, cause, before)
+  require if holds_back(shore, request, cuts, bed, cause, date) {
     is_counted(before, after, bed.name, cause, withheld_on(shore, cuts, bed, cause, date))
   } else {
     after == before
   }
 
-  claim is_tally(shore, cuts, dates + [date], bed, cause, after)
+  claim is_tally(shore, request, cuts, dates + [date], bed, cause, after)
 }
