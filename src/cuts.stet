@@ -115,7 +115,7 @@ pub fn cuts_by_bed(shore: Shore, cuts: [Cut]) -> List<List<Cut>> {
   by_bed
 }
 
-fn bed_position(shore: Shore, cut: Cut) -> Size {
+pub fn bed_position(shore: Shore, cut: Cut) -> Size {
   claim succeeds == is_on_shore(shore, cut)
   claim if succeeds {
     result < shore.beds.size and shore.beds[result].name == cut.bed

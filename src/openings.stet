@@ -1,6 +1,6 @@
 // Finds the cuts that could still be added to a plan, after each bed's last one.
 import time { Date, days_between }
-import ./cuts { Cut, cuts_by_bed, cuts_of, fits_shore, is_light_enough, taken_on }
+import ./cuts { Cut, bed_position, cuts_by_bed, cuts_of, fits_shore, is_light_enough, taken_on }
 import ./limits { Cause, causes_on, holds_back, left_on }
 import ./projection { project_bed }
 import ./request { Request }
@@ -49,6 +49,26 @@ pub fn has_opening(shore: Shore, request: Request, cuts: [Cut]) -> Bool {
   }
 
   false
+}
+
+// Takes each bed's last cut down to its floor, as far as its day's capacity and the target allow.
+pub fn deepen_last_cuts(shore: Shore, request: Request, edit cuts: List<Cut>) {
+  claim never panics
+
+  by_bed = cuts_by_bed(shore, cuts)
+  var workload = Workload(cuts)
+  for edit cut in cuts {
+    at = bed_position(shore, cut)
+    if by_bed[at].any(other => other.date > cut.date) { continue }
+    mornings = project_bed(shore.beds[at], shore.surveyed_on, by_bed[at], cut.date)
+    spare = mornings[mornings.size - 1] - cut.kg - shore.beds[at].floor
+    extra =
+      min(spare, min(workload.room_on(request.crew, cut.date), request.target - workload.total))
+    if extra > 0 {
+      cut.kg += extra
+      workload.add(cut.date, extra)
+    }
+  }
 }
 
 // Adds cuts to the end of the list, until they reach the target or there's no opening left.
@@ -140,7 +160,7 @@ fn best_opening(
     }
 
     prove not holds_back(shore, request, cuts, bed, :floor, date)
-    kg = left - bed.floor
+    kg = min(left - bed.floor, workload.room_on(request.crew, date))
     if kg > (best?.kg else 0) { best = Cut { date, bed: bed.name, kg } }
   }
 

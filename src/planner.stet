@@ -1,5 +1,4 @@
 // Proposes dated cuts toward a harvest target.
-import ./crew { Crew }
 import ./cuts { Cut, fits_shore, total_weight }
 import ./limits { Limit, are_the_limits, find_limits }
 import ./openings { has_opening, is_closed }
@@ -8,6 +7,7 @@ import ./safety { check_plan, is_safe }
 import ./search { best_cuts }
 import ./shore { Shore, is_after_made_cuts }
 import ./weight { Weight }
+import ./workload { is_workable }
 
 // The cuts are in order of date, and `harvest` is their total. `limits` is empty unless there's a
 // shortfall.
@@ -33,6 +33,7 @@ pub fn propose(shore: Shore, request: Request) -> Proposal {
     fits_shore(shore, result.cuts) and is_safe(shore, result.cuts)
   }
 
+  claim if succeeds { is_workable(request.crew, result.cuts) }
   claim if succeeds {
     every cut in result.cuts { request.first_day <= cut.date <= request.last_day }
   }
@@ -95,10 +96,10 @@ fn names_every_bed(shore: Shore, limits: [Limit]) -> Bool {
   shore.beds.all(bed => named.has(bed.name))
 }
 
-// Returns the total of the cuts, or none unless they're safe, keep to the request, are in order
-// of date and each take something.
+// Returns the total of the cuts, or none unless they're safe, keep to the request and its crew, are
+// in order of date and each take something.
 fn checked_harvest(shore: Shore, request: Request, cuts: [Cut]) -> Weight? {
-  breaches = check_plan(shore, cuts, Crew {}) catch _ { return none }
+  breaches = check_plan(shore, cuts, request.crew) catch _ { return none }
   harvest = total_weight(cuts) catch _ { return none }
   is_in_time = cuts.all(cut => request.first_day <= cut.date <= request.last_day)
   is_tidy = cuts.all(cut => cut.kg > 0) and cuts.map(cut => cut.date).is_sorted()

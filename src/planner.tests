@@ -3,10 +3,12 @@ import ./curve { Curve }
 import ./cuts { with_made_cuts }
 import ./limits { Cause }
 import ./projection { project }
-import ./samples { bed, cut, date, day, request, season, shore_of, steady }
+import ./samples { bed, crew_of, cut, date, day, request, season, shore_of, spell, steady }
 import ./shore { Bed }
 import ./weight { Growth, Kg, max_weight }
-import ./worlds { Few, SmallBed, SmallCut, model_is_safe, small_cuts, small_shore }
+import ./worlds {
+  Few, SmallBed, SmallCrew, SmallCut, model_is_safe, model_is_workable, small_cuts, small_shore,
+}
 
 test "a target that's within reach is met exactly" {
   expect propose(shore_of([bed("a"), bed("b")]), request(150, 0, 0)) == Proposal {
@@ -67,6 +69,14 @@ test "the last check refuses cuts that are empty or out of order" {
   expect checked_harvest(shore, asked, [cut(1, "a", 50), cut(2, "b", 50)]) == 100
   expect checked_harvest(shore, asked, [cut(2, "a", 50), cut(1, "b", 50)]) is none
   expect checked_harvest(shore, asked, [cut(1, "a", 50), cut(2, "b", 0)]) is none
+}
+
+test "the last check refuses cuts that the crew can't work" {
+  shore = shore_of([bed("a")])
+  asked = request(200, 1, 5, crew_of([spell(1, 1, 50)], 20))
+  expect checked_harvest(shore, asked, [cut(1, "a", 50)]) == 50
+  expect checked_harvest(shore, asked, [each(cut(2, "a", 50), cut(1, "a", 51), cut(1, "a", 19))])
+    is none
 }
 
 test "a shore that's closed throughout gets no cuts, and one day's opening is enough for a cut" {
@@ -268,6 +278,129 @@ test "the search passes its checks on wild shores, for any part of what it can h
   part = propose(shore, request(Kg.units(most.harvest.units * eighths / 8), first, first + length))
   expect part.shortfall == 0
   expect model_is_safe(shore.beds, most.cuts) and model_is_safe(shore.beds, part.cuts)
+}
+
+test "the search passes its checks on wild shores with a crew, and leaves no last cut shallow" (
+  beds: [WildBed; 4],
+  small: SmallCrew,
+  unit: Unit,
+  length: Length,
+  target: Length,
+) {
+  scale: Kg = match unit {
+    :gram => 0.001
+    :kilogram => 1
+    :huge => 20_000_000_000
+  }
+
+  (shore, crew) = (wild_shore(beds, scale * 9), small.crew(scale))
+  proposal = propose(
+    shore,
+    request(each(scale * target, scale * (target + 20), max_weight), 0, length, crew),
+  )
+  expect model_is_safe(shore.beds, proposal.cuts)
+  if proposal.shortfall == 0 { return }
+  for small_bed in shore.beds {
+    last = proposal.cuts.find_last_where(each => each.bed == small_bed.name) else continue
+    var deeper = copy proposal.cuts
+    deeper[last].kg += 0.001
+    expect not check_plan(shore, deeper, crew).is_empty()
+  }
+}
+
+test "the models pass a crew's proposal, and if it's short, no deeper last cut or one after it" (
+  beds: [SmallBed; 4],
+  small: SmallCrew,
+  first: Few,
+  length: Few,
+  target: Length,
+) {
+  shore = small_shore(beds)
+  asked = request(Weight(5 * target), first, first + 2 * length, small.crew())
+  proposal = propose(shore, asked)
+  expect models_allow(shore, small, asked, proposal.cuts)
+  for small_bed in shore.beds {
+    last = proposal.cuts.find_last_where(each => each.bed == small_bed.name)
+    if last is some(at) {
+      var deeper = copy proposal.cuts
+      deeper[at].kg += 0.001
+      expect not models_allow(shore, small, asked, deeper)
+    }
+
+    for date in asked.dates() {
+      if last is some(at) and proposal.cuts[at].date > date { continue }
+      extra = Cut { date, bed: small_bed.name, kg: max(asked.crew.smallest_cut, 0.001) }
+      expect not models_allow(shore, small, asked, proposal.cuts + [extra])
+    }
+  }
+}
+
+fn models_allow(shore: Shore, small: SmallCrew, asked: Request, cuts: [Cut]) -> Bool {
+  cuts.sum(each => each.kg) <= asked.target
+    and model_is_workable(small, cuts)
+    and model_is_safe(shore.beds, cuts)
+}
+
+// The recoveries are read from the check, and the rest is worked out in the ticket's own words.
+test "a crew's shortfall has just the limits that applied, with their days and weights" (
+  beds: [SmallBed; 4],
+  small: SmallCrew,
+  length: Length,
+  target: Length,
+) {
+  shore = small_shore(beds)
+  proposal = propose(shore, request(Weight(7 * target), 0, length, small.crew()))
+  if proposal.shortfall == 0 { return }
+
+  var expected = Map<(Text, Cause), (Int, Kg)>()
+  for small_bed in shore.beds {
+    for today in 0..=length {
+      left = left_after(shore, proposal.cuts, cut(today, small_bed.name, 1000)) + 1000
+      for cause in model_causes(shore, small, proposal, small_bed, today, left - small_bed.floor) {
+        kept = if cause is :floor { left } else { left - small_bed.floor }
+        (days, most) = expected.get((small_bed.name, cause)) else (0, Kg(0))
+        expected[(small_bed.name, cause)] = (days + 1, max(most, kept))
+      }
+    }
+  }
+
+  expect proposal.limits.size == expected.size
+  for limit in proposal.limits {
+    expect expected.get((limit.bed, limit.cause)) == (Int(limit.days), Kg(limit.withheld))
+  }
+}
+
+fn model_causes(
+  shore: Shore,
+  small: SmallCrew,
+  proposal: Proposal,
+  of: Bed,
+  today: Int,
+  spare: Kg,
+) -> List<Cause> {
+  if spare <= 0 { return [:floor] }
+  if small.capacity(today) == 0 { return [:no_work] }
+
+  extra = cut(today, of.name, 0)
+  var causes = List<Cause>(), spoils_a_later_cut = false
+  for breach in check_plan(shore, proposal.cuts + [extra], Crew {}) {
+    :recovering(which) = breach.problem else continue
+    if breach.cut != extra {
+      spoils_a_later_cut = true
+    } else {
+      causes.push(if which.bed == of.name { :own_recovery } else { :neighbor_recovery(which.bed) })
+    }
+  }
+
+  smallest = Kg(small.smallest_cut * 3)
+  if small.capacity(today) is some(capacity) {
+    room = Kg(capacity) - proposal.cuts.filter(each => each.date == day(today)).sum(each => each.kg)
+    if room == 0 or room < smallest { causes.push(:capacity) }
+  }
+
+  if spare < smallest or proposal.shortfall < smallest { causes.push(:smallest_cut) }
+  if causes.is_empty() and spoils_a_later_cut { causes.push(:no_time_to_recover) }
+  causes
 }
 
 test "a plan may run to either end of the calendar" {

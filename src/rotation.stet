@@ -1,12 +1,15 @@
 // Harvests a shore in rounds. Nothing here has to be trusted, since the planner checks the result.
 import time { Date, DayNumber }
 import ./cuts { Cut }
+import ./load { Load }
 import ./projection { project_bed }
 import ./request { Request }
+import ./rooms { Room }
 import ./shore { Shore }
 import ./weight { Kg, Weight }
 
-// Rounds begin `delay` days after the request's first day, and come every `spacing` days.
+// Rounds begin `delay` days after the request's first day, and come every `spacing` days. A
+// round that the crew can't finish goes on over the next working days.
 pub data Rotation {
   delay: Size = 0,
   spacing: Size = 1,
@@ -55,10 +58,8 @@ fn Priority.order(self, shore: Shore, available: [Weight]) -> List<Size> {
   open.map(bed => bed.at)
 }
 
-// There's always a round on the last day, to take what has grown since the one before.
-fn Rotation.has_round(self, request: Request, date: Date) -> Bool {
-  since = time.days_between(request.first_day, date) - @delay
-  date == request.last_day or (since >= 0 and since % @spacing == 0)
+fn Rotation.starts_round(self, days_in: Size) -> Bool {
+  days_in >= @delay and (days_in - @delay) % @spacing == 0
 }
 
 // What each bed weighs on the morning of the request's first day.
@@ -72,18 +73,29 @@ pub fn starting_biomass(shore: Shore, request: Request) -> List<Weight> {
 }
 
 // Returns the cuts by date, given the starting biomass. They stop when they reach the target.
-pub fn Rotation.follow(self, shore: Shore, request: Request, biomass: [Weight]) -> List<Cut> {
+pub fn Rotation.follow(
+  self,
+  shore: Shore,
+  request: Request,
+  biomass: [Weight],
+  rooms: [Room],
+) -> List<Cut> {
   require biomass.size == shore.beds.size
   claim never panics
   claim result.sum(cut => cut.kg) <= request.target
 
-  var harvest = Harvest(shore, biomass, request.target, @depth)
-  for day in request.first_day.day_number()..=request.last_day.day_number() {
-    if harvest.wanted == 0 { break }
-    date = Date.from_day_number(day)
-    if date == request.last_day { harvest.keep = floors(shore) }
-    if @has_round(request, date) { harvest.cut_round(date, @priority) }
-    harvest.grow(date)
+  var harvest = Harvest(shore, biomass, request, @depth), is_in_round = false
+  for days_in, room in rooms {
+    if harvest.wanted == 0 or harvest.wanted < harvest.smallest_cut { break }
+    is_last_day = room.later == 0
+    if is_last_day { harvest.keep = floors(shore) }
+
+    // There's always a round on the last day with room, to take what has grown since the one
+    // before.
+    is_in_round = is_in_round or @starts_round(days_in) or is_last_day or harvest.is_pressed(room)
+    if is_in_round and room.today > 0 { is_in_round = harvest.cut_round(room, @priority) }
+    if is_last_day { break }
+    harvest.grow(room.date)
   }
 
   harvest.deepen_last_cuts()
@@ -92,34 +104,38 @@ pub fn Rotation.follow(self, shore: Shore, request: Request, biomass: [Weight]) 
 
 fn floors(shore: Shore) -> List<Weight> { shore.beds.map(bed => bed.floor) }
 
-// A bed's latest cut so far: its position among the cuts, and what it left above the floor.
-data LastCut { position: Size, spare: Weight }
+// A bed's latest cut so far: its position among the cuts, its day's position in `unused`, and what
+// it left above the floor.
+data LastCut { position: Size, day: Size, spare: Weight }
 
 // A harvest under way.
 type Harvest {
   shore: read Shore,
   target: Weight,
   wanted: Weight,
+  smallest_cut: Weight,
   biomass: List<Weight>,
   keep: List<Weight>,
   opens_on: List<Int>,
   last_cuts: List<LastCut?>,
   cuts: List<Cut> = [],
+  unused: List<Weight> = [],  // The room that's left on each day of a round so far.
 }
   claim @biomass.size == @keep.size == @opens_on.size == @last_cuts.size == @shore.beds.size
   claim every at, bed in @shore.beds { @keep[at] >= bed.floor }
   claim every last_cut in @last_cuts {
-    if last_cut is some(last) { last.position < @cuts.size }
+    if last_cut is some(last) { last.position < @cuts.size and last.day < @unused.size }
   }
   claim @cuts.sum(cut => cut.kg) + @wanted == @target
 
-fn Harvest.new(shore: Shore, biomass: [Weight], target: Weight, depth: Depth) -> Harvest {
+fn Harvest.new(shore: Shore, biomass: [Weight], request: Request, depth: Depth) -> Harvest {
   require biomass.size == shore.beds.size
 
   var harvest = Harvest {
     shore,
-    target,
-    wanted: target,
+    target: request.target,
+    wanted: request.target,
+    smallest_cut: request.crew.smallest_cut,
     biomass,
     keep: match depth {
       :to_floor => floors(shore)
@@ -145,25 +161,55 @@ fn Harvest.close_around(edit self, at: Size, cut_on: Date) {
 
 // What could be cut from a bed today.
 fn Harvest.available(self, at: Size, today: DayNumber) -> Weight {
-  if @opens_on[at] > today { 0 } else { max(@biomass[at] - @keep[at], 0) }
+  if @opens_on[at] > today { return 0 }
+  kg = @biomass[at] - @keep[at]
+  if kg < @smallest_cut { 0 } else { kg }
 }
 
-// Cuts the open beds, in order of priority. Each cut closes its neighbors.
-fn Harvest.cut_round(edit self, date: Date, priority: Priority) {
-  today = date.day_number()
+// Whether the later days have too little room for what's wanted of the beds that are open today.
+fn Harvest.is_pressed(self, room: Room) -> Bool {
+  if @wanted <= room.later { return false }
+
+  var left = room.later
+  for at in 0..@biomass.size {
+    left = Weight.of(left - @available(at, room.date.day_number())) else return true
+  }
+
+  false
+}
+
+// Cuts the open beds, in order of priority, as far as the day has room. Each cut closes its
+// neighbors. Returns whether the round has to go on another day.
+fn Harvest.cut_round(edit self, room: Room, priority: Priority) -> Bool {
+  today = room.date.day_number()
   available = List.filled_by(@biomass.size, at => @available(at, today))
+  var load = Load(min(room.today, @wanted), @smallest_cut), chosen = List<Size>()
   for at in priority.order(@shore, available) {
-    kg = min(@available(at, today), @wanted)
+    if not load.has_room() { break }
+    kg = @available(at, today)
     if kg == 0 { continue }
-    @cuts.push(Cut { date, bed: @shore.beds[at].name, kg })
-    @biomass[at] -= kg
-    @wanted -= kg
+    load.add(kg)
+    chosen.push(at)
+    @close_around(at, room.date)
+  }
+
+  @cut_load(room, chosen, load)
+  not load.has_room()
+}
+
+// Each chosen bed has offered the load all that it has above what it keeps.
+fn Harvest.cut_load(edit self, room: Room, chosen: [Size], load: Load) {
+  shares = load.shares()
+  @unused.push(room.today - shares.sum())
+  for n, at in chosen {
+    @cuts.push(Cut { date: room.date, bed: @shore.beds[at].name, kg: shares[n] })
+    @biomass[at] = @keep[at] + (load.offers[n] - shares[n])
+    @wanted -= shares[n]
     @last_cuts[at] = LastCut {
       position: @cuts.size - 1,
+      day: @unused.size - 1,
       spare: @biomass[at] - @shore.beds[at].floor,
     }
-
-    @close_around(at, date)
   }
 }
 
@@ -175,7 +221,8 @@ fn Harvest.grow(edit self, date: Date) {
 fn Harvest.deepen_last_cuts(edit self) {
   for last_cut in @last_cuts {
     last = last_cut else continue
-    extra = min(last.spare, @wanted)
+    extra = min(last.spare, min(@unused[last.day], @wanted))
+    @unused[last.day] -= extra
     @cuts[last.position].kg += extra
     @wanted -= extra
   }

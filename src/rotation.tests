@@ -1,9 +1,11 @@
 import ./curve { Curve }
-import ./samples { bed, cut, day, request, season, shore_of }
+import ./crew { Crew }
+import ./rooms { rooms_for }
+import ./samples { bed, crew_of, cut, day, request, season, shore_of, spell }
 import ./shore { Bed }
 
 fn Rotation.cuts_for(self, shore: Shore, asked: Request) -> List<Cut> {
-  @follow(shore, asked, starting_biomass(shore, asked))
+  @follow(shore, asked, starting_biomass(shore, asked), rooms_for(asked))
 }
 
 test "neighbors take turns, the richest first, until the target is reached" {
@@ -30,4 +32,25 @@ test "gentle cuts keep a bed growing, and only its last one goes deeper" {
   expect gentle.cuts_for(shore, request(999, 0, 25))
     == [cut(0, "a", 100), cut(11, "a", 11), cut(22, "a", 411)]
   expect gentle.cuts_for(shore, request(200, 0, 25)).last() == cut(22, "a", 89)
+}
+
+test "a round goes on over the next working days, and a held-back cut starts a full recovery" {
+  shore = shore_of([bed("a"), bed("b"), bed("c")])
+  crew = crew_of([spell(0, 0, 150), spell(2, 3, 150), spell(60, 60, 900)])
+  expect Rotation { spacing: 99 }.cuts_for(shore, request(310, 0, 60, crew))
+    == [cut(0, "a", 100), cut(0, "b", 50), cut(2, "c", 102), cut(60, "b", 58)]
+}
+
+test "a round starts early if the later days couldn't land it" {
+  asked = request(999, 0, 20, crew_of([spell(0, 9, 110)]))
+  expect Rotation { delay: 20 }.cuts_for(shore_of([bed("a"), bed("b")]), asked)
+    == [cut(8, "a", 108), cut(8, "b", 2)]
+}
+
+test "a bed waits until it has the smallest cut, and a day's cuts make way for its last" {
+  expect Rotation {}.cuts_for(shore_of([bed("a")]), request(103, 0, 9, Crew { smallest_cut: 103 }))
+    == [cut(3, "a", 103)]
+  asked = request(999, 0, 0, crew_of([spell(0, 0, 110)], 40))
+  expect Rotation {}.cuts_for(shore_of([bed("a"), bed("b")]), asked)
+    == [cut(0, "a", 70), cut(0, "b", 40)]
 }

@@ -1,12 +1,16 @@
 // Tries many rotations, and keeps the best. It may miss a plan that would reach the target.
 import time { days_between }
 import ./cuts { Cut, is_light_enough }
-import ./openings { fill_openings }
+import ./load { Load }
+import ./openings { deepen_last_cuts, fill_openings }
 import ./projection { project_bed }
 import ./request { Request }
+import ./rooms { Room, occupy, rooms_for }
 import ./rotation { Depth, Priority, Rotation, starting_biomass }
+import ./safety { check_plan }
 import ./shore { Shore }
 import ./weight { Kg, Weight, max_weight }
+import ./workload { Workload }
 
 // The first round is tried at this many evenly spread dates, among others.
 const spread_delays = 6
@@ -22,6 +26,9 @@ pub fn best_cuts(shore: Shore, request: Request) -> List<Cut> {
   var cuts = cuts_in_rounds(shore, request)
   if total(cuts) == request.target { return cuts }
 
+  // Cuts that were dropped to keep to the target may have left an earlier one as its bed's last.
+  deepen_last_cuts(shore, request, edit cuts)
+
   // A bed that loses every round to a neighbor may still be free between two of them.
   fill_openings(shore, request, edit cuts)
   cuts.sort_by(cut => cut.date)
@@ -30,35 +37,46 @@ pub fn best_cuts(shore: Shore, request: Request) -> List<Cut> {
 
 fn cuts_in_rounds(shore: Shore, request: Request) -> List<Cut> {
   proved require is_in_time(shore, request)
-  claim is_light_enough(result)
+  claim if succeeds { is_light_enough(result) }
 
-  together = best_rotation_cuts(shore, request)
+  var rooms = rooms_for(request)
+  together = best_rotation_cuts(shore, request, rooms)
   if total(together) == request.target { return together }
 
   // Stretches of shore can't block each other, so each may do better with a rotation of its own.
+  // They do share the crew, so each gets the room that the earlier ones left.
   stretches = shore.stretches()
   if stretches.size == 1 { return together }
-  separate = stretches.flat_map(stretch => best_rotation_cuts(stretch, request))
-  apart = up_to(request.target, separate.sorted_by(cut => cut.date))
+  var separate = List<Cut>()
+  for stretch in stretches {
+    cuts = best_rotation_cuts(stretch, request, rooms)
+    occupy(edit rooms, request, Workload(cuts))
+    separate += cuts
+  }
+
+  apart = up_to_target(shore, request, separate.sorted_by(cut => cut.date)) else return together
   if rank(apart) < rank(together) { apart } else { together }
 }
 
-// Safe cuts stay safe when the latest are dropped, and the last that's kept is made smaller.
-fn up_to(target: Weight, cuts: [Cut]) -> List<Cut> {
-  claim result.sum(cut => cut.kg) <= target
+// Shares the target between as many of the first cuts as it needs, and returns those by date. It
+// returns none if they're unsafe, since on a steep curve a lighter cut can leave less for a later
+// one.
+fn up_to_target(shore: Shore, request: Request, cuts: [Cut]) -> List<Cut>? {
+  claim if succeeds and result is some(kept) { is_light_enough(kept) }
 
-  var kept = List<Cut>(), wanted = target
+  var load = Load(request.target, request.crew.smallest_cut)
   for cut in cuts {
-    if wanted == 0 { break }
-    kg = min(cut.kg, wanted)
-    kept.push(Cut { ..cut, kg })
-    wanted -= kg
+    if not load.has_room() { break }
+    load.add(cut.kg)
   }
 
-  kept
+  shares = load.shares()
+  var kept = List.filled_by(shares.size, at => Cut { ..cuts[at], kg: shares[at] })
+  kept.sort_by(cut => cut.date)
+  if check_plan(shore, kept, request.crew).is_empty() { kept } else { none }
 }
 
-fn best_rotation_cuts(shore: Shore, request: Request) -> List<Cut> {
+fn best_rotation_cuts(shore: Shore, request: Request, rooms: [Room]) -> List<Cut> {
   proved require is_in_time(shore, request)
   claim never panics
   claim is_light_enough(result)
@@ -66,7 +84,7 @@ fn best_rotation_cuts(shore: Shore, request: Request) -> List<Cut> {
   biomass = starting_biomass(shore, request)
   var best = List<Cut>()
   for rotation in rotations(shore, request) {
-    cuts = rotation.follow(shore, request, biomass)
+    cuts = rotation.follow(shore, request, biomass, rooms)
     if rank(cuts) < rank(best) { best = cuts }
   }
 

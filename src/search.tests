@@ -53,7 +53,7 @@ test "a rich bed isn't shut out by two neighbors that take turns" {
     Bed { ..bed("right"), last_cut: day(-6) },
   ])
   asked = request(9999, 0, 99)
-  daily = Rotation {}.follow(shore, asked, starting_biomass(shore, asked))
+  daily = Rotation {}.follow(shore, asked, starting_biomass(shore, asked), rooms_for(asked))
   expect not daily.any(each => each.bed == "middle")
   expect best_cuts(shore, asked).any(each => each.bed == "middle")
 }

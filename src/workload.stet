@@ -53,6 +53,12 @@ pub fn Workload.fills(self, crew: Crew, date: Date) -> Bool {
   capacity > 0 and capacity - @on(date) < max(crew.smallest_cut, 0.001)
 }
 
+// What more the crew could land on a date. With no limit, that's the most that any plan takes.
+pub fn Workload.room_on(self, crew: Crew, date: Date) -> Weight {
+  capacity = crew.capacity_on(date) else return max_weight
+  max(capacity - @on(date), 0)
+}
+
 pub fn Workload.add(edit self, date: Date, kg: Weight) {
   proved require @total + kg <= max_weight
   claim @total == old @total + kg

@@ -53,7 +53,7 @@ pub fn small_cuts(drawn: [SmallCut]) -> List<Cut> {
 // Its capacities repeat every five days, and a third of them are 0 kg.
 pub data SmallCrew { capacities: [Few; 5]?, smallest_cut: Few }
 
-fn SmallCrew.capacity(self, today: Int) -> Int? { max((try @capacities)[today % 5] - 2, 0) * 7 }
+pub fn SmallCrew.capacity(self, today: Int) -> Int? { max((try @capacities)[today % 5] - 2, 0) * 7 }
 
 // Each unit is a kilogram, unless a test scales it. Of the days off, only the odd ones are listed.
 pub fn SmallCrew.crew(self, unit: Kg = 1) -> Crew {

@@ -1,0 +1,37 @@
+// What the search may still ask of the crew on each of a request's days.
+import time { Date }
+import ./request { Request }
+import ./weight { Weight, max_weight }
+import ./workload { Workload }
+
+// What the crew can land on this day, and on all of the later ones together. A day that can't take
+// the smallest cut has no room, and one with no limit has all that a plan could take.
+pub data Room { date: Date, today: Weight, later: Weight = 0 }
+
+pub fn rooms_for(request: Request) -> List<Room> {
+  claim never panics
+
+  var rooms = request.dates()
+    .map(date => Room { date, today: request.crew.capacity_on(date) else max_weight })
+
+  look_ahead(edit rooms, request.crew.smallest_cut)
+  rooms
+}
+
+// Takes what some cuts need out of the rooms.
+pub fn occupy(edit rooms: List<Room>, request: Request, workload: Workload) {
+  claim never panics
+
+  if request.crew.days is none { return }
+  for edit room in rooms { room.today = max(room.today - workload.on(room.date), 0) }
+  look_ahead(edit rooms, request.crew.smallest_cut)
+}
+
+fn look_ahead(edit rooms: List<Room>, smallest_cut: Weight) {
+  var later: Weight = 0
+  for edit room in reverse rooms {
+    if room.today < smallest_cut { room.today = 0 }
+    room.later = later
+    later = min(later + room.today, max_weight)
+  }
+}
