@@ -14,6 +14,7 @@ import ./src/request
 import ./src/safety
 import ./src/shore
 import ./src/weight
+import ./src/workload
 
 pub type Kg = weight.Kg
 pub type Weight = weight.Weight
@@ -65,8 +66,10 @@ pub type RequestError = request.RequestError
 pub type Proposal = planner.Proposal
 pub type Limit = limits.Limit
 pub type Cause = limits.Cause
+pub type DayCount = workload.DayCount
 
-// Proposes safe, dated cuts toward a target. If they fall short, it says what held them back.
+// Proposes safe, dated cuts toward a target, within the limits of the request's crew. If they fall
+// short, it says what held them back.
 pub fn propose(shore: Shore, request: Request) -> Proposal fails RequestError {
   claim same as planner.propose
 

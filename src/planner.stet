@@ -7,11 +7,17 @@ import ./safety { check_plan, is_safe }
 import ./search { best_cuts }
 import ./shore { Shore, is_after_made_cuts }
 import ./weight { Weight }
-import ./workload { is_workable }
+import ./workload { DayCount, count_days, is_day_count, is_workable }
 
 // The cuts are in order of date, and `harvest` is their total. `limits` is empty unless there's a
-// shortfall.
-pub data Proposal { cuts: List<Cut>, harvest: Weight, shortfall: Weight, limits: List<Limit> }
+// shortfall. If the crew has working days, `days` counts those of the request, and the full ones.
+pub data Proposal {
+  cuts: List<Cut>,
+  harvest: Weight,
+  shortfall: Weight,
+  limits: List<Limit>,
+  days: DayCount? = none,
+}
 
 pub fn propose(shore: Shore, request: Request) -> Proposal {
   // Splitting the shore into stretches rests on the graph library, whose components aren't proved.
@@ -63,6 +69,11 @@ pub fn propose(shore: Shore, request: Request) -> Proposal {
       }
   }
 
+  claim if succeeds { (result.days is none) == (request.crew.days is none) }
+  claim if succeeds and result.days is some(count) {
+    is_day_count(request.crew, result.cuts, request.dates(), count)
+  }
+
   if shore.latest_made_cut() is some(latest) and request.first_day <= latest {
     fail RequestError.starts_too_soon(latest)
   }
@@ -73,7 +84,11 @@ pub fn propose(shore: Shore, request: Request) -> Proposal {
   cuts = best_cuts(shore, request) catch _ { search_failed("its cuts don't fit the shore") }
   harvest = checked_harvest(shore, request, cuts) else search_failed("it broke a rule")
   shortfall = request.target - harvest
-  if shortfall == 0 { return Proposal { cuts, harvest, shortfall, limits: [] } }
+  var days: DayCount? = none
+  if request.crew.days is not none { days = count_days(request.crew, cuts, request.dates()) }
+  if shortfall == 0 {
+    return Proposal { cuts, harvest, shortfall, limits: [], days }
+  }
 
   limits = find_limits(shore, request, cuts) catch _ { panic("the cuts were just checked") }
   has_more = has_opening(shore, request, cuts) catch _ { panic("the cuts were just checked") }
@@ -82,7 +97,7 @@ pub fn propose(shore: Shore, request: Request) -> Proposal {
     search_failed("it passed over a bed that nothing held back")
   }
 
-  Proposal { cuts, harvest, shortfall, limits }
+  Proposal { cuts, harvest, shortfall, limits, days }
 }
 
 fn search_failed(how: Str) -> never { panic("the search has a bug: {how}") }

@@ -69,3 +69,21 @@ pub fn Workload.add(edit self, date: Date, kg: Weight) {
   @by_date[date] = @on(date) + kg
   @total += kg
 }
+
+pub data DayCount { working: Size, full: Size }
+
+pub spec fn is_day_count(crew: Crew, cuts: [Cut], dates: [Date], count: DayCount) -> Bool {
+  count.working == dates.count(date => crew.works_on(date))
+    and count.full == dates.count(date => is_full(crew, cuts, date))
+}
+
+pub fn count_days(crew: Crew, cuts: [Cut], dates: [Date]) -> DayCount {
+  proved require is_light_enough(cuts)
+  claim is_day_count(crew, cuts, dates, result)
+
+  workload = Workload(cuts)
+  DayCount {
+    working: dates.count(date => crew.works_on(date)),
+    full: dates.count(date => workload.fills(crew, date)),
+  }
+}

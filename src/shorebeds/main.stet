@@ -14,7 +14,7 @@ data Options {
 }
 
 type Command =
-  | plan(shore: cli.File, PlanOptions)                   // propose dated cuts toward a target
+  | plan(shore: cli.File, PlanOptions, CrewOptions)      // propose dated cuts toward a target
   | check(shore: cli.File, plan: cli.File, CrewOptions)  // check a plan that was made by hand
   | project(shore: cli.File, ProjectOptions)             // print each bed's daily biomass, as CSV
 
@@ -73,16 +73,16 @@ fn complain(exit: Exit, message: Str) -> u8 {
 
 fn run(command: Command, made: cli.File?) -> Answer {
   match command {
-    :plan(shore, options) => run_plan(load_shore(shore, made), options)
+    :plan(shore, options, crew) => run_plan(load_shore(shore, made), options, load_crew(crew))
     :check(shore, plan, crew) =>
       run_check(load_shore(shore, made), load_plan(plan), load_crew(crew))
     :project(shore, options) => run_project(load_shore(shore, made), options)
   }
 }
 
-fn run_plan(shore: Shore, options: PlanOptions) -> Answer {
+fn run_plan(shore: Shore, options: PlanOptions, crew: Crew) -> Answer {
   first_day = options.from else default_first_day(shore, options.through)
-  request = Request { target: options.target, first_day, last_day: options.through }
+  request = Request { target: options.target, first_day, last_day: options.through, crew }
   proposal = propose(shore, request) catch e { fail BadInput { message: e.text() } }
   outcome = report.outcome(proposal, request)
   exit: Exit = if proposal.shortfall == 0 { :done } else { :short_or_refused }

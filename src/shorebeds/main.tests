@@ -412,7 +412,7 @@ test "check takes either of the crew's limits alone" with scenarios {
   })
 }
 
-const crew_commands = ["check pair plan"]
+const crew_commands = ["plan pair --target 100 --through 2027-03-01", "check pair plan"]
 
 test "working days that overlap, run backward or can't be read are refused" with scenarios {
   command = each(crew_commands)
@@ -428,5 +428,140 @@ test "working days that overlap, run backward or can't be read are refused" with
     expect run_command("{command} --days days") == refusal("days: {message}")
     expect run_command("{command} --days missing") == refusal("missing: no such file or folder")
     expect run_command("{command} --min-cut=-1").exit_code == 2
+  })
+}
+
+test "plan keeps to a day's capacity, and says what the working days held back" with scenarios {
+  with_uneven_pair(() => {
+    write_days("2027-03-02,2027-03-02,400")
+    expect run_command("plan pair --days days --target 1000 --through 2027-03-03")
+      == CommandResult {
+        exit_code: 1,
+        stdout: """
+          date        bed        kg
+          2027-03-02  east  400.000
+
+          Short by 600.000 kg: 400.000 of 1000.000 kg by 2027-03-03, in 1 cut.
+          Full working days: 1 of 1.
+
+          bed   held back by          days  up to kg
+          east  no work that day         2   500.000
+          east  its own recovery         1   110.000
+          east  the day's capacity       1   110.000
+          west  no work that day         2   320.000
+          west  the recovery of east     1   310.000
+          west  the day's capacity       1   310.000
+
+          """,
+      }
+  })
+}
+
+test "only the requested dates count as working days, with --csv too" with scenarios {
+  with_uneven_pair(() => {
+    write_days("2027-03-04,9999-12-31,99\n2027-03-03,2027-03-03,0\n0000-01-01,2027-03-02,600")
+    asked = "--target 2000 --from 2027-03-02 --through 2027-03-05 --csv"
+    printed = run_command("plan pair --days days --min-cut 100 {asked}")
+    expect printed.stdout == "date,bed,kg\n2027-03-02,east,510.000\n"
+    expect printed.stderr.lines()[1] == "Full working days: 3 of 3."
+    expect run_command("plan pair --days days {asked}").stderr.lines()[1]
+      == "Full working days: 0 of 3."
+  })
+}
+
+test "plan has no cuts while the beds or the target have less than the smallest cut"
+    with scenarios {
+  with_uneven_pair(() => {
+    expect run_command("plan pair --min-cut 520 --target 1000 --through 2027-03-02")
+      == CommandResult {
+        exit_code: 1,
+        stdout: """
+          date  bed  kg
+
+          Short by 1000.000 kg: 0.000 of 1000.000 kg by 2027-03-02, in 0 cuts.
+
+          bed   held back by      days  up to kg
+          east  the smallest cut     2   510.000
+          west  the smallest cut     2   310.000
+
+          """,
+      }
+
+    expect run_command("plan pair --min-cut 520 --target 1000 --through 2027-03-03 --csv").stdout
+      == "date,bed,kg\n2027-03-03,east,520.000\n"
+    expect run_command("plan pair --min-cut 100 --target 99.999 --through 2027-03-01")
+      == CommandResult {
+        exit_code: 1,
+        stdout: """
+          date  bed  kg
+
+          Short by 99.999 kg: 0.000 of 99.999 kg by 2027-03-01, in 0 cuts.
+
+          bed   held back by      days  up to kg
+          east  the smallest cut     1   500.000
+          west  the smallest cut     1   300.000
+
+          """,
+      }
+  })
+}
+
+// Returns the rows of a plan that meets its target, and that the check passes with the same
+// options.
+fn workable_plan(shore: Str, options: Str, asked: Str) -> List<Text> {
+  planned = run_command("plan {shore} {options} {asked} --csv")
+  expect planned.exit_code == 0 and planned.stderr.lines().size == 1
+  write_file("plan", planned.stdout)
+  expect run_command("check {shore} plan {options}").exit_code == 0
+  planned.stdout.lines()[1..].map(row => Text(row))
+}
+
+test "plan shares the target between two cuts, so that neither is too small" with scenarios {
+  with_uneven_pair(() => {
+    expect workable_plan("apart", "--min-cut 100", "--target 550 --through 2027-03-01")
+      == ["2027-03-01,east,450.000", "2027-03-01,west,100.000"]
+  })
+}
+
+test "a made cut closes working days, and isn't held to the crew's limits" with scenarios {
+  with_uneven_pair(() => {
+    write_cuts("made", "2027-03-05,east,400")
+    write_days("2027-03-10,2027-03-16,450")
+    options = "--made made --days days --min-cut 450"
+    expect workable_plan("pair", options, "--target 450 --through 2027-03-16")
+      == ["2027-03-16,west,450.000"]
+  })
+}
+
+test "plan spreads a large target over three spells of work" with scenarios {
+  beds = List.filled_by(20, at => """
+    \{"name": "b{at}", "neighbors": [{if at > 0 { "\"b{at - 1}\"" } else { "" }}], "biomass": 1000,
+     "floor": 500, "recovery_days": 10, "curve": "k"}
+    """)
+
+  with_tool(() => {
+    write_file("row", "{pair_json.cut_text(`"beds"`).0} \"beds\": [{beds.join(", ")}]}")
+    write_days("2027-03-01,2027-03-05,1000\n2027-03-15,2027-03-19,1000\n2027-03-29,2027-04-02,1000")
+    _ = workable_plan("row", "--days days --min-cut 200", "--target 12000 --through 2027-04-02")
+  })
+}
+
+test "working days with only a header leave no day to work" with scenarios {
+  with_uneven_pair(() => {
+    write_file("days", "from,through,kg\n")
+    expect run_command("plan pair --days days --target 100 --through 2027-03-01") == CommandResult {
+      exit_code: 1,
+      stdout: """
+        date  bed  kg
+
+        Short by 100.000 kg: 0.000 of 100.000 kg by 2027-03-01, in 0 cuts.
+        Full working days: 0 of 0.
+
+        bed   held back by      days  up to kg
+        east  no work that day     1   500.000
+        west  no work that day     1   300.000
+
+        """,
+    }
   })
 }

@@ -18,7 +18,9 @@ pub fn outcome(proposal: Proposal, request: Request) -> Text {
     row([limit.bed, limit.cause.text(), "{limit.days}", "{limit.withheld}"])
   })
 
-  "Short by {proposal.shortfall} kg: {proposal.harvest} of {request.target} kg by {request.last_day}, in {cuts}.\n\n"
+  full_days =
+    proposal.days.map(days => "Full working days: {days.full} of {days.working}.\n") else ""
+  "Short by {proposal.shortfall} kg: {proposal.harvest} of {request.target} kg by {request.last_day}, in {cuts}.\n{full_days}\n"
     + tabulate(["bed", "held back by", "days", "up to kg"], rows, [:left, :left, :right, :right])
 }
 
