@@ -1,5 +1,6 @@
 // Tries many rotations, and keeps the best. It may miss a plan that would reach the target.
 import time { days_between }
+import ./crew { Crew }
 import ./cuts { Cut, is_light_enough }
 import ./load { Load }
 import ./openings { deepen_last_cuts, fill_openings }
@@ -22,6 +23,37 @@ spec fn is_in_time(shore: Shore, request: Request) -> Bool {
 // Returns the cuts by date.
 pub fn best_cuts(shore: Shore, request: Request) -> List<Cut> {
   require shore.surveyed_on <= request.first_day <= request.last_day
+
+  cuts = direct_cuts(shore, request)
+  is_nearly_met = 0 < request.target - total(cuts) < request.crew.smallest_cut
+  if is_nearly_met and shared_cuts(shore, request) is some(shared) { shared } else { cuts }
+}
+
+// Plans for all that there is, and shares the target between the heaviest of those cuts. Returns
+// none unless that meets it.
+fn shared_cuts(shore: Shore, request: Request) -> List<Cut>? {
+  proved require is_in_time(shore, request) and request.crew.smallest_cut > 0
+
+  most_cuts = request.target.units / request.crew.smallest_cut.units
+  if most_cuts == 0 { return none }
+
+  // If that would take too many cuts, it tries again with only those that pull their weight.
+  even_share = Kg.units(request.target.units.ceil_div(most_cuts))
+  for smallest_cut in [request.crew.smallest_cut, even_share] {
+    for_all = Request { ..request, target: max_weight, crew: Crew { ..request.crew, smallest_cut } }
+    all = direct_cuts(shore, for_all)
+    shared = up_to_target(shore, request, all.sorted_by(cut => -cut.kg))
+    if shared is some(cuts) and total(cuts) == request.target { return shared }
+    if all.size <= most_cuts { break }
+  }
+
+  none
+}
+
+// Cuts until the target is met, or no more can be added.
+fn direct_cuts(shore: Shore, request: Request) -> List<Cut> {
+  proved require is_in_time(shore, request)
+  claim if succeeds { is_light_enough(result) }
 
   var cuts = cuts_in_rounds(shore, request)
   if total(cuts) == request.target { return cuts }

@@ -1,5 +1,5 @@
 import ./curve { Curve }
-import ./samples { bed, cut, day, request, season, shore_of, steady }
+import ./samples { bed, crew_of, cut, day, request, season, shore_of, spell, steady }
 import ./shore { Bed }
 import ./worlds { Few, SmallBed, small_shore }
 
@@ -69,4 +69,49 @@ test "a rich bed gives way to two neighbors that together have more" {
   shore =
     shore_of([bed("left"), Bed { ..bed("middle", ["left", "right"]), biomass: 550 }, bed("right")])
   expect best_cuts(shore, request(200, 0, 0)) == [cut(0, "left", 100), cut(0, "right", 100)]
+}
+
+test "cuts on different days share the target, rather than leave less than the smallest cut" {
+  crew = crew_of([spell(0, 1, 100)], 40)
+  expect best_cuts(shore_of([bed("a"), bed("b")]), request(110, 0, 1, crew)).map(each => each.kg)
+    == [70, 40]
+}
+
+test "a bed's own cuts share the target" {
+  crew = crew_of([spell(0, 0, 100), spell(50, 50, 100)], 40)
+  expect best_cuts(shore_of([bed("a")]), request(110, 0, 50, crew))
+    == [cut(0, "a", 70), cut(50, "a", 40)]
+}
+
+test "a plan stays short if any more cuts would go over the target" {
+  asked = request(119, 0, 0, Crew { smallest_cut: 60 })
+  expect best_cuts(shore_of([bed("a"), bed("b")]), asked) == [cut(0, "a", 100)]
+}
+
+test "the target isn't shared if a lighter cut would leave too little for a later one" {
+  // A bed of 400 kg gains 100 kg overnight, and one of 410 kg or more loses as much.
+  curve = Curve([400, 410, 1000], [season("01-01", [100, -100, -100])])
+  shore = shore_of([Bed { ..bed("a"), recovery_days: 0, curve }])
+  expect best_cuts(shore, request(110, 0, 1, Crew { smallest_cut: 40 })) == [cut(0, "a", 100)]
+}
+
+type Grams = Int where 0 <= it <= 200_000
+
+// With no growth, and a day's room for each bed, the heaviest beds say what can be met.
+test "beds that are apart meet any target that they could share, a day each" (
+  spares: [Few; 4],
+  smallest: Few,
+  grams: Grams,
+) {
+  beds = List.filled_by(4, at => Bed {
+    ..bed("b{at}"),
+    biomass: Weight(400 + 5 * spares[at]),
+    curve: steady(0),
+  })
+
+  (target, least) = (Kg.units(grams), Kg(3 * smallest))
+  offers = beds.map(each => each.biomass - 400).filter(kg => kg >= least).sorted().reversed()
+  can_share = any n in 0..=offers.size { least * n <= target <= offers[..n].sum() }
+  cuts = best_cuts(shore_of(beds), request(target, 0, 3, crew_of([spell(0, 3, 40)], least)))
+  expect (cuts.sum(each => each.kg) == target) == can_share
 }
