@@ -6,7 +6,7 @@ import ./curve { Curve }
 import ./planner { propose }
 import ./projection { project }
 import ./safety { check_plan }
-import ./samples { bed, cut, day, request, season, shore_of, steady }
+import ./samples { bed, crew_of, cut, day, request, season, shore_of, spell, steady }
 import ./shore { Bed, Shore }
 import ./weight { Growth, Weight, max_weight }
 import ./worlds { Few, SmallBed, small_shore }
@@ -77,6 +77,42 @@ test "no sample coast needs more cuts for a target than it used to" {
   seed = each(0..20)
   proposal = propose(sample_coast(u64(seed)), request(5000, 0, 244))
   expect proposal.shortfall == 0 and proposal.cuts.size <= cuts_for_five_tonnes[seed]
+}
+
+// Five working days in each fortnight, with the most capacity in the middle of each spell.
+fn tidal_crew(seed: Int) -> Crew {
+  spells = List.filled_by(90, n => {
+    today = n / 5 * 14 + n % 5
+    spell(today, today, Weight((60 + 40 * seed) * (3 - (n % 5 - 2).abs())))
+  })
+
+  crew_of(spells, Weight(seed % 3 * 100))
+}
+
+// What the planner takes from the first sample coasts in a season, with such a crew.
+const tidal_harvests: List<Weight> = [
+  3893.043, 5037.164, 6009.312, 6172.440, 8792.459, 9747.076, 8817.064, 8625.458, 9431.625,
+  9136.352, 15564.840, 9641.822, 9350.886, 9394.489, 7924.901, 10738.498, 10084.097, 11377.249,
+  12066.067, 8233.468,
+]
+
+test "no sample coast yields less to a crew than it used to" {
+  seed = each(0..20)
+  proposal = propose(sample_coast(u64(seed)), request(max_weight, 0, 244, tidal_crew(seed)))
+  expect proposal.harvest >= tidal_harvests[seed]
+}
+
+test "a capacity that's never reached costs no harvest" {
+  seed = each(0..10)
+  asked = request(max_weight, 0, 244, crew_of([spell(0, 244, 1_000_000)]))
+  expect propose(sample_coast(u64(seed)), asked).harvest >= season_harvests[seed]
+}
+
+test "a crew meets any whole number of tonnes that it could take from a sample coast" {
+  seed = each(0..6)
+  tonnes = each(1..tidal_harvests[seed].to_int(:floor) / 1000 + 1)
+  asked = request(Weight(tonnes * 1000), 0, 244, tidal_crew(seed))
+  expect propose(sample_coast(u64(seed)), asked).shortfall == 0
 }
 
 test "a plan takes at least what one cut could, on its first day or its last" (

@@ -4,9 +4,10 @@ import ./request { Request }
 import ./weight { Weight, max_weight }
 import ./workload { Workload }
 
-// What the crew can land on this day, and on all of the later ones together. A day that can't take
-// the smallest cut has no room, and one with no limit has all that a plan could take.
-pub data Room { date: Date, today: Weight, later: Weight = 0 }
+// What the crew can land on this day, on all of the later ones together, and on the best of those.
+// A day that can't take the smallest cut has no room, and one with no limit has all that a plan
+// could take.
+pub data Room { date: Date, today: Weight, later: Weight = 0, best_later: Weight = 0 }
 
 pub fn rooms_for(request: Request) -> List<Room> {
   claim never panics
@@ -28,10 +29,12 @@ pub fn occupy(edit rooms: List<Room>, request: Request, workload: Workload) {
 }
 
 fn look_ahead(edit rooms: List<Room>, smallest_cut: Weight) {
-  var later: Weight = 0
+  var later: Weight = 0, best_later: Weight = 0
   for edit room in reverse rooms {
     if room.today < smallest_cut { room.today = 0 }
     room.later = later
+    room.best_later = best_later
     later = min(later + room.today, max_weight)
+    best_later = max(best_later, room.today)
   }
 }

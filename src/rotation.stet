@@ -15,20 +15,27 @@ pub data Rotation {
   spacing: Size = 1,
   depth: Depth = :to_floor,
   priority: Priority = :richest,
+  pace: Pace = :eager,
 } where spacing > 0
 
 // A gentle cut leaves a bed at the level where it regrows fastest, if that's above its floor. Each
 // bed's last cut still goes down to the floor, if the target needs it.
 pub type Depth = to_floor | gentle
 
-// Which bed goes first in a round: the one with the most to cut, or the one that closes the least
-// of its neighbors' harvest for what it gives.
-pub type Priority = richest | least_blocking
+// Which bed goes first in a round: the one with the most to cut, the one that closes the least of
+// its neighbors' harvest for what it gives, or the richest of those that the day's room would hold
+// back least.
+pub type Priority = richest | least_blocking | best_fit
+
+// An eager rotation fills each day of a round, and starts one early if the later days couldn't land
+// it. A patient one keeps to its dates, and spends no recovery on a cut that a later day has more
+// room for. Where the room does hold a cut back, it leaves the bed enough for another.
+pub type Pace = eager | patient
 
 data OpenBed { at: Size, kg: Weight, blocking: F64 = 0.0 }
 
 // Returns the positions of the beds that have something available.
-fn Priority.order(self, shore: Shore, available: [Weight]) -> List<Size> {
+fn Priority.order(self, shore: Shore, available: [Weight], room: Weight) -> List<Size> {
   require available.size == shore.beds.size
   claim every at in result { at < available.size }
 
@@ -40,6 +47,7 @@ fn Priority.order(self, shore: Shore, available: [Weight]) -> List<Size> {
   }
 
   open.sort_by(bed => -bed.kg)
+  if self is :best_fit { open.sort_by(bed => max(bed.kg - room, 0)) }
   if self is :least_blocking {
     // A bed's harvest is only lost once, however many of its neighbors are cut, so they share it.
     shares = List.filled_by(available.size, at => {
@@ -92,8 +100,11 @@ pub fn Rotation.follow(
 
     // There's always a round on the last day with room, to take what has grown since the one
     // before.
-    is_in_round = is_in_round or @starts_round(days_in) or is_last_day or harvest.is_pressed(room)
-    if is_in_round and room.today > 0 { is_in_round = harvest.cut_round(room, @priority) }
+    is_in_round = is_in_round
+      or @starts_round(days_in)
+      or is_last_day
+      or (@pace is :eager and harvest.is_pressed(room))
+    if is_in_round and room.today > 0 { is_in_round = harvest.cut_round(room, @priority, @pace) }
     if is_last_day { break }
     harvest.grow(room.date)
   }
@@ -180,30 +191,46 @@ fn Harvest.is_pressed(self, room: Room) -> Bool {
 
 // Cuts the open beds, in order of priority, as far as the day has room. Each cut closes its
 // neighbors. Returns whether the round has to go on another day.
-fn Harvest.cut_round(edit self, room: Room, priority: Priority) -> Bool {
+fn Harvest.cut_round(edit self, room: Room, priority: Priority, pace: Pace) -> Bool {
   today = room.date.day_number()
   available = List.filled_by(@biomass.size, at => @available(at, today))
-  var load = Load(min(room.today, @wanted), @smallest_cut), chosen = List<Size>()
-  for at in priority.order(@shore, available) {
+  var load = Load(min(room.today, @wanted), @smallest_cut), chosen = List<OpenBed>()
+  var has_waiting = false
+  for at in priority.order(@shore, available, load.limit) {
     if not load.has_room() { break }
     kg = @available(at, today)
     if kg == 0 { continue }
-    load.add(kg)
-    chosen.push(at)
+    offer = if pace is :patient { @patient_offer(kg, load.left, room) } else { kg }
+    if offer == 0 {
+      has_waiting = true
+      continue
+    }
+
+    load.add(offer)
+    chosen.push(OpenBed { at, kg })
     @close_around(at, room.date)
   }
 
   @cut_load(room, chosen, load)
-  not load.has_room()
+  has_waiting or not load.has_room()
 }
 
-// Each chosen bed has offered the load all that it has above what it keeps.
-fn Harvest.cut_load(edit self, room: Room, chosen: [Size], load: Load) {
+// How much of a bed's available weight to put up for what's left of today's load.
+fn Harvest.patient_offer(self, kg: Weight, left: Weight, room: Room) -> Weight {
+  if @wanted <= room.today or room.later == 0 { return kg }
+  if left < min(kg, room.best_later) { return 0 }
+
+  would_leave_a_scrap = 0 < kg - left < @smallest_cut
+  if would_leave_a_scrap and kg >= @smallest_cut * 2 { kg - @smallest_cut } else { kg }
+}
+
+fn Harvest.cut_load(edit self, room: Room, chosen: [OpenBed], load: Load) {
   shares = load.shares()
   @unused.push(room.today - shares.sum())
-  for n, at in chosen {
+  for n, bed in chosen {
+    at = bed.at
     @cuts.push(Cut { date: room.date, bed: @shore.beds[at].name, kg: shares[n] })
-    @biomass[at] = @keep[at] + (load.offers[n] - shares[n])
+    @biomass[at] = @keep[at] + (bed.kg - shares[n])
     @wanted -= shares[n]
     @last_cuts[at] = LastCut {
       position: @cuts.size - 1,

@@ -54,3 +54,24 @@ test "a bed waits until it has the smallest cut, and a day's cuts make way for i
   expect Rotation {}.cuts_for(shore_of([bed("a"), bed("b")]), asked)
     == [cut(0, "a", 70), cut(0, "b", 40)]
 }
+
+test "a patient rotation leaves a bed for a day that has more room for it" {
+  shore = shore_of([bed("a"), Bed { ..bed("b"), biomass: 420 }])
+  asked = request(999, 0, 2, crew_of([spell(0, 0, 30), spell(2, 2, 200)]))
+  expect Rotation {}.cuts_for(shore, asked) == [cut(0, "a", 30), cut(2, "b", 22)]
+  expect Rotation { pace: :patient }.cuts_for(shore, asked) == [cut(0, "b", 20), cut(2, "a", 102)]
+}
+
+test "a patient rotation leaves a held-back bed enough for another cut" {
+  shore = shore_of([Bed { ..bed("a"), recovery_days: 0 }])
+  asked = request(999, 0, 1, crew_of([spell(0, 1, 90)], 30))
+  expect Rotation {}.cuts_for(shore, asked) == [cut(0, "a", 90)]
+  expect Rotation { pace: :patient }.cuts_for(shore, asked) == [cut(0, "a", 70), cut(1, "a", 31)]
+}
+
+test "the best fit saves a rich bed for a day that can land it" {
+  shore = shore_of([bed("a"), Bed { ..bed("b"), biomass: 600 }])
+  asked = request(999, 0, 1, crew_of([spell(0, 0, 100), spell(1, 1, 300)]))
+  expect Rotation { priority: :best_fit }.cuts_for(shore, asked)
+    == [cut(0, "a", 100), cut(1, "b", 201)]
+}

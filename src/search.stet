@@ -7,7 +7,7 @@ import ./openings { deepen_last_cuts, fill_openings }
 import ./projection { project_bed }
 import ./request { Request }
 import ./rooms { Room, occupy, rooms_for }
-import ./rotation { Depth, Priority, Rotation, starting_biomass }
+import ./rotation { Depth, Pace, Priority, Rotation, starting_biomass }
 import ./safety { check_plan }
 import ./shore { Shore }
 import ./weight { Kg, Weight, max_weight }
@@ -150,14 +150,25 @@ fn rotations(shore: Shore, request: Request) -> List<Rotation> {
     delays.push((days - 1) % spacing)  // With this one, the last day is a regular round.
     for delay in delays {
       for depth in Depth.all {
-        for priority in Priority.all {
-          rotations.push_unique(Rotation { delay, spacing, depth, priority })
+        for (priority, pace) in styles(request, spacing) {
+          rotations.push_unique(Rotation { delay, spacing, depth, priority, pace })
         }
       }
     }
   }
 
   rotations
+}
+
+// The last three only matter where a day's room runs out. Trying them at every spacing would double
+// the time, for next to no more harvest.
+fn styles(request: Request, spacing: Int) -> List<(Priority, Pace)> {
+  var styles: List<(Priority, Pace)> = [(:richest, :eager), (:least_blocking, :eager)]
+  if request.crew.days is not none and spacing == 1 {
+    styles += [(:best_fit, :eager), (:richest, :patient), (:best_fit, :patient)]
+  }
+
+  styles
 }
 
 // Daily rounds cut each bed as soon as it opens, but can keep one closed for good while its
