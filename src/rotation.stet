@@ -95,15 +95,12 @@ pub fn Rotation.follow(
   var harvest = Harvest(shore, biomass, request, @depth), is_in_round = false
   for days_in, room in rooms {
     if harvest.wanted == 0 or harvest.wanted < harvest.smallest_cut { break }
-    is_last_day = room.later == 0
-    if is_last_day { harvest.keep = floors(shore) }
 
-    // There's always a round on the last day with room, to take what has grown since the one
-    // before.
-    is_in_round = is_in_round
-      or @starts_round(days_in)
-      or is_last_day
-      or (@pace is :eager and harvest.is_pressed(room))
+    // There's always a closing round, to take what has grown since the one before.
+    is_last_day = room.later == 0
+    is_closing = is_last_day or (@pace is :eager and harvest.is_pressed(room))
+    if is_closing { harvest.keep = floors(shore) }
+    is_in_round = is_in_round or is_closing or @starts_round(days_in)
     if is_in_round and room.today > 0 { is_in_round = harvest.cut_round(room, @priority, @pace) }
     if is_last_day { break }
     harvest.grow(room.date)
@@ -182,8 +179,9 @@ fn Harvest.is_pressed(self, room: Room) -> Bool {
   if @wanted <= room.later { return false }
 
   var left = room.later
-  for at in 0..@biomass.size {
-    left = Weight.of(left - @available(at, room.date.day_number())) else return true
+  for at, bed in @shore.beds {
+    if @opens_on[at] > room.date.day_number() { continue }
+    left = Weight.of(left - max(@biomass[at] - bed.floor, 0)) else return true
   }
 
   false

@@ -75,3 +75,11 @@ test "the best fit saves a rich bed for a day that can land it" {
   expect Rotation { priority: :best_fit }.cuts_for(shore, asked)
     == [cut(0, "a", 100), cut(1, "b", 201)]
 }
+
+test "gentle cuts go down to the floor as soon as the days that are left need it" {
+  curve = Curve([100, 500, 1000], [season("01-01", [0, 1, 1])])
+  beds = ["a", "b"][..].map(name => Bed { ..bed(name), floor: 100, recovery_days: 0, curve })
+  asked = request(999, 0, 3, crew_of([spell(0, 2, 401), spell(3, 3, 402)]))
+  expect Rotation { depth: :gentle }.cuts_for(shore_of(beds), asked)
+    == [cut(1, "a", 1), cut(1, "b", 1), cut(2, "a", 401), cut(3, "b", 402)]
+}
