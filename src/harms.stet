@@ -3,14 +3,14 @@
 import time { Date, days_between }
 import ./curve { Curve }
 import ./cuts { Cut, cuts_of, fits_shore, is_bed_after }
-import ./limits { Cause, has_time_to_recover, holds_back, is_open }
+import ./limits { Cause, has_time_to_recover, holds_back, is_open, left_on }
 import ./openings { is_closed }
-import ./projection { standing }
+import ./projection { standing, taken_exactly }
 import ./request { Request }
 import ./safety { has_recovered, is_in_recovery, is_safe, is_safe_cut }
 import ./shore { Bed, Shore, are_neighbors }
 import ./weight { Growth, Weight }
-import ./workload { is_workable, is_workable_cut }
+import ./workload { is_full, is_workable, is_workable_cut }
 
 pub proof fn neighbors_get_their_rest(
   shore: Shore,
@@ -179,23 +179,48 @@ pub proof fn a_closed_shore_yields_nothing(
   require every cut in cuts { dates.has(cut.date) }
   claim every cut in cuts { cut.kg == 0 }
 
-  // The earliest cut that takes anything meets the bed just as an uncut shore would have it.
-  if cuts.find_min_by(cut => (cut.kg == 0, cut.date.day_number())) is some(at) and cuts[at].kg > 0 {
-    first = cuts[at]
-    if shore.beds.first_where(bed => bed.name == first.bed) is some(bed) {
-      own = cuts_of(cuts, bed.name)
-      prove every cut in own {
-        cut.kg == 0 or cut.date.day_number() >= first.date.day_number()
-      }
+  if earliest_taking(cuts) is some(first) {
+    a_first_cut_finds_an_opening(shore, request, cuts, first)
+  }
+}
 
-      empty_cuts_change_nothing(bed, shore.surveyed_on, own, first.date.day_number())
-      the_floor_is_left_standing(shore, cuts, bed, first)
-      prove own.has(first)
-      if own.find(first) is some(i) {
-        prove is_safe_cut(shore, cuts, bed, i)
-        prove is_workable_cut(request.crew, cuts, first)
-        prove every cause: Cause { not holds_back(shore, request, [], bed, cause, first.date) }
-      }
+spec fn earliest_taking(cuts: [Cut]) -> Cut? {
+  claim if result is some(first) { cuts.has(first) and first.kg > 0 }
+  claim every cut in cuts {
+    cut.kg == 0 or (result is some(first) and first.date.day_number() <= cut.date.day_number())
+  }
+
+  last = try cuts.last()
+  before = earliest_taking(cuts[..cuts.size - 1])
+  is_beaten = before is some(first) and first.date.day_number() <= last.date.day_number()
+  if last.kg == 0 or is_beaten { before } else { last }
+}
+
+// The earliest cut that takes anything meets the bed just as an uncut shore would have it.
+proof fn a_first_cut_finds_an_opening(shore: Shore, request: Request, cuts: [Cut], first: Cut) {
+  require fits_shore(shore, cuts), is_allowed(shore, request, cuts), cuts.has(first), first.kg > 0
+  require every cut in cuts {
+    cut.kg == 0 or first.date.day_number() <= cut.date.day_number()
+  }
+
+  claim any bed in shore.beds {
+    every cause: Cause { not holds_back(shore, request, [], bed, cause, first.date) }
+  }
+
+  if shore.beds.first_where(bed => bed.name == first.bed) is some(bed) {
+    own = cuts_of(cuts, bed.name)
+    empty_cuts_change_nothing(bed, shore.surveyed_on, own, first.date.day_number())
+    the_floor_is_left_standing(shore, cuts, bed, first)
+    prove left_on(shore, [], bed, first.date) - bed.floor >= first.kg
+    prove is_workable_cut(request.crew, cuts, first)
+    prove first.kg <= taken_exactly(cuts, first.date)
+    prove first.kg <= request.target
+    prove request.crew.works_on(first.date) and not is_full(request.crew, [], first.date)
+    prove own.has(first)
+    if own.find(first) is some(i) {
+      prove is_safe_cut(shore, cuts, bed, i)
+      prove is_open(shore, [], bed, first.date)
+      prove every cause: Cause { not holds_back(shore, request, [], bed, cause, first.date) }
     }
   }
 }

@@ -6,7 +6,7 @@ import ./projection { project_bed }
 import ./request { Request }
 import ./rooms { Room }
 import ./shore { Shore }
-import ./weight { Kg, Weight }
+import ./weight { Kg, Weight, max_weight }
 
 // Rounds begin `delay` days after the request's first day, and come every `spacing` days. A
 // round that the crew can't finish goes on over the next working days.
@@ -195,6 +195,8 @@ fn Harvest.cut_round(edit self, room: Room, priority: Priority, pace: Pace) -> B
   var load = Load(min(room.today, @wanted), @smallest_cut), chosen = List<OpenBed>()
   var has_waiting = false
   for at in priority.order(@shore, available, load.limit) {
+    invariant load.limit <= min(room.today, @wanted) and are_offers_of(chosen, load, @keep)
+
     if not load.has_room() { break }
     kg = @available(at, today)
     if kg == 0 { continue }
@@ -222,10 +224,21 @@ fn Harvest.patient_offer(self, kg: Weight, left: Weight, room: Room) -> Weight {
   if would_leave_a_scrap and kg >= @smallest_cut * 2 { kg - @smallest_cut } else { kg }
 }
 
+// Whether each of the load's offers is from a chosen bed that has that much above what it keeps.
+spec fn are_offers_of(chosen: [OpenBed], load: Load, keep: [Weight]) -> Bool {
+  chosen.size == load.offers.size and every n, bed in chosen {
+    bed.at < keep.size and load.offers[n] <= bed.kg and keep[bed.at] + bed.kg <= max_weight
+  }
+}
+
 fn Harvest.cut_load(edit self, room: Room, chosen: [OpenBed], load: Load) {
+  proved require load.limit <= min(room.today, @wanted) and are_offers_of(chosen, load, @keep)
+
   shares = load.shares()
   @unused.push(room.today - shares.sum())
   for n, bed in chosen {
+    invariant shares[n..].sum() <= @wanted
+
     at = bed.at
     @cuts.push(Cut { date: room.date, bed: @shore.beds[at].name, kg: shares[n] })
     @biomass[at] = @keep[at] + (bed.kg - shares[n])

@@ -96,12 +96,35 @@ pub fn check_plan(shore: Shore, cuts: [Cut], crew: Crew) -> List<Breach> {
   workload = Workload(cuts)
   var breaches = List<Breach>()
   for at in 0..shore.beds.size {
-    breaches += check_bed(shore, by_bed, at, proof_only(cuts))
-    breaches += check_work(crew, workload, by_bed[at], proof_only(cuts))
+    invariant has_unsafe(breaches)
+      == not every done in 0..at { is_safe_bed(shore, cuts, shore.beds[done]) }
+    invariant breaches.is_empty() == every done in 0..at {
+      is_safe_bed(shore, cuts, shore.beds[done]) and are_workable(crew, cuts, by_bed[done])
+    }
+
+    unsafe = check_bed(shore, by_bed, at, proof_only(cuts))
+    unworkable = check_work(crew, workload, by_bed[at], proof_only(cuts))
+    prove unsafe.is_empty() or unsafe[0].problem.is_unsafe()
+    prove has_unsafe(unsafe) == not is_safe_bed(shore, cuts, shore.beds[at])
+    prove has_unsafe(breaches + unsafe + unworkable) == (has_unsafe(breaches) or has_unsafe(unsafe))
+    breaches += unsafe + unworkable
   }
 
+  prove every cut in cuts {
+    any own in by_bed { own.has(cut) }
+  }
+
+  prove is_workable(crew, cuts) == every own in by_bed { are_workable(crew, cuts, own) }
   breaches.sort_by(breach => breach.cut.date)
   breaches
+}
+
+spec fn is_safe_bed(shore: Shore, cuts: [Cut], bed: Bed) -> Bool {
+  every i in 0..cuts_of(cuts, bed.name).size { is_safe_cut(shore, cuts, bed, i) }
+}
+
+spec fn are_workable(crew: Crew, cuts: [Cut], own_cuts: [Cut]) -> Bool {
+  every cut in own_cuts { is_workable_cut(crew, cuts, cut) }
 }
 
 spec fn has_unsafe(breaches: [Breach]) -> Bool {
@@ -115,7 +138,7 @@ fn check_work(
   cuts: ProofOnly<[Cut]>,
 ) -> List<Breach> {
   proved require is_workload_of(cuts, workload)
-  claim result.is_empty() == every cut in own_cuts { is_workable_cut(crew, cuts, cut) }
+  claim result.is_empty() == are_workable(crew, cuts, own_cuts)
   claim not has_unsafe(result)
 
   var breaches = List<Breach>()

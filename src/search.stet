@@ -97,13 +97,15 @@ fn up_to_target(shore: Shore, request: Request, cuts: [Cut]) -> List<Cut>? {
   claim if succeeds and result is some(kept) { is_light_enough(kept) }
 
   var load = Load(request.target, request.crew.smallest_cut)
-  for cut in cuts {
+  for done, cut in cuts {
+    invariant load.offers.size == done
+
     if not load.has_room() { break }
     load.add(cut.kg)
   }
 
-  shares = load.shares()
-  var kept = List.filled_by(shares.size, at => Cut { ..cuts[at], kg: shares[at] })
+  var kept = List<Cut>()
+  for at, kg in load.shares() { kept.push(Cut { ..cuts[at], kg }) }
   kept.sort_by(cut => cut.date)
   if check_plan(shore, kept, request.crew).is_empty() { kept } else { none }
 }
