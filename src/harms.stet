@@ -1,6 +1,7 @@
 // What a safe plan can never do to a shore, and what a curve can never promise, stated without the
 // words that define `is_safe` and the interpolation.
 import time { Date, days_between }
+import ./crew { Crew, Spell }
 import ./curve { Curve }
 import ./cuts { Cut, cuts_of, fits_shore, is_bed_after }
 import ./limits { Cause, has_time_to_recover, holds_back, is_open, left_on }
@@ -85,6 +86,37 @@ pub proof fn a_made_cut_closes_the_same_days(
   require is_bed_after(after, before, made)
   claim has_recovered(after, own, date, none)
     == has_recovered(before, cuts_of(made, before.name) + own, date, none)
+}
+
+// These three go by the rows that the working days were made from.
+pub proof fn the_crew_only_goes_out_when_it_can(crew: Crew, rows: [Spell], cuts: [Cut], cut: Cut) {
+  require crew.days is some(days) and is_permutation(days.spells, rows)
+  require is_workable(crew, cuts), cuts.has(cut)
+  claim any row in rows { row.from <= cut.date <= row.through and row.kg > 0 }
+  claim cut.kg >= crew.smallest_cut
+}
+
+pub proof fn no_day_lands_too_much(crew: Crew, rows: [Spell], cuts: [Cut], row: Spell, date: Date) {
+  require crew.days is some(days) and is_permutation(days.spells, rows)
+  require is_workable(crew, cuts), rows.has(row), row.from <= date <= row.through
+  claim cuts.filter(cut => cut.date == date).sum(cut => cut.kg) <= row.kg
+
+  prove crew.capacity_on(date) == row.kg
+  prove cuts.filter(cut => cut.date == date).sum(cut => cut.kg) == taken_exactly(cuts, date)
+}
+
+pub proof fn nothing_else_is_asked(crew: Crew, rows: [Spell], cuts: [Cut]) {
+  require if crew.days is some(days) { is_permutation(days.spells, rows) }
+  require every cut in cuts {
+    cut.kg >= crew.smallest_cut
+      and (crew.days is none or any row in rows {
+        row.from <= cut.date <= row.through
+          and row.kg > 0
+          and taken_exactly(cuts, cut.date) <= row.kg
+      })
+  }
+
+  claim is_workable(crew, cuts)
 }
 
 // Whether a plan is safe, keeps to the crew's limits and stays within the target.
