@@ -1,5 +1,9 @@
-// Uses the library without any files: plans two beds, checks a plan made by hand, and replans.
-import shorebeds { Bed, Curve, Cut, Request, Season, Shore, TimeOfYear, check_plan, propose }
+// Uses the library without any files: plans two beds, checks a plan made by hand, replans, and
+// plans for a crew.
+import shorebeds {
+  Bed, Crew, Curve, Cut, Request, Season, Shore, Spell, TimeOfYear, WorkingDays, check_plan,
+  propose,
+}
 import time { Date }
 
 fn main() {
@@ -34,4 +38,12 @@ fn main() {
 
   rest = Request { target: 500, first_day: summer.with_day(2), last_day: autumn }
   for cut in propose(since, rest).cuts { Console.print("then {cut.bed} on {cut.date}") }
+
+  days = WorkingDays([Spell { from: summer, through: summer.with_day(5), kg: 600 }])
+  crew = Crew { days, smallest_cut: 100 }
+  workable = propose(shore, Request { target: 500, first_day: spring, last_day: autumn, crew })
+  for cut in workable.cuts { Console.print("the crew cuts {cut.kg} kg on {cut.date}") }
+  for breach in check_plan(shore, [Cut { date: spring, bed: "west", kg: 200 }], crew) {
+    Console.print("{breach.cut.date}: {breach.problem}")
+  }
 }

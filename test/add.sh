@@ -12,3 +12,5 @@ grep -qF 'short by 0.000 kg' printed
 grep -qF 'west: leaves 1100.000 kg, below the floor of 1200.000 kg' printed
 grep -qF "the first day isn't after the latest made cut, on 2027-07-01" printed
 grep -qF 'then west on 2027-08-31' printed
+grep -qF 'the crew cuts 500.000 kg on 2027-07-01' printed
+grep -qF '2027-03-01: not a working day' printed

@@ -38,3 +38,27 @@ test "${harvest%.*}" -ge 1565605
 grep -qF "The plan is safe. It takes $harvest kg" out
 tail -n +2 next.csv | cat plan.csv - > both.csv
 "$PROGRAM" check shore.json both.csv > out
+
+# A crew that lands 15 tonnes a day, from the 1st to the 5th and the 15th to the 19th of each month,
+# is kept busy on all 120 days. The plan's days are added up here, as well as by the check.
+echo from,through,kg > days.csv
+for year in 2028 2027; do
+  for month in 01 02 03 04 05 06 07 08 09 10 11 12; do
+    echo "$year-$month-01,$year-$month-05,15000"
+    echo "$year-$month-15,$year-$month-19,15000"
+  done
+done >> days.csv
+
+crew='--days days.csv --min-cut 200'
+code=0
+"$PROGRAM" plan shore.json $crew --target 9000000 --through 2028-02-29 --csv \
+  > plan.csv 2> err || code=$?
+test "$code" = 1
+grep -qF 'Short by 7200000.000 kg' err
+grep -qxF 'Full working days: 120 of 120.' err
+test "$(grep -E '^b[0-9]+ ' err | cut -d ' ' -f 1 | sort -u | wc -l)" = 1000
+"$PROGRAM" check shore.json plan.csv $crew > out
+tail -n +2 plan.csv | tr -d . | awk -F , '
+  $1 !~ /-(0[1-5]|1[5-9])$/ || $3 < 200000 { exit 1 }
+  (grams[$1] += $3) > 15000000 { exit 1 }
+'

@@ -45,6 +45,19 @@ mv out unaware.csv
 expect_exit 1 "$PROGRAM" check "$examples/cove.json" unaware.csv --made "$made"
 expect_text out 'seal-rock is recovering for 60 days after its cut on 2027-05-21'
 
+days=$examples/days.csv
+season='--target 4000 --through 2027-10-31 --csv'
+expect_exit 0 "$PROGRAM" plan "$examples/cove.json" --days "$days" --min-cut 200 $season
+mv out workable.csv
+expect_exit 0 "$PROGRAM" check "$examples/cove.json" workable.csv --days "$days" --min-cut 200
+expect_text out 'It takes 4000.000 kg'
+
+# A plan that wasn't told of the working days asks too much of the crew.
+expect_exit 0 "$PROGRAM" plan "$examples/cove.json" $season
+mv out unworkable.csv
+expect_exit 1 "$PROGRAM" check "$examples/cove.json" unworkable.csv --days "$days"
+expect_text out "The plan is safe, but can't be worked."
+
 expect_exit 2 "$PROGRAM" plan missing --target 1 --through 2027-10-31
 expect_text err 'no such file or folder'
 
