@@ -54,13 +54,11 @@ pub fn WorkingDays.new(spells: [Spell]) -> WorkingDays fails WorkingDaysError {
 
     if sorted[i].from <= sorted[i - 1].through {
       proof an_overlap_shares_a_day(sorted, i)
-      proof order_keeps_them_apart(sorted, spells)
       fail WorkingDaysError.shared_day(sorted[i].from)
     }
   }
 
   proof spells_in_order_are_apart(sorted)
-  proof order_keeps_them_apart(sorted, spells)
   WorkingDays { spells: sorted }
 }
 

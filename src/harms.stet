@@ -102,7 +102,6 @@ pub proof fn no_day_lands_too_much(crew: Crew, rows: [Spell], cuts: [Cut], row: 
   claim cuts.filter(cut => cut.date == date).sum(cut => cut.kg) <= row.kg
 
   prove crew.capacity_on(date) == row.kg
-  prove cuts.filter(cut => cut.date == date).sum(cut => cut.kg) == taken_exactly(cuts, date)
 }
 
 pub proof fn nothing_else_is_asked(crew: Crew, rows: [Spell], cuts: [Cut]) {
@@ -243,15 +242,9 @@ proof fn a_first_cut_finds_an_opening(shore: Shore, request: Request, cuts: [Cut
     own = cuts_of(cuts, bed.name)
     empty_cuts_change_nothing(bed, shore.surveyed_on, own, first.date.day_number())
     the_floor_is_left_standing(shore, cuts, bed, first)
-    prove left_on(shore, [], bed, first.date) - bed.floor >= first.kg
     prove is_workable_cut(request.crew, cuts, first)
     prove first.kg <= taken_exactly(cuts, first.date)
-    prove first.kg <= request.target
-    prove request.crew.works_on(first.date) and not is_full(request.crew, [], first.date)
-    prove own.has(first)
     if own.find(first) is some(i) {
-      prove is_safe_cut(shore, cuts, bed, i)
-      prove is_open(shore, [], bed, first.date)
       prove every cause: Cause { not holds_back(shore, request, [], bed, cause, first.date) }
     }
   }
