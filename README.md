@@ -96,7 +96,7 @@ To use it in your project, run `stet add DIR coop/shorebeds`, where DIR is this 
 
 **The planner** cuts in rounds. It tries up to about 200 rotations, which differ in when the rounds start, how far apart they are, which bed goes first, and whether earlier cuts leave a bed where it regrows fastest. It keeps the one with the most harvest up to the target, then the fewest cuts, then the earliest end. If that's short, it adds cuts wherever a bed is still free after its last one. A shortfall means that it found no plan, and not that there is none. A year's plan for 1,000 beds takes about 5 seconds, and one for 10,000 about a minute and a half. For very long plans, the time grows as the square of their length: the example's three beds take about a second for 100 years, and half a minute for 800. A year's made cuts add little, but a million of them take up to half a minute.
 
-With working days, a round goes on from day to day until its beds are cut, and starts early if the days that are left couldn't land it. About 100 more rotations try to fit each cut to a day with room for it, so planning takes up to twice as long. A plan that's short by less than the smallest cut is planned again, once or twice, for all that there is, and the target is shared between the heaviest of those cuts if it can be.
+With working days, a round goes on from day to day until its beds are cut, and starts early if the days that are left couldn't land it. Up to about 50 more rotations try to fit each cut to a day with room for it, so planning takes up to twice as long. A plan that's short by less than the smallest cut is planned again, once or twice, for all that there is, and the target is shared between the heaviest of those cuts if it can be.
 
 ## What's proved, and what isn't
 The proofs are about the library, from the values that it's given to those that it returns. They go by projected weights, so they say nothing about a survey or a curve that's wrong. They use claims of Stet's libraries that are proved separately, and none rests on unproved library code. `slow/trust.sh` checks that.
