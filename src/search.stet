@@ -94,7 +94,7 @@ fn cuts_in_rounds(shore: Shore, request: Request) -> List<Cut> {
 // returns none if they're unsafe, since on a steep curve a lighter cut can leave less for a later
 // one.
 fn up_to_target(shore: Shore, request: Request, cuts: [Cut]) -> List<Cut>? {
-  claim if succeeds and result is some(kept) { is_light_enough(kept) }
+  claim if succeeds and result is some(kept) { kept.sum(cut => cut.kg) <= request.target }
 
   var load = Load(request.target, request.crew.smallest_cut)
   for done, cut in cuts {
