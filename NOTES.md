@@ -1,7 +1,7 @@
 # Notes
 
 ## Open questions about the spec
-There are none.
+- How should a shortfall speak of bags? The ticket names no limit for them, but rule 6 needs one for a bed with less than a bag to spare. For now that's `whole bags`, and a working day with no room for a cut of whole bags counts as full.
 
 ## Rules that must always hold
 1. No cut that's proposed, or that passes the check, takes a bed below its floor, counting every cut already made.
@@ -11,7 +11,8 @@ There are none.
 5. A proposed plan cuts only on the dates that were asked for and never takes more than the target. What it takes and its shortfall add up to the target.
 6. A shortfall always comes with the limits that held the plan back, and each of them really applied. Every bed has at least one, and so does every day on which a recovery period rules out cutting it.
 7. A bed is never expected to grow more than its curve says.
-8. No cut can be added to a proposed plan that's short, safely and within the crew's limits and the target, either of an uncut bed or after a bed's last cut. So it has no cuts only if the target is 0, or no such plan could take anything.
+8. No cut can be added to a proposed plan that's short, safely, within the crew's limits and the target, and in whole bags if a bag is given, either of an uncut bed or after a bed's last cut. So it has no cuts only if the target is 0, or no such plan could take anything.
+9. With a bag given, every proposed cut is a whole number of bags, and that number times the bag's weight is exactly the cut's weight.
 
 ## Other rules
 - Recovery runs for its full days after the day of the cut. A bed with 30 recovery days that's cut on 1 March recovers through 31 March, and its neighbors open on 1 April. So neighbors are never cut on the same day, even with 0 recovery days.
@@ -32,11 +33,13 @@ There are none.
 - A cut that breaks a rule still counts as made when the rest of its plan is judged.
 - `project` follows a plan even if it's unsafe. A cut of more than the whole bed leaves 0 kg.
 - A shore is refused if it has no beds, a repeated name, an unknown neighbor or curve, a bed that's its own neighbor, or a field that isn't known. Names are compared exactly.
-- A plan file's other columns are ignored. A field or a column that's given twice is refused, and so is a row with more cells than the header.
-- On a day when a bed has nothing above its floor, only the floor is reported as its limit, working day or not. Otherwise a day that isn't a working day has only that limit. The day's capacity and the smallest cut count alongside each other and the recoveries. Having no time to recover is only reported for days with no other limit.
-- A working day is full if the plan leaves none of its capacity, or less than the smallest cut. So one whose whole capacity is under the smallest cut is full with no cuts. Without working days, no day is ever full.
+- A plan file's other columns are ignored, even `bags`, so only `kg` says what a cut takes. A field or a column that's given twice is refused, and so is a row with more cells than the header.
+- On a day when a bed has nothing above its floor, only the floor is reported as its limit, working day or not. Otherwise a day that isn't a working day has only that limit. The day's capacity and the smallest cut count alongside each other and the recoveries. Whole bags count as the smallest cut does, but only on days when it doesn't. Having no time to recover is only reported for days with no other limit.
+- A working day is full if the plan leaves none of its capacity, or less than the smallest cut. With a bag, it's also full if what's left is under the fewest bags that make a cut. So one whose whole capacity is under either is full with no cuts. Without working days, no day is ever full.
 - A cut that capacity holds back still starts a full recovery.
-- A plan that's short takes each bed's last cut down to the floor, unless none of that day's capacity is left.
+- A plan that's short takes each bed's last cut down to the floor, unless none of that day's capacity is left. With a bag, no bed's last cut could take one more, within its floor, that day's capacity and the target.
+- A target, a capacity or a smallest cut needn't be a whole number of bags, and none is bent to fit them. So a target of 410 kg in 25 kg bags is short by at least 10 kg, and a smallest cut of 110 kg takes five of them.
+- A bag weighs more than 0 kg. Only proposed cuts are held to it, and not a plan made by hand or the made cuts.
 - The planner never exceeds the target to make up a smallest cut. Where it can, it shares the weight between cuts, rather than fall short by less than one.
 - A cut on a day that isn't a working day has that problem even at 0 kg, and isn't also over capacity. Every cut of a working day that's over has that problem, even one of 0 kg.
 - Working days are read as a plan file is. Two rows that share a day are refused even if one has 0 kg, or the day is outside the plan. A file with only a header has no working days.
