@@ -15,6 +15,9 @@ import ./src/safety
 import ./src/shore
 import ./src/weight
 import ./src/workload
+import ./src/bags
+
+pub type Bag = bags.Bag
 
 pub type Kg = weight.Kg
 pub type Weight = weight.Weight

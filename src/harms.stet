@@ -1,6 +1,7 @@
 // What a safe plan can never do to a shore, and what a curve can never promise, stated without the
 // words that define `is_safe` and the interpolation.
 import time { Date, days_between }
+import ./bags { is_whole }
 import ./crew { Crew, Spell }
 import ./curve { Curve }
 import ./cuts { Cut, cuts_of, fits_shore, is_bed_after }
@@ -118,10 +119,12 @@ pub proof fn nothing_else_is_asked(crew: Crew, rows: [Spell], cuts: [Cut]) {
   claim is_workable(crew, cuts)
 }
 
-// Whether a plan is safe, keeps to the crew's limits and stays within the target.
+// Whether a plan is safe, keeps to the crew's limits and to whole bags, and stays within the
+// target.
 spec fn is_allowed(shore: Shore, request: Request, cuts: [Cut]) -> Bool {
   is_safe(shore, cuts)
     and is_workable(request.crew, cuts)
+    and (every cut in cuts { is_whole(cut.kg, request.bag) })
     and cuts.sum(cut => cut.kg) <= request.target
 }
 
@@ -140,8 +143,10 @@ pub proof fn a_limit_really_applied(
   claim match cause {
     :floor | :own_recovery | :neighbor_recovery(_) | :no_time_to_recover =>
       not is_safe(shore, cuts + [extra])
-    :no_work | :capacity => not is_workable(request.crew, cuts + [extra])
-    :smallest_cut => not is_allowed(shore, request, cuts + [extra])
+    :no_work => not is_workable(request.crew, cuts + [extra])
+    :capacity =>
+      not is_workable(request.crew, cuts + [extra]) or not is_whole(extra.kg, request.bag)
+    :smallest_cut | :whole_bags => not is_allowed(shore, request, cuts + [extra])
   }
 
   own = cuts_of(cuts, bed.name)
@@ -151,9 +156,11 @@ pub proof fn a_limit_really_applied(
     a_late_recovery_spoils_a_cut(shore, cuts, bed, extra)
   } else if cause is :no_work | :capacity {
     prove not is_workable_cut(request.crew, cuts + [extra], extra)
-  } else if cause is :smallest_cut {
+      or not is_whole(extra.kg, request.bag)
+  } else if cause is :smallest_cut | :whole_bags {
     prove not is_safe_cut(shore, cuts + [extra], bed, own.size)
       or not is_workable_cut(request.crew, cuts + [extra], extra)
+      or not is_whole(extra.kg, request.bag)
       or (cuts + [extra]).sum(cut => cut.kg) > request.target
   } else {
     prove not is_safe_cut(shore, cuts + [extra], bed, own.size)
@@ -187,6 +194,7 @@ pub proof fn no_recovery_is_overlooked(
   prove not holds_back(shore, request, cuts, bed, :no_work, date)
   prove not holds_back(shore, request, cuts, bed, :capacity, date)
   prove not holds_back(shore, request, cuts, bed, :smallest_cut, date)
+  prove not holds_back(shore, request, cuts, bed, :whole_bags, date)
   prove not holds_back(shore, request, cuts, bed, :own_recovery, date)
   prove every other in shore.beds {
     not holds_back(shore, request, cuts, bed, :neighbor_recovery(other.name), date)

@@ -11,7 +11,8 @@ import ./weight { Kg, Weight }
 import ./workload { Workload, is_full, is_workload_of }
 
 // With `no_time_to_recover`, a bed is open and has some to spare. But if it were cut, it would
-// still be recovering at the plan's next cut of it or of a neighbor.
+// still be recovering at the plan's next cut of it or of a neighbor. With `whole_bags`, the bed and
+// the shortfall both have the smallest cut, but one of them hasn't enough to make it of whole bags.
 pub type Cause =
   | floor
   | own_recovery
@@ -20,6 +21,7 @@ pub type Cause =
   | no_work
   | capacity
   | smallest_cut
+  | whole_bags
 
 pub Cause is Shown {
   fn text(self) -> Text {
@@ -31,6 +33,7 @@ pub Cause is Shown {
       :no_work => "no work that day"
       :capacity => "the day's capacity"
       :smallest_cut => "the smallest cut"
+      :whole_bags => "whole bags"
     }
   }
 }
@@ -61,6 +64,7 @@ pub spec fn holds_back(
   is_in_reach = spare > 0 and request.crew.works_on(date)
   shortfall = request.target - cuts.sum(cut => cut.kg)
   is_too_small = spare < request.crew.smallest_cut or shortfall < request.crew.smallest_cut
+  has_too_few_bags = min(spare, shortfall) < request.lightest_cut()
   match cause {
     :floor => spare <= 0
     :no_work => spare > 0 and not request.crew.works_on(date)
@@ -70,12 +74,14 @@ pub spec fn holds_back(
         and are_neighbors(bed, other)
         and not has_recovered(other, cuts_of(cuts, other.name), date, none)
     }
-    :capacity => is_in_reach and is_full(request.crew, cuts, date)
+    :capacity => is_in_reach and is_full(request, cuts, date)
     :smallest_cut => is_in_reach and is_too_small
+    :whole_bags => is_in_reach and not is_too_small and has_too_few_bags
     :no_time_to_recover => is_in_reach
       and is_open(shore, cuts, bed, date)
-      and not is_full(request.crew, cuts, date)
+      and not is_full(request, cuts, date)
       and not is_too_small
+      and not has_too_few_bags
       and not has_time_to_recover(shore, cuts, bed, date)
   }
 }
@@ -280,7 +286,7 @@ pub fn causes_on(
   for done, other in shore.adjacent[at] {
     invariant every cause: Cause {
       causes.has(cause) == match cause {
-        :floor | :no_time_to_recover | :no_work | :capacity | :smallest_cut => false
+        :floor | :no_time_to_recover | :no_work | :capacity | :smallest_cut | :whole_bags => false
         :own_recovery => not has_recovered(shore.beds[at], by_bed[at], date, none)
         :neighbor_recovery(name) => any b in shore.adjacent[at][..done] {
           shore.beds[b].name == name and not has_recovered(shore.beds[b], by_bed[b], date, none)
@@ -301,9 +307,12 @@ pub fn causes_on(
   }
 
   prove causes.is_empty() == is_open(shore, cuts, shore.beds[at], date)
-  if workload.fills(request.crew, date) { causes.add(:capacity) }
-  if min(left - shore.beds[at].floor, request.target - workload.total) < request.crew.smallest_cut {
+  if workload.fills(request, date) { causes.add(:capacity) }
+  most = min(left - shore.beds[at].floor, request.target - workload.total)
+  if most < request.crew.smallest_cut {
     causes.add(:smallest_cut)
+  } else if most < request.lightest_cut() {
+    causes.add(:whole_bags)
   }
 
   if causes.is_empty() and not recovers_in_time(shore, by_bed, at, date, cuts) {

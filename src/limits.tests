@@ -89,3 +89,32 @@ test "having no time to recover isn't counted on days that the crew's limits rul
   expect limits.map(limit => (limit.cause, limit.days))
     == [(:smallest_cut, 1), (:no_work, 1), (:capacity, 1), (:no_time_to_recover, 1)]
 }
+
+test "whole bags hold a bed back while its spare weight or the shortfall is under one" {
+  shore = shore_of([bed("a")])
+  expect find_limits(shore, request(102, 0, 4, bag: 102), [])
+    == [Limit { bed: "a", cause: :whole_bags, days: 2, withheld: 101 }]
+  expect find_limits(shore, request(101.999, 0, 4, bag: 102), [])
+    == [Limit { bed: "a", cause: :whole_bags, days: 5, withheld: 104 }]
+}
+
+test "whole bags take over from the smallest cut, until there's enough to make it of bags" {
+  asked = request(999, 0, 9, Crew { smallest_cut: 102 }, bag: 35)
+  expect find_limits(shore_of([bed("a")]), asked, []) == [
+    Limit { bed: "a", cause: :smallest_cut, days: 2, withheld: 101 },
+    Limit { bed: "a", cause: :whole_bags, days: 3, withheld: 104 },
+  ]
+}
+
+test "what a cut leaves for want of a whole bag isn't put down to the floor" {
+  expect causes(shore_of([bed("a")]), request(999, 0, 0, bag: 40), [cut(0, "a", 80)], "a")
+    == [:own_recovery, :whole_bags]
+}
+
+test "a day is full if what's left of it is under the fewest bags that make a cut" {
+  shore = shore_of([bed("a"), bed("b")])
+  (capacity, smallest, is_held): (Weight, Weight, Bool) =
+    each((74.999, 0, true), (75, 0, false), (99.999, 26, true), (100, 26, false))
+  asked = request(999, 0, 0, crew_of([spell(0, 0, capacity)], smallest), bag: 25)
+  expect causes(shore, asked, [cut(0, "a", 50)], "b").has(:capacity) == is_held
+}

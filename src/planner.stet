@@ -71,7 +71,7 @@ pub fn propose(shore: Shore, request: Request) -> Proposal {
 
   claim if succeeds { (result.days is none) == (request.crew.days is none) }
   claim if succeeds and result.days is some(count) {
-    is_day_count(request.crew, result.cuts, request.dates(), count)
+    is_day_count(request, result.cuts, request.dates(), count)
   }
 
   if shore.latest_made_cut() is some(latest) and request.first_day <= latest {
@@ -85,7 +85,7 @@ pub fn propose(shore: Shore, request: Request) -> Proposal {
   harvest = checked_harvest(shore, request, cuts) else search_failed("it broke a rule")
   shortfall = request.target - harvest
   var days: DayCount? = none
-  if request.crew.days is not none { days = count_days(request.crew, cuts, request.dates()) }
+  if request.crew.days is not none { days = count_days(request, cuts, request.dates()) }
   if shortfall == 0 {
     return Proposal { cuts, harvest, shortfall, limits: [], days }
   }

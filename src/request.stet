@@ -1,10 +1,17 @@
 // What the planner is asked for.
 import time { Date }
+import ./bags { Bag, round_up }
 import ./crew { Crew }
-import ./weight { Weight }
+import ./weight { Kg, Weight }
 
-// Cuts may be made on both days, and on those between.
-pub data Request { target: Weight, first_day: Date, last_day: Date, crew: Crew = Crew {} }
+// Cuts may be made on both days, and on those between. With a bag, each is a whole number of bags.
+pub data Request {
+  target: Weight,
+  first_day: Date,
+  last_day: Date,
+  crew: Crew = Crew {},
+  bag: Bag? = none,
+}
 
 pub table RequestError               | message: Str {
   starts_before_survey               | "the first day is earlier than the survey"
@@ -17,6 +24,9 @@ pub RequestError is Shown {
     if self is :starts_too_soon(latest) { "{@message}, on {latest}" } else { @message }
   }
 }
+
+// The crew's smallest cut, made up to whole bags.
+pub fn Request.lightest_cut(self) -> Kg { round_up(@crew.smallest_cut, @bag) }
 
 pub fn Request.days(self) -> Int { time.days_between(@first_day, @last_day) + 1 }
 

@@ -1,5 +1,6 @@
 // Helpers that the tests share.
 import time { Date }
+import ./bags { Bag }
 import ./crew { Crew, Spell, WorkingDays }
 import ./curve { Curve, Season, TimeOfYear }
 import ./cuts { Cut }
@@ -28,8 +29,14 @@ pub fn shore_of(take beds: List<Bed>) -> Shore { Shore(day(0), beds) }
 
 pub fn cut(on_day: Int, name: Str, kg: Weight) -> Cut { Cut { date: day(on_day), bed: name, kg } }
 
-pub fn request(target: Weight, first: Int, last: Int, crew: Crew = Crew {}) -> Request {
-  Request { target, first_day: day(first), last_day: day(last), crew }
+pub fn request(
+  target: Weight,
+  first: Int,
+  last: Int,
+  crew: Crew = Crew {},
+  bag: Bag? = none,
+) -> Request {
+  Request { target, first_day: day(first), last_day: day(last), crew, bag }
 }
 
 pub fn spell(first: Int, last: Int, kg: Weight) -> Spell {

@@ -3,6 +3,7 @@ import time { Date }
 import ./crew { Crew }
 import ./cuts { Cut, is_light_enough }
 import ./projection { taken_exactly }
+import ./request { Request }
 import ./weight { Weight, max_weight }
 
 pub spec fn is_workable(crew: Crew, cuts: [Cut]) -> Bool {
@@ -16,11 +17,11 @@ pub spec fn is_workable_cut(crew: Crew, cuts: [Cut], cut: Cut) -> Bool {
     }
 }
 
-// Whether the cuts leave none of a working day's capacity, or less than the smallest cut.
-pub spec fn is_full(crew: Crew, cuts: [Cut], date: Date) -> Bool {
-  capacity = crew.capacity_on(date) else return false
+// Whether the cuts leave none of a working day's capacity, or less than the lightest cut.
+pub spec fn is_full(request: Request, cuts: [Cut], date: Date) -> Bool {
+  capacity = request.crew.capacity_on(date) else return false
   room = capacity - taken_exactly(cuts, date)
-  capacity > 0 and (room <= 0 or room < crew.smallest_cut)
+  capacity > 0 and (room <= 0 or room < request.lightest_cut())
 }
 
 // What some cuts take from all beds together.
@@ -48,9 +49,9 @@ pub fn Workload.new(cuts: [Cut]) -> Workload {
 
 pub fn Workload.on(self, date: Date) -> Weight { @by_date.get(date) else 0 }
 
-pub fn Workload.fills(self, crew: Crew, date: Date) -> Bool {
-  capacity = crew.capacity_on(date) else return false
-  capacity > 0 and capacity - @on(date) < max(crew.smallest_cut, 0.001)
+pub fn Workload.fills(self, request: Request, date: Date) -> Bool {
+  capacity = request.crew.capacity_on(date) else return false
+  capacity > 0 and capacity - @on(date) < max(request.lightest_cut(), 0.001)
 }
 
 // What more the crew could land on a date. With no limit, that's the most that any plan takes.
@@ -72,18 +73,18 @@ pub fn Workload.add(edit self, date: Date, kg: Weight) {
 
 pub data DayCount { working: Size, full: Size }
 
-pub spec fn is_day_count(crew: Crew, cuts: [Cut], dates: [Date], count: DayCount) -> Bool {
-  count.working == dates.count(date => crew.works_on(date))
-    and count.full == dates.count(date => is_full(crew, cuts, date))
+pub spec fn is_day_count(request: Request, cuts: [Cut], dates: [Date], count: DayCount) -> Bool {
+  count.working == dates.count(date => request.crew.works_on(date))
+    and count.full == dates.count(date => is_full(request, cuts, date))
 }
 
-pub fn count_days(crew: Crew, cuts: [Cut], dates: [Date]) -> DayCount {
+pub fn count_days(request: Request, cuts: [Cut], dates: [Date]) -> DayCount {
   proved require is_light_enough(cuts)
-  claim is_day_count(crew, cuts, dates, result)
+  claim is_day_count(request, cuts, dates, result)
 
   workload = Workload(cuts)
   DayCount {
-    working: dates.count(date => crew.works_on(date)),
-    full: dates.count(date => workload.fills(crew, date)),
+    working: dates.count(date => request.crew.works_on(date)),
+    full: dates.count(date => workload.fills(request, date)),
   }
 }
