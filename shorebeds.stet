@@ -3,6 +3,7 @@
 pub module
 
 import time { Date }
+import ./src/bags
 import ./src/crew as crews
 import ./src/curve
 import ./src/cuts as plans
@@ -15,9 +16,6 @@ import ./src/safety
 import ./src/shore
 import ./src/weight
 import ./src/workload
-import ./src/bags
-
-pub type Bag = bags.Bag
 
 pub type Kg = weight.Kg
 pub type Weight = weight.Weight
@@ -64,6 +62,7 @@ pub fn project(shore: Shore, cuts: [Cut], last_day: Date) -> List<Projection> fa
   projection.project(shore, cuts, last_day)
 }
 
+pub type Bag = bags.Bag
 pub type Request = request.Request
 pub type RequestError = request.RequestError
 pub type Proposal = planner.Proposal
@@ -71,8 +70,8 @@ pub type Limit = limits.Limit
 pub type Cause = limits.Cause
 pub type DayCount = workload.DayCount
 
-// Proposes safe, dated cuts toward a target, within the limits of the request's crew. If they fall
-// short, it says what held them back.
+// Proposes safe, dated cuts toward a target, within the limits of the request's crew, and in whole
+// bags if it has a bag. If they fall short, it says what held them back.
 pub fn propose(shore: Shore, request: Request) -> Proposal fails RequestError {
   claim same as planner.propose
 

@@ -1,5 +1,6 @@
 // Finds the cuts that could still be added to a plan, after each bed's last one.
 import time { Date, days_between }
+import ./bags { round_down }
 import ./cuts { Cut, bed_position, cuts_by_bed, cuts_of, fits_shore, is_light_enough, taken_on }
 import ./limits { Cause, causes_on, holds_back, left_on }
 import ./projection { project_bed }
@@ -51,7 +52,8 @@ pub fn has_opening(shore: Shore, request: Request, cuts: [Cut]) -> Bool {
   false
 }
 
-// Takes each bed's last cut down to its floor, as far as its day's capacity and the target allow.
+// Takes each bed's last cut down to its floor, as far as its day's capacity, the target and whole
+// bags allow.
 pub fn deepen_last_cuts(shore: Shore, request: Request, edit cuts: List<Cut>) {
   claim never panics
 
@@ -62,16 +64,18 @@ pub fn deepen_last_cuts(shore: Shore, request: Request, edit cuts: List<Cut>) {
     if by_bed[at].any(other => other.date > cut.date) { continue }
     mornings = project_bed(shore.beds[at], shore.surveyed_on, by_bed[at], cut.date)
     spare = mornings[mornings.size - 1] - cut.kg - shore.beds[at].floor
-    extra =
+    most =
       min(spare, min(workload.room_on(request.crew, cut.date), request.target - workload.total))
-    if extra > 0 {
+    if most > 0 {
+      extra = round_down(most, request.bag)
       cut.kg += extra
       workload.add(cut.date, extra)
     }
   }
 }
 
-// Adds cuts to the end of the list, until they reach the target or there's no opening left.
+// Adds cuts to the end of the list, until they reach the target or there's no opening left. With a
+// bag, the target has to be a whole number of them.
 pub fn fill_openings(shore: Shore, request: Request, edit cuts: List<Cut>) {
   require request.first_day >= shore.surveyed_on
   claim never panics
@@ -160,7 +164,7 @@ fn best_opening(
     }
 
     prove not holds_back(shore, request, cuts, bed, :floor, date)
-    kg = min(left - bed.floor, workload.room_on(request.crew, date))
+    kg = round_down(min(left - bed.floor, workload.room_on(request.crew, date)), request.bag)
     if kg > (best?.kg else 0) { best = Cut { date, bed: bed.name, kg } }
   }
 

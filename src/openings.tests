@@ -41,3 +41,13 @@ test "only a bed's last cut is deepened, and only as far as its day's capacity" 
   deepen_last_cuts(shore_of([bed("a"), bed("b")]), asked, edit cuts)
   expect cuts == [cut(0, "a", 10), cut(20, "a", 110), cut(20, "b", 40)]
 }
+
+test "cuts are added and deepened by whole bags" {
+  shore = shore_of([bed("a"), bed("b")])
+  asked = request(990, 0, 20, crew_of([spell(0, 20, 170)]), bag: 55)
+  expect added(shore, asked, [cut(20, "a", 110)]) == [cut(10, "b", 110)]
+
+  var cuts: List<Cut> = [cut(20, "a", 55), cut(20, "b", 55)]
+  deepen_last_cuts(shore, asked, edit cuts)
+  expect cuts == [cut(20, "a", 110), cut(20, "b", 55)]
+}

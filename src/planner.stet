@@ -1,4 +1,5 @@
 // Proposes dated cuts toward a harvest target.
+import ./bags { count_bags, is_whole }
 import ./cuts { Cut, fits_shore, total_weight }
 import ./limits { Limit, are_the_limits, find_limits }
 import ./openings { has_opening, is_closed }
@@ -40,6 +41,10 @@ pub fn propose(shore: Shore, request: Request) -> Proposal {
   }
 
   claim if succeeds { is_workable(request.crew, result.cuts) }
+  claim if succeeds {
+    every cut in result.cuts { is_whole(cut.kg, request.bag) }
+  }
+
   claim if succeeds {
     every cut in result.cuts { request.first_day <= cut.date <= request.last_day }
   }
@@ -111,14 +116,20 @@ fn names_every_bed(shore: Shore, limits: [Limit]) -> Bool {
   shore.beds.all(bed => named.has(bed.name))
 }
 
-// Returns the total of the cuts, or none unless they're safe, keep to the request and its crew, are
-// in order of date and each take something.
+// Returns the total of the cuts, or none unless they're safe, keep to the request, its crew and its
+// bag, are in order of date and each take something.
 fn checked_harvest(shore: Shore, request: Request, cuts: [Cut]) -> Weight? {
   breaches = check_plan(shore, cuts, request.crew) catch _ { return none }
   harvest = total_weight(cuts) catch _ { return none }
   is_in_time = cuts.all(cut => request.first_day <= cut.date <= request.last_day)
   is_tidy = cuts.all(cut => cut.kg > 0) and cuts.map(cut => cut.date).is_sorted()
-  if breaches.is_empty() and is_in_time and is_tidy and harvest <= request.target {
+  is_bagged = if request.bag is some(bag) {
+    cuts.all(cut => count_bags(cut.kg, bag) is not none)
+  } else {
+    true
+  }
+
+  if breaches.is_empty() and is_in_time and is_tidy and is_bagged and harvest <= request.target {
     harvest
   } else {
     none

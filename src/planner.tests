@@ -79,6 +79,18 @@ test "the last check refuses cuts that the crew can't work" {
     is none
 }
 
+test "the last check refuses cuts that aren't whole bags" {
+  (shore, asked) = (shore_of([bed("a"), bed("b")]), request(200, 1, 5, bag: 12.5))
+  expect checked_harvest(shore, asked, [cut(1, "a", 50), cut(1, "b", 12.5)]) == 62.5
+  expect checked_harvest(shore, asked, [cut(1, "a", 50.001), cut(1, "b", 12.499)]) is none
+}
+
+test "what's left of a target after its whole bags is a shortfall, and every bed says so" {
+  proposal = propose(shore_of([bed("a"), bed("b")]), request(60, 0, 0, bag: 25))
+  expect proposal.cuts == [cut(0, "a", 50)] and proposal.shortfall == 10
+  expect proposal.limits.map(limit => limit.cause) == [:own_recovery, :whole_bags, :whole_bags]
+}
+
 test "a shore that's closed throughout gets no cuts, and one day's opening is enough for a cut" {
   // Its recovery ends on day 4, and it's above its floor through day 5.
   shore = shore_of([Bed { ..bed("a"), biomass: 406, last_cut: day(-6), curve: steady(-1) }])

@@ -15,3 +15,8 @@ test "days with no limit never fill up" {
   occupy(edit rooms, request(999, 0, 1), Workload([cut(1, "a", max_weight)]))
   expect figures(rooms) == [(max_weight, max_weight), (max_weight, 0)]
 }
+
+test "a day only has room for whole bags" {
+  asked = request(999, 0, 2, crew_of([spell(0, 0, 75), spell(1, 1, 24), spell(2, 2, 74)]), bag: 25)
+  expect figures(rooms_for(asked)) == [(75, 50), (0, 50), (50, 0)]
+}

@@ -1,5 +1,6 @@
 // Harvests a shore in rounds. Nothing here has to be trusted, since the planner checks the result.
 import time { Date, DayNumber }
+import ./bags { Bag, round_down }
 import ./cuts { Cut }
 import ./load { Load }
 import ./projection { project_bed }
@@ -122,6 +123,7 @@ type Harvest {
   target: Weight,
   wanted: Weight,
   smallest_cut: Weight,
+  bag: Bag?,
   biomass: List<Weight>,
   keep: List<Weight>,
   opens_on: List<Int>,
@@ -144,6 +146,7 @@ fn Harvest.new(shore: Shore, biomass: [Weight], request: Request, depth: Depth) 
     target: request.target,
     wanted: request.target,
     smallest_cut: request.crew.smallest_cut,
+    bag: request.bag,
     biomass,
     keep: match depth {
       :to_floor => floors(shore)
@@ -167,7 +170,7 @@ fn Harvest.close_around(edit self, at: Size, cut_on: Date) {
   for other in @shore.adjacent[at] { @opens_on[other] = max(@opens_on[other], recovered) }
 }
 
-// What could be cut from a bed today.
+// What could be cut from a bed today, before it's rounded down to whole bags.
 fn Harvest.available(self, at: Size, today: DayNumber) -> Weight {
   if @opens_on[at] > today { return 0 }
   kg = @biomass[at] - @keep[at]
@@ -181,7 +184,7 @@ fn Harvest.is_pressed(self, room: Room) -> Bool {
   var left = room.later
   for at, bed in @shore.beds {
     if @opens_on[at] > room.date.day_number() { continue }
-    left = Weight.of(left - max(@biomass[at] - bed.floor, 0)) else return true
+    left = Weight.of(left - round_down(max(@biomass[at] - bed.floor, 0), @bag)) else return true
   }
 
   false
@@ -200,7 +203,8 @@ fn Harvest.cut_round(edit self, room: Room, priority: Priority, pace: Pace) -> B
     if not load.has_room() { break }
     kg = @available(at, today)
     if kg == 0 { continue }
-    offer = if pace is :patient { @patient_offer(kg, load.left, room) } else { kg }
+    bagged = round_down(kg, @bag)
+    offer = if pace is :patient { @patient_offer(bagged, load.left, room) } else { bagged }
     if offer == 0 {
       has_waiting = true
       continue
@@ -259,7 +263,7 @@ fn Harvest.grow(edit self, date: Date) {
 fn Harvest.deepen_last_cuts(edit self) {
   for last_cut in @last_cuts {
     last = last_cut else continue
-    extra = min(last.spare, min(@unused[last.day], @wanted))
+    extra = min(round_down(last.spare, @bag), min(@unused[last.day], @wanted))
     @unused[last.day] -= extra
     @cuts[last.position].kg += extra
     @wanted -= extra

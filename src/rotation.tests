@@ -83,3 +83,8 @@ test "gentle cuts go down to the floor as soon as the days that are left need it
   expect Rotation { depth: :gentle }.cuts_for(shore_of(beds), asked)
     == [cut(1, "a", 1), cut(1, "b", 1), cut(2, "a", 401), cut(3, "b", 402)]
 }
+
+test "what doesn't fill a bag is left standing, and counts toward the next cut" {
+  expect Rotation {}.cuts_for(shore_of([bed("a")]), request(960, 0, 60, bag: 40))
+    == [cut(0, "a", 80), cut(20, "a", 40), cut(60, "a", 40)]
+}

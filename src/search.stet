@@ -1,5 +1,6 @@
 // Tries many rotations, and keeps the best. It may miss a plan that would reach the target.
 import time { days_between }
+import ./bags { round_down }
 import ./crew { Crew }
 import ./cuts { Cut, is_light_enough }
 import ./load { Load }
@@ -21,12 +22,27 @@ spec fn is_in_time(shore: Shore, request: Request) -> Bool {
 }
 
 // Returns the cuts by date.
-pub fn best_cuts(shore: Shore, request: Request) -> List<Cut> {
-  require shore.surveyed_on <= request.first_day <= request.last_day
+pub fn best_cuts(shore: Shore, asked: Request) -> List<Cut> {
+  require shore.surveyed_on <= asked.first_day <= asked.last_day
 
+  request = in_whole_bags(asked) else return []
   cuts = direct_cuts(shore, request)
   is_nearly_met = 0 < request.target - total(cuts) < request.crew.smallest_cut
   if is_nearly_met and shared_cuts(shore, request) is some(shared) { shared } else { cuts }
+}
+
+// The same request, with its target and its smallest cut in whole bags. The rest of the search
+// relies on that, since whatever it then adds up or shares out is in whole bags too. Returns none
+// if the target is too small for any cut.
+fn in_whole_bags(request: Request) -> Request? {
+  smallest_cut = request.lightest_cut()
+  if smallest_cut > request.target { return none }
+
+  Request {
+    ..request,
+    target: round_down(request.target, request.bag),
+    crew: Crew { ..request.crew, smallest_cut },
+  }
 }
 
 // Plans for all that there is, and shares the target between the heaviest of those cuts. Returns
@@ -41,7 +57,7 @@ fn shared_cuts(shore: Shore, request: Request) -> List<Cut>? {
   even_share = Kg.units(request.target.units.ceil_div(most_cuts))
   for smallest_cut in [request.crew.smallest_cut, even_share] {
     for_all = Request { ..request, target: max_weight, crew: Crew { ..request.crew, smallest_cut } }
-    all = direct_cuts(shore, for_all)
+    all = direct_cuts(shore, try in_whole_bags(for_all))
     shared = up_to_target(shore, request, all.sorted_by(cut => -cut.kg))
     if shared is some(cuts) and total(cuts) == request.target { return shared }
     if all.size <= most_cuts { break }

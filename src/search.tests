@@ -115,3 +115,25 @@ test "beds that are apart meet any target that they could share, a day each" (
   cuts = best_cuts(shore_of(beds), request(target, 0, 3, crew_of([spell(0, 3, 40)], least)))
   expect (cuts.sum(each => each.kg) == target) == can_share
 }
+
+test "a target that isn't a whole number of bags gets the bags below it, in as few cuts" {
+  shore = shore_of([bed("a"), bed("b")])
+  expect best_cuts(shore, request(each(150, 174.999), 0, 99, bag: 25)) == [cut(50, "a", 150)]
+  expect best_cuts(shore, request(24.999, 0, 99, bag: 25)) == []
+}
+
+test "a bed with less than a bag to spare doesn't close its neighbor" {
+  shore = shore_of([Bed { ..bed("a", ["b"]), curve: steady(0) }, Bed { ..bed("b"), biomass: 496 }])
+  expect best_cuts(shore, request(999, 0, 5, bag: 101)) == [cut(5, "b", 101)]
+}
+
+test "cuts share the target in whole bags, none under the smallest cut" {
+  asked = request(120, 0, 1, crew_of([spell(0, 1, 100)], 31), bag: 15)
+  expect best_cuts(shore_of([bed("a"), bed("b")]), asked).map(each => each.kg) == [75, 45]
+}
+
+test "a smallest cut whose bags would weigh more than any plan leaves nothing to cut" {
+  shore = shore_of([Bed { ..bed("a"), biomass: max_weight, floor: 0 }])
+  crew = Crew { smallest_cut: 800_000_000_000 }
+  expect best_cuts(shore, request(max_weight, 0, 1, crew, bag: 700_000_000_000)) == []
+}
