@@ -1,3 +1,4 @@
+import ./bags { Bag }
 import ./crew { Crew }
 import ./curve { Curve }
 import ./cuts { with_made_cuts }
@@ -347,6 +348,90 @@ test "the models pass a crew's proposal, and if it's short, no deeper last cut o
   }
 }
 
+// Few of these divide a small crew's capacities or its smallest cut.
+type SmallBag = Int where 1 <= it <= 12
+
+fn bag_of(small: SmallBag, unit: Kg = 1.5) -> Bag { unit * small }
+
+// Returns each weight up to the target that some bags add up to.
+fn bag_weights(bag: Bag, target: Weight) -> List<Weight> {
+  var weights = List<Weight>(), kg: Kg = bag
+  while kg <= target {
+    weights.push(kg)
+    kg += bag
+  }
+
+  weights
+}
+
+test "the models pass a proposal in bags, but no more bags in a last cut, or in one after it" (
+  beds: [SmallBed; 4],
+  small: SmallCrew,
+  size: SmallBag,
+  first: Few,
+  length: Few,
+  target: Length,
+) {
+  (shore, bag) = (small_shore(beds), bag_of(size))
+  asked = request(Weight(5 * target), first, first + 2 * length, small.crew(), bag)
+  cuts = propose(shore, asked).cuts
+  weights = bag_weights(bag, asked.target)
+  expect models_allow(shore, small, asked, cuts) and cuts.all(each => weights.has(each.kg))
+
+  lightest = weights.first_where(kg => kg >= asked.crew.smallest_cut) else return
+  for small_bed in shore.beds {
+    last = cuts.find_last_where(each => each.bed == small_bed.name)
+    if last is some(at) {
+      var deeper = copy cuts
+      deeper[at].kg += bag
+      expect not models_allow(shore, small, asked, deeper)
+    }
+
+    for date in asked.dates() {
+      if last is some(at) and cuts[at].date > date { continue }
+      extra = Cut { date, bed: small_bed.name, kg: lightest }
+      expect not models_allow(shore, small, asked, cuts + [extra])
+    }
+  }
+}
+
+test "the search passes its checks on wild shores in bags, and no last cut could take one more" (
+  beds: [WildBed; 4],
+  small: SmallCrew,
+  size: SmallBag,
+  unit: Unit,
+  length: Length,
+  target: Length,
+) {
+  scale: Kg = match unit {
+    :gram => 0.001
+    :kilogram => 1
+    :huge => 20_000_000_000
+  }
+
+  (shore, crew, bag) = (wild_shore(beds, scale * 9), small.crew(scale), bag_of(size, scale))
+  wanted = each(scale * target, scale * (target + 20), max_weight)
+  proposal = propose(shore, request(wanted, 0, length, crew, bag))
+  expect model_is_safe(shore.beds, proposal.cuts)
+  if proposal.shortfall < bag { return }
+  for small_bed in shore.beds {
+    last = proposal.cuts.find_last_where(each => each.bed == small_bed.name) else continue
+    var deeper = copy proposal.cuts
+    deeper[last].kg += bag
+    expect not check_plan(shore, deeper, crew).is_empty()
+  }
+}
+
+test "a bag of one gram changes nothing" (
+  beds: [SmallBed; 4],
+  small: SmallCrew,
+  length: Length,
+  target: Length,
+) {
+  (shore, asked) = (small_shore(beds), request(Weight(7 * target), 0, length, small.crew()))
+  expect propose(shore, Request { ..asked, bag: 0.001 }) == propose(shore, asked)
+}
+
 fn models_allow(shore: Shore, small: SmallCrew, asked: Request, cuts: [Cut]) -> Bool {
   cuts.sum(each => each.kg) <= asked.target
     and model_is_workable(small, cuts)
@@ -359,16 +444,26 @@ test "a crew's shortfall has just the limits that applied, with their days and w
   small: SmallCrew,
   length: Length,
   target: Length,
+  size: SmallBag,
 ) {
   shore = small_shore(beds)
-  proposal = propose(shore, request(Weight(7 * target), 0, length, small.crew()))
+  bag: Bag? = each(none, bag_of(size))
+  proposal = propose(shore, request(Weight(7 * target), 0, length, small.crew(), bag))
   if proposal.shortfall == 0 { return }
 
   var expected = Map<(Text, Cause), (Int, Kg)>()
   for small_bed in shore.beds {
     for today in 0..=length {
       left = left_after(shore, proposal.cuts, cut(today, small_bed.name, 1000)) + 1000
-      for cause in model_causes(shore, small, proposal, small_bed, today, left - small_bed.floor) {
+      for cause in model_causes(
+        shore,
+        small,
+        bag,
+        proposal,
+        small_bed,
+        today,
+        left - small_bed.floor,
+      ) {
         kept = if cause is :floor { left } else { left - small_bed.floor }
         (days, most) = expected.get((small_bed.name, cause)) else (0, Kg(0))
         expected[(small_bed.name, cause)] = (days + 1, max(most, kept))
@@ -385,6 +480,7 @@ test "a crew's shortfall has just the limits that applied, with their days and w
 fn model_causes(
   shore: Shore,
   small: SmallCrew,
+  bag: Bag?,
   proposal: Proposal,
   of: Bed,
   today: Int,
@@ -407,12 +503,23 @@ fn model_causes(
   smallest = Kg(small.smallest_cut * 3)
   if small.capacity(today) is some(capacity) {
     room = Kg(capacity) - proposal.cuts.filter(each => each.date == day(today)).sum(each => each.kg)
-    if room == 0 or room < smallest { causes.push(:capacity) }
+    if room == 0 or room < smallest or not has_a_cut(bag, smallest, room) { causes.push(:capacity) }
   }
 
-  if spare < smallest or proposal.shortfall < smallest { causes.push(:smallest_cut) }
+  if spare < smallest or proposal.shortfall < smallest {
+    causes.push(:smallest_cut)
+  } else if not has_a_cut(bag, smallest, spare)
+      or not has_a_cut(bag, smallest, proposal.shortfall) {
+    causes.push(:whole_bags)
+  }
+
   if causes.is_empty() and spoils_a_later_cut { causes.push(:no_time_to_recover) }
   causes
+}
+
+fn has_a_cut(bag: Bag?, smallest: Kg, most: Weight) -> Bool {
+  one = bag else return true
+  bag_weights(one, most).any(kg => kg >= smallest)
 }
 
 test "a plan may run to either end of the calendar" {

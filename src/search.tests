@@ -137,3 +137,26 @@ test "a smallest cut whose bags would weigh more than any plan leaves nothing to
   crew = Crew { smallest_cut: 800_000_000_000 }
   expect best_cuts(shore, request(max_weight, 0, 1, crew, bag: 700_000_000_000)) == []
 }
+
+type Bags = Int where 0 <= it <= 40
+
+test "beds that are apart meet any target that they could share in whole bags" (
+  spares: [Few; 4],
+  smallest: Few,
+  size: Few,
+  wanted: Bags,
+) {
+  beds = List.filled_by(4, at => Bed {
+    ..bed("b{at}"),
+    biomass: Weight(400 + 5 * spares[at]),
+    curve: steady(0),
+  })
+
+  bag = size + 2
+  least = max((3 * smallest).ceil_div(bag), 1)
+  offers =
+    spares[..].map(spare => 5 * spare / bag).filter(bags => bags >= least).sorted().reversed()
+  can_share = any n in 0..=offers.size { least * n <= wanted <= offers[..n].sum() }
+  asked = request(Weight(wanted * bag), 0, 3, crew_of([spell(0, 3, 40)], Kg(3 * smallest)), Kg(bag))
+  expect (best_cuts(shore_of(beds), asked).sum(each => each.kg) == asked.target) == can_share
+}
