@@ -63,6 +63,14 @@ pub fn project(shore: Shore, cuts: [Cut], last_day: Date) -> List<Projection> fa
 }
 
 pub type Bag = bags.Bag
+
+// How many bags a weight is, or none if that isn't a whole number.
+pub fn count_bags(kg: Weight, bag: Bag) -> Size? {
+  claim same as bags.count_bags
+
+  bags.count_bags(kg, bag)
+}
+
 pub type Request = request.Request
 pub type RequestError = request.RequestError
 pub type Proposal = planner.Proposal
@@ -105,8 +113,15 @@ pub fn read_working_days(text: Str) -> WorkingDays fails FormatError {
   formats.read_working_days(text)
 }
 
-// Writes the CSV that `read_plan` reads.
-pub fn write_plan(cuts: [Cut]) -> Text { formats.write_plan(cuts) }
+// Writes the CSV that `read_plan` reads. Given the bag that the cuts were proposed for, it adds the
+// column bags.
+pub fn write_plan(cuts: [Cut], bag: Bag? = none) -> Text {
+  require if bag is some(one) {
+    every cut in cuts { count_bags(cut.kg, one) is not none }
+  }
+
+  formats.write_plan(cuts, bag)
+}
 
 // Writes CSV with a column for each bed, and a row for each of the dates that were projected.
 pub fn write_projections(projections: [Projection], dates: [Date]) -> Text {

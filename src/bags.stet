@@ -1,8 +1,8 @@
 // Counts weights in whole bags. Where the bag is optional, none means that any weight will do.
-import ./weight { Kg, Weight }
+import ./weight { Kg, Weight, max_weight }
 
 // The weight of one bag.
-pub type Bag = Weight where it > 0
+pub type Bag = Kg where 0.001 <= it <= max_weight
 
 pub spec fn is_whole(kg: Kg, bag: Bag?) -> Bool {
   if bag is some(one) { kg.units % one.units == 0 }

@@ -1,5 +1,3 @@
-import ./weight { max_weight }
-
 test "a bag has to weigh something" {
   expect Bag.of(Kg(0)) is none and Bag.of(Kg(0.001)) is not none
 }

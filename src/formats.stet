@@ -3,6 +3,7 @@
 import csv
 import json { Json }
 import time { Date }
+import ./bags { Bag, count_bags }
 import ./crew { Spell, WorkingDays }
 import ./curve { Curve, Season }
 import ./cuts { Cut }
@@ -67,10 +68,23 @@ pub fn read_working_days(text: Str) -> WorkingDays {
   WorkingDays(spells) catch e { fail FormatError { message: e.text() } }
 }
 
-pub fn write_plan(cuts: [Cut]) -> Text {
+// With a bag, a last column has each cut's number of bags, which has to be whole.
+pub fn write_plan(cuts: [Cut], bag: Bag? = none) -> Text {
   var writer = csv.Writer.for_programs(',', line_ending: :lf)
-  writer.write_row(["date", "bed", "kg"])
-  for cut in cuts { writer.write_row(["{cut.date}", cut.bed, "{cut.kg}"]) }
+  for name in ["date", "bed", "kg"] { writer.write_cell(name) }
+  if bag is not none { writer.write_cell("bags") }
+  writer.end_row()
+  for cut in cuts {
+    for cell in ["{cut.date}", cut.bed, "{cut.kg}"] { writer.write_cell(cell) }
+    if bag is some(one) {
+      writer.write_cell(
+        "{count_bags(cut.kg, one) else panic("a cut isn't a whole number of bags")}"
+      )
+    }
+
+    writer.end_row()
+  }
+
   writer.take_text()
 }
 

@@ -1,7 +1,9 @@
 // The shorebeds command, which runs the library on files.
 import cli
 import io
-import shorebeds { Crew, Cut, Request, Shore, Weight, check_plan, project, propose, total_weight }
+import shorebeds {
+  Bag, Crew, Cut, Request, Shore, Weight, check_plan, project, propose, total_weight,
+}
 import system
 import time { Date }
 import unix { Stderr }
@@ -22,6 +24,7 @@ data PlanOptions {
   target: Weight,  // the weight to harvest
   from: Date?,     // the first day for cuts, or else the survey's, or the day after the made cuts
   through: Date,   // the last day for cuts
+  bag: Bag?,       // the weight of one bag, to make every cut a whole number of bags
   csv: Bool,       // print the cuts as a plan file, and the rest on standard error
 }
 
@@ -38,7 +41,7 @@ data ProjectOptions {
 Options is cli.Cli { made as "--made FILE", command as "COMMAND" }
 
 PlanOptions is cli.Cli {
-  target as "--target KG", from as "--from DATE", through as "--through DATE"
+  target as "--target KG", from as "--from DATE", through as "--through DATE", bag as "--bag KG"
 }
 
 CrewOptions is cli.Cli { days as "--days FILE", min_cut as "--min-cut KG" }
@@ -82,14 +85,21 @@ fn run(command: Command, made: cli.File?) -> Answer {
 
 fn run_plan(shore: Shore, options: PlanOptions, crew: Crew) -> Answer {
   first_day = options.from else default_first_day(shore, options.through)
-  request = Request { target: options.target, first_day, last_day: options.through, crew }
+  request = Request {
+    target: options.target,
+    first_day,
+    last_day: options.through,
+    crew,
+    bag: options.bag,
+  }
+
   proposal = propose(shore, request) catch e { fail BadInput { message: e.text() } }
   outcome = report.outcome(proposal, request)
   exit: Exit = if proposal.shortfall == 0 { :done } else { :short_or_refused }
   if options.csv {
-    Answer { output: shorebeds.write_plan(proposal.cuts), remarks: outcome, exit }
+    Answer { output: shorebeds.write_plan(proposal.cuts, request.bag), remarks: outcome, exit }
   } else {
-    Answer { output: "{report.schedule(proposal)}\n{outcome}", exit }
+    Answer { output: "{report.schedule(proposal, request.bag)}\n{outcome}", exit }
   }
 }
 

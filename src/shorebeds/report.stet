@@ -1,10 +1,16 @@
 // Words the library's answers for the people who read the command's output.
-import shorebeds { Breach, Cause, Cut, Problem, Proposal, Request, Weight }
+import shorebeds { Bag, Breach, Cause, Cut, Problem, Proposal, Request, Weight, count_bags }
 import unicode
 
-pub fn schedule(proposal: Proposal) -> Text {
-  rows = proposal.cuts.map(cut => row(["{cut.date}", cut.bed, "{cut.kg}"]))
-  tabulate(["date", "bed", "kg"], rows, [:left, :left, :right])
+pub fn schedule(proposal: Proposal, bag: Bag?) -> Text {
+  var rows = proposal.cuts.map(cut => row(["{cut.date}", cut.bed, "{cut.kg}"]))
+  one = bag else return tabulate(["date", "bed", "kg"], rows, [:left, :left, :right])
+  for at, cut in proposal.cuts {
+    bags = count_bags(cut.kg, one) else panic("a proposed cut is a whole number of bags")
+    rows[at].push("{bags}")
+  }
+
+  tabulate(["date", "bed", "kg", "bags"], rows, [:left, :left, :right, :right])
 }
 
 // Says how much of the target is met, and what held back the rest.
