@@ -1,6 +1,7 @@
 // How much the planner harvests, which no claim says. These go through `propose`, and ask only for
 // a least amount, so a better search passes them too.
 import random
+import ./bags { Bag }
 import ./crew { Crew }
 import ./curve { Curve }
 import ./planner { propose }
@@ -8,7 +9,7 @@ import ./projection { project }
 import ./safety { check_plan }
 import ./samples { bed, crew_of, cut, day, request, season, shore_of, spell, steady }
 import ./shore { Bed, Shore }
-import ./weight { Growth, Weight, max_weight }
+import ./weight { Growth, Kg, Weight, max_weight }
 import ./worlds { Few, SmallBed, small_shore }
 
 // Eight beds along a coast, with some gaps and some links across a bay. Each grows fastest in
@@ -113,6 +114,45 @@ test "a crew meets any whole number of tonnes that it could take from a sample c
   tonnes = each(1..tidal_harvests[seed].to_int(:floor) / 1000 + 1)
   asked = request(Weight(tonnes * 1000), 0, 244, tidal_crew(seed))
   expect propose(sample_coast(u64(seed)), asked).shortfall == 0
+}
+
+fn season_in_bags(seed: Int, target: Weight, bag: Bag) -> Weight {
+  propose(sample_coast(u64(seed)), request(target, 0, 244, bag: bag)).harvest
+}
+
+// What the planner takes from the first sample coasts in a season, in bags of 100 kg.
+const bagged_harvests: List<Weight> = [
+  12300, 9000, 10600, 8600, 10700, 12900, 13000, 10800, 9600, 10000, 18600, 9100, 13500, 10700,
+  7700, 11700, 9800, 12400, 11700, 8600,
+]
+
+test "no sample coast yields less in bags than it used to, and that much is met as a target" {
+  seed = each(0..20)
+  expect season_in_bags(seed, each(max_weight, bagged_harvests[seed]), 100) >= bagged_harvests[seed]
+}
+
+test "a plan in bags gets at least what rounding down by hand would" {
+  (seed, bag) = (each(0..40), each(5, 400))
+  (shore, crew) = (sample_coast(u64(seed)), if seed % 2 == 0 { Crew {} } else { tidal_crew(seed) })
+  by_hand = propose(shore, request(max_weight, 0, 244, crew)).cuts
+    .map(each => Kg(each.kg.to_int(:floor) / bag * bag))
+    .filter(kg => kg >= crew.smallest_cut)
+  expect propose(shore, request(max_weight, 0, 244, crew, Kg(bag))).harvest >= by_hand.sum()
+}
+
+fn wrack(half: Weight, summer: Growth) -> Curve {
+  seasons = [season("01-15", [-2, -6]), season("06-15", [summer, 0]), season("10-15", [-1, -3])]
+  Curve([half, half * 2], seasons)
+}
+
+// Rounds in whole bags only find 1,700 kg here.
+test "a target that the plan without bags still reaches when it's rounded down is met" {
+  shore = shore_of([
+    Bed { ..bed("a"), biomass: 1585, floor: 595, curve: wrack(1960, 10) },
+    Bed { ..bed("b", ["a"]), biomass: 1286, floor: 710, recovery_days: 16, curve: wrack(2519, 18) },
+    Bed { ..bed("c", ["b"]), biomass: 1264, floor: 582, recovery_days: 49, curve: wrack(2087, 9) },
+  ])
+  expect propose(shore, request(Weight(100 * each(17..24)), 0, 31, bag: 100)).shortfall == 0
 }
 
 test "a plan takes at least what one cut could, on its first day or its last" (

@@ -422,14 +422,16 @@ test "the search passes its checks on wild shores in bags, and no last cut could
   }
 }
 
-test "a bag of one gram changes nothing" (
+test "a bag of one gram costs no harvest, and changes nothing in a plan for all there is" (
   beds: [SmallBed; 4],
   small: SmallCrew,
   length: Length,
   target: Length,
 ) {
   (shore, asked) = (small_shore(beds), request(Weight(7 * target), 0, length, small.crew()))
-  expect propose(shore, Request { ..asked, bag: 0.001 }) == propose(shore, asked)
+  expect propose(shore, Request { ..asked, bag: 0.001 }).harvest >= propose(shore, asked).harvest
+  for_all = Request { ..asked, target: max_weight }
+  expect propose(shore, Request { ..for_all, bag: 0.001 }) == propose(shore, for_all)
 }
 
 fn models_allow(shore: Shore, small: SmallCrew, asked: Request, cuts: [Cut]) -> Bool {

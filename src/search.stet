@@ -26,7 +26,13 @@ pub fn best_cuts(shore: Shore, asked: Request) -> List<Cut> {
   require shore.surveyed_on <= asked.first_day <= asked.last_day
 
   request = in_whole_bags(asked) else return []
-  cuts = direct_cuts(shore, request)
+  var cuts = direct_cuts(shore, request)
+  if asked.bag is not none and total(cuts) < request.target {
+    if rounded_cuts(shore, asked, request) is some(rounded) and total(rounded) > total(cuts) {
+      cuts = rounded
+    }
+  }
+
   is_nearly_met = 0 < request.target - total(cuts) < request.crew.smallest_cut
   if is_nearly_met and shared_cuts(shore, request) is some(shared) { shared } else { cuts }
 }
@@ -43,6 +49,18 @@ fn in_whole_bags(request: Request) -> Request? {
     target: round_down(request.target, request.bag),
     crew: Crew { ..request.crew, smallest_cut },
   }
+}
+
+// Plans for all that there is without the bag, and rounds each cut down, as the crew would by hand.
+// That can get more, since a bed that has to wait for a whole bag shifts its neighbors' turns too.
+fn rounded_cuts(shore: Shore, asked: Request, request: Request) -> List<Cut>? {
+  proved require is_in_time(shore, asked) and is_in_time(shore, request)
+  claim if succeeds and result is some(cuts) { is_light_enough(cuts) }
+
+  rounded = direct_cuts(shore, Request { ..asked, target: max_weight, bag: none })
+    .map(cut => Cut { ..cut, kg: round_down(cut.kg, request.bag) })
+    .filter(cut => cut.kg >= request.crew.smallest_cut)
+  top_up(shore, request, try up_to_target(shore, request, rounded.sorted_by(cut => -cut.kg)))
 }
 
 // Plans for all that there is, and shares the target between the heaviest of those cuts. Returns
@@ -71,7 +89,14 @@ fn direct_cuts(shore: Shore, request: Request) -> List<Cut> {
   proved require is_in_time(shore, request)
   claim if succeeds { is_light_enough(result) }
 
-  var cuts = cuts_in_rounds(shore, request)
+  top_up(shore, request, cuts_in_rounds(shore, request))
+}
+
+// Takes more, until the target is met or there's no more to take after each bed's last cut.
+fn top_up(shore: Shore, request: Request, take cuts: List<Cut>) -> List<Cut> {
+  proved require is_in_time(shore, request) and is_light_enough(cuts)
+  claim if succeeds { is_light_enough(result) }
+
   if total(cuts) == request.target { return cuts }
 
   // Cuts that were dropped to keep to the target may have left an earlier one as its bed's last.

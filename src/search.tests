@@ -1,7 +1,7 @@
 import ./curve { Curve }
 import ./samples { bed, crew_of, cut, day, request, season, shore_of, spell, steady }
 import ./shore { Bed }
-import ./worlds { Few, SmallBed, small_shore }
+import ./worlds { Few, SmallBed, SmallCrew, small_shore }
 
 test "a small target is cut at once" {
   expect best_cuts(shore_of([bed("a"), bed("b")]), request(60, 0, 99)) == [cut(0, "a", 60)]
@@ -136,6 +136,17 @@ test "a smallest cut whose bags would weigh more than any plan leaves nothing to
   shore = shore_of([Bed { ..bed("a"), biomass: max_weight, floor: 0 }])
   crew = Crew { smallest_cut: 800_000_000_000 }
   expect best_cuts(shore, request(max_weight, 0, 1, crew, bag: 700_000_000_000)) == []
+}
+
+test "a bag of one gram changes nothing in the direct search" (
+  beds: [SmallBed; 4],
+  small: SmallCrew,
+  length: Few,
+  grams: Grams,
+) {
+  (shore, asked) = (small_shore(beds), request(Kg.units(grams), 0, 4 * length, small.crew()))
+  bagged = in_whole_bags(Request { ..asked, bag: 0.001 }) else return
+  expect direct_cuts(shore, bagged) == direct_cuts(shore, asked)
 }
 
 type Bags = Int where 0 <= it <= 40
