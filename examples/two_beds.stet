@@ -1,5 +1,5 @@
 // Uses the library without any files: plans two beds, checks a plan made by hand, replans, and
-// plans for a crew.
+// plans for a crew and in bags.
 import shorebeds {
   Bed, Crew, Curve, Cut, Request, Season, Shore, Spell, TimeOfYear, WorkingDays, check_plan,
   propose,
@@ -46,4 +46,7 @@ fn main() {
   for breach in check_plan(shore, [Cut { date: spring, bed: "west", kg: 200 }], crew) {
     Console.print("{breach.cut.date}: {breach.problem}")
   }
+
+  in_bags = Request { target: 510, first_day: spring, last_day: spring, bag: 25 }
+  Console.print(shorebeds.write_plan(propose(shore, in_bags).cuts, in_bags.bag))
 }

@@ -14,3 +14,4 @@ grep -qF "the first day isn't after the latest made cut, on 2027-07-01" printed
 grep -qF 'then west on 2027-08-31' printed
 grep -qF 'the crew cuts 500.000 kg on 2027-07-01' printed
 grep -qF '2027-03-01: not a working day' printed
+grep -qxF '2027-03-01,east,500.000,20' printed

@@ -62,3 +62,14 @@ tail -n +2 plan.csv | tr -d . | awk -F , '
   $1 !~ /-(0[1-5]|1[5-9])$/ || $3 < 200000 { exit 1 }
   (grams[$1] += $3) > 15000000 { exit 1 }
 '
+
+# In bags of 12.345 kg, a day has room for 1,215 of them, and the crew lands them all.
+code=0
+"$PROGRAM" plan shore.json $crew --bag 12.345 --target 9000000 --through 2028-02-29 --csv \
+  > plan.csv 2> err || code=$?
+test "$code" = 1
+grep -qF ': 1799901.000 of 9000000.000 kg' err
+grep -qxF 'Full working days: 120 of 120.' err
+test "$(grep -E '^b[0-9]+ ' err | cut -d ' ' -f 1 | sort -u | wc -l)" = 1000
+"$PROGRAM" check shore.json plan.csv $crew > out
+tail -n +2 plan.csv | tr -d . | awk -F , '$4 * 12345 != $3 + 0 { exit 1 }'

@@ -58,6 +58,13 @@ mv out unworkable.csv
 expect_exit 1 "$PROGRAM" check "$examples/cove.json" unworkable.csv --days "$days"
 expect_text out "The plan is safe, but can't be worked."
 
+expect_exit 0 "$PROGRAM" plan "$examples/cove.json" --bag 25 $season
+expect_text err 'The target of 4000.000 kg is met'
+mv out bagged.csv
+test "$(awk -F , 'NR > 1 { bags += $4 } END { print bags }' bagged.csv)" = 160
+expect_exit 0 "$PROGRAM" check "$examples/cove.json" bagged.csv
+expect_text out 'It takes 4000.000 kg'
+
 expect_exit 2 "$PROGRAM" plan missing --target 1 --through 2027-10-31
 expect_text err 'no such file or folder'
 
