@@ -1,5 +1,5 @@
 # shorebeds
-A Stet library, with a small command, that plans wild seaweed harvests. It projects each bed forward, proposes dated cuts toward a target and checks plans made by hand. No cut takes a bed below its floor, and no bed is opened while it or a neighbor is recovering. Plans can also be held to what the crew can work. NOTES.md has the finer points.
+A Stet library, with a small command, that plans wild seaweed harvests. It projects each bed forward, proposes dated cuts toward a target and checks plans made by hand. No cut takes a bed below its floor, and no bed is opened while it or a neighbor is recovering. Plans can also be held to what the crew can work, and proposed in whole bags. NOTES.md has the finer points.
 
 ## The command
 `stet build src/shorebeds/main.stet -o tmp/shorebeds` builds the command.
@@ -65,6 +65,18 @@ To keep to what the crew can work, give `plan` or `check` either or both of `--d
 
 A day is full if the plan leaves none of its capacity, or less than the smallest cut. A shortfall then has three more limits: `no work that day`, `the day's capacity` on a full day, and `the smallest cut`, when the bed has less than that above its floor, or the shortfall is less. `check` lists each cut that's not on a working day, is on a day that's over its capacity, or is under the smallest cut. If those are the only problems, it says "The plan is safe, but can't be worked."
 
+To cut in whole bags, give `plan` the weight of one as `--bag KG`, alone or with any other option. The schedule and the `--csv` file then have a last column, `bags`:
+
+    $ tmp/shorebeds plan examples/cove.json --bag 25 --target 4000 --through 2027-10-31
+    date        bed                kg  bags
+    2027-05-21  seal-rock    1550.000    62
+    2027-05-21  north-ledge  1475.000    59
+    2027-07-21  mill-cove     975.000    39
+
+    The target of 4000.000 kg is met, in 3 cuts.
+
+A plan never goes over its target, so a target that isn't a whole number of bags always leaves a shortfall. A shortfall has one more limit, `whole bags`, when what the bed has above its floor, or the shortfall, is at least the smallest cut but too little for a cut of whole bags. A day with too little left for such a cut is full. `check` and `project` don't take the option, since a plan made by hand and the made cuts may have any weights.
+
 The exit code is 0 for success, 1 for a shortfall or a plan that's unsafe or can't be worked, 2 for bad input and 3 if output was lost.
 
 ## The files
@@ -86,17 +98,20 @@ To use it in your project, run `stet add DIR coop/shorebeds`, where DIR is this 
 | `shore.latest_made_cut()` | shore | the day after which a plan may begin, or none |
 | `WorkingDays(spells)` | crew | the working days, from a `Spell { from, through, kg }` for each row |
 | `Crew { days, smallest_cut }` | crew | the crew's limits, either of which may be left out. A `Request` has them as its `crew` |
+| `count_bags(kg, bag)` | bags | how many bags a weight is, or none if that isn't a whole number. A `Bag` is a weight of more than 0 kg, and a `Request` may have one as its `bag` |
 | `project(shore, cuts, last_day)` | projection | each bed's biomass on each morning |
 | `propose(shore, request)` | planner | cuts, their total, the shortfall and its limits, and how many working days there are and are full |
 | `check_plan(shore, cuts, crew)` | safety | the breaches, of which a safe and workable plan has none. `crew` may be left out, and `problem.is_unsafe()` tells the two kinds apart |
 | `total_weight(cuts)` | cuts | what a plan takes in all |
-| `read_shore`, `read_plan`, `read_working_days`, `write_plan`, `write_projections` | formats | the files' contents as values, and a plan or projections as CSV |
+| `read_shore`, `read_plan`, `read_working_days`, `write_plan`, `write_projections` | formats | the files' contents as values, and a plan or projections as CSV. `write_plan(cuts, bag)` adds the column `bags`, and requires cuts of whole bags |
 
 **Growth** goes a day at a time: a bed is cut first, and what's left then grows. Curves are interpolated linearly in both time of year and biomass, wrap around the new year, and are rounded down to the gram.
 
 **The planner** cuts in rounds. It tries up to about 200 rotations, which differ in when the rounds start, how far apart they are, which bed goes first, and whether earlier cuts leave a bed where it regrows fastest. It keeps the one with the most harvest up to the target, then the fewest cuts, then the earliest end. If that's short, it adds cuts wherever a bed is still free after its last one. A shortfall means that it found no plan, and not that there is none. A year's plan for 1,000 beds takes about 5 seconds, and one for 10,000 about a minute and a half. For very long plans, the time grows as the square of their length: the example's three beds take about a second for 100 years, and half a minute for 800. A year's made cuts add little, but a million of them take up to half a minute.
 
 With working days, a round goes on from day to day until its beds are cut, and starts early if the days that are left couldn't land it. Up to about 50 more rotations try to fit each cut to a day with room for it, so planning takes up to twice as long. A plan that's short by less than the smallest cut is planned again, once or twice, for all that there is, and the target is shared between the heaviest of those cuts if it can be.
+
+With a bag, the rounds cut only whole bags, and leave the rest standing. If that's a bag or more short, the planner also tries its plan without bags, rounded down, so planning takes about twice as long.
 
 ## What's proved, and what isn't
 The proofs are about the library, from the values that it's given to those that it returns. They go by projected weights, so they say nothing about a survey or a curve that's wrong. They use claims of Stet's libraries that are proved separately, and none rests on unproved library code. `slow/trust.sh` checks that.
@@ -109,21 +124,23 @@ The proofs are about the library, from the values that it's given to those that 
 - Working days are accepted exactly when no row ends before it starts and no two share a day. Each day then has its row's capacity, or none if it's in no row.
 - The check finds a plan safe exactly when each cut leaves its bed's projected floor standing, and falls outside the recovery periods of that bed and its neighbors, including those from before the plan. That counts every made cut, and judges none of them. It refuses to judge a plan exactly when that has an unknown bed, a date that's before the survey or isn't after every made cut, or a total of over a trillion kg.
 - The check passes a plan exactly when it's safe, each cut is on a working day and at least the smallest cut, and no day's cuts take more than its capacity.
+- `count_bags` gives a number exactly when that many bags weigh just what it was given.
 - `project` gives the same biomass that the check goes by, and refuses the same plans.
 - A proposal's harvest is the total of its cuts, and adds up with its shortfall to the target. A request is refused exactly when it starts before the survey, doesn't start after every made cut, or ends before it starts.
-- A shortfall lists each limit that held a bed back on a requested day, once, with the right number of days and the right weight. On each of those days, any further cut of that bed would be unsafe or, for the crew's three limits, would break them, the floor or the target. On any other day, no recovery period stands in a cut's way. The floor is only counted on days when there's nothing above it, and not when what's above it is needed for a later cut. A target that's met has no limits.
+- A shortfall lists each limit that held a bed back on a requested day, once, with the right number of days and the right weight. On each of those days, any further cut of that bed would be unsafe or, for the crew's three limits, would break them, the floor or the target. With a bag, what's said of the day's capacity, the smallest cut and `whole bags` is about further cuts of whole bags. On any other day, no recovery period stands in a cut's way. The floor is only counted on days when there's nothing above it, and not when what's above it is needed for a later cut. A target that's met has no limits.
 - If there are working days, a proposal has the right count of those on the requested dates, and of the full ones.
 - `with_made_cuts`, `check_plan`, `project` and `propose` always finish, given the time and memory. The first three never panic. `propose` can panic only if the search fails a check below, or in splitting the shore into stretches.
 
 **Checked on every call:** the search isn't proved, so `propose` checks its answer, and panics if that's wrong. It's proved that no proposal gets past those checks unless:
 - It's safe, keeps to the requested dates and the crew's limits, and stays within the target. Its cuts are in order of date, and none is of 0 kg.
-- If it's short, it names a limit for every bed, and no cut can be added to a bed that it leaves uncut, or after a bed's last cut, safely and within the crew's limits and the target. More may still be had by moving cuts, or by adding one earlier.
-- It has cuts, unless the target is 0 or no safe plan within the crew's limits and the target could take a gram on those dates.
+- With a bag, each of its cuts is a whole number of bags.
+- If it's short, it names a limit for every bed, and no cut can be added to a bed that it leaves uncut, or after a bed's last cut, safely, within the crew's limits and the target, and in whole bags if there's a bag. More may still be had by moving cuts, or by adding one earlier.
+- It has cuts, unless the target is 0 or no safe plan within the crew's limits and the target could take a gram on those dates. With a bag, that's no such plan of whole bags.
 
 **Only tested:**
 - That the search passes those checks, on drawn shores that include steep curves and extreme weights, and the split into stretches.
-- How much the planner harvests. It may not get less than it does today from 40 sample coasts or from one of 1,000 beds, nor with a crew from 20 of them and the large one. Against an exhaustive search of a week on 512 rows of three beds, with no crew, it gets 94% of what's possible overall, and 65% on the worst. Those figures aren't a bound for other shores.
-- That a plan that's short takes each bed's last cut down to its floor, unless that day's capacity is used up.
+- How much the planner harvests. It may not get less than it does today from 40 sample coasts or from one of 1,000 beds, nor with a crew from 20 of them and the large one, and likewise in bags. On the 40, a plan in bags gets at least what rounding down the plan without them would. Against an exhaustive search of a week on 512 rows of three beds, with no crew, it gets 94% of what's possible overall, and 65% on the worst. Those figures aren't a bound for other shores.
+- That a plan that's short takes each bed's last cut down to its floor, unless that day's capacity is used up. With a bag, that no bed's last cut could take one more.
 - That the target is shared between cuts, rather than missed by less than the smallest cut. The search may miss a way to do that, as it may miss any plan.
 - The details of each breach.
-- Reading and printing the files, the messages, and the command's options and exit codes, which include `--made`, `--days`, `--min-cut` and the day on which a plan begins without `--from`.
+- Reading and printing the files, including the column `bags`, the messages, and the command's options and exit codes, which include `--made`, `--days`, `--min-cut`, `--bag` and the day on which a plan begins without `--from`.
