@@ -139,7 +139,7 @@ The proofs are about the library, from the values that it's given to those that 
 
 **Only tested:**
 - That the search passes those checks, on drawn shores that include steep curves and extreme weights, and the split into stretches.
-- How much the planner harvests. It may not get less than it does today from 40 sample coasts or from one of 1,000 beds, nor with a crew from 20 of them and the large one, and likewise in bags. On the 40, a plan in bags gets at least what rounding down the plan without them would. Against an exhaustive search of a week on 512 rows of three beds, with no crew, it gets 94% of what's possible overall, and 65% on the worst. Those figures aren't a bound for other shores.
+- How much the planner harvests. It may not get less than it does today from 40 sample coasts or from one of 1,000 beds, nor with a crew from 20 of them and the large one, and likewise in bags. On the 40, a plan in bags for all there is gets at least what rounding down the plan without them would. Against an exhaustive search of a week on 512 rows of three beds, with no crew, it gets 94% of what's possible overall, and 65% on the worst. Those figures aren't a bound for other shores.
 - That a plan that's short takes each bed's last cut down to its floor, unless that day's capacity is used up. With a bag, that no bed's last cut could take one more.
 - That the target is shared between cuts, rather than missed by less than the smallest cut. The search may miss a way to do that, as it may miss any plan.
 - The details of each breach.
