@@ -114,7 +114,7 @@ With working days, a round goes on from day to day until its beds are cut, and s
 With a bag, the rounds cut only whole bags, and leave the rest standing. If that's a bag or more short, the planner also tries its plan without bags, rounded down, so planning takes about twice as long.
 
 ## What's proved, and what isn't
-The proofs are about the library, from the values that it's given to those that it returns. They go by projected weights, so they say nothing about a survey or a curve that's wrong. They use claims of Stet's libraries that are proved separately, and none rests on unproved library code. `slow/trust.sh` checks that.
+The proofs are about the library, from the values that it's given to those that it returns. They go by projected weights, so they say nothing about a survey or a curve that's wrong. A floor is only kept on the day of a cut, and a bed may die back below it later. The proofs use claims of Stet's libraries that are proved separately, and none rests on unproved library code. `slow/trust.sh` checks that.
 
 **Proved:**
 - A curve is accepted exactly when it has a level above 0 kg, its levels rise, and it has seasons, in calendar order, each with a figure for each level. It then holds the table that it was given, with no growth at 0 kg added if the levels start higher.
@@ -125,22 +125,30 @@ The proofs are about the library, from the values that it's given to those that 
 - The check finds a plan safe exactly when each cut leaves its bed's projected floor standing, and falls outside the recovery periods of that bed and its neighbors, including those from before the plan. That counts every made cut, and judges none of them. It refuses to judge a plan exactly when that has an unknown bed, a date that's before the survey or isn't after every made cut, or a total of over a trillion kg.
 - The check passes a plan exactly when it's safe, each cut is on a working day and at least the smallest cut, and no day's cuts take more than its capacity.
 - `count_bags` gives a number exactly when that many bags weigh just what it was given.
-- `project` gives the same biomass that the check goes by, and refuses the same plans.
+- `project` gives the same biomass that the check goes by. It refuses just the plans that the check refuses to judge, so it follows an unsafe one.
 - A proposal's harvest is the total of its cuts, and adds up with its shortfall to the target. A request is refused exactly when it starts before the survey, doesn't start after every made cut, or ends before it starts.
-- A shortfall lists each limit that held a bed back on a requested day, once, with the right number of days and the right weight. On each of those days, any further cut of that bed would be unsafe or, for the crew's three limits, would break them, the floor or the target. With a bag, what's said of the day's capacity, the smallest cut and `whole bags` is about further cuts of whole bags. On any other day, no recovery period stands in a cut's way. The floor is only counted on days when there's nothing above it, and not when what's above it is needed for a later cut. A target that's met has no limits.
+- A shortfall lists each limit that held a bed back on a requested day, once, with the right number of days and the right weight. A target that's met has no limits.
+  - The floor counts only on days when the bed has nothing above it, and is then the only limit. It doesn't count when what's above it is less than a bag, or is needed for a later cut. When a bed has some to spare, a day that isn't a working day counts only as `no work that day`, even during a recovery.
+  - Each limit really applied. On a day that it counts, no further cut could take anything from that bed safely, within the crew's limits and the target, and in whole bags if there's a bag. If the limit is the floor or a recovery, such a cut would be unsafe.
+  - On a day when a bed has no limit, no recovery period stands in the way of cutting it.
 - If there are working days, a proposal has the right count of those on the requested dates, and of the full ones.
-- `with_made_cuts`, `check_plan`, `project` and `propose` always finish, given the time and memory. The first three never panic. `propose` can panic only if the search fails a check below, or in splitting the shore into stretches.
+- `with_made_cuts`, `check_plan`, `project` and `propose` always finish, given the time and memory. The first three never panic. `propose` can panic only if the search fails a check below, or in splitting the shore into stretches, the groups of beds that are linked as neighbors.
 
 **Checked on every call:** the search isn't proved, so `propose` checks its answer, and panics if that's wrong. It's proved that no proposal gets past those checks unless:
 - It's safe, keeps to the requested dates and the crew's limits, and stays within the target. Its cuts are in order of date, and none is of 0 kg.
 - With a bag, each of its cuts is a whole number of bags.
 - If it's short, it names a limit for every bed, and no cut can be added to a bed that it leaves uncut, or after a bed's last cut, safely, within the crew's limits and the target, and in whole bags if there's a bag. More may still be had by moving cuts, or by adding one earlier.
-- It has cuts, unless the target is 0 or no safe plan within the crew's limits and the target could take a gram on those dates. With a bag, that's no such plan of whole bags.
+- It has cuts, unless the target is 0 or no plan could take anything on those dates safely, within the crew's limits and the target, and in whole bags if there's a bag.
 
 **Only tested:**
 - That the search passes those checks, on drawn shores that include steep curves and extreme weights, and the split into stretches.
-- How much the planner harvests. It may not get less than it does today from 40 sample coasts or from one of 1,000 beds, nor with a crew from 20 of them and the large one, and likewise in bags. On the 40, a plan in bags for all there is gets at least what rounding down the plan without them would. Against an exhaustive search of a week on 512 rows of three beds, with no crew, it gets 94% of what's possible overall, and 65% on the worst. Those figures aren't a bound for other shores.
+- How much the planner harvests. These tests aren't a bound for other shores, and REVIEWS.md has one of two beds where it gets only half of what's possible.
+  - It may not get less than it does today from 40 sample coasts, or from one of 1,000 beds. Some of those are also tried with a crew, or in bags.
+  - On the 40, a plan in bags for all there is gets at least what rounding down the plan without them would.
+  - Against an exhaustive search of a week on 512 rows of three beds, with no crew or bag, it gets 94% of what's possible overall, and 65% on the worst.
 - That a plan that's short takes each bed's last cut down to its floor, unless that day's capacity is used up. With a bag, that no bed's last cut could take one more.
 - That the target is shared between cuts, rather than missed by less than the smallest cut. The search may miss a way to do that, as it may miss any plan.
 - The details of each breach.
 - Reading and printing the files, including the column `bags`, the messages, and the command's options and exit codes, which include `--made`, `--days`, `--min-cut`, `--bag` and the day on which a plan begins without `--from`.
+
+**Not checked at all:** the proofs only cover the cuts that reach the library. If `--made` is given twice, the first file is dropped with no warning, so keep all made cuts in one file. A file's `bags` column is never read, so change `kg` to change a cut.
