@@ -704,3 +704,65 @@ test "check and project don't take a bag" with scenarios {
     expect run_command("{command} --bag 25").exit_code == 2
   })
 }
+
+const cove_json: Str = embed "../../examples/cove.json"
+
+// README.md's example shore.
+fn with_cove(scene: fn()) {
+  scenarios.run(main, autostart: false, files: [("cove", cove_json)], scene)
+}
+
+fn given_twice(option: Str) -> CommandResult { refusal("{option} was given twice (see --help)") }
+
+const cove_commands = [
+  "plan cove --target 1400 --through 2027-05-22",
+  "check cove plan",
+  "project cove --through 2027-05-22",
+]
+
+test "a second file of made cuts is refused, wherever it's given" with scenarios {
+  command = each(cove_commands)
+  with_cove(() => {
+    write_cuts("tern", "2027-05-21,north-ledge,1491.619")
+    write_cuts("gull", "2027-05-21,seal-rock,1558.335")
+    write_cuts("plan", "2027-05-22,north-ledge,1400")
+    expect run_command("{command} --made tern --made gull") == given_twice("--made")
+    expect run_command("--made tern {command} --made gull") == given_twice("--made")
+  })
+}
+
+test "two boats' cuts both count in one file, and a flag may be given twice" with scenarios {
+  with_cove(() => {
+    write_cuts("made", "2027-05-21,north-ledge,1491.619\n2027-05-21,seal-rock,1558.335")
+    planned = run_command("plan cove --made made --target 1400 --through 2027-05-22 --csv --csv")
+    expect planned.exit_code == 1 and planned.stdout == "date,bed,kg\n"
+  })
+}
+
+test "any option that takes a value is refused if it's given twice, even with the same value"
+    with scenarios {
+  (command, option, value) = each(
+    ("plan cove --target 9 --through 2027-05-22", "--made", "made"),
+    ("plan cove --target 9 --through 2027-05-22", "--days", "days"),
+    ("plan cove --target 9 --through 2027-05-22", "--min-cut", "0"),
+    ("plan cove --target 25 --through 2027-05-22", "--bag", "25"),
+    ("plan cove --target 9 --through 2027-05-22", "--from", "2027-05-01"),
+    ("plan cove --through 2027-05-22", "--target", "9"),
+    ("plan cove --target 9", "--through", "2027-05-22"),
+    ("check cove plan", "--days", "days"),
+    ("check cove plan", "--min-cut", "5"),
+    ("project cove --through 2027-05-22", "--plan", "plan"),
+    ("project cove", "--through", "2027-05-22"),
+  )
+
+  with_cove(() => {
+    write_cuts("made", "2027-03-01,seal-rock,1")
+    write_cuts("plan", "2027-05-22,north-ledge,9")
+    write_days("2027-05-22,2027-05-22,100")
+    expect run_command("{command} {option} {value}").exit_code == 0
+    for again in ["{option} {value}", "{option}={value}"] {
+      expect run_command("{command} {option} {value} {again}") == given_twice(option)
+      expect run_command("{command} {option}={value} {again}") == given_twice(option)
+    }
+  })
+}
