@@ -77,6 +77,8 @@ To cut in whole bags, give `plan` the weight of one as `--bag KG`, alone or with
 
 A plan never goes over its target, so a target that isn't a whole number of bags always leaves a shortfall. A shortfall has one more limit, `whole bags`, when what the bed has above its floor, or the shortfall, is at least the smallest cut but too little for a cut of whole bags. A day with too little left for such a cut is full. `check` and `project` don't take the option, since a plan made by hand and the made cuts may have any weights.
 
+An option that takes a value is refused if it's given twice, so keep all made cuts in one file.
+
 The exit code is 0 for success, 1 for a shortfall or a plan that's unsafe or can't be worked, 2 for bad input and 3 if output was lost.
 
 ## The files
@@ -151,4 +153,4 @@ The proofs are about the library, from the values that it's given to those that 
 - The details of each breach.
 - Reading and printing the files, including the column `bags`, the messages, and the command's options and exit codes, which include `--made`, `--days`, `--min-cut`, `--bag` and the day on which a plan begins without `--from`.
 
-**Not checked at all:** the proofs only cover the cuts that reach the library. If `--made` is given twice, the first file is dropped with no warning, so keep all made cuts in one file. A file's `bags` column is never read, so change `kg` to change a cut.
+**Not checked at all:** the proofs only cover the cuts that reach the library. A file's `bags` column is never read, so change `kg` to change a cut.

@@ -60,7 +60,8 @@ data BadInput { message: Text }
 data Answer { output: Text, remarks: Text = "", exit: Exit = :done }
 
 fn main() -> u8 {
-  options = cli.read<Options>("shorebeds") catch e { return cli.report(e) }
+  // If an option's last value won, a second `--made` would hide the first file's cuts.
+  options = cli.read<Options>("shorebeds", reject_repeats: true) catch e { return cli.report(e) }
   answer = run(options.command, options.made) catch e { return complain(:bad_input, e.message) }
   io.write_stdout(answer.output) catch e { return complain(:output_lost, "output was lost: {e}") }
   if not answer.remarks.is_empty() and Stderr.write(answer.remarks) is not :done {
