@@ -766,3 +766,72 @@ test "any option that takes a value is refused if it's given twice, even with th
     }
   })
 }
+
+// Each of these reads the file `cuts`.
+const cut_readers = [
+  "plan cove --made cuts --target 1400 --through 2027-10-31",
+  "check cove cuts",
+  "project cove --plan cuts --through 2027-05-22",
+]
+
+fn runs_over(file: Str, line: Int) -> CommandResult {
+  refusal("{file}: a quoted cell runs over the end of line {line}, as only a bed's name may")
+}
+
+test "ditto marks that would hide a cut are refused, with their first line" with scenarios {
+  command = each(cut_readers)
+  with_cove(() => {
+    write_file(
+      "cuts",
+      """
+        date,bed,kg,boat
+        2027-04-01,mill-cove,50,Tern
+        2027-05-21,seal-rock,1558.335,"
+        2027-05-21,north-ledge,1491.619,"
+        """,
+    )
+    expect run_command(command) == runs_over("cuts", 3)
+    write_file("cuts", "date,bed,kg,\"\n2027-05-21,seal-rock,9558.335,\"\n")
+    expect run_command(command) == runs_over("cuts", 1)
+  })
+}
+
+test "ditto marks that would hide working days are refused" with scenarios {
+  command = each("plan cove --target 1400 --through 2027-10-31", "check cove plan")
+  with_cove(() => {
+    write_cuts("plan", "2027-05-21,seal-rock,800")
+    write_file(
+      "days",
+      """
+        from,through,kg,boat
+        2027-05-18,2027-05-21,800,"
+        2027-07-16,2027-07-19,1000,"
+        """,
+    )
+    expect run_command("{command} --days days") == runs_over("days", 2)
+  })
+}
+
+fn approval(what: Str) -> CommandResult {
+  CommandResult { stdout: "The plan is safe. It takes {what}.\n" }
+}
+
+test "a quoted cell is read within a line, and a bed's name over several" with scenarios {
+  with_cove(() => {
+    write_file(
+      "cuts",
+      [
+        "date,bed,kg,boat",
+        `2027-05-21,seal-rock,1558.335,"Tern, ""the old one"""`,
+        "2027-05-21,north-ledge,1491.619,Tern",
+      ].join("\n"),
+    )
+    expect run_command("check cove cuts") == approval("3049.954 kg, in 2 cuts")
+
+    write_file("renamed", cove_json.replace("seal-rock", `seal\nrock`))
+    planned = run_command("plan renamed --target 4000 --through 2027-10-31 --csv").stdout
+    expect planned.contains("\"seal\nrock\"")
+    write_file("cuts", planned)
+    expect run_command("check renamed cuts") == approval("4000.000 kg, in 3 cuts")
+  })
+}
