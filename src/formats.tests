@@ -157,3 +157,82 @@ test "a mistake in the working days is refused, and pointed out" {
   expect days_mistake("from,through,kg,kg\n").starts_with("two columns have the same name")
   expect days_mistake(each("2027-03-01,2027-03-02,9\n", "")).starts_with("from: there's no column")
 }
+
+// What someone might type in a spare column.
+table Note   | typed: Str {
+  blank      | ""
+  plain      | "Tern"
+  quoted     | `"Tern, ""the old one"""`
+  ditto      | `"`
+  inches     | `5"`
+  left_open  | `"Tern`
+  after_mark | `,Tern"`
+}
+
+table LineEnd | typed: Str {
+  lf          | "\n"
+  crlf        | "\r\n"
+  cr          | "\r"
+}
+
+data TypedLine { before: Note?, after: Note, end: LineEnd }
+
+// The first line is the header. A spare column that has no note drawn has a plain one.
+fn typed_file(lines: [TypedLine], cells: [Text]) -> Text {
+  var text = ""
+  for at, line in lines {
+    text.add("{line.before?.typed else "x"},{cells[at]},{line.after.typed}{line.end.typed}")
+  }
+
+  text
+}
+
+test "whatever is typed in spare columns, every cut is read or the file is refused" (
+  lines: [TypedLine; 3],
+) {
+  text = typed_file(lines, ["date,bed,kg", "2027-03-01,a,1", "2027-03-02,b,2"])
+  cuts = read_plan(text) catch _ { return }
+  expect cuts == [cut(0, "a", 1), cut(1, "b", 2)]
+}
+
+test "whatever is typed in spare columns, every working day is read or the file is refused" (
+  lines: [TypedLine; 3],
+) {
+  rows: List<Text> = ["from,through,kg", "2027-03-01,2027-03-01,1", "2027-03-02,2027-03-03,2"]
+  days = read_working_days(typed_file(lines, rows)) catch _ { return }
+  expect days.spells == [spell(0, 0, 1), spell(1, 2, 2)]
+}
+
+data BrokenRow { in_bed: Bool, in_note: Bool, has_blank_line: Bool }
+
+test "only a bed's name may have a line break, and a refusal gives the line of the first other" (
+  rows: [BrokenRow; 3],
+  is_crlf: Bool,
+) {
+  end = if is_crlf { "\r\n" } else { "\n" }
+  var text = "date,bed,note,kg{end}", cuts = List<Cut>(), fault: Int? = none
+  for row in rows {
+    name: Text = if row.in_bed { "a{end}b" } else { "a" }
+    if row.has_blank_line { text.add(end) }
+    text.add("2027-03-01,\"{name}\",")
+    if row.in_note and fault is none { fault = text.count("\n") + 1 }
+    text.add("\"low{if row.in_note { end } else { " " }}tide\",1{end}")
+    cuts.push(cut(0, name, 1))
+  }
+
+  if fault is some(line) {
+    expect plan_mistake(text).contains("the end of line {line},")
+  } else {
+    expect read_plan(text) == cuts
+  }
+}
+
+test "a column named bed is a spare one in the working days" {
+  expect days_mistake("from,through,kg,bed\n2027-03-01,2027-03-01,1,\"a\nb\"\n")
+    .contains("the end of line 2,")
+}
+
+test "a ditto mark is pointed out if it's alone, or if another cell's quote closes it" {
+  later_row = each(`2027-03-02,b,2,Tern`, `2027-03-02,b,2,"Tern"`, `2027-03-02,b,",Tern`)
+  expect plan_mistake("date,bed,kg,boat\n2027-03-01,a,1,\"\n{later_row}\n").contains("line 2")
+}
