@@ -13,6 +13,7 @@
 7. A bed is never expected to grow more than its curve says.
 8. No cut can be added to a proposed plan that's short, safely, within the crew's limits and the target, and in whole bags if a bag is given, either of an uncut bed or after a bed's last cut. So it has no cuts only if the target is 0, or no such plan could take anything.
 9. With a bag given, every proposed cut is a whole number of bags, and that number times the bag's weight is exactly the cut's weight.
+10. Every row of every file that's given is counted, or the run is refused.
 
 ## Other rules
 - Recovery runs for its full days after the day of the cut. A bed with 30 recovery days that's cut on 1 March recovers through 31 March, and its neighbors open on 1 April. So neighbors are never cut on the same day, even with 0 recovery days.
@@ -35,6 +36,7 @@
 - A shore is refused if it has no beds, a repeated name, an unknown neighbor or curve, a bed that's its own neighbor, or a field that isn't known. Names are compared exactly.
 - An option that takes a value can't be given twice, even with the same value. A flag such as `--csv` can.
 - A plan file's other columns are ignored, even `bags`, so only `kg` says what a cut takes. A field or a column that's given twice is refused, and so is a row with more cells than the header.
+- A lone CR inside a quoted cell counts as a line's end. A bed's name is a cell under the header `bed` in a file of cuts, and the working days have none.
 - On a day when a bed has nothing above its floor, only the floor is reported as its limit, working day or not. Otherwise a day that isn't a working day has only that limit. The day's capacity and the smallest cut count alongside each other and the recoveries. Whole bags count as the smallest cut does, but only on days when it doesn't. Having no time to recover is only reported for days with no other limit.
 - A working day is full if the plan leaves none of its capacity, or less than the smallest cut. With a bag, it's also full if what's left is under the fewest bags that make a cut. So one whose whole capacity is under either is full with no cuts. Without working days, no day is ever full.
 - A cut that capacity holds back still starts a full recovery.

@@ -84,6 +84,8 @@ The exit code is 0 for success, 1 for a shortfall or a plan that's unsafe or can
 ## The files
 Weights are in kilograms, with up to three decimal places. A **plan** is CSV, with the columns `date`, `bed` and `kg`. **Working days** are CSV, with the columns `from`, `through` and `kg`, like [examples/days.csv](examples/days.csv). On each day of a row, both ends included, the crew can land that weight from all beds together. A day in no row, or with 0 kg, isn't a working day. Rows may be in any order, but can't share a day or end before they start.
 
+In these CSV files, only a bed's name may run over a line's end. Any other cell that does is refused, with the line on which it begins, since ditto marks (`"`) on two rows would otherwise hide the second.
+
 A **shore** is JSON, like [examples/cove.json](examples/cove.json):
 - `surveyed_on` is the day on which the beds have the given biomass.
 - Each of the `beds` has a `name`, `neighbors`, `biomass`, `floor`, `recovery_days` and the name of a `curve`. If it was cut before it was surveyed, give the date as `last_cut`.

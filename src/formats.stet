@@ -59,13 +59,45 @@ fn BedEntry.to_bed(self, curves: Map<Text, Curve>) -> Bed {
 
 // The columns date, bed and kg may be in any order, and others are ignored.
 pub fn read_plan(text: Str) -> List<Cut> {
+  check_line_breaks(text, allowed_in: "bed")
   csv.decode<Cut>(text, ',') catch e { fail FormatError { message: "{e}" } }
 }
 
 // The columns from, through and kg are read as a plan's are.
 pub fn read_working_days(text: Str) -> WorkingDays {
+  check_line_breaks(text)
   spells = csv.decode<Spell>(text, ',') catch e { fail FormatError { message: "{e}" } }
   WorkingDays(spells) catch e { fail FormatError { message: e.text() } }
+}
+
+// CSV lets a quoted cell run over a line's end, so two ditto marks would swallow the rows up to the
+// second. Only a bed's name may do that, since one that swallowed a row is an unknown bed.
+fn check_line_breaks(text: Str, allowed_in: Str? = none) {
+  var reader = csv.reader(text, ','), header: List<Text>? = none
+  while reader.next() catch e { fail unreadable(text, e) } {
+    var line = reader.line
+    for at, cell in reader.row {
+      is_allowed = allowed_in is some(name) and header?.get(at) == name
+      if not is_allowed and (cell.has('\n') or cell.has('\r')) {
+        fail FormatError {
+          message: "a quoted cell runs over the end of line {line}, as only a bed's name may",
+        }
+      }
+
+      line += cell.count("\n")
+    }
+
+    if header is none { header = reader.row }
+  }
+}
+
+// If a later cell's quote closes a ditto mark, the reader only points at that later line.
+fn unreadable(text: Str, mistake: csv.ParseError) -> FormatError {
+  _ = csv.rows(text.lines().first_items(mistake.line - 1).join("\n"), ',') catch unclosed {
+    return FormatError { message: "{mistake}, after a quote that opens on line {unclosed.line}" }
+  }
+
+  FormatError { message: "{mistake}" }
 }
 
 // With a bag, a last column has each cut's number of bags, which has to be whole.

@@ -796,6 +796,15 @@ test "ditto marks that would hide a cut are refused, with their first line" with
   })
 }
 
+test "ditto marks in place of a bed's name are an unknown bed" with scenarios {
+  command = each(cut_readers)
+  with_cove(() => {
+    write_cuts("cuts", "2027-03-01,seal-rock,1\n2027-05-21,\",1\n2027-07-21,\",1")
+    refused = run_command(command)
+    expect refused.exit_code == 2 and refused.stderr.contains("which isn't a bed")
+  })
+}
+
 test "ditto marks that would hide working days are refused" with scenarios {
   command = each("plan cove --target 1400 --through 2027-10-31", "check cove plan")
   with_cove(() => {
