@@ -844,3 +844,44 @@ test "a quoted cell is read within a line, and a bed's name over several" with s
     expect run_command("check renamed cuts") == approval("4000.000 kg, in 3 cuts")
   })
 }
+
+fn write_bags(first_bags: Str, last_row: Str = "975,39") {
+  write_file(
+    "cuts",
+    """
+      date,bed,kg,bags
+      2027-05-21,seal-rock,1550,{first_bags}
+      2027-05-21,north-ledge,1475,59
+      2027-07-21,mill-cove,{last_row}
+      """,
+  )
+}
+
+test "bags that contradict the weights, or aren't a whole number, are refused" with scenarios {
+  command = each(cut_readers)
+  (bags, message) = each(
+    ("100", "must give the same weight per bag as line 3"),
+    ("62.5", "must be empty or a whole number"),
+    ("-62", "must be empty or a whole number"),
+    ("many", "must be empty or a whole number"),
+    ("0", "must be 0 exactly when kg is 0"),
+  )
+
+  with_cove(() => {
+    write_bags(bags)
+    expect run_command(command) == refusal("cuts: bags: {message}, on line 2")
+  })
+}
+
+test "bags may agree with the weights, be left empty, or be on just one row" with scenarios {
+  with_cove(() => {
+    write_bags("62")
+    expect run_command("check cove cuts") == approval("4000.000 kg, in 3 cuts")
+    write_bags("62", "900.5,")
+    expect run_command("check cove cuts") == approval("3925.500 kg, in 3 cuts")
+    write_bags("62", "0,0")
+    expect run_command("check cove cuts") == approval("3025.000 kg, in 3 cuts")
+    write_file("cuts", "date,bed,kg,bags\n2027-05-21,seal-rock,1550,100\n")
+    expect run_command("check cove cuts") == approval("1550.000 kg, in 1 cut")
+  })
+}
