@@ -1,5 +1,5 @@
 import ./curve { TimeOfYear }
-import ./weight { Growth }
+import ./weight { Growth, Kg }
 import ./samples { bed, cut, day, spell, steady }
 
 const shore_json = """
@@ -235,4 +235,62 @@ test "a column named bed is a spare one in the working days" {
 test "a ditto mark is pointed out if it's alone, or if another cell's quote closes it" {
   later_row = each(`2027-03-02,b,2,Tern`, `2027-03-02,b,2,"Tern"`, `2027-03-02,b,",Tern`)
   expect plan_mistake("date,bed,kg,boat\n2027-03-01,a,1,\"\n{later_row}\n").contains("line 2")
+}
+
+// Small figures often give the same weight per bag, which needn't be a whole number of grams.
+type Small = Int where 0 <= it <= 4
+
+data BaggedRow { grams: Small, bags: Small? }
+
+fn may_go_together(a: BaggedRow, b: BaggedRow) -> Bool {
+  (a_bags, b_bags) = (a.bags else return true, b.bags else return true)
+  (a.grams == 0) == (a_bags == 0) and a.grams * b_bags == b.grams * a_bags
+}
+
+fn all_go_together(rows: [BaggedRow]) -> Bool {
+  rows.all(a => rows.all(b => may_go_together(a, b)))
+}
+
+test "cuts are read exactly when their bags agree, and the rows that a refusal spares do" (
+  rows: [BaggedRow; 4],
+  count: Small,
+) {
+  (gram_scale, bag_scale) = each((1, 1), (250_000_000_000_000, 2_000_000_000_000_000_003))
+  var text = "bags,date,bed,kg\n", cuts = List<Cut>()
+  for row in rows[..count] {
+    kg = Kg.units(row.grams * gram_scale)
+    text.add("{row.bags.map(bags => "{bags * bag_scale}") else ""},2027-03-01,a,{kg}\n")
+    cuts.push(cut(0, "a", kg))
+  }
+
+  if all_go_together(rows[..count]) {
+    expect read_plan(text) == cuts
+    return
+  }
+
+  mistake = plan_mistake(text)
+  expect mistake.starts_with("bags: ")
+  var spared = List<BaggedRow>()
+  for at, row in rows[..count] {
+    if not mistake.contains("line {at + 2}") { spared.push(row) }
+  }
+
+  expect all_go_together(spared)
+}
+
+test "a refusal of bags gives each line at fault, going by the commonest weight per bag" {
+  cells = ["9,1", "50,2", "1,x", "0,3", "75,3", "1,1.5", "24.999,1", "5,0", "7,"]
+  rows = cells[..].map(each => "2027-03-01,a,{each}\n").join("")
+  expect plan_mistake("date,bed,kg,bags\n{rows}")
+    == [
+      "bags: must be empty or a whole number, on line 4 and line 7",
+      "must be 0 exactly when kg is 0, on line 5 and line 9",
+      "must give the same weight per bag as line 3, on line 2 and line 8",
+    ].join("; ")
+}
+
+test "a spreadsheet's blank rows and whole numbers are read, and working days have no bags" {
+  expect read_plan("date,bed,kg,bags\n2027-03-01,a,50,2.0\n,,,\n2027-03-02,a,75, 3\n")
+    == [cut(0, "a", 50), cut(1, "a", 75)]
+  expect days_mistake("from,through,kg,bags\n2027-03-01,2027-03-01,1,many\n") == "none"
 }
