@@ -35,7 +35,8 @@
 - `project` follows a plan even if it's unsafe. A cut of more than the whole bed leaves 0 kg.
 - A shore is refused if it has no beds, a repeated name, an unknown neighbor or curve, a bed that's its own neighbor, or a field that isn't known. Names are compared exactly.
 - An option that takes a value can't be given twice, even with the same value. A flag such as `--csv` can.
-- A plan file's other columns are ignored, even `bags`, so only `kg` says what a cut takes. A field or a column that's given twice is refused, and so is a row with more cells than the header.
+- The column `bags` is found by that exact name, and isn't compared with `--bag` or with another file. A weight per bag needn't be whole grams. `62.0` is a whole number, a number of 2^63 or more isn't, and a cell of spaces isn't empty. Where rows disagree, the message blames those that differ from the commonest weight per bag, or from the earliest in a tie.
+- A plan file's other columns are ignored. A field or a column that's given twice is refused, and so is a row with more cells than the header.
 - A lone CR inside a quoted cell counts as a line's end. A bed's name is a cell under the header `bed` in a file of cuts, and the working days have none.
 - On a day when a bed has nothing above its floor, only the floor is reported as its limit, working day or not. Otherwise a day that isn't a working day has only that limit. The day's capacity and the smallest cut count alongside each other and the recoveries. Whole bags count as the smallest cut does, but only on days when it doesn't. Having no time to recover is only reported for days with no other limit.
 - A working day is full if the plan leaves none of its capacity, or less than the smallest cut. With a bag, it's also full if what's left is under the fewest bags that make a cut. So one whose whole capacity is under either is full with no cuts. Without working days, no day is ever full.

@@ -86,6 +86,8 @@ Weights are in kilograms, with up to three decimal places. A **plan** is CSV, wi
 
 In these CSV files, only a bed's name may run over a line's end. Any other cell that does is refused, with the line on which it begins, since ditto marks (`"`) on two rows would otherwise hide the second.
 
+A file of cuts may have a column `bags`. Each of its cells must be empty or a whole number, and all rows with a number must give exactly the same weight per bag. Zero bags goes only with 0 kg, and the reverse, and such a row fits any bag. Otherwise the file is refused, with the lines at fault. A row with an empty cell may have any weight, and `kg` alone says what a cut takes.
+
 A **shore** is JSON, like [examples/cove.json](examples/cove.json):
 - `surveyed_on` is the day on which the beds have the given biomass.
 - Each of the `beds` has a `name`, `neighbors`, `biomass`, `floor`, `recovery_days` and the name of a `curve`. If it was cut before it was surveyed, give the date as `last_cut`.
@@ -155,4 +157,7 @@ The proofs are about the library, from the values that it's given to those that 
 - The details of each breach.
 - Reading and printing the files, including the column `bags`, the messages, and the command's options and exit codes, which include `--made`, `--days`, `--min-cut`, `--bag` and the day on which a plan begins without `--from`.
 
-**Not checked at all:** the proofs only cover the cuts that reach the library. A file's `bags` column is never read, so change `kg` to change a cut.
+**Not checked at all:** the proofs only cover the cuts that reach the library. These slips in a file can't be seen:
+- A lone row with a number of bags has no other to disagree with, so a wrong number there passes. So do rows that are all wrong in the same proportion.
+- A made cut that's listed twice counts twice.
+- A file that's cut short in its last number is read as it stands.

@@ -105,7 +105,7 @@ pub type FormatError = formats.FormatError
 // Reads a shore from JSON. README.md describes the files.
 pub fn read_shore(text: Str) -> Shore fails FormatError { formats.read_shore(text) }
 
-// Reads a plan from CSV with the columns date, bed and kg.
+// Reads a plan from CSV with the columns date, bed and kg. A column bags has to agree with kg.
 pub fn read_plan(text: Str) -> List<Cut> fails FormatError { formats.read_plan(text) }
 
 // Reads working days from CSV with the columns from, through and kg.

@@ -127,11 +127,12 @@ test "a plan reads back as it was written" (cuts: List<Cut>) {
   expect read_plan(write_plan(cuts)) == cuts
 }
 
-test "a plan in bags has a last column for them, which reading ignores" {
+test "a plan in bags has a last column for them, and reads back" {
   cuts = [cut(0, "a, north", 500), cut(1, "b", 12.5)]
   written = write_plan(cuts, 12.5)
   expect written == "date,bed,kg,bags\n2027-03-01,\"a, north\",500.000,40\n2027-03-02,b,12.500,1\n"
-  expect read_plan(written.replace(",40", ",7")) == cuts
+  expect read_plan(written) == cuts
+  expect plan_mistake(written.replace(",40", ",7")).starts_with("bags: ")
 }
 
 fn days_mistake(text: Str) -> Text {
