@@ -885,3 +885,30 @@ test "bags may agree with the weights, be left empty, or be on just one row" wit
     expect run_command("check cove cuts") == approval("1550.000 kg, in 1 cut")
   })
 }
+
+// Each pair is a month and a day in 2027, and that day's capacity.
+fn write_single_days(days: [(Str, Int)]) {
+  write_days(days.map(((on, kg)) => "2027-{on},2027-{on},{kg}").join("\n"))
+}
+
+test "plan meets a target in bags that it reaches when it's asked for more" with scenarios {
+  target = each(2750, 2700)
+  with_cove(() => {
+    write_single_days([("05-01", 400), ("08-01", 400), ("08-15", 2000), ("09-15", 500)])
+    _ = workable_plan("cove", "--days days", "--bag 25 --target {target} --through 2027-10-31")
+  })
+}
+
+test "plan meets a target that's just under what it gets when it's asked for all" with scenarios {
+  with_cove(() => {
+    write_single_days([("05-01", 1500), ("07-01", 500), ("08-15", 1500), ("10-15", 2000)])
+    _ = workable_plan("cove", "--days days", "--target 5100 --through 2027-10-31")
+  })
+}
+
+test "plan isn't short by what its own first cut could take" with scenarios {
+  with_cove(() => {
+    write_single_days([("08-01", 2000), ("09-01", 1000), ("10-01", 400)])
+    _ = workable_plan("cove", "--days days --min-cut 400", "--target 3100 --through 2027-10-31")
+  })
+}
