@@ -14,13 +14,14 @@
 8. No cut can be added to a proposed plan that's short, safely, within the crew's limits and the target, and in whole bags if a bag is given, either of an uncut bed or after a bed's last cut. So it has no cuts only if the target is 0, or no such plan could take anything.
 9. With a bag given, every proposed cut is a whole number of bags, and that number times the bag's weight is exactly the cut's weight.
 10. Every row of every file that's given is counted, or the run is refused.
+11. A target is met whenever one of these would meet it exactly, within all of the rules: the short plan with one cut made heavier, or the plan for the same request with a target of a trillion kg, as it is or with one cut made lighter.
 
 ## Other rules
 - Recovery runs for its full days after the day of the cut. A bed with 30 recovery days that's cut on 1 March recovers through 31 March, and its neighbors open on 1 April. So neighbors are never cut on the same day, even with 0 recovery days.
 - A bed is closed during its own recovery, so it can't be cut twice on one day either.
 - A neighbor that's listed one way counts both ways.
 - The floor is tested at the cut, and doesn't guard against dieback. A bed that's cut to its floor in autumn may sink below it in winter.
-- The search needn't find the best harvest, but may not get less than it does today.
+- The search needn't find the best harvest, but may not get less than it does today, and a target that it meets today keeps its plan.
 - A made cut is one from the day of the survey or later that the surveyed biomass doesn't show. It takes its weight and starts its recovery as a cut in any plan does, and each bed's `last_cut` still counts.
 - Made cuts are facts, and aren't judged, or held to the crew's limits. They don't count toward the target, and are in no printed schedule, total or number of cuts. A shortfall's limits do reflect them.
 - Every made cut comes before the plan. A first day or a plan's cut on or before the latest made cut's day is refused, and the message gives that day. A `plan` with no `--from` that ends by then is refused in the same way, but `project` may end on any day from the survey on.
@@ -44,7 +45,8 @@
 - A plan that's short takes each bed's last cut down to the floor, unless none of that day's capacity is left. With a bag, no bed's last cut could take one more, within its floor, that day's capacity and the target.
 - A target, a capacity or a smallest cut needn't be a whole number of bags, and none is bent to fit them. So a target of 410 kg in 25 kg bags is short by at least 10 kg, and a smallest cut of 110 kg takes five of them.
 - A bag weighs more than 0 kg. Only proposed cuts are held to it, and not a plan made by hand or the made cuts.
-- The planner never exceeds the target to make up a smallest cut. Where it can, it shares the weight between cuts, rather than fall short by less than one.
+- The planner never exceeds the target to make up a smallest cut. Where it can, it shares the weight between cuts, rather than fall short by less than one. "Where it can" means no more than rule 11, and sharing the target between the heaviest cuts of a plan for all there is.
+- Rule 11 counts a cut that's lightened to nothing, which is left out of the plan. With a bag, it also holds for the whole bags within a target that isn't a whole number of them.
 - A cut on a day that isn't a working day has that problem even at 0 kg, and isn't also over capacity. Every cut of a working day that's over has that problem, even one of 0 kg.
 - Working days are read as a plan file is. Two rows that share a day are refused even if one has 0 kg, or the day is outside the plan. A file with only a header has no working days.
 - No weight, and no plan's total, may be over a trillion kg. The made cuts have no total, so only each one's weight is limited.

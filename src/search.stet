@@ -7,6 +7,7 @@ import ./load { Load }
 import ./openings { deepen_last_cuts, fill_openings }
 import ./projection { project_bed }
 import ./request { Request }
+import ./reweigh { reweigh_one_cut }
 import ./rooms { Room, occupy, rooms_for }
 import ./rotation { Depth, Pace, Priority, Rotation, starting_biomass }
 import ./safety { check_plan }
@@ -26,15 +27,33 @@ pub fn best_cuts(shore: Shore, asked: Request) -> List<Cut> {
   require shore.surveyed_on <= asked.first_day <= asked.last_day
 
   request = in_whole_bags(asked) else return []
-  var cuts = direct_cuts(shore, request)
-  if asked.bag is not none and total(cuts) < request.target {
-    if rounded_cuts(shore, asked, request) is some(rounded) and total(rounded) > total(cuts) {
-      cuts = rounded
-    }
+  direct = direct_cuts(shore, request)
+  if total(direct) == request.target { return direct }
+
+  rounded = rounded_cuts(shore, asked, request)
+  cuts = improved_cuts(shore, request, direct, rounded)
+  if total(cuts) == request.target { return cuts }
+
+  // The target steers the rounds, so those that are asked for all there is may get more.
+  for_all = Request { ..request, target: round_down(max_weight, request.bag) }
+  all = improved_cuts(shore, for_all, direct_cuts(shore, for_all), rounded)
+  reweigh_one_cut(shore, request, all) else cuts
+}
+
+// Returns cuts that take at least as much as the direct ones.
+fn improved_cuts(shore: Shore, request: Request, direct: [Cut], rounded: List<Cut>?) -> List<Cut> {
+  proved require is_in_time(shore, request) and is_light_enough(direct)
+  claim if succeeds { is_light_enough(result) }
+
+  var cuts = copy direct
+  if rounded is some(offers) and up_to_target(shore, request, offers) is some(kept) {
+    topped_up = top_up(shore, request, kept)
+    if total(topped_up) > total(cuts) { cuts = topped_up }
   }
 
   is_nearly_met = 0 < request.target - total(cuts) < request.crew.smallest_cut
-  if is_nearly_met and shared_cuts(shore, request) is some(shared) { shared } else { cuts }
+  if is_nearly_met and shared_cuts(shore, request) is some(shared) { return shared }
+  reweigh_one_cut(shore, request, cuts) else reweigh_one_cut(shore, request, direct) else cuts
 }
 
 // The same request, with its target and its smallest cut in whole bags. The rest of the search
@@ -53,14 +72,15 @@ fn in_whole_bags(request: Request) -> Request? {
 
 // Plans for all that there is without the bag, and rounds each cut down, as the crew would by hand.
 // That can get more, since a bed that has to wait for a whole bag shifts its neighbors' turns too.
+// Returns the heaviest first, or none if there's no bag.
 fn rounded_cuts(shore: Shore, asked: Request, request: Request) -> List<Cut>? {
-  proved require is_in_time(shore, asked) and is_in_time(shore, request)
-  claim if succeeds and result is some(cuts) { is_light_enough(cuts) }
+  proved require is_in_time(shore, asked)
 
-  rounded = direct_cuts(shore, Request { ..asked, target: max_weight, bag: none })
+  if asked.bag is none { return none }
+  direct_cuts(shore, Request { ..asked, target: max_weight, bag: none })
     .map(cut => Cut { ..cut, kg: round_down(cut.kg, request.bag) })
     .filter(cut => cut.kg >= request.crew.smallest_cut)
-  top_up(shore, request, try up_to_target(shore, request, rounded.sorted_by(cut => -cut.kg)))
+    .sorted_by(cut => -cut.kg)
 }
 
 // Plans for all that there is, and shares the target between the heaviest of those cuts. Returns

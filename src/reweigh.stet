@@ -1,0 +1,62 @@
+// Brings a plan to its target by making one of its cuts heavier or lighter.
+import time { Date, days_between }
+import ./cuts { Cut, cuts_by_bed }
+import ./projection { project_bed }
+import ./request { Request }
+import ./shore { Bed, Shore }
+import ./weight { Weight }
+import ./workload { Workload }
+
+// The cuts have to be safe, workable and in order of date. With a bag, they and the target have to
+// be in whole bags. Returns none if no one cut can make up the difference within the rules.
+pub fn reweigh_one_cut(shore: Shore, request: Request, cuts: [Cut]) -> List<Cut>? {
+  claim never panics
+
+  by_bed = cuts_by_bed(shore, cuts)
+  workload = Workload(cuts)
+  change = request.target - workload.total
+  if change == 0 { return copy cuts }
+
+  // The dates stay as they are, so only the crew's limits and the bed's own floor are at stake.
+  for at, bed in shore.beds {
+    own = by_bed[at]
+    last = own.max_by(cut => cut.date) else continue
+    mornings = project_bed(bed, shore.surveyed_on, own, last.date)
+    for n, cut in own {
+      kg = Weight.of(cut.kg + change) else continue
+      if 0 < kg < request.crew.smallest_cut { continue }
+      if change > workload.room_on(request.crew, cut.date) { continue }
+      changed = Cut { ..cut, kg }
+      morning = mornings[days_between(shore.surveyed_on, cut.date)]
+      if keeps_floor(bed, morning, changed, own[n + 1..]) {
+        return cuts
+          .map(each => if each == cut { changed } else { each })
+          .filter(each => each.kg > 0)
+      }
+    }
+  }
+
+  none
+}
+
+// Whether a cut of a bed that has this much, and each of its later cuts, leaves the floor. Even a
+// lighter cut may not, since on a steep curve it can leave less for a later one.
+fn keeps_floor(bed: Bed, morning: Weight, first: Cut, later: [Cut]) -> Bool {
+  var left = try_cut(bed, morning, first) else return false
+  var date = first.date
+  for cut in later {
+    for day in date.day_number()..cut.date.day_number() {
+      left = bed.curve.grow(Date.from_day_number(day), left)
+    }
+
+    left = try_cut(bed, left, cut) else return false
+    date = cut.date
+  }
+
+  true
+}
+
+// Returns what the cut leaves, or none if that's below the floor.
+fn try_cut(bed: Bed, biomass: Weight, cut: Cut) -> Weight? {
+  if biomass - cut.kg >= bed.floor { biomass - cut.kg } else { none }
+}
