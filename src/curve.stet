@@ -203,6 +203,20 @@ pub fn Curve.most_productive_level(self) -> Weight {
   @levels[totals.find_max_by(total => total) else panic("a curve has levels")]
 }
 
+// The table's highest figure.
+pub fn Curve.fastest_growth(self) -> Growth {
+  claim every season in @seasons {
+    every figure in season.growth { figure <= result }
+  }
+
+  var fastest = @seasons[0].growth[0]
+  for season in @seasons {
+    for figure in season.growth { fastest = max(fastest, figure) }
+  }
+
+  fastest
+}
+
 fn Curve.top_level(self) -> Weight { @levels[@levels.size - 1] }
 
 // Two entries of a table, and how far a point between them is from each, in days or in grams.

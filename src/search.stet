@@ -32,7 +32,7 @@ pub fn best_cuts(shore: Shore, asked: Request) -> List<Cut> {
 
   rounded = rounded_cuts(shore, asked, request)
   cuts = improved_cuts(shore, request, direct, rounded)
-  if total(cuts) == request.target { return cuts }
+  if total(cuts) == request.target or is_out_of_reach(shore, request) { return cuts }
 
   // The target steers the rounds, so those that are asked for all there is may get more.
   for_all = Request { ..request, target: round_down(max_weight, request.bag) }
@@ -54,6 +54,28 @@ fn improved_cuts(shore: Shore, request: Request, direct: [Cut], rounded: List<Cu
   is_nearly_met = 0 < request.target - total(cuts) < request.crew.smallest_cut
   if is_nearly_met and shared_cuts(shore, request) is some(shared) { return shared }
   reweigh_one_cut(shore, request, cuts) else reweigh_one_cut(shore, request, direct) else cuts
+}
+
+// Whether the target is more than the crew could land, or than the beds could give if each grew at
+// its fastest on every day. No plan could then meet it, so a second search would be wasted.
+fn is_out_of_reach(shore: Shore, request: Request) -> Bool {
+  proved require is_in_time(shore, request)
+  claim never panics
+
+  if rooms_for(request).first() is some(room) and request.target > room.today + room.later {
+    return true
+  }
+
+  var left = request.target
+  for at, biomass in starting_biomass(shore, request) {
+    bed = shore.beds[at]
+    grown = i128(max(bed.curve.fastest_growth(), 0).units) * (request.days() - 1)
+    most = max(grown + (biomass - bed.floor).units, 0)
+    if most >= left.units { return false }
+    left -= Kg.units(Int(most))
+  }
+
+  true
 }
 
 // The same request, with its target and its smallest cut in whole bags. The rest of the search

@@ -171,3 +171,25 @@ test "beds that are apart meet any target that they could share in whole bags" (
   asked = request(Weight(wanted * bag), 0, 3, crew_of([spell(0, 3, 40)], Kg(3 * smallest)), Kg(bag))
   expect (best_cuts(shore_of(beds), asked).sum(each => each.kg) == asked.target) == can_share
 }
+
+test "a target is only out of reach if it's more than the beds could give, or the crew could land" {
+  shore =
+    shore_of([bed("a"), Bed { ..bed("b"), biomass: 0 }, Bed { ..bed("c"), curve: steady(-1) }])
+  expect not is_out_of_reach(shore, request(215, 5, 20))
+  expect is_out_of_reach(shore, request(215.001, 5, 20))
+
+  crew = crew_of([spell(4, 6, 30)])
+  expect not is_out_of_reach(shore, request(60, 5, 20, crew))
+  expect is_out_of_reach(shore, request(60.001, 5, 20, crew))
+}
+
+test "what the search takes is never out of reach" (
+  beds: [SmallBed; 4],
+  small: SmallCrew,
+  first: Few,
+  length: Few,
+) {
+  (shore, asked) = (small_shore(beds), request(max_weight, first, first + length, small.crew()))
+  harvest = best_cuts(shore, asked).sum(each => each.kg)
+  expect not is_out_of_reach(shore, Request { ..asked, target: harvest })
+}
