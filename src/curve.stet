@@ -1,4 +1,5 @@
 // Seasonal regrowth curves: tables of daily growth by time of year and present biomass.
+import cost
 import time { Date }
 import ./weight { Growth, Kg, Weight, max_weight }
 
@@ -103,6 +104,7 @@ pub fn Curve.new(take levels: List<Weight>, take seasons: List<Season>) -> Curve
 pub fn Curve.grow(self, date: Date, biomass: Weight) -> Weight {
   claim never panics
   claim terminates
+  claim never allocates
 
   // A bed changes by just what the table says, as far as bare rock or the top level.
   spec top = @levels[@levels.size - 1]
@@ -196,6 +198,7 @@ spec fn days_until(season: Season, date: Date) -> Int { 366 - days_since(season,
 // The lowest level whose column has the most growth, summed over the seasons.
 pub fn Curve.most_productive_level(self) -> Weight {
   claim never panics
+  claim cost.steps() <= 10
 
   prove every i, season in @seasons { i < season.place() }
   prove @seasons.size <= days_in_year
@@ -205,6 +208,7 @@ pub fn Curve.most_productive_level(self) -> Weight {
 
 // The table's highest figure.
 pub fn Curve.fastest_growth(self) -> Growth {
+  claim cost.steps() <= 10
   claim every season in @seasons {
     every figure in season.growth { figure <= result }
   }

@@ -309,3 +309,10 @@ pub proof fn a_figure_means_what_it_says(curve: Curve, row: Size, column: Size, 
     curve.grow(date, curve.levels[column]) == grown
   }
 }
+
+// Every bed holds its curve, and beds are copied, so a copy mustn't grow with the table.
+pub fn copying_shares_the_table(curve: Curve) -> Curve {
+  claim never allocates
+
+  copy curve
+}
