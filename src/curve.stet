@@ -41,11 +41,23 @@ pub data Season { on: TimeOfYear, growth: List<Growth> }
 
 fn Season.place(self) -> Place { place_in_year(@on.month, @on.day) }
 
-pub type Curve { pub readonly levels: List<Weight>, pub readonly seasons: List<Season> }
+// Many beds have the same curve, and its table may be large. So copies share the table, and what
+// the search asks about all of it is worked out once.
+pub type Curve {
+  pub readonly levels: Frozen<List<Weight>>,
+  pub readonly seasons: Frozen<List<Season>>,
+  best_level: Weight,
+  highest_figure: Growth,
+}
   claim @levels.size >= 2 and @levels[0] == 0
   claim every i in 1..@levels.size { @levels[i - 1] < @levels[i] }
   claim @seasons.size >= 1 and every season in @seasons { season.growth.size == @levels.size }
   claim are_in_calendar_order(@seasons)
+  claim every season in @seasons {
+    every figure in season.growth { figure <= @highest_figure }
+  }
+
+pub Curve is Equal
 
 spec fn are_in_calendar_order(seasons: [Season]) -> Bool {
   every i in 1..seasons.size {
@@ -75,7 +87,7 @@ pub fn Curve.new(take levels: List<Weight>, take seasons: List<Season>) -> Curve
   claim if succeeds {
     zero: [Weight] = if (old levels)[0] > 0 { [0] } else { [] }
     no_growth: [Growth] = if (old levels)[0] > 0 { [0] } else { [] }
-    result.levels == zero + old levels
+    result.levels.value == zero + old levels
       and result.seasons.size == (old seasons).size
       and every i, season in old seasons {
         result.seasons[i].on == season.on and result.seasons[i].growth == no_growth + season.growth
@@ -97,7 +109,33 @@ pub fn Curve.new(take levels: List<Weight>, take seasons: List<Season>) -> Curve
     for edit season in seasons { season.growth.insert(0, 0) }
   }
 
-  Curve { levels, seasons }
+  best_level = level_of_most_growth(levels, seasons)
+  highest_figure = highest_of(seasons)
+  Curve { levels: Frozen.of(levels), seasons: Frozen.of(seasons), best_level, highest_figure }
+}
+
+fn level_of_most_growth(levels: [Weight], seasons: [Season]) -> Weight {
+  proved require levels.size > 0 and are_in_calendar_order(seasons)
+  proved require every season in seasons { season.growth.size == levels.size }
+  claim never panics
+
+  prove every i, season in seasons { i < season.place() }
+  prove seasons.size <= days_in_year
+  totals = List.filled_by(levels.size, at => seasons.sum(season => season.growth[at]))
+  levels[totals.find_max_by(total => total) else panic("a curve has levels")]
+}
+
+fn highest_of(seasons: [Season]) -> Growth {
+  claim every season in seasons {
+    every figure in season.growth { figure <= result }
+  }
+
+  var highest: Growth = -max_weight
+  for season in seasons {
+    for figure in season.growth { highest = max(highest, figure) }
+  }
+
+  highest
 }
 
 // Returns what a bed of this biomass weighs after growing for the day of `date`.
@@ -197,13 +235,9 @@ spec fn days_until(season: Season, date: Date) -> Int { 366 - days_since(season,
 
 // The lowest level whose column has the most growth, summed over the seasons.
 pub fn Curve.most_productive_level(self) -> Weight {
-  claim never panics
   claim cost.steps() <= 10
 
-  prove every i, season in @seasons { i < season.place() }
-  prove @seasons.size <= days_in_year
-  totals = List.filled_by(@levels.size, at => @seasons.sum(season => season.growth[at]))
-  @levels[totals.find_max_by(total => total) else panic("a curve has levels")]
+  @best_level
 }
 
 // The table's highest figure.
@@ -213,12 +247,7 @@ pub fn Curve.fastest_growth(self) -> Growth {
     every figure in season.growth { figure <= result }
   }
 
-  var fastest = @seasons[0].growth[0]
-  for season in @seasons {
-    for figure in season.growth { fastest = max(fastest, figure) }
-  }
-
-  fastest
+  @highest_figure
 }
 
 fn Curve.top_level(self) -> Weight { @levels[@levels.size - 1] }
