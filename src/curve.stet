@@ -46,6 +46,7 @@ fn Season.place(self) -> Place { place_in_year(@on.month, @on.day) }
 pub type Curve {
   pub readonly levels: Frozen<List<Weight>>,
   pub readonly seasons: Frozen<List<Season>>,
+  seasons_begun: Frozen<List<Size>>,  // For each place in the year, from 0.
   best_level: Weight,
   highest_figure: Growth,
 }
@@ -53,6 +54,7 @@ pub type Curve {
   claim every i in 1..@levels.size { @levels[i - 1] < @levels[i] }
   claim @seasons.size >= 1 and every season in @seasons { season.growth.size == @levels.size }
   claim are_in_calendar_order(@seasons)
+  claim is_calendar_of(@seasons, @seasons_begun)
   claim every season in @seasons {
     every figure in season.growth { figure <= @highest_figure }
   }
@@ -63,6 +65,15 @@ spec fn are_in_calendar_order(seasons: [Season]) -> Bool {
   every i in 1..seasons.size {
     (earlier, later) = (seasons[i - 1].on, seasons[i].on)
     earlier.month < later.month or (earlier.month == later.month and earlier.day < later.day)
+  }
+}
+
+// Whether each place in the year has the number of seasons that are on it or before it.
+spec fn is_calendar_of(seasons: [Season], seasons_begun: [Size]) -> Bool {
+  seasons_begun.size == days_in_year + 1 and every place, begun in seasons_begun {
+    begun <= seasons.size
+      and (begun == 0 or seasons[begun - 1].place() <= place)
+      and (begun == seasons.size or seasons[begun].place() > place)
   }
 }
 
@@ -109,9 +120,22 @@ pub fn Curve.new(take levels: List<Weight>, take seasons: List<Season>) -> Curve
     for edit season in seasons { season.growth.insert(0, 0) }
   }
 
-  best_level = level_of_most_growth(levels, seasons)
-  highest_figure = highest_of(seasons)
-  Curve { levels: Frozen.of(levels), seasons: Frozen.of(seasons), best_level, highest_figure }
+  Curve {
+    seasons_begun: Frozen.of(calendar_of(seasons)),
+    best_level: level_of_most_growth(levels, seasons),
+    highest_figure: highest_of(seasons),
+    levels: Frozen.of(levels),
+    seasons: Frozen.of(seasons),
+  }
+}
+
+fn calendar_of(seasons: [Season]) -> List<Size> {
+  claim is_calendar_of(seasons, result)
+
+  List.filled_by(
+    days_in_year + 1,
+    place => seasons.partition_point(season => season.place() <= place),
+  )
 }
 
 fn level_of_most_growth(levels: [Weight], seasons: [Season]) -> Weight {
@@ -319,7 +343,7 @@ fn Curve.seasons_around(self, date: Date) -> Span {
 
   proof @is_strictly_ordered()
   place = place_in_year(date.month, date.day)
-  next = @seasons.partition_point(season => season.place() <= place)
+  next = @seasons_begun[place]
   before = if next == 0 { @seasons.size - 1 } else { next - 1 }
   after = if next == @seasons.size { 0 } else { next }
   from = @seasons[before].place() - if next == 0 { days_in_year } else { 0 }
@@ -336,7 +360,14 @@ fn Curve.levels_around(self, biomass: Weight) -> Span {
   claim result.since == (biomass - @levels[result.before]).units
   claim result.until == (@levels[result.after] - biomass).units
 
-  after = min(@levels.partition_point(level => level <= biomass), @levels.size - 1)
+  // A large table's levels are usually evenly spaced, and then there's no need to search them.
+  guess = biomass.units / @levels[1].units + 1
+  after = if guess < @levels.size and @levels[guess - 1] <= biomass < @levels[guess] {
+    guess
+  } else {
+    min(@levels.partition_point(level => level <= biomass), @levels.size - 1)
+  }
+
   before = after - 1
   since = biomass - @levels[before]
   until = @levels[after] - biomass

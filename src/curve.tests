@@ -151,3 +151,20 @@ fn row_growth(levels: [Weight], row: Season, biomass: Weight) -> F64 {
 }
 
 fn blend(from: F64, to: F64, part: F64) -> F64 { from + (to - from) * part }
+
+// The rows and levels that are added lie on the small table's own straight lines.
+test "a finer table of the same curve gives the same growth" (today: Date, grams: Biomass) {
+  levels: List<Weight> = each(
+    List.filled_by(101, n => Weight(3 * n)),
+    List.filled_by(18, n => Weight(n * n)) + [Weight(300)],
+  )
+
+  dates = date("2028-03-01").through(date("2028-12-31"))
+  rows = List.filled_by(dates.size, n => Season {
+    on: TimeOfYear { month: dates[n].month, day: dates[n].day },
+    growth: levels.map(level => Growth(Kg.units(level.units / 1000 * n))),
+  })
+
+  coarse = Curve([0, 300], [season("03-01", [0, 0]), season("12-31", [0, 91.5])])
+  expect Curve(levels, rows).grow(today, Kg.units(grams)) == coarse.grow(today, Kg.units(grams))
+}
