@@ -11,6 +11,7 @@ import ./workload { Workload }
 // be in whole bags. Returns none if no one cut can make up the difference within the rules.
 pub fn reweigh_one_cut(shore: Shore, request: Request, cuts: [Cut]) -> List<Cut>? {
   claim never panics
+  claim if succeeds and result is some(changed) { changed.sum(cut => cut.kg) == request.target }
 
   by_bed = cuts_by_bed(shore, cuts)
   workload = Workload(cuts)
@@ -26,12 +27,9 @@ pub fn reweigh_one_cut(shore: Shore, request: Request, cuts: [Cut]) -> List<Cut>
       kg = Weight.of(cut.kg + change) else continue
       if 0 < kg < request.crew.smallest_cut { continue }
       if change > workload.room_on(request.crew, cut.date) { continue }
-      changed = Cut { ..cut, kg }
       morning = mornings[days_between(shore.surveyed_on, cut.date)]
-      if keeps_floor(bed, morning, changed, own[n + 1..]) {
-        return cuts
-          .map(each => if each == cut { changed } else { each })
-          .filter(each => each.kg > 0)
+      if keeps_floor(bed, morning, Cut { ..cut, kg }, own[n + 1..]) {
+        return with_weight(cuts, cut, kg)
       }
     }
   }
@@ -39,17 +37,28 @@ pub fn reweigh_one_cut(shore: Shore, request: Request, cuts: [Cut]) -> List<Cut>
   none
 }
 
+// Gives one of the cuts another weight, or leaves it out if that's 0 kg.
+fn with_weight(cuts: [Cut], chosen: Cut, kg: Weight) -> List<Cut> {
+  proved require cuts.has(chosen)
+  claim result.sum(cut => cut.kg) == cuts.sum(cut => cut.kg) - chosen.kg + kg
+
+  at = cuts.find(chosen) else panic("it's one of the cuts")
+  var changed = copy cuts
+  if kg == 0 { _ = changed.remove(at) } else { changed[at].kg = kg }
+  changed
+}
+
 // Whether a cut of a bed that has this much, and each of its later cuts, leaves the floor. Even a
 // lighter cut may not, since on a steep curve it can leave less for a later one.
 fn keeps_floor(bed: Bed, morning: Weight, first: Cut, later: [Cut]) -> Bool {
-  var left = try_cut(bed, morning, first) else return false
+  var left = left_by(bed, morning, first) else return false
   var date = first.date
   for cut in later {
     for day in date.day_number()..cut.date.day_number() {
       left = bed.curve.grow(Date.from_day_number(day), left)
     }
 
-    left = try_cut(bed, left, cut) else return false
+    left = left_by(bed, left, cut) else return false
     date = cut.date
   }
 
@@ -57,6 +66,6 @@ fn keeps_floor(bed: Bed, morning: Weight, first: Cut, later: [Cut]) -> Bool {
 }
 
 // Returns what the cut leaves, or none if that's below the floor.
-fn try_cut(bed: Bed, biomass: Weight, cut: Cut) -> Weight? {
+fn left_by(bed: Bed, biomass: Weight, cut: Cut) -> Weight? {
   if biomass - cut.kg >= bed.floor { biomass - cut.kg } else { none }
 }
