@@ -60,7 +60,7 @@ fn drawn_request(edit rng: random.Rng) -> Request {
 }
 
 test "no plan is short of a target that one heavier cut, or the plan for all there is, would meet" {
-  var rng = random.new(u64(each(0..300)))
+  var rng = random.new(u64(each(0..1000)))
   shore = drawn_shore(edit rng)
   for_all = drawn_request(edit rng)
   all = propose(shore, for_all)

@@ -53,6 +53,8 @@ fn improved_cuts(shore: Shore, request: Request, direct: [Cut], rounded: List<Cu
 
   is_nearly_met = 0 < request.target - total(cuts) < request.crew.smallest_cut
   if is_nearly_met and shared_cuts(shore, request) is some(shared) { return shared }
+
+  // The direct cuts may have one with room for the rest, even where the rounded ones take more.
   reweigh_one_cut(shore, request, cuts) else reweigh_one_cut(shore, request, direct) else cuts
 }
 
