@@ -1,7 +1,7 @@
 # Notes
 
 ## Open questions about the spec
-- How should a shortfall speak of bags? The ticket names no limit for them, but rule 6 needs one for a bed with less than a bag to spare. For now that's `whole bags`, and a working day with no room for a cut of whole bags counts as full.
+None.
 
 ## Rules that must always hold
 1. No cut that's proposed, or that passes the check, takes a bed below its floor, counting every cut already made.

@@ -119,6 +119,10 @@ With working days, a round goes on from day to day until its beds are cut, and s
 
 With a bag, the rounds cut only whole bags, and leave the rest standing. If that's a bag or more short, the planner also tries its plan without bags, rounded down, so planning takes about twice as long.
 
+A plan that's still short tries each of its cuts heavier. Failing that, the planner takes its plan for a trillion kg, and tries each of those cuts lighter, or heavier if that plan takes less. So a target is met whenever one such change, or that plan as it is, would meet it exactly within all of the rules. The second plan about doubles the time, and is skipped if the target is more than the crew could land, or than the beds could give at their fastest growth.
+
+The size of a curve's table makes little difference to time or memory, since beds with the same curve share it. A curve's `levels` and `seasons` are `Frozen` lists, so compare them by their `.value`.
+
 ## What's proved, and what isn't
 The proofs are about the library, from the values that it's given to those that it returns. They go by projected weights, so they say nothing about a survey or a curve that's wrong. A floor is only kept on the day of a cut, and a bed may die back below it later. The proofs use claims of Stet's libraries that are proved separately, and none rests on unproved library code. `slow/trust.sh` checks that.
 
@@ -154,8 +158,10 @@ The proofs are about the library, from the values that it's given to those that 
   - Against an exhaustive search of a week on 512 rows of three beds, with no crew or bag, it gets 94% of what's possible overall, and 65% on the worst.
 - That a plan that's short takes each bed's last cut down to its floor, unless that day's capacity is used up. With a bag, that no bed's last cut could take one more.
 - That the target is shared between cuts, rather than missed by less than the smallest cut. The search may miss a way to do that, as it may miss any plan.
+- That a target is met whenever one heavier cut would meet it, or the plan for a trillion kg would, as it is or with one lighter cut.
+- That a large table plans about as fast as a small one.
 - The details of each breach.
-- Reading and printing the files, including the column `bags`, the messages, and the command's options and exit codes, which include `--made`, `--days`, `--min-cut`, `--bag` and the day on which a plan begins without `--from`.
+- Reading and printing the files, including that no row is lost, the column `bags`, the messages, and the command's options and exit codes, which include `--made`, `--days`, `--min-cut`, `--bag`, an option that's given twice and the day on which a plan begins without `--from`.
 
 **Not checked at all:** the proofs only cover the cuts that reach the library. These slips in a file can't be seen:
 - A lone row with a number of bags has no other to disagree with, so a wrong number there passes. So do rows that are all wrong in the same proportion.
