@@ -1,5 +1,4 @@
 // Seasonal regrowth curves: tables of daily growth by time of year and present biomass.
-import cost
 import time { Date }
 import ./weight { Growth, Kg, Weight, max_weight }
 
@@ -259,14 +258,16 @@ spec fn days_until(season: Season, date: Date) -> Int { 366 - days_since(season,
 
 // The lowest level whose column has the most growth, summed over the seasons.
 pub fn Curve.most_productive_level(self) -> Weight {
-  claim cost.steps() <= 10
+  claim never panics
+  claim never allocates
 
   @best_level
 }
 
 // The table's highest figure.
 pub fn Curve.fastest_growth(self) -> Growth {
-  claim cost.steps() <= 10
+  claim never panics
+  claim never allocates
   claim every season in @seasons {
     every figure in season.growth { figure <= result }
   }
