@@ -15,7 +15,16 @@ A Stet library, with a small command, that plans wild seaweed harvests. It proje
 Cuts may begin on the day of the survey, or on `--from DATE`. `--csv` prints them as a plan file. When the planner can't reach the target, it prints its best schedule, and then what held it back:
 
     $ tmp/shorebeds plan examples/cove.json --target 9000 --through 2027-10-31
-    …
+    date        bed                kg
+    2027-03-28  seal-rock    1353.467
+    2027-03-28  north-ledge  1193.934
+    2027-05-28  mill-cove     717.177
+    2027-07-13  north-ledge   964.716
+    2027-07-13  seal-rock     908.428
+    2027-09-12  mill-cove     923.301
+    2027-10-28  north-ledge   641.234
+    2027-10-28  seal-rock     616.170
+
     Short by 1681.573 kg: 7318.427 of 9000.000 kg by 2027-10-31, in 8 cuts.
 
     bed          held back by                 days  up to kg

@@ -912,3 +912,132 @@ test "plan isn't short by what its own first cut could take" with scenarios {
     _ = workable_plan("cove", "--days days --min-cut 400", "--target 3100 --through 2027-10-31")
   })
 }
+
+test "a season's plan for more than there is cuts each bed again once it has regrown"
+    with scenarios {
+  with_cove(() => {
+    planned = run_command("plan cove --target 9000 --through 2027-10-31")
+    expect planned.exit_code == 1
+    expect planned.stdout.starts_with("""
+      date        bed                kg
+      2027-03-28  seal-rock    1353.467
+      2027-03-28  north-ledge  1193.934
+      2027-05-28  mill-cove     717.177
+      2027-07-13  north-ledge   964.716
+      2027-07-13  seal-rock     908.428
+      2027-09-12  mill-cove     923.301
+      2027-10-28  north-ledge   641.234
+      2027-10-28  seal-rock     616.170
+
+      Short by 1681.573 kg: 7318.427 of 9000.000 kg by 2027-10-31, in 8 cuts.
+      """)
+  })
+}
+
+test "plan takes every whole bag of a target that it only reaches when it's asked for more"
+    with scenarios {
+  with_cove(() => {
+    write_single_days([("05-01", 400), ("08-01", 400), ("08-15", 2000), ("09-15", 500)])
+    planned = run_command("plan cove --days days --bag 25 --target 2760 --through 2027-10-31")
+    expect planned.exit_code == 1
+    expect planned.stdout.starts_with("""
+      date        bed                kg  bags
+      2027-05-01  mill-cove     400.000    16
+      2027-08-15  north-ledge  1850.000    74
+      2027-09-15  seal-rock     500.000    20
+
+      Short by 10.000 kg: 2750.000 of 2760.000 kg by 2027-10-31, in 3 cuts.
+      Full working days: 2 of 4.
+      """)
+    expect planned.stdout.lines().filter(line => line.contains("whole bags")) == [
+      "north-ledge  whole bags                      4  1829.238",
+      "mill-cove    whole bags                      4  1239.476",
+      "seal-rock    whole bags                      4  1798.308",
+    ]
+  })
+}
+
+const example_days: Str = embed "../../examples/days.csv"
+
+test "plan keeps to its own bag and the crew's limits after cuts that were made in other bags"
+    with scenarios {
+  with_cove(() => {
+    write_file("days", example_days)
+    write_file(
+      "made",
+      "date,bed,kg,bags\n2027-05-21,seal-rock,1520,38\n2027-05-21,north-ledge,1480,37\n",
+    )
+    options = "--made made --days days --min-cut 200 --bag 25"
+    planned = run_command("plan cove {options} --target 2500 --through 2027-10-31")
+    expect planned.exit_code == 1
+    expect planned.stdout.starts_with("""
+      date        bed               kg  bags
+      2027-09-14  north-ledge  800.000    32
+      2027-09-15  seal-rock    800.000    32
+
+      Short by 900.000 kg: 1600.000 of 2500.000 kg by 2027-10-31, in 2 cuts.
+      Full working days: 2 of 8.
+      """)
+  })
+}
+
+test "a name that looks like a formula is marked in a projection, and left as it is in a plan"
+    with scenarios {
+  with_cove(() => {
+    write_file("renamed", cove_json.replace("seal-rock", "=seal"))
+    expect run_command("project renamed --through 2027-03-01").stdout.lines()[0]
+      == `date,north-ledge,mill-cove,"'=seal"`
+
+    planned = run_command("plan renamed --target 4000 --through 2027-10-31 --csv").stdout
+    expect planned.contains("\n2027-05-21,=seal,1558.335\n")
+    write_file("cuts", planned)
+    expect run_command("check renamed cuts") == approval("4000.000 kg, in 3 cuts")
+  })
+}
+
+test "a mistake in the quotes is reported before one in a row, and one in the bags comes last"
+    with scenarios {
+  with_cove(() => {
+    var cuts = """
+      date,bed,kg,bags,boat
+      2027-04-01,seal-rock,50,many,Tern
+      2027-05-21,north-ledge,lots,2,Tern
+      2027-07-21,mill-cove,50,2,"
+      2027-09-21,seal-rock,50,2,"
+      """
+
+    for (answer, mistake, correction) in [
+      (runs_over("cuts", 4), `"`, "Tern"),
+      (
+        refusal("cuts: kg: must be a number with at most 3 decimal places, on line 3"),
+        "lots",
+        "50",
+      ),
+      (refusal("cuts: bags: must be empty or a whole number, on line 2"), "many", "2"),
+    ] {
+      write_file("cuts", cuts)
+      expect run_command("check cove cuts") == answer
+      cuts = cuts.replace(mistake, correction)
+    }
+
+    write_file("cuts", cuts)
+    expect run_command("check cove cuts") == approval("200.000 kg, in 4 cuts")
+  })
+}
+
+test "bags are read after a byte-order mark and before CR LF, up to the largest whole number"
+    with scenarios {
+  safe = approval("1550.000 kg, in 1 cut")
+  not_whole = refusal("cuts: bags: must be empty or a whole number, on line 2")
+  (bags, answer) = each(
+    ("62", safe),
+    ("9223372036854775807", safe),
+    ("9223372036854775808", not_whole),
+    (" ", not_whole),
+  )
+
+  with_cove(() => {
+    write_file("cuts", "\u{feff}date,bed,kg,bags\r\n2027-05-21,seal-rock,1550,{bags}\r\n")
+    expect run_command("check cove cuts") == answer
+  })
+}
