@@ -40,6 +40,13 @@ pub fn total_weight(cuts: [Cut]) -> Weight {
   total
 }
 
+// The same total, for cuts that are known not to be too heavy.
+pub fn harvest_of(cuts: [Cut]) -> Kg {
+  proved require is_light_enough(cuts)
+
+  cuts.sum(cut => cut.kg)
+}
+
 // What one bed's cuts take on a date.
 pub fn taken_on(own_cuts: [Cut], date: Date) -> Kg {
   proved require is_light_enough(own_cuts)

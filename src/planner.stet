@@ -121,7 +121,7 @@ fn names_every_bed(shore: Shore, limits: [Limit]) -> Bool {
 fn checked_harvest(shore: Shore, request: Request, cuts: [Cut]) -> Weight? {
   breaches = check_plan(shore, cuts, request.crew) catch _ { return none }
   harvest = total_weight(cuts) catch _ { return none }
-  is_in_time = cuts.all(cut => request.first_day <= cut.date <= request.last_day)
+  keeps_to_dates = cuts.all(cut => request.first_day <= cut.date <= request.last_day)
   is_tidy = cuts.all(cut => cut.kg > 0) and cuts.map(cut => cut.date).is_sorted()
   is_bagged = if request.bag is some(bag) {
     cuts.all(cut => count_bags(cut.kg, bag) is not none)
@@ -129,7 +129,11 @@ fn checked_harvest(shore: Shore, request: Request, cuts: [Cut]) -> Weight? {
     true
   }
 
-  if breaches.is_empty() and is_in_time and is_tidy and is_bagged and harvest <= request.target {
+  if breaches.is_empty()
+      and keeps_to_dates
+      and is_tidy
+      and is_bagged
+      and harvest <= request.target {
     harvest
   } else {
     none

@@ -2,6 +2,7 @@
 import time { Date }
 import ./bags { Bag, round_up }
 import ./crew { Crew }
+import ./shore { Shore }
 import ./weight { Kg, Weight }
 
 // Cuts may be made on both days, and on those between. With a bag, each is a whole number of bags.
@@ -23,6 +24,10 @@ pub RequestError is Shown {
   fn text(self) -> Text {
     if self is :starts_too_soon(latest) { "{@message}, on {latest}" } else { @message }
   }
+}
+
+pub spec fn are_dates_in_order(shore: Shore, request: Request) -> Bool {
+  shore.surveyed_on <= request.first_day <= request.last_day
 }
 
 // The crew's smallest cut, made up to whole bags.

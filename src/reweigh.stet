@@ -1,8 +1,10 @@
-// Brings a plan to its target by making one of its cuts heavier or lighter.
+// Brings a plan to its target by changing the weights of its cuts, and never their dates.
 import time { Date, days_between }
 import ./cuts { Cut, cuts_by_bed }
+import ./load { Load }
 import ./projection { project_bed }
 import ./request { Request }
+import ./safety { check_plan }
 import ./shore { Bed, Shore }
 import ./weight { Weight }
 import ./workload { Workload }
@@ -68,4 +70,24 @@ fn keeps_floor(bed: Bed, morning: Weight, first: Cut, later: [Cut]) -> Bool {
 // Returns what the cut leaves, or none if that's below the floor.
 fn left_by(bed: Bed, biomass: Weight, cut: Cut) -> Weight? {
   if biomass - cut.kg >= bed.floor { biomass - cut.kg } else { none }
+}
+
+// Shares the target between as many of the first cuts as it needs, and returns those by date. It
+// returns none if they're unsafe, since on a steep curve a lighter cut can leave less for a later
+// one.
+pub fn share_target(shore: Shore, request: Request, cuts: [Cut]) -> List<Cut>? {
+  claim if succeeds and result is some(kept) { kept.sum(cut => cut.kg) <= request.target }
+
+  var load = Load(request.target, request.crew.smallest_cut)
+  for done, cut in cuts {
+    invariant load.offers.size == done
+
+    if not load.has_room() { break }
+    load.add(cut.kg)
+  }
+
+  var kept = List<Cut>()
+  for at, kg in load.shares() { kept.push(Cut { ..cuts[at], kg }) }
+  kept.sort_by(cut => cut.date)
+  if check_plan(shore, kept, request.crew).is_empty() { kept } else { none }
 }

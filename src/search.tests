@@ -1,6 +1,9 @@
 import ./curve { Curve }
+import ./projection { project_bed }
+import ./rotation { Rotation }
 import ./samples { bed, crew_of, cut, day, request, season, shore_of, spell, steady }
 import ./shore { Bed }
+import ./weight { Weight }
 import ./worlds { Few, SmallBed, SmallCrew, small_shore }
 
 test "a small target is cut at once" {
