@@ -1,13 +1,13 @@
-// Finds the cuts that could still be added to a plan, after each bed's last one.
+// Finds the cuts that could still be added to a plan, after each bed's last one. The planner's
+// claim that a short plan leaves no such cut rests on the proofs here.
 import time { Date, days_between }
 import ./bags { round_down }
-import ./cuts { Cut, bed_position, cuts_by_bed, cuts_of, fits_shore, is_light_enough, taken_on }
+import ./cuts { Cut, cuts_by_bed, cuts_of, fits_shore, taken_on }
 import ./limits { Cause, causes_on, holds_back, left_on }
 import ./projection { project_bed }
 import ./request { Request }
 import ./safety { is_grouping }
 import ./shore { Bed, Shore }
-import ./weight { Weight }
 import ./workload { Workload, is_workload_of }
 
 // Whether something holds back every bed on each of the dates from its last cut on, which is all of
@@ -52,87 +52,8 @@ pub fn has_opening(shore: Shore, request: Request, cuts: [Cut]) -> Bool {
   false
 }
 
-// Takes each bed's last cut down to its floor, as far as its day's capacity, the target and whole
-// bags allow.
-pub fn deepen_last_cuts(shore: Shore, request: Request, edit cuts: List<Cut>) {
-  claim never panics
-
-  by_bed = cuts_by_bed(shore, cuts)
-  var workload = Workload(cuts)
-  for edit cut in cuts {
-    at = bed_position(shore, cut)
-    if by_bed[at].any(other => other.date > cut.date) { continue }
-    mornings = project_bed(shore.beds[at], shore.surveyed_on, by_bed[at], cut.date)
-    spare = mornings[mornings.size - 1] - cut.kg - shore.beds[at].floor
-    most =
-      min(spare, min(workload.room_on(request.crew, cut.date), request.target - workload.total))
-    if most > 0 {
-      extra = round_down(most, request.bag)
-      cut.kg += extra
-      workload.add(cut.date, extra)
-    }
-  }
-}
-
-// Adds cuts to the end of the list, until they reach the target or there's no opening left. With a
-// bag, the target has to be a whole number of them.
-pub fn fill_openings(shore: Shore, request: Request, edit cuts: List<Cut>) {
-  require request.first_day >= shore.surveyed_on
-  claim never panics
-
-  var by_bed = cuts_by_bed(shore, cuts)
-  var workload = Workload(cuts)
-
-  // A cut never opens another bed, so one pass is enough.
-  for at in open_beds(shore, request, by_bed, workload, proof_only(cuts)) {
-    invariant is_grouping(shore, cuts, by_bed) and is_workload_of(cuts, workload)
-
-    while workload.total < request.target {
-      invariant is_grouping(shore, cuts, by_bed) and is_workload_of(cuts, workload)
-      decreases (request.target - workload.total).units
-
-      opening = best_opening(shore, request, by_bed, workload, at, proof_only(cuts)) else break
-      added = Cut { ..opening, kg: min(opening.kg, request.target - workload.total) }
-      add_cut(shore, edit cuts, edit by_bed, at, added)
-      workload.add(added.date, added.kg)
-    }
-  }
-}
-
-fn add_cut(shore: Shore, edit cuts: List<Cut>, edit by_bed: List<List<Cut>>, at: Size, added: Cut) {
-  proved require at < shore.beds.size and added.bed == shore.beds[at].name
-  proved require is_grouping(shore, cuts, by_bed) and is_light_enough(cuts + [added])
-  claim cuts == old cuts + [added] and is_grouping(shore, cuts, by_bed)
-
-  cuts.push(added)
-  by_bed[at].push(added)
-  prove is_light_enough(cuts_of(cuts, added.bed))
-}
-
-// Returns the positions of the beds that have an opening, the richest first.
-fn open_beds(
-  shore: Shore,
-  request: Request,
-  by_bed: [List<Cut>],
-  workload: Workload,
-  cuts: ProofOnly<[Cut]>,
-) -> List<Size> {
-  proved require is_grouping(shore, cuts, by_bed) and is_workload_of(cuts, workload)
-  proved require request.first_day >= shore.surveyed_on
-  claim every at in result { at < shore.beds.size }
-
-  var open = List<(Size, Weight)>()
-  for at in 0..shore.beds.size {
-    if best_opening(shore, request, by_bed, workload, at, cuts) is some(cut) {
-      open.push((at, cut.kg))
-    }
-  }
-
-  open.sorted_by(((_, kg)) => -kg).map(((at, _)) => at)
-}
-
 // Returns the heaviest cut that nothing holds back after a bed's last one, on its earliest day.
-fn best_opening(
+pub fn best_opening(
   shore: Shore,
   request: Request,
   by_bed: [List<Cut>],

@@ -107,7 +107,7 @@ pub fn Rotation.follow(
     harvest.grow(room.date)
   }
 
-  harvest.deepen_last_cuts()
+  harvest.take_leftovers()
   harvest.cuts
 }
 
@@ -259,8 +259,10 @@ fn Harvest.grow(edit self, date: Date) {
   for at, bed in @shore.beds { @biomass[at] = bed.curve.grow(date, @biomass[at]) }
 }
 
-// No later cut depends on what a bed's last one leaves.
-fn Harvest.deepen_last_cuts(edit self) {
+// Adds to each bed's last cut what it left above the floor, since no later cut depends on that. The
+// top-up's `deepen_last_cuts` would come too late, since rotations are ranked by what they take,
+// and it's too slow to run for each of them.
+fn Harvest.take_leftovers(edit self) {
   for last_cut in @last_cuts {
     last = last_cut else continue
     extra = min(round_down(last.spare, @bag), min(@unused[last.day], @wanted))

@@ -2,13 +2,13 @@
 import ./bags { round_down }
 import ./crew { Crew }
 import ./cuts { Cut, harvest_of, is_light_enough }
-import ./openings { deepen_last_cuts, fill_openings }
 import ./request { Request, are_dates_in_order }
 import ./reweigh { reweigh_one_cut, share_target }
 import ./rooms { rooms_for }
 import ./rotation { starting_biomass }
 import ./rounds { best_rounds }
 import ./shore { Shore }
+import ./top_up { topped_up }
 import ./weight { Kg, max_weight }
 
 // Returns the cuts by date.
@@ -36,8 +36,8 @@ fn improved_cuts(shore: Shore, request: Request, direct: [Cut], rounded: List<Cu
 
   var cuts = copy direct
   if rounded is some(offers) and share_target(shore, request, offers) is some(kept) {
-    topped_up = top_up(shore, request, kept)
-    if harvest_of(topped_up) > harvest_of(cuts) { cuts = topped_up }
+    fuller = topped_up(shore, request, kept)
+    if harvest_of(fuller) > harvest_of(cuts) { cuts = fuller }
   }
 
   is_nearly_met = 0 < request.target - harvest_of(cuts) < request.crew.smallest_cut
@@ -122,21 +122,5 @@ fn direct_cuts(shore: Shore, request: Request) -> List<Cut> {
   proved require are_dates_in_order(shore, request)
   claim if succeeds { is_light_enough(result) }
 
-  top_up(shore, request, best_rounds(shore, request))
-}
-
-// Takes more, until the target is met or there's no more to take after each bed's last cut.
-fn top_up(shore: Shore, request: Request, take cuts: List<Cut>) -> List<Cut> {
-  proved require are_dates_in_order(shore, request) and is_light_enough(cuts)
-  claim if succeeds { is_light_enough(result) }
-
-  if harvest_of(cuts) == request.target { return cuts }
-
-  // Cuts that were dropped to keep to the target may have left an earlier one as its bed's last.
-  deepen_last_cuts(shore, request, edit cuts)
-
-  // A bed that loses every round to a neighbor may still be free between two of them.
-  fill_openings(shore, request, edit cuts)
-  cuts.sort_by(cut => cut.date)
-  cuts
+  topped_up(shore, request, best_rounds(shore, request))
 }
