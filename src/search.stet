@@ -1,4 +1,11 @@
-// Tries many rotations, and keeps the best. It may miss a plan that would reach the target.
+// Looks for a plan in three stages, and stops as soon as the target is met:
+//   1. It makes a basic plan, which is the best rounds, topped up.
+//   2. It tries each `Remedy` on that, in order.
+//   3. It does both again for all there is, and changes one cut of that plan to fit the target.
+// It may miss a plan that would reach the target. Nothing here has to be trusted, since the planner
+// checks the result.
+//
+// A request that's named `bagged` has been through `in_whole_bags`.
 import ./bags { round_down }
 import ./crew { Crew }
 import ./cuts { Cut, harvest_of, is_light_enough }
@@ -12,43 +19,135 @@ import ./top_up { topped_up }
 import ./weight { Kg, max_weight }
 
 // Returns the cuts by date.
-pub fn best_cuts(shore: Shore, asked: Request) -> List<Cut> {
-  proved require are_dates_in_order(shore, asked)
+pub fn best_cuts(shore: Shore, request: Request) -> List<Cut> {
+  proved require are_dates_in_order(shore, request)
 
-  request = in_whole_bags(asked) else return []
-  direct = direct_cuts(shore, request)
-  if harvest_of(direct) == request.target { return direct }
+  bagged = in_whole_bags(request) else return []
+  basic = basic_plan(shore, bagged)
+  if harvest_of(basic) == bagged.target { return basic }
 
-  rounded = rounded_cuts(shore, asked, request)
-  cuts = improved_cuts(shore, request, direct, rounded)
-  if harvest_of(cuts) == request.target or is_out_of_reach(shore, request) { return cuts }
+  // This takes a search of its own and doesn't depend on the target, so stage 3 uses it too.
+  rounded_down = rounded_down_plan(shore, request)
+  best = try_remedies(shore, bagged, basic, rounded_down)
+  if harvest_of(best) == bagged.target or is_out_of_reach(shore, bagged) { return best }
 
   // The target steers the rounds, so those that are asked for all there is may get more.
-  for_all = Request { ..request, target: round_down(max_weight, request.bag) }
-  all = improved_cuts(shore, for_all, direct_cuts(shore, for_all), rounded)
-  reweigh_one_cut(shore, request, all) else cuts
+  for_all = for_all_there_is(bagged)
+  fullest = try_remedies(shore, for_all, basic_plan(shore, for_all), rounded_down)
+  reweigh_one_cut(shore, bagged, fullest) else best
 }
 
-// Returns cuts that take at least as much as the direct ones.
-fn improved_cuts(shore: Shore, request: Request, direct: [Cut], rounded: List<Cut>?) -> List<Cut> {
-  proved require are_dates_in_order(shore, request) and is_light_enough(direct)
+// Cuts until the target is met, or no more can be added.
+fn basic_plan(shore: Shore, bagged: Request) -> List<Cut> {
+  proved require are_dates_in_order(shore, bagged)
   claim if succeeds { is_light_enough(result) }
 
-  var cuts = copy direct
-  if rounded is some(offers) and share_target(shore, request, offers) is some(kept) {
-    fuller = topped_up(shore, request, kept)
-    if harvest_of(fuller) > harvest_of(cuts) { cuts = fuller }
+  topped_up(shore, bagged, best_rounds(shore, bagged))
+}
+
+// What's tried when the basic plan is short, in order.
+type Remedy =
+  | use_rounded_down  // Start over from the plan without bags, rounded down.
+  | share_heaviest    // If less than the smallest cut is missing, share the target out anew.
+  | reweigh_best      // Put what's missing into one cut of the best plan so far.
+  | reweigh_basic     // Or into one of the basic plan, which may have room where the best hasn't.
+
+// Returns the plan that takes the most, or the earliest of those in a tie.
+fn try_remedies(
+  shore: Shore,
+  bagged: Request,
+  basic: [Cut],
+  rounded_down: List<Cut>?,
+) -> List<Cut> {
+  proved require are_dates_in_order(shore, bagged) and is_light_enough(basic)
+  claim if succeeds { is_light_enough(result) }
+
+  var best = copy basic
+  for remedy in Remedy.all {
+    invariant is_light_enough(best)
+
+    shortfall = bagged.target - harvest_of(best)
+    if shortfall == 0 { break }
+    tried = match remedy {
+      :use_rounded_down => start_from(shore, bagged, rounded_down else continue)
+      :share_heaviest if 0 < shortfall < bagged.crew.smallest_cut => share_heaviest(shore, bagged)
+      :share_heaviest => none
+      :reweigh_best => reweigh_one_cut(shore, bagged, best)
+      :reweigh_basic => reweigh_one_cut(shore, bagged, basic)
+    }
+
+    if tried is some(cuts) and harvest_of(cuts) > harvest_of(best) { best = cuts }
   }
 
-  is_nearly_met = 0 < request.target - harvest_of(cuts) < request.crew.smallest_cut
-  if is_nearly_met and shared_cuts(shore, request) is some(shared) { return shared }
+  best
+}
 
-  // The direct cuts may have one with room for the rest, even where the rounded ones take more.
-  reweigh_one_cut(shore, request, cuts) else reweigh_one_cut(shore, request, direct) else cuts
+// Plans for all there is without the bag, and rounds each cut down, as the crew would by hand. That
+// can get more, since a bed that has to wait for a whole bag shifts its neighbors' turns too.
+// Returns the heaviest first, or none if there's no bag.
+fn rounded_down_plan(shore: Shore, request: Request) -> List<Cut>? {
+  proved require are_dates_in_order(shore, request)
+
+  if request.bag is none { return none }
+
+  // A plan without bags has the crew's own smallest cut, so this can't start from a bagged request.
+  basic_plan(shore, for_all_there_is(Request { ..request, bag: none }))
+    .map(cut => Cut { ..cut, kg: round_down(cut.kg, request.bag) })
+    .filter(cut => cut.kg >= request.lightest_cut())
+    .sorted_by(cut => -cut.kg)
+}
+
+// Keeps as many of the first cuts as the target needs, and tops those up.
+fn start_from(shore: Shore, bagged: Request, cuts: [Cut]) -> List<Cut>? {
+  proved require are_dates_in_order(shore, bagged)
+  claim if succeeds and result is some(plan) { is_light_enough(plan) }
+
+  topped_up(shore, bagged, try share_target(shore, bagged, cuts))
+}
+
+// Plans for all there is, and shares the target between the heaviest of those cuts. Returns none
+// unless that meets it.
+fn share_heaviest(shore: Shore, bagged: Request) -> List<Cut>? {
+  proved require are_dates_in_order(shore, bagged) and bagged.crew.smallest_cut > 0
+  claim if succeeds and result is some(plan) { is_light_enough(plan) }
+
+  most_cuts = bagged.target.units / bagged.crew.smallest_cut.units
+  if most_cuts == 0 { return none }
+
+  // If that would take too many cuts, it asks again for only those that pull their weight.
+  even_share = Kg.units(bagged.target.units.ceil_div(most_cuts))
+  for smallest_cut in [bagged.crew.smallest_cut, even_share] {
+    choosy = try in_whole_bags(Request { ..bagged, crew: Crew { ..bagged.crew, smallest_cut } })
+    all = basic_plan(shore, for_all_there_is(choosy))
+    shared = share_target(shore, bagged, all.sorted_by(cut => -cut.kg))
+    if shared is some(cuts) and harvest_of(cuts) == bagged.target { return shared }
+    if all.size <= most_cuts { break }
+  }
+
+  none
+}
+
+// The same request, with its target and its smallest cut in whole bags if it has a bag. The rest of
+// the search relies on that, since whatever it then adds up or shares out is in whole bags too.
+// Returns none if the target is too small for any cut.
+fn in_whole_bags(request: Request) -> Request? {
+  smallest_cut = request.lightest_cut()
+  if smallest_cut > request.target { return none }
+
+  Request {
+    ..request,
+    target: round_down(request.target, request.bag),
+    crew: Crew { ..request.crew, smallest_cut },
+  }
+}
+
+// The same request, with the heaviest target that its bags can make up.
+fn for_all_there_is(bagged: Request) -> Request {
+  Request { ..bagged, target: round_down(max_weight, bagged.bag) }
 }
 
 // Whether the target is more than the crew could land, or than the beds could give if each grew at
-// its fastest on every day. No plan could then meet it, so a second search would be wasted.
+// its fastest on every day. No plan could then meet it, so stage 3 would be wasted.
 fn is_out_of_reach(shore: Shore, request: Request) -> Bool {
   proved require are_dates_in_order(shore, request)
   claim never panics
@@ -67,60 +166,4 @@ fn is_out_of_reach(shore: Shore, request: Request) -> Bool {
   }
 
   true
-}
-
-// The same request, with its target and its smallest cut in whole bags. The rest of the search
-// relies on that, since whatever it then adds up or shares out is in whole bags too. Returns none
-// if the target is too small for any cut.
-fn in_whole_bags(request: Request) -> Request? {
-  smallest_cut = request.lightest_cut()
-  if smallest_cut > request.target { return none }
-
-  Request {
-    ..request,
-    target: round_down(request.target, request.bag),
-    crew: Crew { ..request.crew, smallest_cut },
-  }
-}
-
-// Plans for all that there is without the bag, and rounds each cut down, as the crew would by hand.
-// That can get more, since a bed that has to wait for a whole bag shifts its neighbors' turns too.
-// Returns the heaviest first, or none if there's no bag.
-fn rounded_cuts(shore: Shore, asked: Request, request: Request) -> List<Cut>? {
-  proved require are_dates_in_order(shore, asked)
-
-  if asked.bag is none { return none }
-  direct_cuts(shore, Request { ..asked, target: max_weight, bag: none })
-    .map(cut => Cut { ..cut, kg: round_down(cut.kg, request.bag) })
-    .filter(cut => cut.kg >= request.crew.smallest_cut)
-    .sorted_by(cut => -cut.kg)
-}
-
-// Plans for all that there is, and shares the target between the heaviest of those cuts. Returns
-// none unless that meets it.
-fn shared_cuts(shore: Shore, request: Request) -> List<Cut>? {
-  proved require are_dates_in_order(shore, request) and request.crew.smallest_cut > 0
-
-  most_cuts = request.target.units / request.crew.smallest_cut.units
-  if most_cuts == 0 { return none }
-
-  // If that would take too many cuts, it tries again with only those that pull their weight.
-  even_share = Kg.units(request.target.units.ceil_div(most_cuts))
-  for smallest_cut in [request.crew.smallest_cut, even_share] {
-    for_all = Request { ..request, target: max_weight, crew: Crew { ..request.crew, smallest_cut } }
-    all = direct_cuts(shore, try in_whole_bags(for_all))
-    shared = share_target(shore, request, all.sorted_by(cut => -cut.kg))
-    if shared is some(cuts) and harvest_of(cuts) == request.target { return shared }
-    if all.size <= most_cuts { break }
-  }
-
-  none
-}
-
-// Cuts until the target is met, or no more can be added.
-fn direct_cuts(shore: Shore, request: Request) -> List<Cut> {
-  proved require are_dates_in_order(shore, request)
-  claim if succeeds { is_light_enough(result) }
-
-  topped_up(shore, request, best_rounds(shore, request))
 }

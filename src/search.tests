@@ -141,7 +141,7 @@ test "a smallest cut whose bags would weigh more than any plan leaves nothing to
   expect best_cuts(shore, request(max_weight, 0, 1, crew, bag: 700_000_000_000)) == []
 }
 
-test "a bag of one gram changes nothing in the direct search" (
+test "a bag of one gram changes nothing in the basic plan" (
   beds: [SmallBed; 4],
   small: SmallCrew,
   length: Few,
@@ -149,7 +149,7 @@ test "a bag of one gram changes nothing in the direct search" (
 ) {
   (shore, asked) = (small_shore(beds), request(Kg.units(grams), 0, 4 * length, small.crew()))
   bagged = in_whole_bags(Request { ..asked, bag: 0.001 }) else return
-  expect direct_cuts(shore, bagged) == direct_cuts(shore, asked)
+  expect basic_plan(shore, bagged) == basic_plan(shore, asked)
 }
 
 type Bags = Int where 0 <= it <= 40
