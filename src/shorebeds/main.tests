@@ -2,7 +2,7 @@
 import server/scenarios { CommandResult, run_command, start_command, write_file }
 
 // Each bed has some to spare and grows 1 kg a day, and b is recovering through 5 March.
-const shore_json = """
+const resting_pair = """
   \{
     "surveyed_on": "2027-03-01",
     "curves": \{"wrack": \{"biomass": [0, 1000], "seasons": [\{"on": "01-01", "growth": [1, 1]}]}},
@@ -15,16 +15,117 @@ const shore_json = """
   }
   """
 
-fn with_tool(scene: fn()) {
-  scenarios.run(main, autostart: false, files: [("shore", shore_json)], scene)
+// Two neighbors that each grow 10 kg a day.
+const even_pair = """
+  \{
+    "surveyed_on": "2027-03-01",
+    "curves": \{"k": \{"biomass": [0, 10000], "seasons": [\{"on": "01-01", "growth": [10, 10]}]}},
+    "beds": [
+      \{"name": "east", "neighbors": ["west"], "biomass": 1000, "floor": 500, "recovery_days": 10,
+       "curve": "k"},
+      \{"name": "west", "neighbors": ["east"], "biomass": 1000, "floor": 500, "recovery_days": 10,
+       "curve": "k"}
+    ]
+  }
+  """
+
+// The same, but west has only 800 kg.
+const uneven_pair = even_pair.replace(`["east"], "biomass": 1000`, `["east"], "biomass": 800`)
+
+// As the uneven pair, but the beds aren't neighbors.
+const separate_pair = uneven_pair.replace(`["east"]`, "[]").replace(`["west"]`, "[]")
+
+// README.md's example shore.
+const cove: Str = embed "../../examples/cove.json"
+
+// Runs a scene on a machine whose only file, `shore`, has this text.
+fn with_shore(json: Str, scene: fn()) {
+  scenarios.run(main, autostart: false, files: [("shore", json)], scene)
 }
+
+// A run of each command, for the rules that they share. Check and project read the file `plan`.
+table Run | command: Str {
+  plan    | "plan shore --target 9000 --through 2027-05-22"
+  check   | "check shore plan"
+  project | "project shore --plan plan --through 2027-05-22"
+}
+
+// The plan command only reads a file of cuts if it's given as the made cuts.
+fn Run.reading_plan(self) -> Text {
+  if self is :plan { "{@command} --made plan" } else { @command }
+}
+
+fn write_cuts(name: Str, rows: Str) { write_file(name, "date,bed,kg\n{rows}\n") }
+
+fn write_days(rows: Str) { write_file("days", "from,through,kg\n{rows}\n") }
 
 fn refusal(message: Str) -> CommandResult {
   CommandResult { exit_code: 2, stderr: "shorebeds: {message}\n" }
 }
 
+fn approval(what: Str) -> CommandResult {
+  CommandResult { stdout: "The plan is safe. It takes {what}.\n" }
+}
+
+fn has_one_problem(checked: CommandResult, problem: Str) -> Bool {
+  checked.exit_code == 1 and checked.stdout.lines() is [_, _, _, row] and row.ends_with(problem)
+}
+
+// Returns the rows of a plan that meets its target, and that the check passes with the same
+// options.
+fn workable_plan(options: Str, asked: Str) -> List<Text> {
+  planned = run_command("plan shore {options} {asked} --csv")
+  expect planned.exit_code == 0 and planned.stderr.lines().size == 1
+  write_file("plan", planned.stdout)
+  expect run_command("check shore plan {options}").exit_code == 0
+  planned.stdout.lines()[1..].map(row => Text(row))
+}
+
+fn with_made_cut(scene: fn()) {
+  with_shore(even_pair, () => {
+    write_cuts("made", "2027-03-05,east,400")
+    scene()
+  })
+}
+
+const example_days: Str = embed "../../examples/days.csv"
+
+fn check_after_made(row: Str) -> CommandResult {
+  write_cuts("plan", row)
+  run_command("check shore plan --made made")
+}
+
+fn check_for_crew(rows: Str) -> CommandResult {
+  write_days("2027-03-01,2027-03-02,600")
+  write_cuts("plan", rows)
+  run_command("check shore plan --days days --min-cut 100")
+}
+
+fn given_twice(option: Str) -> CommandResult { refusal("{option} was given twice (see --help)") }
+
+fn runs_over(file: Str, line: Int) -> CommandResult {
+  refusal("{file}: a quoted cell runs over the end of line {line}, as only a bed's name may")
+}
+
+fn write_bags(first_bags: Str, last_row: Str = "975,39") {
+  write_file(
+    "plan",
+    """
+      date,bed,kg,bags
+      2027-05-21,seal-rock,1550,{first_bags}
+      2027-05-21,north-ledge,1475,59
+      2027-07-21,mill-cove,{last_row}
+      """,
+  )
+}
+
+// Each pair is a month and a day in 2027, and that day's capacity.
+fn write_single_days(days: [(Str, Int)]) {
+  write_days(days.map(((on, kg)) => "2027-{on},2027-{on},{kg}").join("\n"))
+}
+
 test "plan prints the schedule" with scenarios {
-  with_tool(() => {
+  with_shore(resting_pair, () => {
     expect run_command("plan shore --target 80.5 --through 2027-03-09") == CommandResult {
       stdout: """
         date        bed      kg
@@ -38,7 +139,7 @@ test "plan prints the schedule" with scenarios {
 }
 
 test "plan reports a shortfall and its limits, and exits with 1" with scenarios {
-  with_tool(() => {
+  with_shore(resting_pair, () => {
     expect run_command("plan shore --target 200 --through 2027-03-06") == CommandResult {
       exit_code: 1,
       stdout: """
@@ -59,14 +160,14 @@ test "plan reports a shortfall and its limits, and exits with 1" with scenarios 
 }
 
 test "plan says when a bed had no time to recover" with scenarios {
-  with_tool(() => {
+  with_shore(resting_pair, () => {
     printed = run_command("plan shore --target 200 --through 2027-03-09").stdout
     expect printed.contains("\nb    no time to recover before a later cut     3    57.000\n")
   })
 }
 
 test "plan --csv prints nothing but the plan on standard output" with scenarios {
-  with_tool(() => {
+  with_shore(resting_pair, () => {
     expect run_command("plan shore --target 9 --from 2027-04-01 --through 2027-05-01 --csv")
       == CommandResult {
         stdout: "date,bed,kg\n2027-04-01,a,9.000\n",
@@ -76,7 +177,7 @@ test "plan --csv prints nothing but the plan on standard output" with scenarios 
 }
 
 test "plan --csv reports a shortfall on standard error, and exits with 1" with scenarios {
-  with_tool(() => {
+  with_shore(resting_pair, () => {
     expect run_command("plan shore --target 200 --through 2027-03-01 --csv") == CommandResult {
       exit_code: 1,
       stdout: "date,bed,kg\n",
@@ -93,16 +194,15 @@ test "plan --csv reports a shortfall on standard error, and exits with 1" with s
 }
 
 test "check passes a plan that the planner printed" with scenarios {
-  with_tool(() => {
+  with_shore(resting_pair, () => {
     write_file("plan", run_command("plan shore --target 150 --through 2027-03-31 --csv").stdout)
-    expect run_command("check shore plan")
-      == CommandResult { stdout: "The plan is safe. It takes 150.000 kg, in 2 cuts.\n" }
+    expect run_command("check shore plan") == approval("150.000 kg, in 2 cuts")
   })
 }
 
 test "check lists each breach, and exits with 1" with scenarios {
-  with_tool(() => {
-    write_file("plan", "date,bed,kg\n2027-03-05,a,105\n2027-04-01,b,500\n")
+  with_shore(resting_pair, () => {
+    write_cuts("plan", "2027-03-05,a,105\n2027-04-01,b,500")
     expect run_command("check shore plan") == CommandResult {
       exit_code: 1,
       stdout: """
@@ -119,8 +219,8 @@ test "check lists each breach, and exits with 1" with scenarios {
 }
 
 test "project prints each morning's biomass" with scenarios {
-  with_tool(() => {
-    write_file("plan", "date,bed,kg\n2027-03-01,a,50\n")
+  with_shore(resting_pair, () => {
+    write_cuts("plan", "2027-03-01,a,50")
     expect run_command("project shore --through 2027-03-02 --plan plan") == CommandResult {
       stdout: "date,a,b\n2027-03-01,500.000,450.000\n2027-03-02,451.000,451.000\n",
     }
@@ -130,8 +230,8 @@ test "project prints each morning's biomass" with scenarios {
 }
 
 test "bad input exits with 2" with scenarios {
-  with_tool(() => {
-    write_file("typo", shore_json.replace(`["b"]`, `["c"]`))
+  with_shore(resting_pair, () => {
+    write_file("typo", resting_pair.replace(`["b"]`, `["c"]`))
     expect run_command("plan typo --target 1 --through 2027-04-01")
       == refusal("typo: a lists c as a neighbor, which isn't a bed")
     expect run_command("plan missing --target 1 --through 2027-04-01")
@@ -140,7 +240,7 @@ test "bad input exits with 2" with scenarios {
       == refusal("the first day is earlier than the survey")
     expect run_command("project shore --through 2027-02-28")
       == refusal("the last day is earlier than the survey")
-    write_file("plan", "date,bed,kg\n2027-03-09,z,1\n")
+    write_cuts("plan", "2027-03-09,z,1")
     expect run_command("check shore plan")
       == refusal("the cut on 2027-03-09 is of z, which isn't a bed")
     expect run_command("plan shore --target=-1 --through 2027-04-01").exit_code == 2
@@ -154,66 +254,43 @@ test "a plan that can't be read or judged is never called safe, or projected" wi
     ("2027-04-01,a,1000000000000\n2027-05-01,a,1", "the cuts add up to more than a trillion kg"),
   )
 
-  with_tool(() => {
-    write_file("plan", "date,bed,kg\n{rows}\n")
+  with_shore(resting_pair, () => {
+    write_cuts("plan", "{rows}")
     expect run_command("check shore plan") == refusal(message)
     expect run_command("project shore --plan plan --through 2027-06-01") == refusal(message)
   })
 }
 
 test "output that's lost exits with 3" with scenarios {
-  with_tool(() => {
+  with_shore(resting_pair, () => {
     process = start_command("plan shore --target 1 --through 2027-04-01")
     process.close_output()
     expect process.wait_for_exit(1m) == 3
   })
 }
 
-// Two neighbors that each grow 10 kg a day.
-const pair_json = """
-  \{
-    "surveyed_on": "2027-03-01",
-    "curves": \{"k": \{"biomass": [0, 10000], "seasons": [\{"on": "01-01", "growth": [10, 10]}]}},
-    "beds": [
-      \{"name": "east", "neighbors": ["west"], "biomass": 1000, "floor": 500, "recovery_days": 10,
-       "curve": "k"},
-      \{"name": "west", "neighbors": ["east"], "biomass": 1000, "floor": 500, "recovery_days": 10,
-       "curve": "k"}
-    ]
-  }
-  """
-
-fn write_cuts(name: Str, rows: Str) { write_file(name, "date,bed,kg\n{rows}\n") }
-
-fn with_made_cut(scene: fn()) {
-  with_tool(() => {
-    write_file("pair", pair_json)
-    write_cuts("made", "2027-03-05,east,400")
-    scene()
-  })
-}
-
 test "plan begins after the latest made cut, and its limits reflect that cut" with scenarios {
   with_made_cut(() => {
-    expect run_command("plan pair --made made --target 100 --through 2027-03-15") == CommandResult {
-      exit_code: 1,
-      stdout: """
-        date  bed  kg
+    expect run_command("plan shore --made made --target 100 --through 2027-03-15")
+      == CommandResult {
+        exit_code: 1,
+        stdout: """
+          date  bed  kg
 
-        Short by 100.000 kg: 0.000 of 100.000 kg by 2027-03-15, in 0 cuts.
+          Short by 100.000 kg: 0.000 of 100.000 kg by 2027-03-15, in 0 cuts.
 
-        bed   held back by          days  up to kg
-        east  its own recovery        10   240.000
-        west  the recovery of east    10   640.000
+          bed   held back by          days  up to kg
+          east  its own recovery        10   240.000
+          west  the recovery of east    10   640.000
 
-        """,
-    }
+          """,
+      }
   })
 }
 
 test "a made cut isn't in the schedule, and doesn't count toward the target" with scenarios {
   with_made_cut(() => {
-    expect run_command("plan pair --made made --target 650 --from 2027-03-16 --through 2027-03-16")
+    expect run_command("plan shore --made made --target 650 --from 2027-03-16 --through 2027-03-16")
       == CommandResult {
         stdout: """
           date        bed        kg
@@ -226,19 +303,9 @@ test "a made cut isn't in the schedule, and doesn't count toward the target" wit
   })
 }
 
-fn check_after_made(row: Str) -> CommandResult {
-  write_cuts("plan", row)
-  run_command("check pair plan --made made")
-}
-
-fn has_one_problem(checked: CommandResult, problem: Str) -> Bool {
-  checked.exit_code == 1 and checked.stdout.lines() is [_, _, _, row] and row.ends_with(problem)
-}
-
 test "check counts a made cut's weight and its recovery" with scenarios {
   with_made_cut(() => {
-    expect check_after_made("2027-03-16,east,250")
-      == CommandResult { stdout: "The plan is safe. It takes 250.000 kg, in 1 cut.\n" }
+    expect check_after_made("2027-03-16,east,250") == approval("250.000 kg, in 1 cut")
     too_deep = check_after_made("2027-03-16,east,250.001")
     expect has_one_problem(too_deep, "leaves 499.999 kg, below the floor of 500.000 kg")
     early = check_after_made("2027-03-15,west,100")
@@ -250,13 +317,12 @@ test "made cuts that broke the rules are followed, with no complaint" with scena
   with_made_cut(() => {
     write_cuts("made", "2027-03-06,west,100\n2027-03-05,east,900")
     asked = "--target 560 --from 2027-03-17 --through 2027-03-17"
-    expect run_command("plan pair --made made {asked} --csv") == CommandResult {
+    expect run_command("plan shore --made made {asked} --csv") == CommandResult {
       stdout: "date,bed,kg\n2027-03-17,west,560.000\n",
       stderr: "The target of 560.000 kg is met, in 1 cut.\n",
     }
 
-    expect check_after_made("2027-03-17,west,560.000")
-      == CommandResult { stdout: "The plan is safe. It takes 560.000 kg, in 1 cut.\n" }
+    expect check_after_made("2027-03-17,west,560.000") == approval("560.000 kg, in 1 cut")
     early = check_after_made("2027-03-16,west,100")
     expect has_one_problem(early, "west is recovering for 10 days after its cut on 2027-03-06")
   })
@@ -265,27 +331,27 @@ test "made cuts that broke the rules are followed, with no complaint" with scena
 test "project follows the made cuts and then the plan, from the day of the survey" with scenarios {
   with_made_cut(() => {
     write_cuts("plan", "2027-03-16,west,650")
-    printed = run_command("project pair --made made --plan plan --through 2027-03-17")
+    printed = run_command("project shore --made made --plan plan --through 2027-03-17")
     rows = printed.stdout.lines()
     expect printed.exit_code == 0 and rows.size == 18
     expect rows[1] == "2027-03-01,1000.000,1000.000"
     expect rows[5] == "2027-03-05,1040.000,1040.000"
     expect rows[6] == "2027-03-06,650.000,1050.000"
     expect rows[17] == "2027-03-17,760.000,510.000"
-    expect run_command("project pair --made made --through 2027-03-01")
+    expect run_command("project shore --made made --through 2027-03-01")
       == CommandResult { stdout: "date,east,west\n2027-03-01,1000.000,1000.000\n" }
   })
 }
 
 test "a plan that isn't after the latest made cut is refused, with that day" with scenarios {
   (command, row, what) = each(
-    ("plan pair --target 100 --from 2027-03-05 --through 2027-03-31", "", "the first day"),
-    ("plan pair --target 100 --from 2027-02-28 --through 2027-03-31", "", "the first day"),
-    ("plan pair --target 100 --through 2027-03-05", "", "the last day"),
-    ("check pair plan", "2027-03-05,west,100", "the cut of west on 2027-03-05"),
-    ("check pair plan", "2027-02-28,west,100", "the cut of west on 2027-02-28"),
+    ("plan shore --target 100 --from 2027-03-05 --through 2027-03-31", "", "the first day"),
+    ("plan shore --target 100 --from 2027-02-28 --through 2027-03-31", "", "the first day"),
+    ("plan shore --target 100 --through 2027-03-05", "", "the last day"),
+    ("check shore plan", "2027-03-05,west,100", "the cut of west on 2027-03-05"),
+    ("check shore plan", "2027-02-28,west,100", "the cut of west on 2027-02-28"),
     (
-      "project pair --plan plan --through 2027-03-31",
+      "project shore --plan plan --through 2027-03-31",
       "2027-03-02,west,100",
       "the cut of west on 2027-03-02",
     ),
@@ -301,19 +367,13 @@ test "a plan that isn't after the latest made cut is refused, with that day" wit
 test "a made cut on the calendar's last day leaves no day to plan" with scenarios {
   with_made_cut(() => {
     write_cuts("made", "9999-12-31,east,1")
-    expect run_command("plan pair --made made --target 1 --through 9999-12-31")
+    expect run_command("plan shore --made made --target 1 --through 9999-12-31")
       == refusal("the last day isn't after the latest made cut, on 9999-12-31")
   })
 }
 
-const pair_commands = [
-  "plan pair --target 2000 --through 2027-03-31",
-  "check pair plan",
-  "project pair --plan plan --through 2027-03-31",
-]
-
 test "every command refuses made cuts that can't be read, or don't fit the shore" with scenarios {
-  command = each(pair_commands)
+  command = each(Run.all).command
   (row, message) = each(
     ("2027-02-28,east,400", "the cut of east on 2027-02-28 is earlier than the survey"),
     ("2027-03-05,north,400", "the cut on 2027-03-05 is of north, which isn't a bed"),
@@ -329,7 +389,7 @@ test "every command refuses made cuts that can't be read, or don't fit the shore
 }
 
 test "a file of no made cuts changes no answer" with scenarios {
-  command = each(pair_commands)
+  command = each(Run.all).command
   with_made_cut(() => {
     write_file("made", "date,bed,kg\n")
     write_cuts("plan", "2027-03-01,west,500")
@@ -338,28 +398,10 @@ test "a file of no made cuts changes no answer" with scenarios {
   })
 }
 
-fn write_days(rows: Str) { write_file("days", "from,through,kg\n{rows}\n") }
-
-// West has only 800 kg in these two shores, and in the second the beds aren't neighbors.
-fn with_uneven_pair(scene: fn()) {
-  pair = pair_json.replace(`["east"], "biomass": 1000`, `["east"], "biomass": 800`)
-  with_tool(() => {
-    write_file("pair", pair)
-    write_file("apart", pair.replace(`["east"]`, "[]").replace(`["west"]`, "[]"))
-    scene()
-  })
-}
-
-fn check_for_crew(rows: Str) -> CommandResult {
-  write_days("2027-03-01,2027-03-02,600")
-  write_cuts("plan", rows)
-  run_command("check apart plan --days days --min-cut 100")
-}
-
 test "check allows a day's whole capacity and the smallest cut, but no more" with scenarios {
-  with_uneven_pair(() => {
+  with_shore(separate_pair, () => {
     expect check_for_crew("2027-03-01,east,500\n2027-03-01,west,100")
-      == CommandResult { stdout: "The plan is safe. It takes 600.000 kg, in 2 cuts.\n" }
+      == approval("600.000 kg, in 2 cuts")
     expect check_for_crew("2027-03-01,east,500\n2027-03-01,west,100.001") == CommandResult {
       exit_code: 1,
       stdout: """
@@ -375,7 +417,7 @@ test "check allows a day's whole capacity and the smallest cut, but no more" wit
 }
 
 test "check only calls a plan safe if the crew's limits are its only problems" with scenarios {
-  with_uneven_pair(() => {
+  with_shore(separate_pair, () => {
     expect check_for_crew("2027-03-03,west,99.999") == CommandResult {
       exit_code: 1,
       stdout: """
@@ -403,26 +445,24 @@ test "check only calls a plan safe if the crew's limits are its only problems" w
 }
 
 test "check takes either of the crew's limits alone" with scenarios {
-  with_uneven_pair(() => {
+  with_shore(uneven_pair, () => {
     write_days("2027-03-01,2027-03-02,600")
     write_cuts("plan", "2027-03-03,west,0")
-    expect has_one_problem(run_command("check pair plan --days days"), "not a working day")
-    too_small = run_command("check pair plan --min-cut 0.001")
+    expect has_one_problem(run_command("check shore plan --days days"), "not a working day")
+    too_small = run_command("check shore plan --min-cut 0.001")
     expect has_one_problem(too_small, "under the smallest cut of 0.001 kg")
   })
 }
 
-const crew_commands = ["plan pair --target 100 --through 2027-03-01", "check pair plan"]
-
 test "working days that overlap, run backward or can't be read are refused" with scenarios {
-  command = each(crew_commands)
+  command = each(Run.plan, Run.check).command
   (rows, message) = each(
     ("2027-03-01,2027-03-05,9\n2027-03-05,2027-03-09,9", "two rows share the day 2027-03-05"),
     ("2027-03-05,2027-03-04,9", "the row from 2027-03-05 ends earlier, on 2027-03-04"),
     ("2027-03-05,2027-03-05,lots", "kg: must be a number with at most 3 decimal places, on line 2"),
   )
 
-  with_uneven_pair(() => {
+  with_shore(uneven_pair, () => {
     write_days(rows)
     write_cuts("plan", "2027-03-01,east,100")
     expect run_command("{command} --days days") == refusal("days: {message}")
@@ -432,9 +472,9 @@ test "working days that overlap, run backward or can't be read are refused" with
 }
 
 test "plan keeps to a day's capacity, and says what the working days held back" with scenarios {
-  with_uneven_pair(() => {
+  with_shore(uneven_pair, () => {
     write_days("2027-03-02,2027-03-02,400")
-    expect run_command("plan pair --days days --target 1000 --through 2027-03-03")
+    expect run_command("plan shore --days days --target 1000 --through 2027-03-03")
       == CommandResult {
         exit_code: 1,
         stdout: """
@@ -458,21 +498,21 @@ test "plan keeps to a day's capacity, and says what the working days held back" 
 }
 
 test "only the requested dates count as working days, with --csv too" with scenarios {
-  with_uneven_pair(() => {
+  with_shore(uneven_pair, () => {
     write_days("2027-03-04,9999-12-31,99\n2027-03-03,2027-03-03,0\n0000-01-01,2027-03-02,600")
     asked = "--target 2000 --from 2027-03-02 --through 2027-03-05 --csv"
-    printed = run_command("plan pair --days days --min-cut 100 {asked}")
+    printed = run_command("plan shore --days days --min-cut 100 {asked}")
     expect printed.stdout == "date,bed,kg\n2027-03-02,east,510.000\n"
     expect printed.stderr.lines()[1] == "Full working days: 3 of 3."
-    expect run_command("plan pair --days days {asked}").stderr.lines()[1]
+    expect run_command("plan shore --days days {asked}").stderr.lines()[1]
       == "Full working days: 0 of 3."
   })
 }
 
 test "plan has no cuts while the beds or the target have less than the smallest cut"
     with scenarios {
-  with_uneven_pair(() => {
-    expect run_command("plan pair --min-cut 520 --target 1000 --through 2027-03-02")
+  with_shore(uneven_pair, () => {
+    expect run_command("plan shore --min-cut 520 --target 1000 --through 2027-03-02")
       == CommandResult {
         exit_code: 1,
         stdout: """
@@ -487,9 +527,9 @@ test "plan has no cuts while the beds or the target have less than the smallest 
           """,
       }
 
-    expect run_command("plan pair --min-cut 520 --target 1000 --through 2027-03-03 --csv").stdout
+    expect run_command("plan shore --min-cut 520 --target 1000 --through 2027-03-03 --csv").stdout
       == "date,bed,kg\n2027-03-03,east,520.000\n"
-    expect run_command("plan pair --min-cut 100 --target 99.999 --through 2027-03-01")
+    expect run_command("plan shore --min-cut 100 --target 99.999 --through 2027-03-01")
       == CommandResult {
         exit_code: 1,
         stdout: """
@@ -506,29 +546,19 @@ test "plan has no cuts while the beds or the target have less than the smallest 
   })
 }
 
-// Returns the rows of a plan that meets its target, and that the check passes with the same
-// options.
-fn workable_plan(shore: Str, options: Str, asked: Str) -> List<Text> {
-  planned = run_command("plan {shore} {options} {asked} --csv")
-  expect planned.exit_code == 0 and planned.stderr.lines().size == 1
-  write_file("plan", planned.stdout)
-  expect run_command("check {shore} plan {options}").exit_code == 0
-  planned.stdout.lines()[1..].map(row => Text(row))
-}
-
 test "plan shares the target between two cuts, so that neither is too small" with scenarios {
-  with_uneven_pair(() => {
-    expect workable_plan("apart", "--min-cut 100", "--target 550 --through 2027-03-01")
+  with_shore(separate_pair, () => {
+    expect workable_plan("--min-cut 100", "--target 550 --through 2027-03-01")
       == ["2027-03-01,east,450.000", "2027-03-01,west,100.000"]
   })
 }
 
 test "a made cut closes working days, and isn't held to the crew's limits" with scenarios {
-  with_uneven_pair(() => {
+  with_shore(uneven_pair, () => {
     write_cuts("made", "2027-03-05,east,400")
     write_days("2027-03-10,2027-03-16,450")
     options = "--made made --days days --min-cut 450"
-    expect workable_plan("pair", options, "--target 450 --through 2027-03-16")
+    expect workable_plan(options, "--target 450 --through 2027-03-16")
       == ["2027-03-16,west,450.000"]
   })
 }
@@ -539,36 +569,37 @@ test "plan spreads a large target over three spells of work" with scenarios {
      "floor": 500, "recovery_days": 10, "curve": "k"}
     """)
 
-  with_tool(() => {
-    write_file("row", "{pair_json.cut_text(`"beds"`).0} \"beds\": [{beds.join(", ")}]}")
+  row = "{even_pair.cut_text(`"beds"`).0} \"beds\": [{beds.join(", ")}]}"
+  with_shore(row, () => {
     write_days("2027-03-01,2027-03-05,1000\n2027-03-15,2027-03-19,1000\n2027-03-29,2027-04-02,1000")
-    _ = workable_plan("row", "--days days --min-cut 200", "--target 12000 --through 2027-04-02")
+    _ = workable_plan("--days days --min-cut 200", "--target 12000 --through 2027-04-02")
   })
 }
 
 test "working days with only a header leave no day to work" with scenarios {
-  with_uneven_pair(() => {
+  with_shore(uneven_pair, () => {
     write_file("days", "from,through,kg\n")
-    expect run_command("plan pair --days days --target 100 --through 2027-03-01") == CommandResult {
-      exit_code: 1,
-      stdout: """
-        date  bed  kg
+    expect run_command("plan shore --days days --target 100 --through 2027-03-01")
+      == CommandResult {
+        exit_code: 1,
+        stdout: """
+          date  bed  kg
 
-        Short by 100.000 kg: 0.000 of 100.000 kg by 2027-03-01, in 0 cuts.
-        Full working days: 0 of 0.
+          Short by 100.000 kg: 0.000 of 100.000 kg by 2027-03-01, in 0 cuts.
+          Full working days: 0 of 0.
 
-        bed   held back by      days  up to kg
-        east  no work that day     1   500.000
-        west  no work that day     1   300.000
+          bed   held back by      days  up to kg
+          east  no work that day     1   500.000
+          west  no work that day     1   300.000
 
-        """,
-    }
+          """,
+      }
   })
 }
 
 test "plan --bag prints each cut's number of bags" with scenarios {
-  with_uneven_pair(() => {
-    expect run_command("plan pair --bag 25 --target 400 --through 2027-03-01") == CommandResult {
+  with_shore(uneven_pair, () => {
+    expect run_command("plan shore --bag 25 --target 400 --through 2027-03-01") == CommandResult {
       stdout: """
         date        bed        kg  bags
         2027-03-01  east  400.000    16
@@ -581,17 +612,16 @@ test "plan --bag prints each cut's number of bags" with scenarios {
 }
 
 test "a plan file with bags can be checked, projected or given as made cuts" with scenarios {
-  with_uneven_pair(() => {
-    planned = run_command("plan pair --bag 25 --target 400 --through 2027-03-01 --csv")
+  with_shore(uneven_pair, () => {
+    planned = run_command("plan shore --bag 25 --target 400 --through 2027-03-01 --csv")
     expect planned == CommandResult {
       stdout: "date,bed,kg,bags\n2027-03-01,east,400.000,16\n",
       stderr: "The target of 400.000 kg is met, in 1 cut.\n",
     }
 
     write_file("plan", planned.stdout)
-    expect run_command("check pair plan")
-      == CommandResult { stdout: "The plan is safe. It takes 400.000 kg, in 1 cut.\n" }
-    expect run_command("project pair {each("--plan", "--made")} plan --through 2027-03-02")
+    expect run_command("check shore plan") == approval("400.000 kg, in 1 cut")
+    expect run_command("project shore {each("--plan", "--made")} plan --through 2027-03-02")
       == CommandResult {
         stdout: "date,east,west\n2027-03-01,1000.000,800.000\n2027-03-02,610.000,810.000\n",
       }
@@ -599,16 +629,16 @@ test "a plan file with bags can be checked, projected or given as made cuts" wit
 }
 
 test "a plan with no cuts still has the column for bags" with scenarios {
-  with_uneven_pair(() => {
-    asked = "plan pair --bag 25 --target 0 --through 2027-03-01"
+  with_shore(uneven_pair, () => {
+    asked = "plan shore --bag 25 --target 0 --through 2027-03-01"
     expect run_command("{asked} --csv").stdout == "date,bed,kg,bags\n"
     expect run_command(asked).stdout.starts_with("date  bed  kg  bags\n\n")
   })
 }
 
 test "plan takes from each bed only the bags that it can fill" with scenarios {
-  with_uneven_pair(() => {
-    expect run_command("plan apart --bag 40 --target 760 --through 2027-03-01") == CommandResult {
+  with_shore(separate_pair, () => {
+    expect run_command("plan shore --bag 40 --target 760 --through 2027-03-01") == CommandResult {
       stdout: """
         date        bed        kg  bags
         2027-03-01  east  480.000    12
@@ -622,8 +652,8 @@ test "plan takes from each bed only the bags that it can fill" with scenarios {
 }
 
 test "beds whose bags reach their floors are held back by nothing else" with scenarios {
-  with_uneven_pair(() => {
-    expect run_command("plan apart --bag 12.5 --target 1000 --through 2027-03-01")
+  with_shore(separate_pair, () => {
+    expect run_command("plan shore --bag 12.5 --target 1000 --through 2027-03-01")
       == CommandResult {
         exit_code: 1,
         stdout: """
@@ -644,9 +674,9 @@ test "beds whose bags reach their floors are held back by nothing else" with sce
 
 test "plan says when whole bags held it back, and counts a day with no room for one as full"
     with scenarios {
-  with_uneven_pair(() => {
+  with_shore(separate_pair, () => {
     write_days("2027-03-01,2027-03-01,420")
-    expect run_command("plan apart --bag 25 --days days --target 410 --through 2027-03-01")
+    expect run_command("plan shore --bag 25 --days days --target 410 --through 2027-03-01")
       == CommandResult {
         exit_code: 1,
         stdout: """
@@ -669,60 +699,45 @@ test "plan says when whole bags held it back, and counts a day with no room for 
 }
 
 test "plan keeps to whole bags and to the crew's limits together" with scenarios {
-  with_uneven_pair(() => {
+  with_shore(separate_pair, () => {
     write_days("2027-03-01,2027-03-02,300")
     asked = "--bag 50 --target 600 --through 2027-03-02"
     [first, second] =
-      workable_plan("apart", "--days days --min-cut 100", asked) else panic("there are two cuts")
+      workable_plan("--days days --min-cut 100", asked) else panic("there are two cuts")
     expect first.starts_with("2027-03-01,") and first.ends_with(",300.000,6")
     expect second.starts_with("2027-03-02,") and second.ends_with(",300.000,6")
   })
 }
 
 test "a made cut needn't be a whole number of bags" with scenarios {
-  with_uneven_pair(() => {
+  with_shore(uneven_pair, () => {
     write_cuts("made", "2027-03-01,east,400.123")
-    expect workable_plan("pair", "--made made", "--bag 50 --target 400 --through 2027-03-12")
+    expect workable_plan("--made made", "--bag 50 --target 400 --through 2027-03-12")
       == ["2027-03-12,west,400.000,8"]
   })
 }
 
 test "a bag that weighs nothing, or isn't a weight, is refused" with scenarios {
-  with_uneven_pair(() => {
+  with_shore(uneven_pair, () => {
     bag = each("--bag 0", "--bag -5", "--bag=-5", "--bag 12.3456")
-    refused = run_command("plan pair {bag} --target 400 --through 2027-03-01")
+    refused = run_command("plan shore {bag} --target 400 --through 2027-03-01")
     expect refused.exit_code == 2 and refused.stdout.is_empty()
     expect refused.stderr.lines()[0].contains("bag")
   })
 }
 
 test "check and project don't take a bag" with scenarios {
-  command = each("check pair plan", "project pair --plan plan --through 2027-03-02")
-  with_uneven_pair(() => {
+  command = each(Run.check, Run.project).command
+  with_shore(uneven_pair, () => {
     write_cuts("plan", "2027-03-01,east,400")
     expect run_command(command).exit_code == 0
     expect run_command("{command} --bag 25").exit_code == 2
   })
 }
 
-const cove_json: Str = embed "../../examples/cove.json"
-
-// README.md's example shore.
-fn with_cove(scene: fn()) {
-  scenarios.run(main, autostart: false, files: [("cove", cove_json)], scene)
-}
-
-fn given_twice(option: Str) -> CommandResult { refusal("{option} was given twice (see --help)") }
-
-const cove_commands = [
-  "plan cove --target 1400 --through 2027-05-22",
-  "check cove plan",
-  "project cove --through 2027-05-22",
-]
-
 test "a second file of made cuts is refused, wherever it's given" with scenarios {
-  command = each(cove_commands)
-  with_cove(() => {
+  command = each(Run.all).command
+  with_shore(cove, () => {
     write_cuts("tern", "2027-05-21,north-ledge,1491.619")
     write_cuts("gull", "2027-05-21,seal-rock,1558.335")
     write_cuts("plan", "2027-05-22,north-ledge,1400")
@@ -732,9 +747,9 @@ test "a second file of made cuts is refused, wherever it's given" with scenarios
 }
 
 test "two boats' cuts both count in one file, and a flag may be given twice" with scenarios {
-  with_cove(() => {
+  with_shore(cove, () => {
     write_cuts("made", "2027-05-21,north-ledge,1491.619\n2027-05-21,seal-rock,1558.335")
-    planned = run_command("plan cove --made made --target 1400 --through 2027-05-22 --csv --csv")
+    planned = run_command("plan shore --made made --target 1400 --through 2027-05-22 --csv --csv")
     expect planned.exit_code == 1 and planned.stdout == "date,bed,kg\n"
   })
 }
@@ -742,20 +757,20 @@ test "two boats' cuts both count in one file, and a flag may be given twice" wit
 test "any option that takes a value is refused if it's given twice, even with the same value"
     with scenarios {
   (command, option, value) = each(
-    ("plan cove --target 9 --through 2027-05-22", "--made", "made"),
-    ("plan cove --target 9 --through 2027-05-22", "--days", "days"),
-    ("plan cove --target 9 --through 2027-05-22", "--min-cut", "0"),
-    ("plan cove --target 25 --through 2027-05-22", "--bag", "25"),
-    ("plan cove --target 9 --through 2027-05-22", "--from", "2027-05-01"),
-    ("plan cove --through 2027-05-22", "--target", "9"),
-    ("plan cove --target 9", "--through", "2027-05-22"),
-    ("check cove plan", "--days", "days"),
-    ("check cove plan", "--min-cut", "5"),
-    ("project cove --through 2027-05-22", "--plan", "plan"),
-    ("project cove", "--through", "2027-05-22"),
+    ("plan shore --target 9 --through 2027-05-22", "--made", "made"),
+    ("plan shore --target 9 --through 2027-05-22", "--days", "days"),
+    ("plan shore --target 9 --through 2027-05-22", "--min-cut", "0"),
+    ("plan shore --target 25 --through 2027-05-22", "--bag", "25"),
+    ("plan shore --target 9 --through 2027-05-22", "--from", "2027-05-01"),
+    ("plan shore --through 2027-05-22", "--target", "9"),
+    ("plan shore --target 9", "--through", "2027-05-22"),
+    ("check shore plan", "--days", "days"),
+    ("check shore plan", "--min-cut", "5"),
+    ("project shore --through 2027-05-22", "--plan", "plan"),
+    ("project shore", "--through", "2027-05-22"),
   )
 
-  with_cove(() => {
+  with_shore(cove, () => {
     write_cuts("made", "2027-03-01,seal-rock,1")
     write_cuts("plan", "2027-05-22,north-ledge,9")
     write_days("2027-05-22,2027-05-22,100")
@@ -767,22 +782,11 @@ test "any option that takes a value is refused if it's given twice, even with th
   })
 }
 
-// Each of these reads the file `cuts`.
-const cut_readers = [
-  "plan cove --made cuts --target 1400 --through 2027-10-31",
-  "check cove cuts",
-  "project cove --plan cuts --through 2027-05-22",
-]
-
-fn runs_over(file: Str, line: Int) -> CommandResult {
-  refusal("{file}: a quoted cell runs over the end of line {line}, as only a bed's name may")
-}
-
 test "ditto marks that would hide a cut are refused, with their first line" with scenarios {
-  command = each(cut_readers)
-  with_cove(() => {
+  command = each(Run.all).reading_plan()
+  with_shore(cove, () => {
     write_file(
-      "cuts",
+      "plan",
       """
         date,bed,kg,boat
         2027-04-01,mill-cove,50,Tern
@@ -790,24 +794,24 @@ test "ditto marks that would hide a cut are refused, with their first line" with
         2027-05-21,north-ledge,1491.619,"
         """,
     )
-    expect run_command(command) == runs_over("cuts", 3)
-    write_file("cuts", "date,bed,kg,\"\n2027-05-21,seal-rock,9558.335,\"\n")
-    expect run_command(command) == runs_over("cuts", 1)
+    expect run_command(command) == runs_over("plan", 3)
+    write_file("plan", "date,bed,kg,\"\n2027-05-21,seal-rock,9558.335,\"\n")
+    expect run_command(command) == runs_over("plan", 1)
   })
 }
 
 test "ditto marks in place of a bed's name are an unknown bed" with scenarios {
-  command = each(cut_readers)
-  with_cove(() => {
-    write_cuts("cuts", "2027-03-01,seal-rock,1\n2027-05-21,\",1\n2027-07-21,\",1")
+  command = each(Run.all).reading_plan()
+  with_shore(cove, () => {
+    write_cuts("plan", "2027-03-01,seal-rock,1\n2027-05-21,\",1\n2027-07-21,\",1")
     refused = run_command(command)
     expect refused.exit_code == 2 and refused.stderr.contains("which isn't a bed")
   })
 }
 
 test "ditto marks that would hide working days are refused" with scenarios {
-  command = each("plan cove --target 1400 --through 2027-10-31", "check cove plan")
-  with_cove(() => {
+  command = each(Run.plan, Run.check).command
+  with_shore(cove, () => {
     write_cuts("plan", "2027-05-21,seal-rock,800")
     write_file(
       "days",
@@ -821,44 +825,28 @@ test "ditto marks that would hide working days are refused" with scenarios {
   })
 }
 
-fn approval(what: Str) -> CommandResult {
-  CommandResult { stdout: "The plan is safe. It takes {what}.\n" }
-}
-
 test "a quoted cell is read within a line, and a bed's name over several" with scenarios {
-  with_cove(() => {
+  with_shore(cove, () => {
     write_file(
-      "cuts",
+      "plan",
       [
         "date,bed,kg,boat",
         `2027-05-21,seal-rock,1558.335,"Tern, ""the old one"""`,
         "2027-05-21,north-ledge,1491.619,Tern",
       ].join("\n"),
     )
-    expect run_command("check cove cuts") == approval("3049.954 kg, in 2 cuts")
+    expect run_command("check shore plan") == approval("3049.954 kg, in 2 cuts")
 
-    write_file("renamed", cove_json.replace("seal-rock", `seal\nrock`))
+    write_file("renamed", cove.replace("seal-rock", `seal\nrock`))
     planned = run_command("plan renamed --target 4000 --through 2027-10-31 --csv").stdout
     expect planned.contains("\"seal\nrock\"")
-    write_file("cuts", planned)
-    expect run_command("check renamed cuts") == approval("4000.000 kg, in 3 cuts")
+    write_file("plan", planned)
+    expect run_command("check renamed plan") == approval("4000.000 kg, in 3 cuts")
   })
 }
 
-fn write_bags(first_bags: Str, last_row: Str = "975,39") {
-  write_file(
-    "cuts",
-    """
-      date,bed,kg,bags
-      2027-05-21,seal-rock,1550,{first_bags}
-      2027-05-21,north-ledge,1475,59
-      2027-07-21,mill-cove,{last_row}
-      """,
-  )
-}
-
 test "bags that contradict the weights, or aren't a whole number, are refused" with scenarios {
-  command = each(cut_readers)
+  command = each(Run.all).reading_plan()
   (bags, message) = each(
     ("100", "must give the same weight per bag as line 3"),
     ("62.5", "must be empty or a whole number"),
@@ -867,56 +855,51 @@ test "bags that contradict the weights, or aren't a whole number, are refused" w
     ("0", "must be 0 exactly when kg is 0"),
   )
 
-  with_cove(() => {
+  with_shore(cove, () => {
     write_bags(bags)
-    expect run_command(command) == refusal("cuts: bags: {message}, on line 2")
+    expect run_command(command) == refusal("plan: bags: {message}, on line 2")
   })
 }
 
 test "bags may agree with the weights, be left empty, or be on just one row" with scenarios {
-  with_cove(() => {
+  with_shore(cove, () => {
     write_bags("62")
-    expect run_command("check cove cuts") == approval("4000.000 kg, in 3 cuts")
+    expect run_command("check shore plan") == approval("4000.000 kg, in 3 cuts")
     write_bags("62", "900.5,")
-    expect run_command("check cove cuts") == approval("3925.500 kg, in 3 cuts")
+    expect run_command("check shore plan") == approval("3925.500 kg, in 3 cuts")
     write_bags("62", "0,0")
-    expect run_command("check cove cuts") == approval("3025.000 kg, in 3 cuts")
-    write_file("cuts", "date,bed,kg,bags\n2027-05-21,seal-rock,1550,100\n")
-    expect run_command("check cove cuts") == approval("1550.000 kg, in 1 cut")
+    expect run_command("check shore plan") == approval("3025.000 kg, in 3 cuts")
+    write_file("plan", "date,bed,kg,bags\n2027-05-21,seal-rock,1550,100\n")
+    expect run_command("check shore plan") == approval("1550.000 kg, in 1 cut")
   })
-}
-
-// Each pair is a month and a day in 2027, and that day's capacity.
-fn write_single_days(days: [(Str, Int)]) {
-  write_days(days.map(((on, kg)) => "2027-{on},2027-{on},{kg}").join("\n"))
 }
 
 test "plan meets a target in bags that it reaches when it's asked for more" with scenarios {
   target = each(2750, 2700)
-  with_cove(() => {
+  with_shore(cove, () => {
     write_single_days([("05-01", 400), ("08-01", 400), ("08-15", 2000), ("09-15", 500)])
-    _ = workable_plan("cove", "--days days", "--bag 25 --target {target} --through 2027-10-31")
+    _ = workable_plan("--days days", "--bag 25 --target {target} --through 2027-10-31")
   })
 }
 
 test "plan meets a target that's just under what it gets when it's asked for all" with scenarios {
-  with_cove(() => {
+  with_shore(cove, () => {
     write_single_days([("05-01", 1500), ("07-01", 500), ("08-15", 1500), ("10-15", 2000)])
-    _ = workable_plan("cove", "--days days", "--target 5100 --through 2027-10-31")
+    _ = workable_plan("--days days", "--target 5100 --through 2027-10-31")
   })
 }
 
 test "plan isn't short by what its own first cut could take" with scenarios {
-  with_cove(() => {
+  with_shore(cove, () => {
     write_single_days([("08-01", 2000), ("09-01", 1000), ("10-01", 400)])
-    _ = workable_plan("cove", "--days days --min-cut 400", "--target 3100 --through 2027-10-31")
+    _ = workable_plan("--days days --min-cut 400", "--target 3100 --through 2027-10-31")
   })
 }
 
 test "a season's plan for more than there is cuts each bed again once it has regrown"
     with scenarios {
-  with_cove(() => {
-    planned = run_command("plan cove --target 9000 --through 2027-10-31")
+  with_shore(cove, () => {
+    planned = run_command("plan shore --target 9000 --through 2027-10-31")
     expect planned.exit_code == 1
     expect planned.stdout.starts_with("""
       date        bed                kg
@@ -936,9 +919,9 @@ test "a season's plan for more than there is cuts each bed again once it has reg
 
 test "plan takes every whole bag of a target that it only reaches when it's asked for more"
     with scenarios {
-  with_cove(() => {
+  with_shore(cove, () => {
     write_single_days([("05-01", 400), ("08-01", 400), ("08-15", 2000), ("09-15", 500)])
-    planned = run_command("plan cove --days days --bag 25 --target 2760 --through 2027-10-31")
+    planned = run_command("plan shore --days days --bag 25 --target 2760 --through 2027-10-31")
     expect planned.exit_code == 1
     expect planned.stdout.starts_with("""
       date        bed                kg  bags
@@ -957,18 +940,16 @@ test "plan takes every whole bag of a target that it only reaches when it's aske
   })
 }
 
-const example_days: Str = embed "../../examples/days.csv"
-
 test "plan keeps to its own bag and the crew's limits after cuts that were made in other bags"
     with scenarios {
-  with_cove(() => {
+  with_shore(cove, () => {
     write_file("days", example_days)
     write_file(
       "made",
       "date,bed,kg,bags\n2027-05-21,seal-rock,1520,38\n2027-05-21,north-ledge,1480,37\n",
     )
     options = "--made made --days days --min-cut 200 --bag 25"
-    planned = run_command("plan cove {options} --target 2500 --through 2027-10-31")
+    planned = run_command("plan shore {options} --target 2500 --through 2027-10-31")
     expect planned.exit_code == 1
     expect planned.stdout.starts_with("""
       date        bed               kg  bags
@@ -983,21 +964,20 @@ test "plan keeps to its own bag and the crew's limits after cuts that were made 
 
 test "a name that looks like a formula is marked in a projection, and left as it is in a plan"
     with scenarios {
-  with_cove(() => {
-    write_file("renamed", cove_json.replace("seal-rock", "=seal"))
-    expect run_command("project renamed --through 2027-03-01").stdout.lines()[0]
+  with_shore(cove.replace("seal-rock", "=seal"), () => {
+    expect run_command("project shore --through 2027-03-01").stdout.lines()[0]
       == `date,north-ledge,mill-cove,"'=seal"`
 
-    planned = run_command("plan renamed --target 4000 --through 2027-10-31 --csv").stdout
+    planned = run_command("plan shore --target 4000 --through 2027-10-31 --csv").stdout
     expect planned.contains("\n2027-05-21,=seal,1558.335\n")
-    write_file("cuts", planned)
-    expect run_command("check renamed cuts") == approval("4000.000 kg, in 3 cuts")
+    write_file("plan", planned)
+    expect run_command("check shore plan") == approval("4000.000 kg, in 3 cuts")
   })
 }
 
 test "a mistake in the quotes is reported before one in a row, and one in the bags comes last"
     with scenarios {
-  with_cove(() => {
+  with_shore(cove, () => {
     var cuts = """
       date,bed,kg,bags,boat
       2027-04-01,seal-rock,50,many,Tern
@@ -1007,28 +987,28 @@ test "a mistake in the quotes is reported before one in a row, and one in the ba
       """
 
     for (answer, mistake, correction) in [
-      (runs_over("cuts", 4), `"`, "Tern"),
+      (runs_over("plan", 4), `"`, "Tern"),
       (
-        refusal("cuts: kg: must be a number with at most 3 decimal places, on line 3"),
+        refusal("plan: kg: must be a number with at most 3 decimal places, on line 3"),
         "lots",
         "50",
       ),
-      (refusal("cuts: bags: must be empty or a whole number, on line 2"), "many", "2"),
+      (refusal("plan: bags: must be empty or a whole number, on line 2"), "many", "2"),
     ] {
-      write_file("cuts", cuts)
-      expect run_command("check cove cuts") == answer
+      write_file("plan", cuts)
+      expect run_command("check shore plan") == answer
       cuts = cuts.replace(mistake, correction)
     }
 
-    write_file("cuts", cuts)
-    expect run_command("check cove cuts") == approval("200.000 kg, in 4 cuts")
+    write_file("plan", cuts)
+    expect run_command("check shore plan") == approval("200.000 kg, in 4 cuts")
   })
 }
 
 test "bags are read after a byte-order mark and before CR LF, up to the largest whole number"
     with scenarios {
   safe = approval("1550.000 kg, in 1 cut")
-  not_whole = refusal("cuts: bags: must be empty or a whole number, on line 2")
+  not_whole = refusal("plan: bags: must be empty or a whole number, on line 2")
   (bags, answer) = each(
     ("62", safe),
     ("9223372036854775807", safe),
@@ -1036,8 +1016,8 @@ test "bags are read after a byte-order mark and before CR LF, up to the largest 
     (" ", not_whole),
   )
 
-  with_cove(() => {
-    write_file("cuts", "\u{feff}date,bed,kg,bags\r\n2027-05-21,seal-rock,1550,{bags}\r\n")
-    expect run_command("check cove cuts") == answer
+  with_shore(cove, () => {
+    write_file("plan", "\u{feff}date,bed,kg,bags\r\n2027-05-21,seal-rock,1550,{bags}\r\n")
+    expect run_command("check shore plan") == answer
   })
 }
