@@ -2,7 +2,7 @@
 import server/scenarios { CommandResult, run_command, start_command, write_file }
 
 // Each bed has some to spare and grows 1 kg a day, and b is recovering through 5 March.
-const resting_pair = """
+pub const resting_pair = """
   \{
     "surveyed_on": "2027-03-01",
     "curves": \{"wrack": \{"biomass": [0, 1000], "seasons": [\{"on": "01-01", "growth": [1, 1]}]}},
@@ -16,7 +16,7 @@ const resting_pair = """
   """
 
 // Two neighbors that each grow 10 kg a day.
-const even_pair = """
+pub const even_pair = """
   \{
     "surveyed_on": "2027-03-01",
     "curves": \{"k": \{"biomass": [0, 10000], "seasons": [\{"on": "01-01", "growth": [10, 10]}]}},
@@ -30,50 +30,50 @@ const even_pair = """
   """
 
 // The same, but west has only 800 kg.
-const uneven_pair = even_pair.replace(`["east"], "biomass": 1000`, `["east"], "biomass": 800`)
+pub const uneven_pair = even_pair.replace(`["east"], "biomass": 1000`, `["east"], "biomass": 800`)
 
 // As the uneven pair, but the beds aren't neighbors.
-const separate_pair = uneven_pair.replace(`["east"]`, "[]").replace(`["west"]`, "[]")
+pub const separate_pair = uneven_pair.replace(`["east"]`, "[]").replace(`["west"]`, "[]")
 
 // README.md's example shore.
-const cove: Str = embed "../../examples/cove.json"
+pub const cove: Str = embed "../../examples/cove.json"
 
 // Runs a scene on a machine whose only file, `shore`, has this text.
-fn with_shore(json: Str, scene: fn()) {
+pub fn with_shore(json: Str, scene: fn()) {
   scenarios.run(main, autostart: false, files: [("shore", json)], scene)
 }
 
 // A run of each command, for the rules that they share. Check and project read the file `plan`.
-table Run | command: Str {
-  plan    | "plan shore --target 9000 --through 2027-05-22"
-  check   | "check shore plan"
-  project | "project shore --plan plan --through 2027-05-22"
+pub table Run | command: Str {
+  plan        | "plan shore --target 9000 --through 2027-05-22"
+  check       | "check shore plan"
+  project     | "project shore --plan plan --through 2027-05-22"
 }
 
 // The plan command only reads a file of cuts if it's given as the made cuts.
-fn Run.reading_plan(self) -> Text {
+pub fn Run.reading_plan(self) -> Text {
   if self is :plan { "{@command} --made plan" } else { @command }
 }
 
-fn write_cuts(name: Str, rows: Str) { write_file(name, "date,bed,kg\n{rows}\n") }
+pub fn write_cuts(name: Str, rows: Str) { write_file(name, "date,bed,kg\n{rows}\n") }
 
-fn write_days(rows: Str) { write_file("days", "from,through,kg\n{rows}\n") }
+pub fn write_days(rows: Str) { write_file("days", "from,through,kg\n{rows}\n") }
 
-fn refusal(message: Str) -> CommandResult {
+pub fn refusal(message: Str) -> CommandResult {
   CommandResult { exit_code: 2, stderr: "shorebeds: {message}\n" }
 }
 
-fn approval(what: Str) -> CommandResult {
+pub fn approval(what: Str) -> CommandResult {
   CommandResult { stdout: "The plan is safe. It takes {what}.\n" }
 }
 
-fn has_one_problem(checked: CommandResult, problem: Str) -> Bool {
+pub fn has_one_problem(checked: CommandResult, problem: Str) -> Bool {
   checked.exit_code == 1 and checked.stdout.lines() is [_, _, _, row] and row.ends_with(problem)
 }
 
 // Returns the rows of a plan that meets its target, and that the check passes with the same
 // options.
-fn workable_plan(options: Str, asked: Str) -> List<Text> {
+pub fn workable_plan(options: Str, asked: Str) -> List<Text> {
   planned = run_command("plan shore {options} {asked} --csv")
   expect planned.exit_code == 0 and planned.stderr.lines().size == 1
   write_file("plan", planned.stdout)
@@ -117,116 +117,6 @@ fn write_bags(first_bags: Str, last_row: Str = "975,39") {
       2027-07-21,mill-cove,{last_row}
       """,
   )
-}
-
-// Each pair is a month and a day in 2027, and that day's capacity.
-fn write_single_days(days: [(Str, Int)]) {
-  write_days(days.map(((on, kg)) => "2027-{on},2027-{on},{kg}").join("\n"))
-}
-
-test "plan prints the schedule" with scenarios {
-  with_shore(resting_pair, () => {
-    expect run_command("plan shore --target 80.5 --through 2027-03-09") == CommandResult {
-      stdout: """
-        date        bed      kg
-        2027-03-06  a    80.500
-
-        The target of 80.500 kg is met, in 1 cut.
-
-        """,
-    }
-  })
-}
-
-test "plan reports a shortfall and its limits, and exits with 1" with scenarios {
-  with_shore(resting_pair, () => {
-    expect run_command("plan shore --target 200 --through 2027-03-06") == CommandResult {
-      exit_code: 1,
-      stdout: """
-        date        bed       kg
-        2027-03-06  a    105.000
-
-        Short by 95.000 kg: 105.000 of 200.000 kg by 2027-03-06, in 1 cut.
-
-        bed  held back by       days  up to kg
-        a    the recovery of b     5   104.000
-        a    its floor             1   400.000
-        b    its own recovery      5    54.000
-        b    the recovery of a     1    55.000
-
-        """,
-    }
-  })
-}
-
-test "plan says when a bed had no time to recover" with scenarios {
-  with_shore(resting_pair, () => {
-    printed = run_command("plan shore --target 200 --through 2027-03-09").stdout
-    expect printed.contains("\nb    no time to recover before a later cut     3    57.000\n")
-  })
-}
-
-test "plan --csv prints nothing but the plan on standard output" with scenarios {
-  with_shore(resting_pair, () => {
-    expect run_command("plan shore --target 9 --from 2027-04-01 --through 2027-05-01 --csv")
-      == CommandResult {
-        stdout: "date,bed,kg\n2027-04-01,a,9.000\n",
-        stderr: "The target of 9.000 kg is met, in 1 cut.\n",
-      }
-  })
-}
-
-test "plan --csv reports a shortfall on standard error, and exits with 1" with scenarios {
-  with_shore(resting_pair, () => {
-    expect run_command("plan shore --target 200 --through 2027-03-01 --csv") == CommandResult {
-      exit_code: 1,
-      stdout: "date,bed,kg\n",
-      stderr: """
-        Short by 200.000 kg: 0.000 of 200.000 kg by 2027-03-01, in 0 cuts.
-
-        bed  held back by       days  up to kg
-        a    the recovery of b     1   100.000
-        b    its own recovery      1    50.000
-
-        """,
-    }
-  })
-}
-
-test "check passes a plan that the planner printed" with scenarios {
-  with_shore(resting_pair, () => {
-    write_file("plan", run_command("plan shore --target 150 --through 2027-03-31 --csv").stdout)
-    expect run_command("check shore plan") == approval("150.000 kg, in 2 cuts")
-  })
-}
-
-test "check lists each breach, and exits with 1" with scenarios {
-  with_shore(resting_pair, () => {
-    write_cuts("plan", "2027-03-05,a,105\n2027-04-01,b,500")
-    expect run_command("check shore plan") == CommandResult {
-      exit_code: 1,
-      stdout: """
-        The plan isn't safe.
-
-        date        bed       kg  problem
-        2027-03-05  a    105.000  leaves 399.000 kg, below the floor of 400.000 kg
-        2027-03-05  a    105.000  b is recovering for 10 days after its cut on 2027-02-23
-        2027-04-01  b    500.000  asks for 19.000 kg more than the whole bed
-
-        """,
-    }
-  })
-}
-
-test "project prints each morning's biomass" with scenarios {
-  with_shore(resting_pair, () => {
-    write_cuts("plan", "2027-03-01,a,50")
-    expect run_command("project shore --through 2027-03-02 --plan plan") == CommandResult {
-      stdout: "date,a,b\n2027-03-01,500.000,450.000\n2027-03-02,451.000,451.000\n",
-    }
-
-    expect run_command("project shore --through 2027-03-02").stdout.ends_with("501.000,451.000\n")
-  })
 }
 
 test "bad input exits with 2" with scenarios {
@@ -874,72 +764,6 @@ test "bags may agree with the weights, be left empty, or be on just one row" wit
   })
 }
 
-test "plan meets a target in bags that it reaches when it's asked for more" with scenarios {
-  target = each(2750, 2700)
-  with_shore(cove, () => {
-    write_single_days([("05-01", 400), ("08-01", 400), ("08-15", 2000), ("09-15", 500)])
-    _ = workable_plan("--days days", "--bag 25 --target {target} --through 2027-10-31")
-  })
-}
-
-test "plan meets a target that's just under what it gets when it's asked for all" with scenarios {
-  with_shore(cove, () => {
-    write_single_days([("05-01", 1500), ("07-01", 500), ("08-15", 1500), ("10-15", 2000)])
-    _ = workable_plan("--days days", "--target 5100 --through 2027-10-31")
-  })
-}
-
-test "plan isn't short by what its own first cut could take" with scenarios {
-  with_shore(cove, () => {
-    write_single_days([("08-01", 2000), ("09-01", 1000), ("10-01", 400)])
-    _ = workable_plan("--days days --min-cut 400", "--target 3100 --through 2027-10-31")
-  })
-}
-
-test "a season's plan for more than there is cuts each bed again once it has regrown"
-    with scenarios {
-  with_shore(cove, () => {
-    planned = run_command("plan shore --target 9000 --through 2027-10-31")
-    expect planned.exit_code == 1
-    expect planned.stdout.starts_with("""
-      date        bed                kg
-      2027-03-28  seal-rock    1353.467
-      2027-03-28  north-ledge  1193.934
-      2027-05-28  mill-cove     717.177
-      2027-07-13  north-ledge   964.716
-      2027-07-13  seal-rock     908.428
-      2027-09-12  mill-cove     923.301
-      2027-10-28  north-ledge   641.234
-      2027-10-28  seal-rock     616.170
-
-      Short by 1681.573 kg: 7318.427 of 9000.000 kg by 2027-10-31, in 8 cuts.
-      """)
-  })
-}
-
-test "plan takes every whole bag of a target that it only reaches when it's asked for more"
-    with scenarios {
-  with_shore(cove, () => {
-    write_single_days([("05-01", 400), ("08-01", 400), ("08-15", 2000), ("09-15", 500)])
-    planned = run_command("plan shore --days days --bag 25 --target 2760 --through 2027-10-31")
-    expect planned.exit_code == 1
-    expect planned.stdout.starts_with("""
-      date        bed                kg  bags
-      2027-05-01  mill-cove     400.000    16
-      2027-08-15  north-ledge  1850.000    74
-      2027-09-15  seal-rock     500.000    20
-
-      Short by 10.000 kg: 2750.000 of 2760.000 kg by 2027-10-31, in 3 cuts.
-      Full working days: 2 of 4.
-      """)
-    expect planned.stdout.lines().filter(line => line.contains("whole bags")) == [
-      "north-ledge  whole bags                      4  1829.238",
-      "mill-cove    whole bags                      4  1239.476",
-      "seal-rock    whole bags                      4  1798.308",
-    ]
-  })
-}
-
 test "plan keeps to its own bag and the crew's limits after cuts that were made in other bags"
     with scenarios {
   with_shore(cove, () => {
@@ -959,19 +783,6 @@ test "plan keeps to its own bag and the crew's limits after cuts that were made 
       Short by 900.000 kg: 1600.000 of 2500.000 kg by 2027-10-31, in 2 cuts.
       Full working days: 2 of 8.
       """)
-  })
-}
-
-test "a name that looks like a formula is marked in a projection, and left as it is in a plan"
-    with scenarios {
-  with_shore(cove.replace("seal-rock", "=seal"), () => {
-    expect run_command("project shore --through 2027-03-01").stdout.lines()[0]
-      == `date,north-ledge,mill-cove,"'=seal"`
-
-    planned = run_command("plan shore --target 4000 --through 2027-10-31 --csv").stdout
-    expect planned.contains("\n2027-05-21,=seal,1558.335\n")
-    write_file("plan", planned)
-    expect run_command("check shore plan") == approval("4000.000 kg, in 3 cuts")
   })
 }
 
