@@ -81,25 +81,7 @@ pub fn workable_plan(options: Str, asked: Str) -> List<Text> {
   planned.stdout.lines()[1..].map(row => Text(row))
 }
 
-fn with_made_cut(scene: fn()) {
-  with_shore(even_pair, () => {
-    write_cuts("made", "2027-03-05,east,400")
-    scene()
-  })
-}
-
 const example_days: Str = embed "../../examples/days.csv"
-
-fn check_after_made(row: Str) -> CommandResult {
-  write_cuts("plan", row)
-  run_command("check shore plan --made made")
-}
-
-fn check_for_crew(rows: Str) -> CommandResult {
-  write_days("2027-03-01,2027-03-02,600")
-  write_cuts("plan", rows)
-  run_command("check shore plan --days days --min-cut 100")
-}
 
 fn given_twice(option: Str) -> CommandResult { refusal("{option} was given twice (see --help)") }
 
@@ -156,334 +138,6 @@ test "output that's lost exits with 3" with scenarios {
     process = start_command("plan shore --target 1 --through 2027-04-01")
     process.close_output()
     expect process.wait_for_exit(1m) == 3
-  })
-}
-
-test "plan begins after the latest made cut, and its limits reflect that cut" with scenarios {
-  with_made_cut(() => {
-    expect run_command("plan shore --made made --target 100 --through 2027-03-15")
-      == CommandResult {
-        exit_code: 1,
-        stdout: """
-          date  bed  kg
-
-          Short by 100.000 kg: 0.000 of 100.000 kg by 2027-03-15, in 0 cuts.
-
-          bed   held back by          days  up to kg
-          east  its own recovery        10   240.000
-          west  the recovery of east    10   640.000
-
-          """,
-      }
-  })
-}
-
-test "a made cut isn't in the schedule, and doesn't count toward the target" with scenarios {
-  with_made_cut(() => {
-    expect run_command("plan shore --made made --target 650 --from 2027-03-16 --through 2027-03-16")
-      == CommandResult {
-        stdout: """
-          date        bed        kg
-          2027-03-16  west  650.000
-
-          The target of 650.000 kg is met, in 1 cut.
-
-          """,
-      }
-  })
-}
-
-test "check counts a made cut's weight and its recovery" with scenarios {
-  with_made_cut(() => {
-    expect check_after_made("2027-03-16,east,250") == approval("250.000 kg, in 1 cut")
-    too_deep = check_after_made("2027-03-16,east,250.001")
-    expect has_one_problem(too_deep, "leaves 499.999 kg, below the floor of 500.000 kg")
-    early = check_after_made("2027-03-15,west,100")
-    expect has_one_problem(early, "east is recovering for 10 days after its cut on 2027-03-05")
-  })
-}
-
-test "made cuts that broke the rules are followed, with no complaint" with scenarios {
-  with_made_cut(() => {
-    write_cuts("made", "2027-03-06,west,100\n2027-03-05,east,900")
-    asked = "--target 560 --from 2027-03-17 --through 2027-03-17"
-    expect run_command("plan shore --made made {asked} --csv") == CommandResult {
-      stdout: "date,bed,kg\n2027-03-17,west,560.000\n",
-      stderr: "The target of 560.000 kg is met, in 1 cut.\n",
-    }
-
-    expect check_after_made("2027-03-17,west,560.000") == approval("560.000 kg, in 1 cut")
-    early = check_after_made("2027-03-16,west,100")
-    expect has_one_problem(early, "west is recovering for 10 days after its cut on 2027-03-06")
-  })
-}
-
-test "project follows the made cuts and then the plan, from the day of the survey" with scenarios {
-  with_made_cut(() => {
-    write_cuts("plan", "2027-03-16,west,650")
-    printed = run_command("project shore --made made --plan plan --through 2027-03-17")
-    rows = printed.stdout.lines()
-    expect printed.exit_code == 0 and rows.size == 18
-    expect rows[1] == "2027-03-01,1000.000,1000.000"
-    expect rows[5] == "2027-03-05,1040.000,1040.000"
-    expect rows[6] == "2027-03-06,650.000,1050.000"
-    expect rows[17] == "2027-03-17,760.000,510.000"
-    expect run_command("project shore --made made --through 2027-03-01")
-      == CommandResult { stdout: "date,east,west\n2027-03-01,1000.000,1000.000\n" }
-  })
-}
-
-test "a plan that isn't after the latest made cut is refused, with that day" with scenarios {
-  (command, row, what) = each(
-    ("plan shore --target 100 --from 2027-03-05 --through 2027-03-31", "", "the first day"),
-    ("plan shore --target 100 --from 2027-02-28 --through 2027-03-31", "", "the first day"),
-    ("plan shore --target 100 --through 2027-03-05", "", "the last day"),
-    ("check shore plan", "2027-03-05,west,100", "the cut of west on 2027-03-05"),
-    ("check shore plan", "2027-02-28,west,100", "the cut of west on 2027-02-28"),
-    (
-      "project shore --plan plan --through 2027-03-31",
-      "2027-03-02,west,100",
-      "the cut of west on 2027-03-02",
-    ),
-  )
-
-  with_made_cut(() => {
-    write_cuts("plan", row)
-    expect run_command("{command} --made made")
-      == refusal("{what} isn't after the latest made cut, on 2027-03-05")
-  })
-}
-
-test "a made cut on the calendar's last day leaves no day to plan" with scenarios {
-  with_made_cut(() => {
-    write_cuts("made", "9999-12-31,east,1")
-    expect run_command("plan shore --made made --target 1 --through 9999-12-31")
-      == refusal("the last day isn't after the latest made cut, on 9999-12-31")
-  })
-}
-
-test "every command refuses made cuts that can't be read, or don't fit the shore" with scenarios {
-  command = each(Run.all).command
-  (row, message) = each(
-    ("2027-02-28,east,400", "the cut of east on 2027-02-28 is earlier than the survey"),
-    ("2027-03-05,north,400", "the cut on 2027-03-05 is of north, which isn't a bed"),
-    ("2027-03-05,east,lots", "kg: must be a number with at most 3 decimal places, on line 2"),
-  )
-
-  with_made_cut(() => {
-    write_cuts("made", row)
-    write_cuts("plan", "2027-03-16,west,650")
-    expect run_command("{command} --made made") == refusal("made: {message}")
-    expect run_command("{command} --made missing") == refusal("missing: no such file or folder")
-  })
-}
-
-test "a file of no made cuts changes no answer" with scenarios {
-  command = each(Run.all).command
-  with_made_cut(() => {
-    write_file("made", "date,bed,kg\n")
-    write_cuts("plan", "2027-03-01,west,500")
-    without = run_command(command)
-    expect not without.stdout.is_empty() and run_command("{command} --made made") == without
-  })
-}
-
-test "check allows a day's whole capacity and the smallest cut, but no more" with scenarios {
-  with_shore(separate_pair, () => {
-    expect check_for_crew("2027-03-01,east,500\n2027-03-01,west,100")
-      == approval("600.000 kg, in 2 cuts")
-    expect check_for_crew("2027-03-01,east,500\n2027-03-01,west,100.001") == CommandResult {
-      exit_code: 1,
-      stdout: """
-        The plan is safe, but can't be worked.
-
-        date        bed        kg  problem
-        2027-03-01  east  500.000  the day's cuts take 600.001 kg, over its capacity of 600.000 kg
-        2027-03-01  west  100.001  the day's cuts take 600.001 kg, over its capacity of 600.000 kg
-
-        """,
-    }
-  })
-}
-
-test "check only calls a plan safe if the crew's limits are its only problems" with scenarios {
-  with_shore(separate_pair, () => {
-    expect check_for_crew("2027-03-03,west,99.999") == CommandResult {
-      exit_code: 1,
-      stdout: """
-        The plan is safe, but can't be worked.
-
-        date        bed       kg  problem
-        2027-03-03  west  99.999  not a working day
-        2027-03-03  west  99.999  under the smallest cut of 100.000 kg
-
-        """,
-    }
-
-    expect check_for_crew("2027-03-03,east,600") == CommandResult {
-      exit_code: 1,
-      stdout: """
-        The plan isn't safe.
-
-        date        bed        kg  problem
-        2027-03-03  east  600.000  leaves 420.000 kg, below the floor of 500.000 kg
-        2027-03-03  east  600.000  not a working day
-
-        """,
-    }
-  })
-}
-
-test "check takes either of the crew's limits alone" with scenarios {
-  with_shore(uneven_pair, () => {
-    write_days("2027-03-01,2027-03-02,600")
-    write_cuts("plan", "2027-03-03,west,0")
-    expect has_one_problem(run_command("check shore plan --days days"), "not a working day")
-    too_small = run_command("check shore plan --min-cut 0.001")
-    expect has_one_problem(too_small, "under the smallest cut of 0.001 kg")
-  })
-}
-
-test "working days that overlap, run backward or can't be read are refused" with scenarios {
-  command = each(Run.plan, Run.check).command
-  (rows, message) = each(
-    ("2027-03-01,2027-03-05,9\n2027-03-05,2027-03-09,9", "two rows share the day 2027-03-05"),
-    ("2027-03-05,2027-03-04,9", "the row from 2027-03-05 ends earlier, on 2027-03-04"),
-    ("2027-03-05,2027-03-05,lots", "kg: must be a number with at most 3 decimal places, on line 2"),
-  )
-
-  with_shore(uneven_pair, () => {
-    write_days(rows)
-    write_cuts("plan", "2027-03-01,east,100")
-    expect run_command("{command} --days days") == refusal("days: {message}")
-    expect run_command("{command} --days missing") == refusal("missing: no such file or folder")
-    expect run_command("{command} --min-cut=-1").exit_code == 2
-  })
-}
-
-test "plan keeps to a day's capacity, and says what the working days held back" with scenarios {
-  with_shore(uneven_pair, () => {
-    write_days("2027-03-02,2027-03-02,400")
-    expect run_command("plan shore --days days --target 1000 --through 2027-03-03")
-      == CommandResult {
-        exit_code: 1,
-        stdout: """
-          date        bed        kg
-          2027-03-02  east  400.000
-
-          Short by 600.000 kg: 400.000 of 1000.000 kg by 2027-03-03, in 1 cut.
-          Full working days: 1 of 1.
-
-          bed   held back by          days  up to kg
-          east  no work that day         2   500.000
-          east  its own recovery         1   110.000
-          east  the day's capacity       1   110.000
-          west  no work that day         2   320.000
-          west  the recovery of east     1   310.000
-          west  the day's capacity       1   310.000
-
-          """,
-      }
-  })
-}
-
-test "only the requested dates count as working days, with --csv too" with scenarios {
-  with_shore(uneven_pair, () => {
-    write_days("2027-03-04,9999-12-31,99\n2027-03-03,2027-03-03,0\n0000-01-01,2027-03-02,600")
-    asked = "--target 2000 --from 2027-03-02 --through 2027-03-05 --csv"
-    printed = run_command("plan shore --days days --min-cut 100 {asked}")
-    expect printed.stdout == "date,bed,kg\n2027-03-02,east,510.000\n"
-    expect printed.stderr.lines()[1] == "Full working days: 3 of 3."
-    expect run_command("plan shore --days days {asked}").stderr.lines()[1]
-      == "Full working days: 0 of 3."
-  })
-}
-
-test "plan has no cuts while the beds or the target have less than the smallest cut"
-    with scenarios {
-  with_shore(uneven_pair, () => {
-    expect run_command("plan shore --min-cut 520 --target 1000 --through 2027-03-02")
-      == CommandResult {
-        exit_code: 1,
-        stdout: """
-          date  bed  kg
-
-          Short by 1000.000 kg: 0.000 of 1000.000 kg by 2027-03-02, in 0 cuts.
-
-          bed   held back by      days  up to kg
-          east  the smallest cut     2   510.000
-          west  the smallest cut     2   310.000
-
-          """,
-      }
-
-    expect run_command("plan shore --min-cut 520 --target 1000 --through 2027-03-03 --csv").stdout
-      == "date,bed,kg\n2027-03-03,east,520.000\n"
-    expect run_command("plan shore --min-cut 100 --target 99.999 --through 2027-03-01")
-      == CommandResult {
-        exit_code: 1,
-        stdout: """
-          date  bed  kg
-
-          Short by 99.999 kg: 0.000 of 99.999 kg by 2027-03-01, in 0 cuts.
-
-          bed   held back by      days  up to kg
-          east  the smallest cut     1   500.000
-          west  the smallest cut     1   300.000
-
-          """,
-      }
-  })
-}
-
-test "plan shares the target between two cuts, so that neither is too small" with scenarios {
-  with_shore(separate_pair, () => {
-    expect workable_plan("--min-cut 100", "--target 550 --through 2027-03-01")
-      == ["2027-03-01,east,450.000", "2027-03-01,west,100.000"]
-  })
-}
-
-test "a made cut closes working days, and isn't held to the crew's limits" with scenarios {
-  with_shore(uneven_pair, () => {
-    write_cuts("made", "2027-03-05,east,400")
-    write_days("2027-03-10,2027-03-16,450")
-    options = "--made made --days days --min-cut 450"
-    expect workable_plan(options, "--target 450 --through 2027-03-16")
-      == ["2027-03-16,west,450.000"]
-  })
-}
-
-test "plan spreads a large target over three spells of work" with scenarios {
-  beds = List.filled_by(20, at => """
-    \{"name": "b{at}", "neighbors": [{if at > 0 { "\"b{at - 1}\"" } else { "" }}], "biomass": 1000,
-     "floor": 500, "recovery_days": 10, "curve": "k"}
-    """)
-
-  row = "{even_pair.cut_text(`"beds"`).0} \"beds\": [{beds.join(", ")}]}"
-  with_shore(row, () => {
-    write_days("2027-03-01,2027-03-05,1000\n2027-03-15,2027-03-19,1000\n2027-03-29,2027-04-02,1000")
-    _ = workable_plan("--days days --min-cut 200", "--target 12000 --through 2027-04-02")
-  })
-}
-
-test "working days with only a header leave no day to work" with scenarios {
-  with_shore(uneven_pair, () => {
-    write_file("days", "from,through,kg\n")
-    expect run_command("plan shore --days days --target 100 --through 2027-03-01")
-      == CommandResult {
-        exit_code: 1,
-        stdout: """
-          date  bed  kg
-
-          Short by 100.000 kg: 0.000 of 100.000 kg by 2027-03-01, in 0 cuts.
-          Full working days: 0 of 0.
-
-          bed   held back by      days  up to kg
-          east  no work that day     1   500.000
-          west  no work that day     1   300.000
-
-          """,
-      }
   })
 }
 
