@@ -2,6 +2,7 @@
 # Plans a year for a coast of 1,000 beds, and has the check pass the printed plan.
 set -eu
 . "$(dirname "$0")/scratch.inc"
+. "$project/test/expect.inc"
 
 awk 'BEGIN {
   print "{\"surveyed_on\": \"2027-03-01\", \"curves\": {\"wrack\": {"
@@ -16,28 +17,33 @@ awk 'BEGIN {
   print "]}"
 }' > shore.json
 
-code=0
-"$PROGRAM" plan shore.json --target 9000000 --through 2028-02-29 --csv > plan.csv 2> err || code=$?
-test "$code" = 1
-test "$(grep -E '^b[0-9]+ ' err | cut -d ' ' -f 1 | sort -u | wc -l)" = 1000
+# Asks for more than there is, and saves the plan in the file $1. The rest are options.
+plan_short() {
+  saved=$1
+  shift
+  expect_exit 1 "$PROGRAM" plan shore.json --target 9000000 --csv "$@"
+  mv out "$saved"
+  test "$(grep -E '^b[0-9]+ ' err | cut -d ' ' -f 1 | sort -u | wc -l)" = 1000
+  harvest=$(sed -n 's/^Short by .* kg: \([0-9.]*\) of .*/\1/p' err)
+}
 
-# This is what the planner gets today. Raise it when that improves.
-harvest=$(sed -n 's/^Short by .* kg: \([0-9.]*\) of .*/\1/p' err)
+# Takes the latest plan's file, and then any options.
+expect_approved() {
+  expect_exit 0 "$PROGRAM" check shore.json "$@"
+  expect_text out "The plan is safe. It takes $harvest kg"
+}
+
+# The least harvests here are what the planner got when they were set. Raise them when it improves.
+plan_short plan.csv --through 2028-02-29
 test "${harvest%.*}" -ge 2391074
-"$PROGRAM" check shore.json plan.csv > out
-grep -qF "The plan is safe. It takes $harvest kg" out
+expect_approved plan.csv
 
 # With that year's cuts made, the next year's plan has to be safe as the second half of one plan.
-code=0
-"$PROGRAM" plan shore.json --made plan.csv --target 9000000 --through 2029-02-28 --csv \
-  > next.csv 2> err || code=$?
-test "$code" = 1
-harvest=$(sed -n 's/^Short by .* kg: \([0-9.]*\) of .*/\1/p' err)
+plan_short next.csv --made plan.csv --through 2029-02-28
 test "${harvest%.*}" -ge 1565605
-"$PROGRAM" check shore.json next.csv --made plan.csv > out
-grep -qF "The plan is safe. It takes $harvest kg" out
+expect_approved next.csv --made plan.csv
 tail -n +2 next.csv | cat plan.csv - > both.csv
-"$PROGRAM" check shore.json both.csv > out
+expect_exit 0 "$PROGRAM" check shore.json both.csv
 
 # A crew that lands 15 tonnes a day, from the 1st to the 5th and the 15th to the 19th of each month,
 # is kept busy on all 120 days. The plan's days are added up here, as well as by the check.
@@ -50,26 +56,18 @@ for year in 2028 2027; do
 done >> days.csv
 
 crew='--days days.csv --min-cut 200'
-code=0
-"$PROGRAM" plan shore.json $crew --target 9000000 --through 2028-02-29 --csv \
-  > plan.csv 2> err || code=$?
-test "$code" = 1
-grep -qF 'Short by 7200000.000 kg' err
+plan_short plan.csv $crew --through 2028-02-29
+expect_text err 'Short by 7200000.000 kg'
 grep -qxF 'Full working days: 120 of 120.' err
-test "$(grep -E '^b[0-9]+ ' err | cut -d ' ' -f 1 | sort -u | wc -l)" = 1000
-"$PROGRAM" check shore.json plan.csv $crew > out
+expect_approved plan.csv $crew
 tail -n +2 plan.csv | tr -d . | awk -F , '
   $1 !~ /-(0[1-5]|1[5-9])$/ || $3 < 200000 { exit 1 }
   (grams[$1] += $3) > 15000000 { exit 1 }
 '
 
 # In bags of 12.345 kg, a day has room for 1,215 of them, and the crew lands them all.
-code=0
-"$PROGRAM" plan shore.json $crew --bag 12.345 --target 9000000 --through 2028-02-29 --csv \
-  > plan.csv 2> err || code=$?
-test "$code" = 1
-grep -qF ': 1799901.000 of 9000000.000 kg' err
+plan_short plan.csv $crew --bag 12.345 --through 2028-02-29
+expect_text err ': 1799901.000 of 9000000.000 kg'
 grep -qxF 'Full working days: 120 of 120.' err
-test "$(grep -E '^b[0-9]+ ' err | cut -d ' ' -f 1 | sort -u | wc -l)" = 1000
-"$PROGRAM" check shore.json plan.csv $crew > out
+expect_approved plan.csv $crew
 tail -n +2 plan.csv | tr -d . | awk -F , '$4 * 12345 != $3 + 0 { exit 1 }'

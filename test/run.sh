@@ -1,24 +1,9 @@
 #!/bin/sh
-# Runs the built program, $PROGRAM, on the README's examples.
+# Runs the built program, $PROGRAM, on the example files, and with its output going to a full disk.
 set -eu
 . "$(dirname "$0")/scratch.inc"
+. "$project/test/expect.inc"
 examples=$project/examples
-
-# Runs a command, saves what it prints in the files out and err, and checks its exit code.
-expect_exit() {
-  expected_code=$1
-  shift
-  code=0
-  "$@" > out 2> err || code=$?
-  if [ "$code" != "$expected_code" ]; then
-    echo "$*: expected exit code $expected_code, but got $code: $(cat err)"
-    exit 1
-  fi
-}
-
-expect_text() {
-  grep -qF -- "$2" "$1" || { echo "expected '$2' in $1, but got: $(cat "$1")"; exit 1; }
-}
 
 expect_exit 0 "$PROGRAM" plan "$examples/cove.json" --target 4000 --through 2027-10-31
 expect_text out 'The target of 4000.000 kg is met'
