@@ -12,8 +12,13 @@ import ./shore { Bed, Shore }
 import ./weight { Growth, Kg, Weight, max_weight }
 import ./worlds { Few, SmallBed, small_shore }
 
-// Eight beds along a coast, with some gaps and some links across a bay. Each grows fastest in
-// summer at half of its full weight, and dies back in winter.
+// Grows fastest in summer at half of its full weight, and dies back in winter.
+fn wrack(half: Weight, summer: Growth) -> Curve {
+  seasons = [season("01-15", [-2, -6]), season("06-15", [summer, 0]), season("10-15", [-1, -3])]
+  Curve([half, half * 2], seasons)
+}
+
+// Eight beds along a coast, with some gaps and some links across a bay.
 fn sample_coast(seed: u64) -> Shore {
   var rng = random.new(seed), beds = List<Bed>()
   for at in 0..8 {
@@ -29,10 +34,7 @@ fn sample_coast(seed: u64) -> Shore {
       floor: Weight(half / 4 + rng.below(half)),
       recovery_days: 5 + rng.below(70),
       last_cut: if rng.below(3) == 0 { day(-rng.below(40)) } else { none },
-      curve: Curve(
-        [Weight(half), Weight(2 * half)],
-        [season("01-15", [-2, -6]), season("06-15", [summer, 0]), season("10-15", [-1, -3])],
-      ),
+      curve: wrack(Weight(half), summer),
     })
   }
 
@@ -138,11 +140,6 @@ test "a plan in bags gets at least what rounding down by hand would" {
     .map(each => Kg(each.kg.to_int(:floor) / bag * bag))
     .filter(kg => kg >= crew.smallest_cut)
   expect propose(shore, request(max_weight, 0, 244, crew, Kg(bag))).harvest >= by_hand.sum()
-}
-
-fn wrack(half: Weight, summer: Growth) -> Curve {
-  seasons = [season("01-15", [-2, -6]), season("06-15", [summer, 0]), season("10-15", [-1, -3])]
-  Curve([half, half * 2], seasons)
 }
 
 // Rounds in whole bags only find 1,700 kg here.

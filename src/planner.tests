@@ -8,7 +8,8 @@ import ./samples { bed, crew_of, cut, date, day, request, season, shore_of, spel
 import ./shore { Bed }
 import ./weight { Growth, Kg, max_weight }
 import ./worlds {
-  Few, SmallBed, SmallCrew, SmallCut, model_is_safe, model_is_workable, small_cuts, small_shore,
+  Few, Length, SmallBag, SmallBed, SmallCrew, SmallCut, Unit, WildBed, bag_of, model_is_safe,
+  model_is_workable, small_cuts, small_shore, wild_shore,
 }
 
 test "a target that's within reach is met exactly" {
@@ -108,7 +109,6 @@ test "a shore that's closed throughout gets no cuts, and one day's opening is en
 }
 
 type Target = Int where 0 <= it <= 600
-type Length = Int where 0 <= it <= 30
 
 test "the model finds every proposal safe" (
   beds: [SmallBed; 4],
@@ -237,42 +237,6 @@ test "a target that's lowered by its shortfall is met" (beds: [SmallBed; 4], len
   expect propose(shore, request(most, 0, length)).shortfall == 0
 }
 
-type WildWeight = Int where 0 <= it <= 5
-type WildFigure = Int where -5 <= it <= 5
-
-data WildBed {
-  small: SmallBed,
-  biomass: WildWeight,
-  floor: WildWeight,
-  growth: [[WildFigure; 3]; 2],
-  rests_forever: Bool,
-}
-
-type Unit = gram | kilogram | huge
-
-// The curves are so steep that a deeper cut can leave more standing the next day, the weights run
-// from a few grams to the most that's allowed, and few beds are linked, so that there are
-// stretches.
-fn wild_shore(beds: [WildBed; 4], unit: Kg) -> Shore {
-  tame = small_shore([beds[0].small, beds[1].small, beds[2].small, beds[3].small]).beds
-  shore_of(List.filled_by(4, at => {
-    wild = beds[at]
-    rows = wild.growth[..].map(row => row[..].map(figure => Growth(unit * figure)))
-    Bed {
-      ..tame[at],
-      neighbors: copy tame[at].neighbors.first_items(at % 2),
-      biomass: unit * wild.biomass,
-      floor: unit * wild.floor,
-      recovery_days: if wild.rests_forever and at == 0 {
-        1 << 56
-      } else {
-        wild.small.recovery_days
-      },
-      curve: Curve([0, unit * 2, unit * 4], [season("03-03", rows[0]), season("03-09", rows[1])]),
-    }
-  }))
-}
-
 // A search that fails one of the planner's checks panics, which no claim rules out.
 test "the search passes its checks on wild shores, for any part of what it can harvest" (
   beds: [WildBed; 4],
@@ -281,12 +245,7 @@ test "the search passes its checks on wild shores, for any part of what it can h
   length: Length,
   eighths: Few,
 ) {
-  shore = wild_shore(beds, match unit {
-    :gram => 0.001
-    :kilogram => 1
-    :huge => 200_000_000_000
-  })
-
+  shore = wild_shore(beds, unit.for_shore)
   most = propose(shore, request(max_weight, first, first + length))
   part = propose(shore, request(Kg.units(most.harvest.units * eighths / 8), first, first + length))
   expect part.shortfall == 0
@@ -300,12 +259,7 @@ test "the search passes its checks on wild shores with a crew, and leaves no las
   length: Length,
   target: Length,
 ) {
-  scale: Kg = match unit {
-    :gram => 0.001
-    :kilogram => 1
-    :huge => 20_000_000_000
-  }
-
+  scale = unit.for_crew
   (shore, crew) = (wild_shore(beds, scale * 9), small.crew(scale))
   proposal = propose(
     shore,
@@ -347,11 +301,6 @@ test "the models pass a crew's proposal, and if it's short, no deeper last cut o
     }
   }
 }
-
-// Few of these divide a small crew's capacities or its smallest cut.
-type SmallBag = Int where 1 <= it <= 12
-
-fn bag_of(small: SmallBag, unit: Kg = 1.5) -> Bag { unit * small }
 
 // Returns each weight up to the target that some bags add up to.
 fn bag_weights(bag: Bag, target: Weight) -> List<Weight> {
@@ -403,12 +352,7 @@ test "the search passes its checks on wild shores in bags, and no last cut could
   length: Length,
   target: Length,
 ) {
-  scale: Kg = match unit {
-    :gram => 0.001
-    :kilogram => 1
-    :huge => 20_000_000_000
-  }
-
+  scale = unit.for_crew
   (shore, crew, bag) = (wild_shore(beds, scale * 9), small.crew(scale), bag_of(size, scale))
   wanted = each(scale * target, scale * (target + 20), max_weight)
   proposal = propose(shore, request(wanted, 0, length, crew, bag))

@@ -1,4 +1,5 @@
 // Small generated shores, and a plain model of the rules that's written from SPEC.md and NOTES.md.
+import ./bags { Bag }
 import ./crew { Crew, WorkingDays }
 import ./curve { Curve }
 import ./cuts { Cut }
@@ -7,6 +8,7 @@ import ./shore { Bed, Shore }
 import ./weight { Growth, Kg, Weight }
 
 pub type Few = Int where 0 <= it <= 8
+pub type Length = Int where 0 <= it <= 30
 type Figure = Int where -4 <= it <= 9
 
 pub data SmallBed {
@@ -41,6 +43,47 @@ pub fn small_shore(beds: [SmallBed; 4]) -> Shore {
   }))
 }
 
+type WildWeight = Int where 0 <= it <= 5
+type WildFigure = Int where -5 <= it <= 5
+
+pub data WildBed {
+  small: SmallBed,
+  biomass: WildWeight,
+  floor: WildWeight,
+  growth: [[WildFigure; 3]; 2],
+  rests_forever: Bool,
+}
+
+// The scale of a wild shore. A crew's figures run higher than a bed's, so its huge unit is smaller.
+pub table Unit | for_shore: Kg   | for_crew: Kg {
+  gram         | 0.001           | 0.001
+  kilogram     | 1               | 1
+  huge         | 200_000_000_000 | 20_000_000_000
+}
+
+// The curves are so steep that a deeper cut can leave more standing the next day, the weights run
+// from a few grams to the most that's allowed, and few beds are linked, so that there are
+// stretches.
+pub fn wild_shore(beds: [WildBed; 4], unit: Kg) -> Shore {
+  tame = small_shore([beds[0].small, beds[1].small, beds[2].small, beds[3].small]).beds
+  shore_of(List.filled_by(4, at => {
+    wild = beds[at]
+    rows = wild.growth[..].map(row => row[..].map(figure => Growth(unit * figure)))
+    Bed {
+      ..tame[at],
+      neighbors: copy tame[at].neighbors.first_items(at % 2),
+      biomass: unit * wild.biomass,
+      floor: unit * wild.floor,
+      recovery_days: if wild.rests_forever and at == 0 {
+        1 << 56
+      } else {
+        wild.small.recovery_days
+      },
+      curve: Curve([0, unit * 2, unit * 4], [season("03-03", rows[0]), season("03-09", rows[1])]),
+    }
+  }))
+}
+
 pub type Position = Int where 0 <= it <= 3
 
 // A cut on one of the first nine days, which may break any rule.
@@ -64,6 +107,11 @@ pub fn SmallCrew.crew(self, unit: Kg = 1) -> Crew {
   listed = spells.filter(each => each.kg > 0 or each.from.day % 2 == 1)
   Crew { days: WorkingDays(listed.reversed()), smallest_cut }
 }
+
+// Few of these divide a small crew's capacities or its smallest cut.
+pub type SmallBag = Int where 1 <= it <= 12
+
+pub fn bag_of(small: SmallBag, unit: Kg = 1.5) -> Bag { unit * small }
 
 // Goes through the first 50 days, which are all that a small crew has.
 pub fn model_is_workable(crew: SmallCrew, cuts: [Cut]) -> Bool {
