@@ -7,7 +7,10 @@ import ./src/bags
 import ./src/crew as crews
 import ./src/curve
 import ./src/cuts as plans
-import ./src/formats
+import ./src/formats/csv_input
+import ./src/formats/csv_output
+import ./src/formats/mistakes
+import ./src/formats/shore_file
 import ./src/limits
 import ./src/planner
 import ./src/projection
@@ -100,17 +103,17 @@ pub fn check_plan(shore: Shore, cuts: [Cut], crew: Crew = Crew {}) -> List<Breac
   safety.check_plan(shore, cuts, crew)
 }
 
-pub type FormatError = formats.FormatError
+pub type FormatError = mistakes.FormatError
 
 // Reads a shore from JSON. README.md describes the files.
-pub fn read_shore(text: Str) -> Shore fails FormatError { formats.read_shore(text) }
+pub fn read_shore(text: Str) -> Shore fails FormatError { shore_file.read_shore(text) }
 
 // Reads a plan from CSV with the columns date, bed and kg. A column bags has to agree with kg.
-pub fn read_plan(text: Str) -> List<Cut> fails FormatError { formats.read_plan(text) }
+pub fn read_plan(text: Str) -> List<Cut> fails FormatError { csv_input.read_plan(text) }
 
 // Reads working days from CSV with the columns from, through and kg.
 pub fn read_working_days(text: Str) -> WorkingDays fails FormatError {
-  formats.read_working_days(text)
+  csv_input.read_working_days(text)
 }
 
 // Writes the CSV that `read_plan` reads. Given the bag that the cuts were proposed for, it adds the
@@ -120,12 +123,12 @@ pub fn write_plan(cuts: [Cut], bag: Bag? = none) -> Text {
     every cut in cuts { count_bags(cut.kg, one) is not none }
   }
 
-  formats.write_plan(cuts, bag)
+  csv_output.write_plan(cuts, bag)
 }
 
 // Writes CSV with a column for each bed, and a row for each of the dates that were projected.
 pub fn write_projections(projections: [Projection], dates: [Date]) -> Text {
   require every each in projections { each.biomass.size == dates.size }
 
-  formats.write_projections(projections, dates)
+  csv_output.write_projections(projections, dates)
 }

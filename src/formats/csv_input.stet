@@ -1,61 +1,9 @@
-// Reads a shore from JSON, reads plans and working days from CSV, and writes plans and projections
-// as CSV.
+// Reads plans and working days from CSV.
 import csv
-import json { Json }
-import time { Date }
-import ./bags { Bag, count_bags }
-import ./crew { Spell, WorkingDays }
-import ./curve { Curve, Season }
-import ./cuts { Cut }
-import ./projection { Projection }
-import ./shore { Bed, Shore }
-import ./weight { Weight }
-
-data ShoreFile is Json { surveyed_on: Date, curves: Map<Text, CurveEntry>, beds: List<BedEntry> }
-data CurveEntry { biomass: List<Weight>, seasons: List<Season> }
-
-data BedEntry {
-  name: Text,
-  neighbors: List<Text>,
-  biomass: Weight,
-  floor: Weight,
-  recovery_days: Size,
-  last_cut: Date?,
-  curve: Text,
-}
-
-// The message says where the mistake is.
-pub data FormatError { message: Text }
-
-pub fn read_shore(text: Str) -> Shore {
-  // A misspelled `last_cut` has to be refused, or that bed's neighbors would be opened too soon.
-  file = json.decode_strict<ShoreFile>(text) catch e { fail FormatError { message: "{e}" } }
-
-  var curves = Map<Text, Curve>()
-  for name, entry in file.curves {
-    curves[name] = Curve(entry.biomass, entry.seasons) catch e {
-      fail FormatError { message: "curve {name}: {e.message}" }
-    }
-  }
-
-  beds = file.beds.map(entry => entry.to_bed(curves))
-  Shore(file.surveyed_on, beds) catch e { fail FormatError { message: e.text() } }
-}
-
-fn BedEntry.to_bed(self, curves: Map<Text, Curve>) -> Bed {
-  curve = curves.get(@curve)
-    else fail FormatError { message: "{@name} uses the curve {@curve}, which isn't given" }
-
-  Bed {
-    name: @name,
-    neighbors: @neighbors,
-    biomass: @biomass,
-    floor: @floor,
-    recovery_days: @recovery_days,
-    last_cut: @last_cut,
-    curve,
-  }
-}
+import ../crew { Spell, WorkingDays }
+import ../cuts { Cut }
+import ../weight { Weight }
+import ./mistakes { FormatError }
 
 // The columns date, bed and kg may be in any order. Others are ignored, but bags has to agree with
 // kg.
@@ -152,39 +100,4 @@ fn unreadable(text: Str, mistake: csv.ParseError) -> FormatError {
   }
 
   FormatError { message: "{mistake}" }
-}
-
-// With a bag, a last column has each cut's number of bags, which has to be whole.
-pub fn write_plan(cuts: [Cut], bag: Bag? = none) -> Text {
-  var writer = csv.Writer.for_programs(',', line_ending: :lf)
-  for name in ["date", "bed", "kg"] { writer.write_cell(name) }
-  if bag is not none { writer.write_cell("bags") }
-  writer.end_row()
-  for cut in cuts {
-    for cell in ["{cut.date}", cut.bed, "{cut.kg}"] { writer.write_cell(cell) }
-    if bag is some(one) {
-      writer.write_cell(
-        "{count_bags(cut.kg, one) else panic("a cut isn't a whole number of bags")}"
-      )
-    }
-
-    writer.end_row()
-  }
-
-  writer.take_text()
-}
-
-// There's a row for each of the projected dates, and a column for each bed.
-pub fn write_projections(projections: [Projection], dates: [Date]) -> Text {
-  var writer = csv.Writer.for_people(',', line_ending: :lf)
-  writer.write_cell("date")
-  for projection in projections { writer.write_cell(projection.bed) }
-  writer.end_row()
-  for n, date in dates {
-    writer.write_cell("{date}")
-    for projection in projections { writer.write_cell("{projection.biomass[n]}") }
-    writer.end_row()
-  }
-
-  writer.take_text()
 }
