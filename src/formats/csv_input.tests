@@ -7,6 +7,11 @@ fn plan_mistake(text: Str) -> Text {
   "none"
 }
 
+fn days_mistake(text: Str) -> Text {
+  _ = read_working_days(text) catch e { return e.message }
+  "none"
+}
+
 test "a column that's given twice is refused, and so is a row with a cell too many" {
   expect plan_mistake("date,bed,kg,kg\n2027-03-01,a,1,900\n")
     .starts_with("two columns have the same name")
@@ -29,6 +34,11 @@ test "a file with no header isn't taken for a plan with no cuts" {
   expect plan_mistake(each("2027-03-01,a,900\n", "")).starts_with("date: there's no column")
 }
 
+test "a missing column is refused on the header's own line, with or without rows" {
+  expect plan_mistake("\n\ndate,bed\n{each("", "2027-03-01,a\n")}")
+    == "kg: there's no column with this name, on line 3"
+}
+
 test "a plan reads back as it was written" (cuts: List<Cut>) {
   expect read_plan(write_plan(cuts)) == cuts
 }
@@ -39,11 +49,6 @@ test "a plan in bags has a last column for them, and reads back" {
   expect written == "date,bed,kg,bags\n2027-03-01,\"a, north\",500.000,40\n2027-03-02,b,12.500,1\n"
   expect read_plan(written) == cuts
   expect plan_mistake(written.replace(",40", ",7")).starts_with("bags: ")
-}
-
-fn days_mistake(text: Str) -> Text {
-  _ = read_working_days(text) catch e { return e.message }
-  "none"
 }
 
 test "the columns of working days are found by name, and the rows may be in any order" {
@@ -142,6 +147,12 @@ test "a column named bed is a spare one in the working days" {
 test "a ditto mark is pointed out if it's alone, or if another cell's quote closes it" {
   later_row = each(`2027-03-02,b,2,Tern`, `2027-03-02,b,2,"Tern"`, `2027-03-02,b,",Tern`)
   expect plan_mistake("date,bed,kg,boat\n2027-03-01,a,1,\"\n{later_row}\n").contains("line 2")
+}
+
+test "a ditto mark that a later cell's quote closes is reported with both lines" {
+  expect plan_mistake("date,bed,kg,boat\n2027-03-01,a,1,\"\n\n2027-03-02,b,2,\"Tern\"\n")
+    == "there's text after a cell's closing quote, on line 4"
+      + " (a quote inside a quoted cell has to be doubled), after a quote that opens on line 2"
 }
 
 // Small figures often give the same weight per bag, which needn't be a whole number of grams.
