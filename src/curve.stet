@@ -46,8 +46,8 @@ pub type Curve {
   pub readonly levels: Frozen<List<Weight>>,
   pub readonly seasons: Frozen<List<Season>>,
   seasons_begun: Frozen<List<Size>>,  // For each place in the year, from 0.
-  best_level: Weight,
-  highest_figure: Growth,
+  most_productive_level: Weight,
+  fastest_growth: Growth,
 }
   claim @levels.size >= 2 and @levels[0] == 0
   claim every i in 1..@levels.size { @levels[i - 1] < @levels[i] }
@@ -55,7 +55,7 @@ pub type Curve {
   claim are_in_calendar_order(@seasons)
   claim is_calendar_of(@seasons, @seasons_begun)
   claim every season in @seasons {
-    every figure in season.growth { figure <= @highest_figure }
+    every figure in season.growth { figure <= @fastest_growth }
   }
 
 pub Curve is Equal
@@ -121,8 +121,8 @@ pub fn Curve.new(take levels: List<Weight>, take seasons: List<Season>) -> Curve
 
   Curve {
     seasons_begun: Frozen.of(calendar_of(seasons)),
-    best_level: level_of_most_growth(levels, seasons),
-    highest_figure: highest_of(seasons),
+    most_productive_level: find_most_productive_level(levels, seasons),
+    fastest_growth: find_fastest_growth(seasons),
     levels: Frozen.of(levels),
     seasons: Frozen.of(seasons),
   }
@@ -137,7 +137,7 @@ fn calendar_of(seasons: [Season]) -> List<Size> {
   )
 }
 
-fn level_of_most_growth(levels: [Weight], seasons: [Season]) -> Weight {
+fn find_most_productive_level(levels: [Weight], seasons: [Season]) -> Weight {
   proved require levels.size > 0 and are_in_calendar_order(seasons)
   proved require every season in seasons { season.growth.size == levels.size }
   claim never panics
@@ -148,7 +148,7 @@ fn level_of_most_growth(levels: [Weight], seasons: [Season]) -> Weight {
   levels[totals.find_max_by(total => total) else panic("a curve has levels")]
 }
 
-fn highest_of(seasons: [Season]) -> Growth {
+fn find_fastest_growth(seasons: [Season]) -> Growth {
   claim every season in seasons {
     every figure in season.growth { figure <= result }
   }
@@ -261,7 +261,7 @@ pub fn Curve.most_productive_level(self) -> Weight {
   claim never panics
   claim never allocates
 
-  @best_level
+  @most_productive_level
 }
 
 // The table's highest figure.
@@ -272,7 +272,7 @@ pub fn Curve.fastest_growth(self) -> Growth {
     every figure in season.growth { figure <= result }
   }
 
-  @highest_figure
+  @fastest_growth
 }
 
 fn Curve.top_level(self) -> Weight { @levels[@levels.size - 1] }

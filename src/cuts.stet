@@ -54,6 +54,12 @@ pub fn taken_on(own_cuts: [Cut], date: Date) -> Kg {
   own_cuts.sum(cut => if cut.date == date { cut.kg } else { 0 })
 }
 
+// What some cuts take on a date, whether they're one bed's or every bed's. The claims go by this,
+// so it's kept apart from `taken_on`, which they check.
+pub spec fn taken_exactly(cuts: [Cut], date: Date) -> Kg {
+  cuts.sum(cut => if cut.date == date { cut.kg } else { 0 })
+}
+
 pub spec fn cuts_of(cuts: [Cut], bed: Str) -> [Cut] { cuts.filter(cut => cut.bed == bed) }
 
 pub spec fn is_light_enough(cuts: [Cut]) -> Bool { cuts.sum(cut => cut.kg) <= max_weight }

@@ -4,10 +4,10 @@ import time { Date, days_between }
 import ./bags { is_whole }
 import ./crew { Crew, Spell }
 import ./curve { Curve }
-import ./cuts { Cut, cuts_of, fits_shore, is_bed_after }
+import ./cuts { Cut, cuts_of, fits_shore, is_bed_after, taken_exactly }
 import ./limits { Cause, has_time_to_recover, holds_back, is_open, left_on }
 import ./openings { is_closed }
-import ./projection { standing, taken_exactly }
+import ./projection { standing }
 import ./request { Request }
 import ./safety { has_recovered, is_in_recovery, is_safe, is_safe_cut }
 import ./shore { Bed, Shore, are_neighbors }

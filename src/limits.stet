@@ -2,8 +2,8 @@
 part proofs/limits
 
 import time { Date, days_between }
-import ./cuts { Cut, cuts_by_bed, cuts_of, fits_shore, taken_on }
-import ./projection { project_bed, standing, taken_exactly }
+import ./cuts { Cut, cuts_by_bed, cuts_of, fits_shore, taken_exactly, taken_on }
+import ./projection { project_bed, standing }
 import ./request { Request }
 import ./safety { has_recovered, is_grouping, is_in_recovery, is_recovering, recovery_on }
 import ./shore { Bed, Shore, are_neighbors }

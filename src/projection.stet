@@ -1,8 +1,8 @@
 // Projects beds forward a day at a time. Each day, a bed is cut first, and what's left then grows.
 import time { Date }
-import ./cuts { Cut, cuts_by_bed, cuts_of, fits_shore, taken_on }
+import ./cuts { Cut, cuts_by_bed, cuts_of, fits_shore, taken_exactly, taken_on }
 import ./shore { Bed, Shore }
-import ./weight { Kg, Weight, max_weight }
+import ./weight { Weight, max_weight }
 
 // `biomass[n]` is the bed's weight n days after the survey, before any cut of that day.
 pub data Projection { bed: Text, biomass: List<Weight> }
@@ -48,10 +48,6 @@ pub spec fn standing(bed: Bed, surveyed_on: Date, own_cuts: [Cut], day: time.Day
   taken = taken_exactly(bed.made, eve) + taken_exactly(own_cuts, eve)
   left = standing(bed, surveyed_on, own_cuts, day - 1) - taken
   bed.curve.grow(eve, max(left, 0))
-}
-
-pub spec fn taken_exactly(own_cuts: [Cut], date: Date) -> Kg {
-  own_cuts.sum(cut => if cut.date == date { cut.kg } else { 0 })
 }
 
 pub fn project_bed(bed: Bed, surveyed_on: Date, own_cuts: [Cut], last_day: Date) -> List<Weight> {

@@ -33,7 +33,8 @@ pub type Priority = richest | least_blocking | best_fit
 // room for. Where the room does hold a cut back, it leaves the bed enough for another.
 pub type Pace = eager | patient
 
-data OpenBed { at: Size, kg: Weight, blocking: F64 = 0.0 }
+// A bed's position, with what a priority sorts it by.
+data SortKeys { at: Size, kg: Weight, blocking: F64 = 0.0 }
 
 // Returns the positions of the beds that have something available.
 fn Priority.order(self, shore: Shore, available: [Weight], room: Weight) -> List<Size> {
@@ -42,9 +43,9 @@ fn Priority.order(self, shore: Shore, available: [Weight], room: Weight) -> List
 
   // Each bed carries its keys. If a sort's closure looked them up by position, the proof of that
   // index would rest on an unproved claim of std's, and so would every claim of `propose`.
-  var open = List<OpenBed>()
+  var open = List<SortKeys>()
   for at, kg in available {
-    if kg > 0 { open.push(OpenBed { at, kg }) }
+    if kg > 0 { open.push(SortKeys { at, kg }) }
   }
 
   open.sort_by(bed => -bed.kg)
@@ -56,7 +57,7 @@ fn Priority.order(self, shore: Shore, available: [Weight], room: Weight) -> List
       if rivals == 0 { 0.0 } else { F64(available[at]) / F64(rivals) }
     })
 
-    open = open.map(bed => OpenBed {
+    open = open.map(bed => SortKeys {
       ..bed,
       blocking: shore.adjacent[bed.at].sum(other => shares[other]) / F64(bed.kg),
     })
@@ -116,6 +117,9 @@ fn floors(shore: Shore) -> List<Weight> { shore.beds.map(bed => bed.floor) }
 // A bed's latest cut so far: its position among the cuts, its day's position in `unused`, and what
 // it left above the floor.
 data LastCut { position: Size, day: Size, spare: Weight }
+
+// A bed that's to be cut today, with all that it has above what it keeps.
+data ChosenBed { at: Size, available: Weight }
 
 // A harvest under way.
 type Harvest {
@@ -195,7 +199,7 @@ fn Harvest.is_pressed(self, room: Room) -> Bool {
 fn Harvest.cut_round(edit self, room: Room, priority: Priority, pace: Pace) -> Bool {
   today = room.date.day_number()
   available = List.filled_by(@biomass.size, at => @available(at, today))
-  var load = Load(min(room.today, @wanted), @smallest_cut), chosen = List<OpenBed>()
+  var load = Load(min(room.today, @wanted), @smallest_cut), chosen = List<ChosenBed>()
   var has_waiting = false
   for at in priority.order(@shore, available, load.limit) {
     invariant load.limit <= min(room.today, @wanted) and are_offers_of(chosen, load, @keep)
@@ -211,7 +215,7 @@ fn Harvest.cut_round(edit self, room: Room, priority: Priority, pace: Pace) -> B
     }
 
     load.add(offer)
-    chosen.push(OpenBed { at, kg })
+    chosen.push(ChosenBed { at, available: kg })
     @close_around(at, room.date)
   }
 
@@ -229,13 +233,15 @@ fn Harvest.patient_offer(self, kg: Weight, left: Weight, room: Room) -> Weight {
 }
 
 // Whether each of the load's offers is from a chosen bed that has that much above what it keeps.
-spec fn are_offers_of(chosen: [OpenBed], load: Load, keep: [Weight]) -> Bool {
+spec fn are_offers_of(chosen: [ChosenBed], load: Load, keep: [Weight]) -> Bool {
   chosen.size == load.offers.size and every n, bed in chosen {
-    bed.at < keep.size and load.offers[n] <= bed.kg and keep[bed.at] + bed.kg <= max_weight
+    bed.at < keep.size
+      and load.offers[n] <= bed.available
+      and keep[bed.at] + bed.available <= max_weight
   }
 }
 
-fn Harvest.cut_load(edit self, room: Room, chosen: [OpenBed], load: Load) {
+fn Harvest.cut_load(edit self, room: Room, chosen: [ChosenBed], load: Load) {
   proved require load.limit <= min(room.today, @wanted) and are_offers_of(chosen, load, @keep)
 
   shares = load.shares()
@@ -245,7 +251,7 @@ fn Harvest.cut_load(edit self, room: Room, chosen: [OpenBed], load: Load) {
 
     at = bed.at
     @cuts.push(Cut { date: room.date, bed: @shore.beds[at].name, kg: shares[n] })
-    @biomass[at] = @keep[at] + (bed.kg - shares[n])
+    @biomass[at] = @keep[at] + (bed.available - shares[n])
     @wanted -= shares[n]
     @last_cuts[at] = LastCut {
       position: @cuts.size - 1,

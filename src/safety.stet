@@ -2,8 +2,8 @@
 // limits.
 import time { Date, days_between }
 import ./crew { Crew }
-import ./cuts { Cut, cuts_by_bed, cuts_of, fits_shore, is_light_enough, taken_on }
-import ./projection { project_bed, standing, taken_exactly }
+import ./cuts { Cut, cuts_by_bed, cuts_of, fits_shore, is_light_enough, taken_exactly, taken_on }
+import ./projection { project_bed, standing }
 import ./shore { Bed, Shore, are_neighbors, later_of }
 import ./weight { Kg, Weight }
 import ./workload { Workload, is_workable, is_workable_cut, is_workload_of }

@@ -1,8 +1,7 @@
 // What a plan asks of the crew on each day, and whether the crew can do it.
 import time { Date }
 import ./crew { Crew }
-import ./cuts { Cut, is_light_enough }
-import ./projection { taken_exactly }
+import ./cuts { Cut, is_light_enough, taken_exactly }
 import ./request { Request }
 import ./weight { Weight, max_weight }
 
