@@ -167,13 +167,11 @@ pub fn Curve.grow(self, date: Date, biomass: Weight) -> Weight {
   claim terminates
   claim never allocates
 
-  // A bed changes by just what the table says, as far as bare rock or the top level.
+  // A bed changes by just what the table says, as far as bare rock or the top level. The table says
+  // nothing about a heavier bed, so no bed is expected to grow past that.
   spec top = @levels[@levels.size - 1]
   spec grams = biomass.units + @table_grams(date, min(biomass, top))
   claim result.units == max(min(grams, max(biomass, top).units), 0)
-
-  // The table says nothing about a heavier bed, so no bed is expected to grow past its top level.
-  claim result <= max(biomass, @top_level())
 
   grown = biomass + @growth(date, min(biomass, @top_level()))
   grown.clamp(0, max(biomass, @top_level()))
