@@ -1,8 +1,46 @@
 # shorebeds
-A Stet library, with a small command, that plans wild seaweed harvests. It projects each bed forward, proposes dated cuts toward a target and checks plans made by hand. No cut takes a bed below its floor, and no bed is opened while it or a neighbor is recovering. Plans can also be held to what the crew can work, and proposed in whole bags. NOTES.md has the finer points.
+shorebeds plans wild seaweed harvests for a cooperative that cuts from many **beds**, or patches of shore. You describe the beds and say how much you want by when. It proposes dated cuts, or tells you how far short it fell and why. It also checks plans made by hand, and projects how each bed will grow. It's a Stet library, with a small command.
 
-## The command
-`stet build src/shorebeds/main.stet -o tmp/shorebeds` builds the command.
+It uses these words:
+- A bed's **biomass** is the weight of its living seaweed. The **survey** is the day on which you measured that, and every later weight is projected from it.
+- A bed's **floor** is the weight that a cut has to leave standing.
+- A bed's **recovery** is its days of rest after a cut. During those, neither it nor a neighbor may be cut.
+- A plan is **safe** if all of its cuts keep to the floors and the recoveries.
+
+No plan that it proposes or passes is unsafe, and no proposal takes more than you asked for. [What's proved](#whats-proved-and-what-is-only-tested) says how sure that is. Please read [What to beware of](#what-to-beware-of) before you rely on a plan.
+
+## Planning a season
+Build the command with `stet build src/shorebeds/main.stet -o tmp/shorebeds`. Then describe your shore in a JSON file, like this one. All weights are in kilograms, with up to three decimal places.
+
+    $ cat examples/cove.json
+    {
+      "surveyed_on": "2027-03-01",
+      "curves": {
+        "rockweed": {
+          "biomass": [0, 1000, 2000, 4000],
+          "seasons": [
+            {"on": "01-15", "growth": [0, 0, -1, -4]},
+            {"on": "04-15", "growth": [0, 6, 9, 1]},
+            {"on": "07-15", "growth": [0, 8, 12, 0]},
+            {"on": "10-15", "growth": [0, 2, 2, -2]}
+          ]
+        }
+      },
+      "beds": [
+        {"name": "north-ledge", "neighbors": ["mill-cove"], "curve": "rockweed",
+         "biomass": 2600, "floor": 1500, "recovery_days": 60},
+        {"name": "mill-cove", "neighbors": ["north-ledge", "seal-rock"], "curve": "rockweed",
+         "biomass": 1300, "floor": 1200, "recovery_days": 45, "last_cut": "2027-02-10"},
+        {"name": "seal-rock", "neighbors": ["mill-cove"], "curve": "rockweed",
+         "biomass": 3100, "floor": 1800, "recovery_days": 60}
+      ]
+    }
+
+- `surveyed_on` is the day of the survey.
+- Each of the `beds` has a name of its own, and the name of its curve. Two beds are neighbors if either lists the other. If a bed was cut before it was surveyed, give that date as `last_cut`.
+- Each of the `curves` is a table of regrowth, with rising `biomass` levels, and `seasons` in calendar order. A season has a month and a day (`on`), and the `growth` in **kg per day** at each level, which is negative where the bed dies back. The figures are for a whole bed, so beds of different sizes need different curves.
+
+Ask `plan` for a target weight by a last day:
 
     $ tmp/shorebeds plan examples/cove.json --target 4000 --through 2027-10-31
     date        bed                kg
@@ -12,7 +50,10 @@ A Stet library, with a small command, that plans wild seaweed harvests. It proje
 
     The target of 4000.000 kg is met, in 3 cuts.
 
-Cuts may begin on the day of the survey, or on `--from DATE`. `--csv` prints them as a plan file. When the planner can't reach the target, it prints its best schedule, and then what held it back:
+Cuts may begin on the day of the survey, or on the day that you give as `--from DATE`. With `--csv`, the cuts are printed as a plan file, which the other commands can read.
+
+### When the target isn't reached
+The planner then prints the best plan that it found, the **shortfall**, and the limits that held each bed back:
 
     $ tmp/shorebeds plan examples/cove.json --target 9000 --through 2027-10-31
     date        bed                kg
@@ -33,7 +74,20 @@ Cuts may begin on the day of the survey, or on `--from DATE`. `--csv` prints the
     north-ledge  its own recovery              123   502.440
     …
 
-`days` counts the days on which that limit kept more from being cut, and `up to kg` is the most that it kept standing on any one of them. Limits overlap, so those weights don't add up to the shortfall. The limit `no time to recover before a later cut` counts the days on which a bed was open and had some to spare, but a cut would have left it recovering at the plan's next cut of it or of a neighbor.
+`days` counts the days on which that limit kept more from being cut, and `up to kg` is the most that it kept standing on any one of them. Limits overlap, so those weights don't add up to the shortfall. The last four limits in this table come with the options further down.
+
+| Limit | It counts on a day when |
+|-|-|
+| `its floor` | The bed has nothing above its floor. No other limit counts on that day. |
+| `its own recovery`, `the recovery of` a neighbor | That bed is recovering. |
+| `no time to recover before a later cut` | The bed is open, but a cut would leave it recovering at the plan's next cut of it or of a neighbor. |
+| `no work that day` | It isn't a working day. No other limit counts on that day, even a recovery. |
+| `the day's capacity` | The day is full. |
+| `the smallest cut` | What the bed has above its floor, or the shortfall, is less than the smallest cut. |
+| `whole bags` | Both of those reach the smallest cut, but one is too little for a cut of whole bags. |
+
+## Checking and projecting a plan
+A plan file is CSV, with the columns `date`, `bed` and `kg`, like [examples/by-hand.csv](examples/by-hand.csv). `check` says that a plan is safe, or lists each of its problems:
 
     $ tmp/shorebeds check examples/cove.json examples/by-hand.csv
     The plan isn't safe.
@@ -42,12 +96,20 @@ Cuts may begin on the day of the survey, or on `--from DATE`. `--csv` prints the
     2027-03-20  north-ledge  800.000  mill-cove is recovering for 45 days after its cut on 2027-02-10
     2027-06-01  mill-cove    900.000  leaves 1058.101 kg, below the floor of 1200.000 kg
 
+`project` prints each bed's biomass on each morning, with or without a plan. It follows a plan even if that's unsafe.
+
     $ tmp/shorebeds project examples/cove.json --plan examples/by-hand.csv --through 2027-03-02
     date,north-ledge,mill-cove,seal-rock
     2027-03-01,2600.000,1300.000,3100.000
     2027-03-02,2602.396,1303.339,3101.014
 
-To replan in mid-season, give any of the three commands `--made FILE`, a plan file of the cuts made since the survey:
+Each day, a bed is cut first, and what's left then grows. Growth is interpolated linearly in both time of year and biomass, wraps around the new year, and is rounded down to the gram. If a curve's levels start above 0 kg, growth tapers to nothing at 0 kg. A bed neither grows past its curve's top level nor falls below 0 kg.
+
+## Options
+You can combine any of these. An option that takes a value is refused if it's given twice.
+
+### Replanning in mid-season
+Give any of the three commands `--made FILE`, one plan file with all of the cuts made since the survey:
 
     $ tmp/shorebeds plan examples/cove.json --made examples/made.csv --target 2000 --from 2027-06-01 --through 2027-10-31
     date        bed                kg
@@ -56,9 +118,12 @@ To replan in mid-season, give any of the three commands `--made FILE`, a plan fi
 
     The target of 2000.000 kg is met, in 2 cuts.
 
-Made cuts take their weight and start their recoveries, but aren't judged, and don't count toward the target. A plan has to come after the latest of them, and without `--from` it begins on the next day.
+These **made cuts** take their weight and start their recoveries, but they aren't judged, and don't count toward the target. A plan has to come after the latest of them, and without `--from` it begins on the next day.
 
-To keep to what the crew can work, give `plan` or `check` either or both of `--days FILE`, the working days and their capacities, and `--min-cut KG`, the smallest cut that's worth the trip:
+### Keeping to what the crew can work
+`plan` and `check` take `--days FILE` for the working days, and `--min-cut KG` for the **smallest cut** that's worth the trip.
+
+The working days are CSV, with the columns `from`, `through` and `kg`, like [examples/days.csv](examples/days.csv). On each day of a row, both ends included, the crew can land that weight from all beds together, which is the day's **capacity**. A day in no row, or with 0 kg, isn't a working day. Rows may be in any order, but can't share a day or end before they start.
 
     $ tmp/shorebeds plan examples/cove.json --days examples/days.csv --min-cut 200 --target 6000 --through 2027-10-31
     date        bed                kg
@@ -72,9 +137,10 @@ To keep to what the crew can work, give `plan` or `check` either or both of `--d
     Full working days: 5 of 12.
     …
 
-A day is full if the plan leaves none of its capacity, or less than the smallest cut. A shortfall then has three more limits: `no work that day`, `the day's capacity` on a full day, and `the smallest cut`, when the bed has less than that above its floor, or the shortfall is less. `check` lists each cut that's not on a working day, is on a day that's over its capacity, or is under the smallest cut. If those are the only problems, it says "The plan is safe, but can't be worked."
+A working day is **full** if the plan leaves none of its capacity, or too little for another cut. `check` lists each cut that isn't on a working day, is on a day that's over its capacity, or is under the smallest cut. If those are the only problems, it says "The plan is safe, but can't be worked."
 
-To cut in whole bags, give `plan` the weight of one as `--bag KG`, alone or with any other option. The schedule and the `--csv` file then have a last column, `bags`:
+### Cutting in whole bags
+Give `plan` the weight of one bag, which is more than 0 kg, as `--bag KG`. The schedule and the `--csv` file then have a last column, `bags`:
 
     $ tmp/shorebeds plan examples/cove.json --bag 25 --target 4000 --through 2027-10-31
     date        bed                kg  bags
@@ -84,23 +150,23 @@ To cut in whole bags, give `plan` the weight of one as `--bag KG`, alone or with
 
     The target of 4000.000 kg is met, in 3 cuts.
 
-A plan never goes over its target, so a target that isn't a whole number of bags always leaves a shortfall. A shortfall has one more limit, `whole bags`, when what the bed has above its floor, or the shortfall, is at least the smallest cut but too little for a cut of whole bags. A day with too little left for such a cut is full. `check` and `project` don't take the option, since a plan made by hand and the made cuts may have any weights.
+A plan never goes over its target, so a target that isn't a whole number of bags always leaves a shortfall. `check` and `project` don't take this option, since a plan made by hand and the made cuts may have any weights.
 
-An option that takes a value is refused if it's given twice, so keep all made cuts in one file.
+## Exit codes and bad input
+The exit code is 0 for success, 1 for a shortfall or for a plan that's unsafe or can't be worked, 2 for bad input and 3 if output was lost.
 
-The exit code is 0 for success, 1 for a shortfall or a plan that's unsafe or can't be worked, 2 for bad input and 3 if output was lost.
+In a CSV file, only a bed's name may run over a line's end. Any other cell that does is refused, with the line on which it begins, since ditto marks (`"`) on two rows would otherwise hide the second.
 
-## The files
-Weights are in kilograms, with up to three decimal places. A **plan** is CSV, with the columns `date`, `bed` and `kg`. **Working days** are CSV, with the columns `from`, `through` and `kg`, like [examples/days.csv](examples/days.csv). On each day of a row, both ends included, the crew can land that weight from all beds together. A day in no row, or with 0 kg, isn't a working day. Rows may be in any order, but can't share a day or end before they start.
+If a file of cuts has a column `bags`, each of its cells must be empty or a whole number, and all rows with a number must give exactly the same weight per bag. Zero bags goes only with 0 kg, and the reverse, and such a row fits any bag. Otherwise the file is refused, with the lines at fault. A row with an empty cell may have any weight, and `kg` alone says what a cut takes.
 
-In these CSV files, only a bed's name may run over a line's end. Any other cell that does is refused, with the line on which it begins, since ditto marks (`"`) on two rows would otherwise hide the second.
-
-A file of cuts may have a column `bags`. Each of its cells must be empty or a whole number, and all rows with a number must give exactly the same weight per bag. Zero bags goes only with 0 kg, and the reverse, and such a row fits any bag. Otherwise the file is refused, with the lines at fault. A row with an empty cell may have any weight, and `kg` alone says what a cut takes.
-
-A **shore** is JSON, like [examples/cove.json](examples/cove.json):
-- `surveyed_on` is the day on which the beds have the given biomass.
-- Each of the `beds` has a `name`, `neighbors`, `biomass`, `floor`, `recovery_days` and the name of a `curve`. If it was cut before it was surveyed, give the date as `last_cut`.
-- Each of the `curves` has rising `biomass` levels, and `seasons` in calendar order. A season has a month and day (`on`), and the `growth` in **kg per day** at each level, which is negative for dieback. The figures are for a whole bed, so beds of different sizes need different curves.
+## What to beware of
+- **Every weight after the survey is a projection.** If the survey or a curve is wrong, a plan that's called safe may not be.
+- **A floor is only kept on the day of a cut.** A bed that's cut to its floor in autumn may die back below it in winter.
+- **A shortfall doesn't mean that no plan exists.** The search can get just half of what's possible. Take two neighbors that don't grow, with 250 kg to spare each. The first needs 10 days to recover, and the second needs 1. In three days, the planner cuts only the first, though the second and then the first would give 500 kg. If you see a better plan, give it to `check`.
+- **Easing a request can lower the harvest.** One more working day, or a later last day, changes which plans are tried, and the best of those may take less.
+- **A shortfall in bags may never name the floor,** since a bed with less than a bag above its floor is put down to `whole bags`.
+- **Some slips in a file can't be seen.** A made cut that's listed twice counts twice. A file that's cut short in its last number is read as it stands. A wrong number of bags passes if it's on the only row that has one, or if all rows are wrong in the same proportion.
+- **A spreadsheet may run a bed's name as a formula,** if the name is like `=seal`. `project` prevents that by putting a `'` in front. `plan --csv` doesn't, since its file has to be read back.
 
 ## The library
 To use it in your project, run `stet add DIR coop/shorebeds`, where DIR is this folder, and write `import coop/shorebeds`. [shorebeds.stet](shorebeds.stet) has all that you can call, and [examples/two_beds.stet](examples/two_beds.stet) is a whole program that uses it. The library reads no files and no clock.
@@ -118,61 +184,67 @@ To use it in your project, run `stet add DIR coop/shorebeds`, where DIR is this 
 | `propose(shore, request)` | planner | cuts, their total, the shortfall and its limits, and how many working days there are and are full |
 | `check_plan(shore, cuts, crew)` | safety | the breaches, of which a safe and workable plan has none. `crew` may be left out, and `problem.is_unsafe()` tells the two kinds apart |
 | `total_weight(cuts)` | cuts | what a plan takes in all |
-| `read_shore`, `read_plan`, `read_working_days`, `write_plan`, `write_projections` | formats | the files' contents as values, and a plan or projections as CSV. `write_plan(cuts, bag)` adds the column `bags`, and requires cuts of whole bags |
+| `read_shore`, `read_plan`, `read_working_days`, `write_plan`, `write_projections` | formats/ | the files' contents as values, and a plan or projections as CSV. `write_plan(cuts, bag)` adds the column `bags`, and requires cuts of whole bags |
 
-**Growth** goes a day at a time: a bed is cut first, and what's left then grows. Curves are interpolated linearly in both time of year and biomass, wrap around the new year, and are rounded down to the gram.
+A curve's `levels` and `seasons` are `Frozen` lists, so compare them by their `.value`.
 
-**The planner** cuts in rounds. It tries up to about 200 rotations, which differ in when the rounds start, how far apart they are, which bed goes first, and whether earlier cuts leave a bed where it regrows fastest. It keeps the one with the most harvest up to the target, then the fewest cuts, then the earliest end. If that's short, it adds cuts wherever a bed is still free after its last one. A shortfall means that it found no plan, and not that there is none. A year's plan for 1,000 beds takes about 5 seconds, and one for 10,000 about a minute and a half. For very long plans, the time grows as the square of their length: the example's three beds take about a second for 100 years, and half a minute for 800. A year's made cuts add little, but a million of them take up to half a minute.
+## How the planner searches
+The planner cuts in rounds. A **rotation** is one way to do that: when the rounds start, how far apart they are, which bed goes first, and whether earlier cuts leave a bed where it regrows fastest. With working days, a round goes on from day to day until its beds are cut, and may start early if the days that are left couldn't land it. The search, in [src/search.stet](src/search.stet), has three stages, and stops as soon as the target is met.
 
-With working days, a round goes on from day to day until its beds are cut, and starts early if the days that are left couldn't land it. Up to about 50 more rotations try to fit each cut to a day with room for it, so planning takes up to twice as long. A plan that's short by less than the smallest cut is planned again, once or twice, for all that there is, and the target is shared between the heaviest of those cuts if it can be.
+1. It tries up to about 200 rotations, or 250 with working days. It keeps the one with the most harvest up to the target, then the fewest cuts, then the earliest end. Then it adds cuts wherever a bed is still free after its last one.
+2. It tries some remedies. With a bag, it plans without bags and rounds each cut down. If less than the smallest cut is missing, it plans for all there is, and shares the target between the heaviest cuts. Last, it tries each cut heavier.
+3. It repeats those two stages for a trillion kg, and tries each cut of that plan lighter, or heavier if the plan takes less than the target. It skips this if the target is more than the crew could land, or than the beds could give at their fastest growth.
 
-With a bag, the rounds cut only whole bags, and leave the rest standing. If that's a bag or more short, the planner also tries its plan without bags, rounded down, so planning takes about twice as long.
+A year's plan takes about 5 seconds for 1,000 beds, and about a minute and a half for 10,000. Working days, a bag and the third stage can each double that. The time grows as the square of a very long plan's length, so the example's three beds take about a second for 100 years, and half a minute for 800. The size of a curve's table matters little, and so do a year's made cuts, though a million of them take up to half a minute.
 
-A plan that's still short tries each of its cuts heavier. Failing that, the planner takes its plan for a trillion kg, and tries each of those cuts lighter, or heavier if that plan takes less. So a target is met whenever one such change, or that plan as it is, would meet it exactly within all of the rules. The second plan about doubles the time, and is skipped if the target is more than the crew could land, or than the beds could give at their fastest growth.
+## What's proved, and what is only tested
+The proofs are about the library, from the values that it's given to those that it returns. They use claims of Stet's libraries that are proved separately, and `slow/trust.sh` checks that none rests on unproved library code. [NOTES.md](NOTES.md) has the rules that must always hold, and the finer ones that this page leaves out.
 
-The size of a curve's table makes little difference to time or memory, since beds with the same curve share it. A curve's `levels` and `seasons` are `Frozen` lists, so compare them by their `.value`.
+### The main guarantees
+- **The check is proved right.** It finds a plan safe exactly when each cut leaves its bed's projected floor standing, and falls outside every recovery of that bed and its neighbors, including those from before the plan. It passes a plan exactly when that's safe and within the crew's limits.
+- **Every proposal is checked before you see it.** The search isn't proved, so `propose` checks its answer on every call, and panics if that's wrong. It's proved that a proposal only gets past if it's safe, and keeps to the dates, the target, the crew's limits and whole bags.
+- **A shortfall's account is proved right.** The harvest is the total of the cuts, and adds up with the shortfall to the target. Each limit that held a bed back is listed once, with the right days and weight.
 
-## What's proved, and what isn't
-The proofs are about the library, from the values that it's given to those that it returns. They go by projected weights, so they say nothing about a survey or a curve that's wrong. A floor is only kept on the day of a cut, and a bed may die back below it later. The proofs use claims of Stet's libraries that are proved separately, and none rests on unproved library code. `slow/trust.sh` checks that.
+### Also checked on every call
+Here a cut is *allowed* if it's safe, and keeps to the dates, the target, the crew's limits and whole bags.
+- A proposal's cuts are in order of date, and none is of 0 kg.
+- A short plan names a limit for every bed.
+- No allowed cut can be added to a short plan, of an uncut bed or after a bed's last cut. More may still be had by moving cuts, or by adding one earlier.
+- A proposal has cuts, unless the target is 0 or no plan of allowed cuts could take anything.
 
-**Proved:**
-- A curve is accepted exactly when it has a level above 0 kg, its levels rise, and it has seasons, in calendar order, each with a figure for each level. It then holds the table that it was given, with no growth at 0 kg added if the levels start higher.
-- A day's growth is exactly the table's linear interpolation, rounded down to the gram, except that a bed neither grows past the top level nor falls below 0 kg. Within those bounds, it's the table's own figure at each point of the table, and it's nowhere more than the highest figure.
-- A shore is accepted exactly when it has beds, their names differ, each lists only other beds of that shore, no last cut is after the survey, and each bed's made cuts are its own and not before the survey. Two beds are neighbors if either lists the other.
-- `with_made_cuts` refuses only an unknown bed or a date before the survey. It gives each bed all of its made cuts, and changes nothing else. A made cut takes the same weight, and closes its bed for the same days, as it would in a plan.
-- Working days are accepted exactly when no row ends before it starts and no two share a day. Each day then has its row's capacity, or none if it's in no row.
-- The check finds a plan safe exactly when each cut leaves its bed's projected floor standing, and falls outside the recovery periods of that bed and its neighbors, including those from before the plan. That counts every made cut, and judges none of them. It refuses to judge a plan exactly when that has an unknown bed, a date that's before the survey or isn't after every made cut, or a total of over a trillion kg.
-- The check passes a plan exactly when it's safe, each cut is on a working day and at least the smallest cut, and no day's cuts take more than its capacity.
+### Also proved
+About growth:
+- A day's growth is exactly the table's linear interpolation, rounded down to the gram, and kept between 0 kg and the top level as described above. Within those bounds, it's the table's own figure at each point of the table, and nowhere more than the highest figure.
+- `project` gives the same biomass that the check goes by.
+- `with_made_cuts` gives each bed all of its made cuts, and changes nothing else. A made cut takes the same weight, and closes its bed for the same days, as it would in a plan.
+
+About limits and counts:
+- Each limit really applied. On a day that it counts, no further cut of that bed would be allowed. If the limit is the floor or a recovery, such a cut would be unsafe.
+- On a day when a bed has no limit, no recovery stands in the way of cutting it.
+- A target that's met has no limits.
+- The counts of working days and of full days are right.
 - `count_bags` gives a number exactly when that many bags weigh just what it was given.
-- `project` gives the same biomass that the check goes by. It refuses just the plans that the check refuses to judge, so it follows an unsafe one.
-- A proposal's harvest is the total of its cuts, and adds up with its shortfall to the target. A request is refused exactly when it starts before the survey, doesn't start after every made cut, or ends before it starts.
-- A shortfall lists each limit that held a bed back on a requested day, once, with the right number of days and the right weight. A target that's met has no limits.
-  - The floor counts only on days when the bed has nothing above it, and is then the only limit. It doesn't count when what's above it is less than a bag, or is needed for a later cut. When a bed has some to spare, a day that isn't a working day counts only as `no work that day`, even during a recovery.
-  - Each limit really applied. On a day that it counts, no further cut could take anything from that bed safely, within the crew's limits and the target, and in whole bags if there's a bag. If the limit is the floor or a recovery, such a cut would be unsafe.
-  - On a day when a bed has no limit, no recovery period stands in the way of cutting it.
-- If there are working days, a proposal has the right count of those on the requested dates, and of the full ones.
-- `with_made_cuts`, `check_plan`, `project` and `propose` always finish, given the time and memory. The first three never panic. `propose` can panic only if the search fails a check below, or in splitting the shore into stretches, the groups of beds that are linked as neighbors.
 
-**Checked on every call:** the search isn't proved, so `propose` checks its answer, and panics if that's wrong. It's proved that no proposal gets past those checks unless:
-- It's safe, keeps to the requested dates and the crew's limits, and stays within the target. Its cuts are in order of date, and none is of 0 kg.
-- With a bag, each of its cuts is a whole number of bags.
-- If it's short, it names a limit for every bed, and no cut can be added to a bed that it leaves uncut, or after a bed's last cut, safely, within the crew's limits and the target, and in whole bags if there's a bag. More may still be had by moving cuts, or by adding one earlier.
-- It has cuts, unless the target is 0 or no plan could take anything on those dates safely, within the crew's limits and the target, and in whole bags if there's a bag.
+About what's accepted:
+- A curve is accepted exactly when it has a level above 0 kg, its levels rise, and it has seasons, in calendar order, each with a figure for each level. It then holds the table that it was given, with no growth at 0 kg added if the levels start higher.
+- A shore is accepted exactly when it has beds, their names differ, each lists only other beds of that shore, no last cut is after the survey, and each bed's made cuts are its own and not before the survey. Two beds are then neighbors exactly when either lists the other.
+- Made cuts are refused only for an unknown bed or a date before the survey.
+- Working days are accepted exactly when no row ends before it starts and no two share a day. Each day then has its row's capacity, or none if it's in no row.
+- The check and `project` refuse a plan exactly when it has an unknown bed, a date that's before the survey or isn't after every made cut, or a total of over a trillion kg.
+- A request is refused exactly when it starts before the survey, doesn't start after every made cut, or ends before it starts.
 
-**Only tested:**
-- That the search passes those checks, on drawn shores that include steep curves and extreme weights, and the split into stretches.
-- How much the planner harvests. These tests aren't a bound for other shores, and REVIEWS.md has one of two beds where it gets only half of what's possible.
-  - It may not get less than it does today from 40 sample coasts, or from one of 1,000 beds. Some of those are also tried with a crew, or in bags.
-  - On the 40, a plan in bags for all there is gets at least what rounding down the plan without them would.
-  - Against an exhaustive search of a week on 512 rows of three beds, with no crew or bag, it gets 94% of what's possible overall, and 65% on the worst.
-- That a plan that's short takes each bed's last cut down to its floor, unless that day's capacity is used up. With a bag, that no bed's last cut could take one more.
-- That the target is shared between cuts, rather than missed by less than the smallest cut. The search may miss a way to do that, as it may miss any plan.
-- That a target is met whenever one heavier cut would meet it, or the plan for a trillion kg would, as it is or with one lighter cut.
-- That a large table plans about as fast as a small one.
-- The details of each breach.
-- Reading and printing the files, including that no row is lost, the column `bags`, the messages, and the command's options and exit codes, which include `--made`, `--days`, `--min-cut`, `--bag`, an option that's given twice and the day on which a plan begins without `--from`.
+About crashes:
+- `with_made_cuts`, `check_plan`, `project` and `propose` always finish, given the time and memory.
+- The first three never panic. `propose` can panic only if the search fails its checks, or in splitting the shore into stretches, the groups of beds that are linked as neighbors.
 
-**Not checked at all:** the proofs only cover the cuts that reach the library. These slips in a file can't be seen:
-- A lone row with a number of bags has no other to disagree with, so a wrong number there passes. So do rows that are all wrong in the same proportion.
-- A made cut that's listed twice counts twice.
-- A file that's cut short in its last number is read as it stands.
+### Only tested
+- The search passes its checks on drawn shores, which include steep curves and extreme weights. The split into stretches is tested with it.
+- The planner takes at least the recorded harvests from 40 sample coasts, and from a coast of 1,000 beds. Some of those are also tried with a crew, or in bags.
+- On the 40 coasts, a plan in bags for all there is gets at least what rounding down the plan without them would.
+- On 512 rows of three beds, for a week with no crew or bag, it gets 94% of what an exhaustive search does overall, and 65% on the worst row.
+- A short plan takes each bed's last cut down to its floor, unless that day's capacity is used up. With a bag, no bed's last cut could take one more.
+- The target is shared between cuts where the second stage can do that, rather than missed by less than the smallest cut.
+- A target is met whenever one heavier cut would meet it, or the plan for a trillion kg would, as it is or with one lighter cut.
+- A large table plans about as fast as a small one.
+- The details of each problem that the check lists are right.
+- The files are read and printed correctly, with no row lost. The command's options, messages and exit codes are as described, and the examples on this page print what they show.
