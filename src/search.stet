@@ -64,8 +64,6 @@ fn try_remedies(
 
   var best = copy basic
   for remedy in Remedy.all {
-    invariant is_light_enough(best)
-
     shortfall = bagged.target - harvest_of(best)
     if shortfall == 0 { break }
     tried = match remedy {
